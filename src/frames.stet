@@ -1,0 +1,124 @@
+// Lays frames out in chunks of the region's memory.
+//
+// A chunk is one block, or several adjacent ones if its first frame needs them. Its frames lie end
+// to end, each followed by a trailer, and each one sits on the one before it:
+//
+//     | bytes | size | bytes | size | tail |
+//
+// The first sits on a frame in another chunk, or on nothing.
+import ./pool { BlockCount, Pool }
+
+// A frame's size as a u32, and four spare bytes.
+pub const trailer_size = 8
+
+pub type FrameSize = Int where 0 <= it <= 0xffff_ffff
+
+// The smallest block has room for a trailer and as many bytes again.
+pub type BlockSize = Int where 2 * trailer_size <= it <= 1 << 32 and it.is_power_of_two()
+
+// A frame is known by the offset just past its trailer.
+pub type Frame = Size
+
+// What a stack's oldest frame sits on. No real frame can end here.
+pub const ground: Frame = 0
+
+// `base` is the frame that the chunk's first frame sits on, and the tail begins after `last`.
+type Chunk { base: Frame = ground, last: Frame = ground }
+
+pub type Frames {
+  memory: List<u8>,
+  block_shift: u8,
+  pool: Pool,
+
+  // Each chunk is recorded under its last block, since that's where all of its frames end.
+  chunks: List<Chunk>,
+
+  pub readonly used_bytes: Int = 0,
+}
+
+pub fn Frames.new(block_count: BlockCount, block_size: BlockSize) -> Frames {
+  Frames {
+    memory: List.filled(block_count * block_size, u8(0)),
+    block_shift: u8(block_size.trailing_zeros()),
+    pool: Pool.new(block_count),
+    chunks: List.filled(block_count, Chunk {}),
+  }
+}
+
+pub fn Frames.capacity(self) -> Size { @memory.size }
+
+pub fn Frames.free_bytes(self) -> Int { @pool.free_count << @block_shift }
+
+pub fn Frames.bytes(self, frame: Frame) -> edit [u8] {
+  @memory[@start(frame)..frame - trailer_size]
+}
+
+pub fn Frames.below(self, frame: Frame) -> Frame {
+  start = @start(frame)
+  if @is_block_edge(start) { @chunks[@last_block(frame)].base } else { start }
+}
+
+// How many bytes of its chunk a push onto `top` could use.
+pub fn Frames.room_after(self, top: Frame) -> Int {
+  if top == ground { return 0 }
+  block = @last_block(top)
+  if @chunks[block].last == top { ((block + 1) << @block_shift) - top } else { 0 }
+}
+
+// Puts a frame on `top`, or returns none if there's no place for it. The caller has to overwrite
+// all of its bytes, which are left over from other frames.
+pub fn Frames.push(edit self, top: Frame, size: FrameSize) -> Frame? {
+  footprint = size + trailer_size
+  frame = if footprint <= @room_after(top) {
+    top + footprint
+  } else {
+    try @start_chunk(top, footprint)
+  }
+
+  @chunks[@last_block(frame)].last = frame
+  @memory.store_le32(frame - trailer_size, u32(size))
+  @used_bytes += footprint
+  frame
+}
+
+// Takes a stack's top frame off, and returns its new top.
+pub fn Frames.pop(edit self, top: Frame) -> Frame { @free(top) }
+
+// Lets go of a whole stack.
+pub fn Frames.release(edit self, top: Frame) {
+  var frame = top
+  while frame != ground { frame = @free(frame) }
+}
+
+// Returns where the new chunk's first frame will end.
+fn Frames.start_chunk(edit self, base: Frame, footprint: Int) -> Frame? {
+  first_block = try @pool.acquire(@last_block(footprint) + 1)
+  frame = (first_block << @block_shift) + footprint
+  @chunks[@last_block(frame)].base = base
+  frame
+}
+
+// Gives back the space of the last frame in a chunk, and returns the frame that it sat on.
+fn Frames.free(edit self, frame: Frame) -> Frame {
+  start = @start(frame)
+  block = @last_block(frame)
+  @used_bytes -= frame - start
+  if not @is_block_edge(start) {
+    @chunks[block].last = start
+    return start
+  }
+
+  first_block = start >> @block_shift
+  @pool.release(first_block, block - first_block + 1)
+  @chunks[block].base
+}
+
+fn Frames.start(self, frame: Frame) -> Size {
+  frame - trailer_size - @memory.load_le32(frame - trailer_size)
+}
+
+// The block that has the byte before `end`.
+fn Frames.last_block(self, end: Int) -> Int { (end - 1) >> @block_shift }
+
+// Only a chunk's first frame starts on an edge, as the others start inside its last block.
+fn Frames.is_block_edge(self, offset: Size) -> Bool { (offset & ((1 << @block_shift) - 1)) == 0 }

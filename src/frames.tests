@@ -1,0 +1,41 @@
+test "frames lie end to end until the chunk is full" {
+  var frames = Frames.new(2, 32)
+  first = try frames.push(ground, 3)
+  second = try frames.push(first, 13)
+  third = try frames.push(second, 0)
+  expect (first, second, third) == (11, 32, 40)
+  expect [third, second, first].map(frame => frames.below(frame)) == [second, first, ground]
+  expect [third, second, first].map(frame => frames.bytes(frame).size) == [0, 13, 3]
+}
+
+test "a frame that misses the tail by a byte starts a chunk, which a pop gives back" {
+  var frames = Frames.new(2, 32)
+  first = try frames.push(ground, 3)
+  second = try frames.push(first, 14)
+  expect frames.free_bytes() == 0 and frames.used_bytes == 33
+  expect frames.pop(second) == first
+  expect frames.free_bytes() == 32 and frames.used_bytes == 11
+  expect frames.room_after(first) == 21
+}
+
+test "a large frame takes as few blocks as it can, and the next frame uses their tail" {
+  size = each(0..=120)
+  var frames = Frames.new(5, 32)
+  large = try frames.push(ground, size)
+  blocks = (size + 8).ceil_div(32)
+  expect frames.free_bytes() == (5 - blocks) * 32
+
+  small = try frames.push(large, 0)
+  expect (small == large + 8) == (size + 16 <= blocks * 32 or size + 8 == blocks * 32)
+  expect frames.below(small) == large and frames.below(large) == ground
+
+  frames.release(small)
+  expect frames.free_bytes() == 160 and frames.used_bytes == 0
+}
+
+test "the largest frame that fits takes the whole region" {
+  var frames = Frames.new(4, 32)
+  expect frames.push(ground, 121) is none
+  top = try frames.push(ground, 120)
+  expect frames.push(top, 0) is none
+}
