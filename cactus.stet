@@ -2,3 +2,89 @@
 // beneath the fork.
 
 pub module
+
+import ./src/branches { Branches, Stack }
+import ./src/frames { Frames, ground }
+
+pub type Branch = branches.Branch
+
+// A power of two, from 16 bytes to 4 GiB.
+pub type ChunkSize = frames.BlockSize
+
+// How many bytes of its chunk each frame takes, besides its own.
+pub const frame_overhead = frames.trailer_size
+
+pub type PushError = region_full | frame_too_large
+
+PushError is Shown {
+  fn text(self) -> LogLine {
+    match self {
+      :region_full => "the region has no room for the frame"
+      :frame_too_large => "a frame has to be smaller than 4 GiB"
+    }
+  }
+}
+
+// A fixed amount of memory, and the branches that keep their frames in it. Every method that takes
+// a Branch, apart from `has`, panics if that branch has been dropped.
+pub unique type Region { frames: Frames, branches: Branches }
+
+// Makes a region of `capacity` bytes, rounded down to whole chunks. Each branch that can't continue
+// in a chunk takes at least `chunk_size` bytes, so choose a size that holds a few typical frames.
+pub fn Region.new(capacity: Size, chunk_size: ChunkSize = 256) -> Region {
+  require capacity / chunk_size < 1 << 32
+
+  Region { frames: Frames.new(capacity / chunk_size, chunk_size), branches: Branches.new() }
+}
+
+// Starts a branch with no frames.
+pub fn Region.new_branch(edit self) -> Branch { @branches.add(Stack { top: ground, depth: 0 }) }
+
+// Ends a branch, and gives back the space that only it was using.
+pub fn Region.drop(edit self, branch: Branch) { @frames.release(@branches.remove(branch).top) }
+
+// Pushes a frame that holds a copy of `bytes`.
+pub fn Region.push(edit self, branch: Branch, bytes: [u8]) fails PushError {
+  edit stack = @branches.stack(branch)
+  size = frames.FrameSize.of(bytes.size) else fail :frame_too_large
+  stack.top = @frames.push(stack.top, size) else fail :region_full
+  stack.depth += 1
+  @frames.bytes(stack.top).copy_from(bytes)
+}
+
+// Takes the top frame off a branch. Returns false if it has none.
+pub fn Region.pop(edit self, branch: Branch) -> ignorable Bool {
+  edit stack = @branches.stack(branch)
+  if stack.depth == 0 { return false }
+  stack.top = @frames.pop(stack.top)
+  stack.depth -= 1
+  true
+}
+
+// Whether the branch hasn't been dropped.
+pub fn Region.has(self, branch: Branch) -> Bool { @branches.has(branch) }
+
+// How many frames the branch sees.
+pub fn Region.depth(self, branch: Branch) -> Size { @branches.stack(branch).depth }
+
+// The branch's newest frame.
+pub fn Region.top(self, branch: Branch) -> [u8]? {
+  stack = @branches.stack(branch)
+  if stack.depth == 0 { none } else { @frames.bytes(stack.top) }
+}
+
+pub fn Region.branch_count(self) -> Size { @branches.count }
+
+pub fn Region.capacity(self) -> Size { @frames.capacity() }
+
+// The bytes that frames take up, with their overhead. A shared frame counts once.
+pub fn Region.used_bytes(self) -> Int { @frames.used_bytes }
+
+// The bytes that are in no chunk. This leaves out the tails of chunks that are in use.
+pub fn Region.free_bytes(self) -> Int { @frames.free_bytes() }
+
+// The size of the tail that the branch's next push can use, or 0 if another frame has claimed it.
+// A frame goes there if its size plus `frame_overhead` is no more than this.
+pub fn Region.tail_bytes(self, branch: Branch) -> Int {
+  @frames.room_after(@branches.stack(branch).top)
+}

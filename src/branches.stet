@@ -1,0 +1,54 @@
+// The table of live branches, and the handles that refer to them.
+import ./frames { Frame }
+
+// A handle to one stack in a Region. A copy of it refers to the same branch, and only `fork` makes
+// another. Nothing ties it to its region, so use it only with the one that it came from.
+pub type Branch { slot: Size, serial: Int }
+
+Branch is Equal
+
+pub data Stack { top: Frame, depth: Size }
+
+// A serial number is never given out twice, so an old handle can't match a slot that's been reused.
+// The vacant slots form a list, which lets `remove` do without allocating.
+type Slot = live(Int, Stack) | vacant(Size?)
+
+pub type Branches {
+  slots: List<Slot> = [],
+  first_vacant: Size? = none,
+  next_serial: Int = 0,
+  pub readonly count: Size = 0,
+}
+
+pub fn Branches.new() -> Branches { Branches {} }
+
+pub fn Branches.has(self, branch: Branch) -> Bool {
+  @slots.get(branch.slot) is some(:live(serial, _)) and serial == branch.serial
+}
+
+pub fn Branches.stack(self, branch: Branch) -> edit Stack {
+  if edit @slots.get(branch.slot) is some(:live(serial, stack)) and serial == branch.serial {
+    return stack
+  }
+
+  panic("the branch was dropped, or belongs to another region")
+}
+
+pub fn Branches.add(edit self, stack: Stack) -> Branch {
+  branch = Branch { slot: @first_vacant else @slots.size, serial: @next_serial }
+  if @first_vacant is none { @slots.push(:vacant(none)) }
+  :vacant(next) = @slots[branch.slot] else panic("the vacant list only has vacant slots")
+  @slots[branch.slot] = :live(branch.serial, stack)
+  @first_vacant = next
+  @next_serial += 1
+  @count += 1
+  branch
+}
+
+pub fn Branches.remove(edit self, branch: Branch) -> Stack {
+  stack = @stack(branch)
+  @slots[branch.slot] = :vacant(@first_vacant)
+  @first_vacant = branch.slot
+  @count -= 1
+  stack
+}
