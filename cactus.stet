@@ -40,6 +40,14 @@ pub fn Region.new(capacity: Size, chunk_size: ChunkSize = 256) -> Region {
 // Starts a branch with no frames.
 pub fn Region.new_branch(edit self) -> Branch { @branches.add(Stack { top: ground, depth: 0 }) }
 
+// Starts a branch that shares all the frames that `branch` has now. The two are equals: whichever
+// pushes first continues in the current chunk, and either can be dropped first.
+pub fn Region.fork(edit self, branch: Branch) -> Branch {
+  stack = @branches.stack(branch)
+  @frames.hold(stack.top)
+  @branches.add(stack)
+}
+
 // Ends a branch, and gives back the space that only it was using.
 pub fn Region.drop(edit self, branch: Branch) { @frames.release(@branches.remove(branch).top) }
 
@@ -52,7 +60,8 @@ pub fn Region.push(edit self, branch: Branch, bytes: [u8]) fails PushError {
   @frames.bytes(stack.top).copy_from(bytes)
 }
 
-// Takes the top frame off a branch. Returns false if it has none.
+// Takes the top frame off a branch, or returns false if it has none. Other branches that share the
+// frame keep it.
 pub fn Region.pop(edit self, branch: Branch) -> ignorable Bool {
   edit stack = @branches.stack(branch)
   if stack.depth == 0 { return false }

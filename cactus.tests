@@ -42,3 +42,75 @@ test "the capacity is rounded down to whole chunks" {
   var region = Region.new(255)
   expect region.push(region.new_branch(), "") fails :region_full
 }
+
+test "a fork takes no space, even in a full region" {
+  var region = Region.new(16, chunk_size: 16)
+  trunk = region.new_branch()
+  region.push(trunk, "proto")
+  forks = List.filled_by(1000, _ => region.fork(trunk))
+  expect region.used_bytes() == 13
+  expect forks.all(fork => region.top(fork) == "proto".bytes)
+}
+
+test "whichever branch pushes first continues in the chunk, and the other starts a new one" {
+  var region = Region.new(128, chunk_size: 64)
+  trunk = region.new_branch()
+  region.push(trunk, "noctem")
+  fork = region.fork(trunk)
+  (first, second) = each((trunk, fork), (fork, trunk))
+
+  region.push(first, "notte")
+  expect region.free_bytes() == 64 and region.tail_bytes(second) == 0
+  region.push(second, "noche")
+  expect region.free_bytes() == 0
+  expect region.top(first) == "notte".bytes and region.top(second) == "noche".bytes
+}
+
+test "a tail is unclaimed again once its frames are popped or dropped" {
+  var region = Region.new(64, chunk_size: 64)
+  waiting = region.new_branch()
+  region.push(waiting, "noctem")
+  claimant = region.fork(waiting)
+  region.push(claimant, "notte")
+  expect region.push(waiting, "nuit") fails :region_full
+
+  if each(true, false) { region.pop(claimant) } else { region.drop(claimant) }
+  region.push(waiting, "nuit")
+  expect region.used_bytes() == 14 + 12
+}
+
+test "shared frames last until their final branch is gone" {
+  var region = Region.new(128, chunk_size: 64)
+  trunk = region.new_branch()
+  region.push(trunk, "noctem")
+  fork = region.fork(trunk)
+  region.push(trunk, "notte")
+  region.push(fork, "noche")
+  (dropped, kept) = each((trunk, fork), (fork, trunk))
+
+  region.drop(dropped)
+  expect region.used_bytes() == 14 + 13
+  expect region.free_bytes() == if dropped == fork { 64 } else { 0 }
+  expect region.pop(kept) and region.top(kept) == "noctem".bytes
+
+  region.drop(kept)
+  expect region.used_bytes() == 0 and region.free_bytes() == 128
+}
+
+test "a branch that pops beneath the fork doesn't overwrite the shared frame" {
+  var region = Region.new(128, chunk_size: 64)
+  trunk = region.new_branch()
+  for word in ["noctem", "nocte"] { region.push(trunk, word) }
+  fork = region.fork(trunk)
+  region.pop(fork)
+  region.push(fork, "notte")
+  expect region.top(trunk) == "nocte".bytes and region.top(fork) == "notte".bytes
+}
+
+test "a branch with no frames can be forked and dropped" {
+  var region = Region.new(0)
+  trunk = region.new_branch()
+  fork = region.fork(trunk)
+  region.drop(trunk)
+  expect region.depth(fork) == 0 and region.branch_count() == 1
+}

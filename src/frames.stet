@@ -1,15 +1,19 @@
-// Lays frames out in chunks of the region's memory.
+// Lays frames out in chunks of the region's memory, and frees each when nothing holds it.
 //
 // A chunk is one block, or several adjacent ones if its first frame needs them. Its frames lie end
 // to end, each followed by a trailer, and each one sits on the one before it:
 //
-//     | bytes | size | bytes | size | tail |
+//     | bytes | size, holders | bytes | size, holders | tail |
 //
 // The first sits on a frame in another chunk, or on nothing.
+//
+// A frame's holders are the branches whose top it is, and the frames that sit directly on it. So a
+// frame with no holders is the last in its chunk, and freeing it never leaves a hole.
 import ./pool { BlockCount, Pool }
 
-// A frame's size as a u32, and four spare bytes.
+// Two u32s: the frame's size, and then its count of holders.
 pub const trailer_size = 8
+const holders_size = 4
 
 pub type FrameSize = Int where 0 <= it <= 0xffff_ffff
 
@@ -65,8 +69,9 @@ pub fn Frames.room_after(self, top: Frame) -> Int {
   if @chunks[block].last == top { ((block + 1) << @block_shift) - top } else { 0 }
 }
 
-// Puts a frame on `top`, or returns none if there's no place for it. The caller has to overwrite
-// all of its bytes, which are left over from other frames.
+// Puts a frame on `top`, or returns none if there's no place for it. The caller's hold on `top`
+// passes to the new frame, which the caller then holds. Its bytes are left over from other frames,
+// so the caller has to overwrite them all.
 pub fn Frames.push(edit self, top: Frame, size: FrameSize) -> Frame? {
   footprint = size + trailer_size
   frame = if footprint <= @room_after(top) {
@@ -77,17 +82,30 @@ pub fn Frames.push(edit self, top: Frame, size: FrameSize) -> Frame? {
 
   @chunks[@last_block(frame)].last = frame
   @memory.store_le32(frame - trailer_size, u32(size))
+  @set_holders(frame, 1)
   @used_bytes += footprint
   frame
 }
 
-// Takes a stack's top frame off, and returns its new top.
-pub fn Frames.pop(edit self, top: Frame) -> Frame { @free(top) }
+// Adds a holder, which keeps this frame and all those beneath it.
+pub fn Frames.hold(edit self, frame: Frame) {
+  if frame != ground { @set_holders(frame, @holders(frame) + 1) }
+}
 
-// Lets go of a whole stack.
+// Moves the caller's hold from `top` to the frame below, and returns that.
+pub fn Frames.pop(edit self, top: Frame) -> Frame {
+  if @holders(top) == 1 { return @free(top) }
+  below = @below(top)
+  @set_holders(top, @holders(top) - 1)
+  @hold(below)
+  below
+}
+
+// Gives up a hold on `top`, and frees the frames that nothing else was keeping.
 pub fn Frames.release(edit self, top: Frame) {
   var frame = top
-  while frame != ground { frame = @free(frame) }
+  while frame != ground and @holders(frame) == 1 { frame = @free(frame) }
+  if frame != ground { @set_holders(frame, @holders(frame) - 1) }
 }
 
 // Returns where the new chunk's first frame will end.
@@ -98,7 +116,8 @@ fn Frames.start_chunk(edit self, base: Frame, footprint: Int) -> Frame? {
   frame
 }
 
-// Gives back the space of the last frame in a chunk, and returns the frame that it sat on.
+// Gives back the space of the last frame in a chunk, and returns the frame that it sat on. Its
+// hold on that one passes to the caller.
 fn Frames.free(edit self, frame: Frame) -> Frame {
   start = @start(frame)
   block = @last_block(frame)
@@ -115,6 +134,12 @@ fn Frames.free(edit self, frame: Frame) -> Frame {
 
 fn Frames.start(self, frame: Frame) -> Size {
   frame - trailer_size - @memory.load_le32(frame - trailer_size)
+}
+
+fn Frames.holders(self, frame: Frame) -> u32 { @memory.load_le32(frame - holders_size) }
+
+fn Frames.set_holders(edit self, frame: Frame, count: u32) {
+  @memory.store_le32(frame - holders_size, count)
 }
 
 // The block that has the byte before `end`.
