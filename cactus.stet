@@ -8,6 +8,8 @@ import ./src/frames { Frames, ground }
 
 pub type Branch = branches.Branch
 
+pub type NewestFirst = frames.NewestFirst
+
 // A power of two, from 16 bytes to 4 GiB.
 pub type ChunkSize = frames.BlockSize
 
@@ -80,6 +82,27 @@ pub fn Region.depth(self, branch: Branch) -> Size { @branches.stack(branch).dept
 pub fn Region.top(self, branch: Branch) -> [u8]? {
   stack = @branches.stack(branch)
   if stack.depth == 0 { none } else { @frames.bytes(stack.top) }
+}
+
+// The branch's frame at `index`, where the oldest is 0. This steps down from the top, so use
+// `oldest_first` or `newest_first` to read them all.
+pub fn Region.frame(self, branch: Branch, index: Int) -> [u8]? {
+  stack = @branches.stack(branch)
+  if not 0 <= index < stack.depth { return none }
+  @frames.bytes(@frames.descend(stack.top, stack.depth - 1 - index))
+}
+
+// An iterator over the branch's frames, from its top down.
+pub fn Region.newest_first(self, branch: Branch) -> NewestFirst {
+  @frames.newest_first(@branches.stack(branch).top)
+}
+
+// The branch's frames, in the order that they were pushed. The list is new, and borrows their
+// bytes.
+pub fn Region.oldest_first(self, branch: Branch) -> List<[u8]> {
+  var found = @newest_first(branch).list()
+  found.reverse()
+  found
 }
 
 pub fn Region.branch_count(self) -> Size { @branches.count }

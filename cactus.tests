@@ -114,3 +114,20 @@ test "a branch with no frames can be forked and dropped" {
   region.drop(trunk)
   expect region.depth(fork) == 0 and region.branch_count() == 1
 }
+
+fn words_of(frames: [[u8]]) -> Text { frames.map(frame => frame.utf8_lossy()).join(" ") }
+
+test "a branch sees the frames that it inherited and then its own, and none of another's" {
+  var region = Region.new(1024, chunk_size: each(16, 32, 256))
+  italian = region.new_branch()
+  for word in ["noctem", "nocte"] { region.push(italian, word) }
+  spanish = region.fork(italian)
+  region.push(italian, "notte")
+  for word in ["noite", "noche"] { region.push(spanish, word) }
+
+  expect words_of(region.oldest_first(italian)) == "noctem nocte notte"
+  expect words_of(region.oldest_first(spanish)) == "noctem nocte noite noche"
+  expect words_of(region.newest_first(spanish).list()) == "noche noite nocte noctem"
+  expect region.frame(spanish, 0) == "noctem".bytes and region.frame(spanish, 3) == "noche".bytes
+  expect region.frame(italian, each(Int.min_value(), -1, 3, Int.max_value())) is none
+}

@@ -62,6 +62,29 @@ pub fn Frames.below(self, frame: Frame) -> Frame {
   if @is_block_edge(start) { @chunks[@last_block(frame)].base } else { start }
 }
 
+// The frame that's `count` below `top`.
+pub fn Frames.descend(self, top: Frame, count: Size) -> Frame {
+  var frame = top
+  for _ in 0..count { frame = @below(frame) }
+  frame
+}
+
+// Visits a branch's frames from its top down.
+pub type NewestFirst { frames: read Frames, frame: Frame }
+
+pub fn Frames.newest_first(self, top: Frame) -> NewestFirst {
+  NewestFirst { frames: self, frame: top }
+}
+
+pub NewestFirst is Iterator {
+  fn next(edit self) -> [u8]? {
+    frame = @frame
+    if frame == ground { return none }
+    @frame = @frames.below(frame)
+    @frames.bytes(frame)
+  }
+}
+
 // How many bytes of its chunk a push onto `top` could use.
 pub fn Frames.room_after(self, top: Frame) -> Int {
   if top == ground { return 0 }
