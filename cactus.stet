@@ -4,7 +4,7 @@
 pub module
 
 import ./src/branches { Branches, Stack }
-import ./src/frames { Frames, ground }
+import ./src/frames { Frame, FrameSize, Frames, ground }
 
 pub type Branch = branches.Branch
 
@@ -23,6 +23,17 @@ PushError is Shown {
     match self {
       :region_full => "the region has no room for the frame"
       :frame_too_large => "a frame has to be smaller than 4 GiB"
+    }
+  }
+}
+
+pub type EditError = shared | no_such_frame
+
+EditError is Shown {
+  fn text(self) -> LogLine {
+    match self {
+      :shared => "the frame is read-only, as another branch shares it"
+      :no_such_frame => "the branch has no such frame"
     }
   }
 }
@@ -55,11 +66,23 @@ pub fn Region.drop(edit self, branch: Branch) { @frames.release(@branches.remove
 
 // Pushes a frame that holds a copy of `bytes`.
 pub fn Region.push(edit self, branch: Branch, bytes: [u8]) fails PushError {
+  frame = @push_unfilled(branch, bytes.size)
+  @frames.bytes(frame).copy_from(bytes)
+}
+
+// Pushes a frame of `size` zeros, and returns it to be filled in place.
+pub fn Region.allocate(edit self, branch: Branch, size: Size) -> edit [u8] fails PushError {
+  frame = @push_unfilled(branch, size)
+  @frames.bytes(frame).fill(0)
+  @frames.bytes(frame)
+}
+
+inline fn Region.push_unfilled(edit self, branch: Branch, size: Size) -> Frame fails PushError {
   edit stack = @branches.stack(branch)
-  size = frames.FrameSize.of(bytes.size) else fail :frame_too_large
-  stack.top = @frames.push(stack.top, size) else fail :region_full
+  frame_size = FrameSize.of(size) else fail :frame_too_large
+  stack.top = @frames.push(stack.top, frame_size) else fail :region_full
   stack.depth += 1
-  @frames.bytes(stack.top).copy_from(bytes)
+  stack.top
 }
 
 // Takes the top frame off a branch, or returns false if it has none. Other branches that share the
@@ -70,6 +93,20 @@ pub fn Region.pop(edit self, branch: Branch) -> ignorable Bool {
   stack.top = @frames.pop(stack.top)
   stack.depth -= 1
   true
+}
+
+// Returns the branch's frame at `index`, where the oldest is 0, to be changed in place. That's only
+// allowed while no other branch can see it.
+pub fn Region.edit_frame(edit self, branch: Branch, index: Int) -> edit [u8] fails EditError {
+  stack = @branches.stack(branch)
+  if not 0 <= index < stack.depth { fail :no_such_frame }
+  frame = @frames.descend_unshared(stack.top, stack.depth - 1 - index) else fail :shared
+  @frames.bytes(frame)
+}
+
+// Like `edit_frame`, for the branch's newest frame.
+pub fn Region.edit_top(edit self, branch: Branch) -> edit [u8] fails EditError {
+  @edit_frame(branch, @depth(branch) - 1)
 }
 
 // Whether the branch hasn't been dropped.

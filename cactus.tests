@@ -131,3 +131,51 @@ test "a branch sees the frames that it inherited and then its own, and none of a
   expect region.frame(spanish, 0) == "noctem".bytes and region.frame(spanish, 3) == "noche".bytes
   expect region.frame(italian, each(Int.min_value(), -1, 3, Int.max_value())) is none
 }
+
+test "a frame is read-only for as long as it's shared" {
+  var region = Region.new(1024, chunk_size: each(16, 256))
+  trunk = region.new_branch()
+  for word in ["lupum", "lupu"] { region.push(trunk, word) }
+  fork = region.fork(trunk)
+  expect region.edit_top(each(trunk, fork)) fails :shared
+
+  region.push(fork, "lupo")
+  region.edit_top(fork)[2] = 'b'
+  expect region.edit_frame(each(trunk, fork), each(0, 1)) fails :shared
+
+  region.pop(trunk)
+  region.edit_frame(fork, 1)[1] = 'o'
+  expect region.edit_frame(fork, 0) fails :shared
+
+  region.drop(trunk)
+  region.edit_frame(fork, 0)[0] = 'L'
+  expect words_of(region.oldest_first(fork)) == "Lupum lopu lubo"
+}
+
+test "a frame that isn't there can't be edited" {
+  var region = Region.new(256)
+  branch = region.new_branch()
+  expect region.edit_top(branch) fails :no_such_frame
+  region.push(branch, "lupum")
+  expect region.edit_frame(branch, each(Int.min_value(), -1, 1)) fails :no_such_frame
+}
+
+test "an allocated frame shows nothing of the frame that had its space" {
+  var region = Region.new(32, chunk_size: 32)
+  dropped = region.new_branch()
+  region.push(dropped, "a secret")
+  region.drop(dropped)
+
+  branch = region.new_branch()
+  edit frame = region.allocate(branch, 16)
+  frame.store_le16(0, 0x0201)
+  expect (try region.top(branch)).list() == [u8(1), 2] + List.filled(14, u8(0))
+}
+
+test "an absurd size is refused" {
+  var region = Region.new(1024)
+  branch = region.new_branch()
+  expect region.allocate(branch, 0xffff_ffff) fails :region_full
+  expect region.allocate(branch, each(1 << 32, 1 << 48)) fails :frame_too_large
+  expect region.depth(branch) == 0
+}

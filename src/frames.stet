@@ -69,6 +69,18 @@ pub fn Frames.descend(self, top: Frame, count: Size) -> Frame {
   frame
 }
 
+// Like `descend`, but returns none if another branch can see that frame. One can if it, or any
+// frame on the way to it, has a second holder.
+pub fn Frames.descend_unshared(self, top: Frame, count: Size) -> Frame? {
+  var frame = top
+  for _ in 0..count {
+    if @holders(frame) > 1 { return none }
+    frame = @below(frame)
+  }
+
+  if @holders(frame) > 1 { none } else { frame }
+}
+
 // Visits a branch's frames from its top down.
 pub type NewestFirst { frames: read Frames, frame: Frame }
 
