@@ -1,3 +1,6 @@
+import random
+import ./model { Model }
+
 test "frames come off a branch in the opposite order" {
   var region = Region.new(1024, chunk_size: 32)
   branch = region.new_branch()
@@ -178,4 +181,143 @@ test "an absurd size is refused" {
   expect region.allocate(branch, 0xffff_ffff) fails :region_full
   expect region.allocate(branch, each(1 << 32, 1 << 48)) fails :frame_too_large
   expect region.depth(branch) == 0
+}
+
+// A step's first number picks one of the live branches.
+type Step =
+  | new_branch
+  | fork(u8)
+  | drop(u8)
+  | push(u8, u8)
+  | allocate(u8, u8)
+  | pop(u8)
+  | overwrite(u8, u8)
+
+// A region and the model, which take the same steps. `live` is in the model's order.
+type Pair {
+  region: Region,
+  model: Model,
+  live: List<Branch> = [],
+  dropped: List<Branch> = [],
+  step_count: Int = 0,
+}
+
+fn Pair.new(capacity: Size, chunk_size: ChunkSize) -> Pair {
+  Pair { region: Region.new(capacity, chunk_size), model: Model.new(capacity, chunk_size) }
+}
+
+fn Pair.apply(edit self, step: Step) {
+  if @live.is_empty() { @add_branch() }
+  @step_count += 1
+  mark = u8.wrap(@step_count)
+  match step {
+    :new_branch => @add_branch()
+    :fork(pick) => {
+      at = Int(pick) % @live.size
+      @live.push(@region.fork(@live[at]))
+      @model.fork(at)
+    }
+    :drop(pick) => @drop(Int(pick) % @live.size)
+    :push(pick, size) => {
+      bytes = List.filled_by(size, i => mark +% u8(i))
+      @push(Int(pick) % @live.size, bytes, (edit region, branch) => region.push(branch, bytes))
+    }
+    :allocate(pick, size) => {
+      zeros = List.filled(size, u8(0))
+      @push(Int(pick) % @live.size, zeros, (edit region, branch) => {
+        _ = region.allocate(branch, size)
+      })
+    }
+    :pop(pick) => {
+      at = Int(pick) % @live.size
+      expect @region.pop(@live[at]) == @model.pop(at)
+    }
+    :overwrite(pick, index) => @overwrite(Int(pick) % @live.size, index, mark)
+  }
+
+  @expect_agreement()
+}
+
+fn Pair.add_branch(edit self) {
+  @live.push(@region.new_branch())
+  @model.new_branch()
+}
+
+fn Pair.drop(edit self, at: Int) {
+  @region.drop(@live[at])
+  @model.drop(at)
+  @dropped.push(@live.remove(at))
+}
+
+fn Pair.push(edit self, at: Int, bytes: [u8], push: fn(edit Region, Branch) fails PushError) {
+  push(edit @region, @live[at]) catch e {
+    expect e == :region_full and not @model.can_push(at, bytes.size)
+    return
+  }
+
+  offset = @region.branches.stack(@live[at]).top - frame_overhead - bytes.size
+  expect @model.push(at, bytes, offset)
+}
+
+fn Pair.overwrite(edit self, at: Int, pick: u8, mark: u8) {
+  depth = @model.view(at).size
+  if depth == 0 { return }
+  index = Int(pick) % depth
+  was_refused = {
+    @region.edit_frame(@live[at], index).fill(mark)
+    false
+  } catch :shared {
+    true
+  }
+
+  expect was_refused == @model.is_shared(at, index)
+  if not was_refused { @model.fill(at, index, mark) }
+}
+
+fn Pair.expect_agreement(self) {
+  for at, branch in @live {
+    expected = @model.view(at)
+    expect @region.oldest_first(branch) == expected
+    expect @region.depth(branch) == expected.size and @region.top(branch) == expected.last()
+    expect @region.frame(branch, expected.size / 2) == expected.get(expected.size / 2)
+    expect @region.tail_bytes(branch) == @model.tail_bytes(at)
+  }
+
+  expect @region.used_bytes() == @model.used_bytes()
+  expect @region.free_bytes() == @model.free_bytes()
+  expect @region.branch_count() == @live.size
+  expect not @dropped.any(branch => @region.has(branch))
+}
+
+// Once every branch is gone, one frame can have the whole region.
+fn Pair.expect_nothing_lost(edit self) {
+  while not @live.is_empty() { @drop(@live.size / 2) }
+  whole = @region.capacity() - frame_overhead
+  expect @region.allocate(@region.new_branch(), whole).size == whole
+}
+
+test "a region agrees with the model" (steps: List<Step>) {
+  var pair = Pair.new(512, each(16, 64))
+  for step in steps { pair.apply(step) }
+  pair.expect_nothing_lost()
+}
+
+// Generated lists are short, so they seldom fill a region or build a deep tree.
+test "a region agrees with the model through a long, crowded run" (seed: u64) {
+  var rng = random.new(seed), pair = Pair.new(1024, [16, 32, 128][seed % 3])
+  for _ in 0..300 {
+    pick = u8(rng.below(256))
+    size = u8(rng.below(if rng.below(8) == 0 { 256 } else { 25 }))
+    pair.apply(match rng.below(20) {
+      0 => :new_branch
+      1..=3 => if pair.live.size < 8 { :fork(pick) } else { :drop(pick) }
+      4..=5 => :drop(pick)
+      6..=12 => :push(pick, size)
+      13 => :allocate(pick, size)
+      14..=16 => :pop(pick)
+      else => :overwrite(pick, u8(rng.below(256)))
+    })
+  }
+
+  pair.expect_nothing_lost()
 }

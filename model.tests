@@ -1,0 +1,97 @@
+// A slow, plain cactus stack, written from SPEC.md. Each branch lists all the frames that it sees,
+// and everything else is worked out from those lists. It calls nothing of the package's.
+
+const overhead = 8
+
+// `end` counts from the start of the frame's chunk.
+data Frame { bytes: List<u8>, chunk: Int, end: Int }
+
+// Where a chunk goes is the package's choice, so the model is told.
+data Chunk { offset: Int, size: Int }
+
+pub type Model {
+  capacity: Int,
+  chunk_size: Int,
+  branches: List<List<Int>> = [],
+  frames: List<Frame> = [],
+  chunks: List<Chunk> = [],
+}
+
+pub fn Model.new(capacity: Int, chunk_size: Int) -> Model { Model { capacity, chunk_size } }
+
+pub fn Model.new_branch(edit self) { @branches.push([]) }
+
+pub fn Model.fork(edit self, branch: Int) { @branches.push(copy @branches[branch]) }
+
+pub fn Model.drop(edit self, branch: Int) { @branches.remove(branch) }
+
+pub fn Model.pop(edit self, branch: Int) -> Bool { @branches[branch].pop() is not none }
+
+pub fn Model.can_push(self, branch: Int, size: Int) -> Bool {
+  if size + overhead <= @tail_bytes(branch) { return true }
+  taken = @live_chunks()
+  starts = [0] + taken.map(chunk => chunk.offset + chunk.size)
+  starts.any(offset => is_vacant(@chunk_at(offset, size), taken, @capacity))
+}
+
+// Pushes a frame that the package put at `offset`. Returns false if the spec rules that place out.
+pub fn Model.push(edit self, branch: Int, bytes: [u8], offset: Int) -> Bool {
+  var frame = Frame { bytes: copy bytes, chunk: @chunks.size, end: bytes.size + overhead }
+  if frame.end <= @tail_bytes(branch) {
+    top = @frames[@branches[branch].last() else panic("a branch with a tail has a frame")]
+    if offset != @chunks[top.chunk].offset + top.end { return false }
+    frame.chunk = top.chunk
+    frame.end += top.end
+  } else {
+    chunk = @chunk_at(offset, bytes.size)
+    if not is_vacant(chunk, @live_chunks(), @capacity) { return false }
+    @chunks.push(chunk)
+  }
+
+  @branches[branch].push(@frames.size)
+  @frames.push(frame)
+  true
+}
+
+pub fn Model.is_shared(self, branch: Int, index: Int) -> Bool {
+  @branches.count(ids => ids.has(@branches[branch][index])) > 1
+}
+
+pub fn Model.fill(edit self, branch: Int, index: Int, byte: u8) {
+  @frames[@branches[branch][index]].bytes.fill(byte)
+}
+
+pub fn Model.view(self, branch: Int) -> List<[u8]> {
+  var found = List<[u8]>()
+  for id in @branches[branch] { found.push(@frames[id].bytes) }
+  found
+}
+
+pub fn Model.tail_bytes(self, branch: Int) -> Int {
+  top = @frames[@branches[branch].last() else return 0]
+  is_claimed = @branches.any(ids => ids.any(id => {
+    @frames[id].chunk == top.chunk and @frames[id].end > top.end
+  }))
+
+  if is_claimed { 0 } else { @chunks[top.chunk].size - top.end }
+}
+
+pub fn Model.used_bytes(self) -> Int { @live_frames().sum(id => @frames[id].bytes.size + overhead) }
+
+pub fn Model.free_bytes(self) -> Int { @capacity - @live_chunks().sum(chunk => chunk.size) }
+
+fn Model.live_frames(self) -> List<Int> { Set.of(@branches.flatten()).keys() }
+
+fn Model.live_chunks(self) -> List<Chunk> {
+  Set.of(@live_frames().map(id => @frames[id].chunk)).map(id => @chunks[id])
+}
+
+fn Model.chunk_at(self, offset: Int, frame_size: Int) -> Chunk {
+  Chunk { offset, size: (frame_size + overhead).round_up(@chunk_size) }
+}
+
+fn is_vacant(chunk: Chunk, taken: [Chunk], capacity: Int) -> Bool {
+  end = chunk.offset + chunk.size
+  end <= capacity
+    and taken.all(other => end <= other.offset or other.offset + other.size <= chunk.offset)
+}
