@@ -2,6 +2,9 @@
 //
 // Each free run is in a list with others of about its length, and a released run is merged with its
 // free neighbors. So neither call has to search the region.
+//
+// Most requests are for one block. So a single block that's released is kept as a spare, ready for
+// the next such request, and the spares are only merged when a longer request would fail otherwise.
 
 // Ends a list. A pool has too few blocks for one to have this number.
 const no_block: u32 = 0xffff_ffff
@@ -13,14 +16,15 @@ type RunLength = Int where 1 <= it <= no_block
 const exact_lengths = 32
 
 // `length` is set on the first and last blocks of a free run, and is 0 on all other blocks. The
-// links are only used on the first.
+// links are only used on the first, and spares are chained by `next`.
 type Tag { length: u32 = 0, previous: u32 = 0, next: u32 = 0 }
 
 pub type Pool {
   tags: List<Tag>,
   heads: [u32; 64] = [no_block; 64],
   nonempty_lists: u64 = 0,  // A bit for each of `heads`.
-  pub readonly free_count: Int,
+  first_spare: u32 = no_block,
+  pub readonly free_count: Int,  // This includes the spares.
 }
 
 pub fn Pool.new(block_count: BlockCount) -> Pool {
@@ -34,17 +38,38 @@ pub fn Pool.acquire(edit self, count: Int) -> Size? {
   require count >= 1
 
   if count > @free_count { return none }
-  first = try @find_run(count)
-  length = @unlink(first)
-  if length > count { @link(first + count, length - count) }
+  first = if count == 1 and @first_spare != no_block { @take_spare() } else { try @take_run(count) }
   @free_count -= count
   first
 }
 
 // Gives back the blocks from a call of `acquire`.
 pub fn Pool.release(edit self, first: Size, count: RunLength) {
-  @merge(first, count)
+  if count == 1 {
+    @tags[first].next = @first_spare
+    @first_spare = u32(first)
+  } else {
+    @merge(first, count)
+  }
+
   @free_count += count
+}
+
+fn Pool.take_spare(edit self) -> Size {
+  block = @first_spare
+  @first_spare = @tags[block].next
+  block
+}
+
+fn Pool.take_run(edit self, count: RunLength) -> Size? {
+  first = @find_run(count) else {
+    while @first_spare != no_block { @merge(@take_spare(), 1) }
+    try @find_run(count)
+  }
+
+  length = @unlink(first)
+  if length > count { @link(first + count, length - count) }
+  first
 }
 
 fn list_for(length: RunLength) -> Int {
