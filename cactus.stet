@@ -62,7 +62,12 @@ pub fn Region.fork(edit self, branch: Branch) -> Branch {
 }
 
 // Ends a branch, and gives back the space that only it was using.
-pub fn Region.drop(edit self, branch: Branch) { @frames.release(@branches.remove(branch).top) }
+pub fn Region.drop(edit self, branch: Branch) {
+  claim not @has(branch)
+  claim every other: Branch { other == branch or @has(other) == (old self).has(other) }
+
+  @frames.release(@branches.remove(branch).top)
+}
 
 // Pushes a frame that holds a copy of `bytes`.
 pub fn Region.push(edit self, branch: Branch, bytes: [u8]) fails PushError {
@@ -156,4 +161,9 @@ pub fn Region.free_bytes(self) -> Int { @frames.free_bytes() }
 // A frame goes there if its size plus `frame_overhead` is no more than this.
 pub fn Region.tail_bytes(self, branch: Branch) -> Int {
   @frames.room_after(@branches.stack(branch).top)
+}
+
+// For proofs: the region has made this branch, and no longer has it.
+pub spec fn Region.has_dropped(self, branch: Branch) -> Bool {
+  @branches.has_issued(branch) and not @has(branch)
 }

@@ -19,6 +19,9 @@ pub type Branches {
   next_serial: Int = 0,
   pub readonly count: Size = 0,
 }
+  claim every slot in @slots {
+    if slot is :live(serial, _) { serial < @next_serial }
+  }
 
 pub fn Branches.new() -> Branches { Branches {} }
 
@@ -33,6 +36,9 @@ pub fn Branches.stack(self, branch: Branch) -> edit Stack {
 
   panic("the branch was dropped, or belongs to another region")
 }
+
+// Whether the table has given out this handle's serial number, and so never will again.
+pub spec fn Branches.has_issued(self, branch: Branch) -> Bool { branch.serial < @next_serial }
 
 pub fn Branches.add(edit self, stack: Stack) -> Branch {
   branch = Branch { slot: @first_vacant else @slots.size, serial: @next_serial }
