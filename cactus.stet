@@ -56,6 +56,11 @@ pub fn Region.new_branch(edit self) -> Branch { @branches.add(Stack { top: groun
 // Starts a branch that shares all the frames that `branch` has now. The two are equals: whichever
 // pushes first continues in the current chunk, and either can be dropped first.
 pub fn Region.fork(edit self, branch: Branch) -> Branch {
+  claim @has(result) and not (old self).has(result)
+  claim @branches.stack(result) == (old @branches).stack(branch)
+  claim @used_bytes() == (old self).used_bytes() and @free_bytes() == (old self).free_bytes()
+  claim @frames.differs_only_in_holders(old @frames, (old @branches).stack(branch).top)
+
   stack = @branches.stack(branch)
   @frames.hold(stack.top)
   @branches.add(stack)
@@ -63,6 +68,7 @@ pub fn Region.fork(edit self, branch: Branch) -> Branch {
 
 // Ends a branch, and gives back the space that only it was using.
 pub fn Region.drop(edit self, branch: Branch) {
+  claim never allocates
   claim not @has(branch)
   claim every other: Branch { other == branch or @has(other) == (old self).has(other) }
 
@@ -71,15 +77,42 @@ pub fn Region.drop(edit self, branch: Branch) {
 
 // Pushes a frame that holds a copy of `bytes`.
 pub fn Region.push(edit self, branch: Branch, bytes: [u8]) fails PushError {
+  claim never allocates
+  claim if succeeds {
+    @top(branch) == bytes and @depth(branch) == (old self).depth(branch) + 1
+  }
+
+  claim if fails { @has_same_contents(old self) }
+  claim if bytes.size + frame_overhead <= (old self).tail_bytes(branch) {
+    succeeds and @used_tail(old self, branch, bytes.size)
+  }
+
   frame = @push_unfilled(branch, bytes.size)
   @frames.bytes(frame).copy_from(bytes)
 }
 
 // Pushes a frame of `size` zeros, and returns it to be filled in place.
 pub fn Region.allocate(edit self, branch: Branch, size: Size) -> edit [u8] fails PushError {
+  frame = @push_zeros(branch, size)
+  @frames.bytes(frame)
+}
+
+// This is apart from `allocate`, since a function that returns a place can't have claims.
+fn Region.push_zeros(edit self, branch: Branch, size: Size) -> Frame fails PushError {
+  claim never allocates
+  claim if succeeds {
+    result == @branches.stack(branch).top and @depth(branch) == (old self).depth(branch) + 1
+  }
+
+  claim if succeeds { @frames.bytes(result) == List.filled(size, u8(0)) }
+  claim if fails { @has_same_contents(old self) }
+  claim if size + frame_overhead <= (old self).tail_bytes(branch) {
+    succeeds and @used_tail(old self, branch, size)
+  }
+
   frame = @push_unfilled(branch, size)
   @frames.bytes(frame).fill(0)
-  @frames.bytes(frame)
+  frame
 }
 
 inline fn Region.push_unfilled(edit self, branch: Branch, size: Size) -> Frame fails PushError {
@@ -93,6 +126,8 @@ inline fn Region.push_unfilled(edit self, branch: Branch, size: Size) -> Frame f
 // Takes the top frame off a branch, or returns false if it has none. Other branches that share the
 // frame keep it.
 pub fn Region.pop(edit self, branch: Branch) -> ignorable Bool {
+  claim never allocates
+
   edit stack = @branches.stack(branch)
   if stack.depth == 0 { return false }
   stack.top = @frames.pop(stack.top)
@@ -163,7 +198,19 @@ pub fn Region.tail_bytes(self, branch: Branch) -> Int {
   @frames.room_after(@branches.stack(branch).top)
 }
 
-// For proofs: the region has made this branch, and no longer has it.
+// The claims are written in terms of these definitions, which are never compiled.
+
+spec fn Region.has_same_contents(self, before: Region) -> Bool {
+  identical(@branches, before.branches) and @frames.has_same_contents(before.frames)
+}
+
+// The branch's top frame lies right after its earlier one, and no chunk was started for it.
+spec fn Region.used_tail(self, before: Region, branch: Branch, size: Int) -> Bool {
+  @branches.stack(branch).top == before.branches.stack(branch).top + size + frame_overhead
+    and @free_bytes() == before.free_bytes()
+}
+
+// The region has made this branch, and no longer has it.
 pub spec fn Region.has_dropped(self, branch: Branch) -> Bool {
   @branches.has_issued(branch) and not @has(branch)
 }

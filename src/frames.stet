@@ -19,6 +19,7 @@ pub type FrameSize = Int where 0 <= it <= 0xffff_ffff
 
 // The smallest block has room for a trailer and as many bytes again.
 pub type BlockSize = Int where 2 * trailer_size <= it <= 1 << 32 and it.is_power_of_two()
+type BlockShift = Int where 4 <= it <= 32
 
 // A frame is known by the offset just past its trailer.
 pub type Frame = Size
@@ -31,7 +32,7 @@ type Chunk { base: Frame = ground, last: Frame = ground }
 
 pub type Frames {
   memory: List<u8>,
-  block_shift: u8,
+  block_shift: BlockShift,
   pool: Pool,
 
   // Each chunk is recorded under its last block, since that's where all of its frames end.
@@ -43,7 +44,7 @@ pub type Frames {
 pub fn Frames.new(block_count: BlockCount, block_size: BlockSize) -> Frames {
   Frames {
     memory: List.filled(block_count * block_size, u8(0)),
-    block_shift: u8(block_size.trailing_zeros()),
+    block_shift: block_size.trailing_zeros(),
     pool: Pool.new(block_count),
     chunks: List.filled(block_count, Chunk {}),
   }
@@ -182,3 +183,15 @@ fn Frames.last_block(self, end: Int) -> Int { (end - 1) >> @block_shift }
 
 // Only a chunk's first frame starts on an edge, as the others start inside its last block.
 fn Frames.is_block_edge(self, offset: Size) -> Bool { (offset & ((1 << @block_shift) - 1)) == 0 }
+
+// The pool may have merged its free blocks, but nothing else differs.
+pub spec fn Frames.has_same_contents(self, before: Frames) -> Bool {
+  identical(self, Frames { ..before, pool: @pool }) and @pool.free_count == before.pool.free_count
+}
+
+// No byte of memory differs, outside this frame's count of holders.
+pub spec fn Frames.differs_only_in_holders(self, before: Frames, frame: Frame) -> Bool {
+  @memory.size == before.memory.size and every at, byte in @memory {
+    frame - holders_size <= at < frame or byte == before.memory[at]
+  }
+}
