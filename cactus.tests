@@ -1,4 +1,6 @@
 import random
+import sim
+import tasks
 import ./model { Model }
 
 test "frames come off a branch in the opposite order" {
@@ -181,6 +183,24 @@ test "an absurd size is refused" {
   expect region.allocate(branch, 0xffff_ffff) fails :region_full
   expect region.allocate(branch, each(1 << 32, 1 << 48)) fails :frame_too_large
   expect region.depth(branch) == 0
+}
+
+test "using a dropped branch panics, even once another has its slot" {
+  sim.allow_panics(1)
+  call = each(0..5)
+  expect tasks.isolated(() => {
+    var region = Region.new(256)
+    dropped = region.new_branch()
+    region.drop(dropped)
+    region.push(region.new_branch(), "lupum")
+    match call {
+      0 => region.drop(dropped)
+      1 => _ = region.fork(dropped)
+      2 => region.push(dropped, "lupu")
+      3 => _ = region.pop(dropped)
+      else => _ = region.top(dropped)
+    }
+  }) fails tasks.StopReport { .. }
 }
 
 // A step's first number picks one of the live branches.
