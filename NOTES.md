@@ -12,3 +12,11 @@
 5. A push uses the current chunk whenever its tail is unclaimed and large enough.
 6. A push is refused only if the region has no place for it, and then no branch changes.
 7. A dropped branch's handle never reaches another branch's frames.
+
+## Other rules
+- A frame may be empty, and still takes its 8 bytes.
+- A shared frame can be edited again as soon as only one branch can see it.
+- A tail is unclaimed again as soon as the frames in it are gone, and then any branch whose top ends there can use it.
+- A branch that has moved to a new chunk stays there, even if its old chunk's tail comes free.
+- A region has fewer than 2^32 chunks, and `Region.new` panics if asked for more. A frame can be the top of, or lie directly beneath, fewer than 2^32 branches and frames, and one more panics.
+- Forks and new branches don't count against the region's capacity, so they work even when it's full.
