@@ -212,6 +212,7 @@ type Step =
   | allocate(u8, u8)
   | pop(u8)
   | overwrite(u8, u8)
+  | overwrite_top(u8)
 
 // A region and the model, which take the same steps. `live` is in the model's order.
 type Pair {
@@ -229,7 +230,6 @@ fn Pair.new(capacity: Size, chunk_size: ChunkSize) -> Pair {
 fn Pair.apply(edit self, step: Step) {
   if @live.is_empty() { @add_branch() }
   @step_count += 1
-  mark = u8.wrap(@step_count)
   match step {
     :new_branch => @add_branch()
     :fork(pick) => {
@@ -239,23 +239,31 @@ fn Pair.apply(edit self, step: Step) {
     }
     :drop(pick) => @drop(Int(pick) % @live.size)
     :push(pick, size) => {
-      bytes = List.filled_by(size, i => mark +% u8(i))
+      bytes = @new_bytes(size)
       @push(Int(pick) % @live.size, bytes, (edit region, branch) => region.push(branch, bytes))
     }
     :allocate(pick, size) => {
-      zeros = List.filled(size, u8(0))
-      @push(Int(pick) % @live.size, zeros, (edit region, branch) => {
-        _ = region.allocate(branch, size)
+      bytes = @new_bytes(size)
+      @push(Int(pick) % @live.size, bytes, (edit region, branch) => {
+        edit frame = region.allocate(branch, bytes.size)
+        expect frame == List.filled(bytes.size, u8(0))
+        frame.copy_from(bytes)
       })
     }
     :pop(pick) => {
       at = Int(pick) % @live.size
       expect @region.pop(@live[at]) == @model.pop(at)
     }
-    :overwrite(pick, index) => @overwrite(Int(pick) % @live.size, index, mark)
+    :overwrite(pick, index) => @overwrite(Int(pick) % @live.size, index)
+    :overwrite_top(pick) => @overwrite(Int(pick) % @live.size, none)
   }
 
   @expect_agreement()
+}
+
+// These differ from one step to the next, and from one byte to the next.
+fn Pair.new_bytes(self, size: Size) -> List<u8> {
+  List.filled_by(size, i => u8.wrap(@step_count + i))
 }
 
 fn Pair.add_branch(edit self) {
@@ -279,19 +287,33 @@ fn Pair.push(edit self, at: Int, bytes: [u8], push: fn(edit Region, Branch) fail
   expect @model.push(at, bytes, offset)
 }
 
-fn Pair.overwrite(edit self, at: Int, pick: u8, mark: u8) {
+// Writes the frame that `pick` chooses, or with none, the top one.
+fn Pair.overwrite(edit self, at: Int, pick: u8?) {
   depth = @model.view(at).size
-  if depth == 0 { return }
-  index = Int(pick) % depth
+  if depth == 0 {
+    expect @region.edit_top(@live[at]) fails :no_such_frame
+    return
+  }
+
+  index = if pick is some(number) { Int(number) % depth } else { depth - 1 }
+  before = copy @model.view(at)[index]
+  after = @new_bytes(before.size)
   was_refused = {
-    @region.edit_frame(@live[at], index).fill(mark)
+    edit frame = if pick is none {
+      @region.edit_top(@live[at])
+    } else {
+      @region.edit_frame(@live[at], index)
+    }
+
+    expect frame == before
+    frame.copy_from(after)
     false
   } catch :shared {
     true
   }
 
   expect was_refused == @model.is_shared(at, index)
-  if not was_refused { @model.fill(at, index, mark) }
+  if not was_refused { @model.write(at, index, after) }
 }
 
 fn Pair.expect_agreement(self) {
@@ -332,9 +354,10 @@ test "a region agrees with the model through a long, crowded run" (seed: u64) {
       0 => :new_branch
       1..=3 => if pair.live.size < 8 { :fork(pick) } else { :drop(pick) }
       4..=5 => :drop(pick)
-      6..=12 => :push(pick, size)
-      13 => :allocate(pick, size)
+      6..=10 => :push(pick, size)
+      11..=13 => :allocate(pick, size)
       14..=16 => :pop(pick)
+      17 => :overwrite_top(pick)
       else => :overwrite(pick, u8(rng.below(256)))
     })
   }

@@ -57,8 +57,8 @@ pub fn Model.is_shared(self, branch: Int, index: Int) -> Bool {
   @branches.count(ids => ids.has(@branches[branch][index])) > 1
 }
 
-pub fn Model.fill(edit self, branch: Int, index: Int, byte: u8) {
-  @frames[@branches[branch][index]].bytes.fill(byte)
+pub fn Model.write(edit self, branch: Int, index: Int, bytes: [u8]) {
+  @frames[@branches[branch][index]].bytes.copy_from(bytes)
 }
 
 pub fn Model.view(self, branch: Int) -> List<[u8]> {
