@@ -227,7 +227,8 @@ fn Pair.new(capacity: Size, chunk_size: ChunkSize) -> Pair {
   Pair { region: Region.new(capacity, chunk_size), model: Model.new(capacity, chunk_size) }
 }
 
-fn Pair.apply(edit self, step: Step) {
+// A new frame is `extra_size` bytes larger than its step says.
+fn Pair.apply(edit self, step: Step, extra_size: Size = 0) {
   if @live.is_empty() { @add_branch() }
   @step_count += 1
   match step {
@@ -239,11 +240,11 @@ fn Pair.apply(edit self, step: Step) {
     }
     :drop(pick) => @drop(Int(pick) % @live.size)
     :push(pick, size) => {
-      bytes = @new_bytes(size)
+      bytes = @new_bytes(size + extra_size)
       @push(Int(pick) % @live.size, bytes, (edit region, branch) => region.push(branch, bytes))
     }
     :allocate(pick, size) => {
-      bytes = @new_bytes(size)
+      bytes = @new_bytes(size + extra_size)
       @push(Int(pick) % @live.size, bytes, (edit region, branch) => {
         edit frame = region.allocate(branch, bytes.size)
         expect frame == List.filled(bytes.size, u8(0))
@@ -344,23 +345,43 @@ test "a region agrees with the model" (steps: List<Step>) {
   pair.expect_nothing_lost()
 }
 
-// Generated lists are short, so they seldom fill a region or build a deep tree.
-test "a region agrees with the model through a long, crowded run" (seed: u64) {
-  var rng = random.new(seed), pair = Pair.new(1024, [16, 32, 128][seed % 3])
-  for _ in 0..300 {
+// Generated lists are short, so they seldom fill a region or build a deep tree. Most of these
+// frames are small, and one in eight has up to `largest` bytes.
+fn Pair.run(edit self, seed: u64, steps: Size, largest: Size) {
+  var rng = random.new(seed)
+  for _ in 0..steps {
     pick = u8(rng.below(256))
-    size = u8(rng.below(if rng.below(8) == 0 { 256 } else { 25 }))
-    pair.apply(match rng.below(20) {
+    whole_size = rng.below(if rng.below(8) == 0 { largest + 1 } else { 25 })
+    size = u8.wrap(whole_size)
+    step: Step = match rng.below(20) {
       0 => :new_branch
-      1..=3 => if pair.live.size < 8 { :fork(pick) } else { :drop(pick) }
+      1..=3 => if @live.size < 8 { :fork(pick) } else { :drop(pick) }
       4..=5 => :drop(pick)
       6..=10 => :push(pick, size)
       11..=13 => :allocate(pick, size)
       14..=16 => :pop(pick)
       17 => :overwrite_top(pick)
       else => :overwrite(pick, u8(rng.below(256)))
-    })
+    }
+
+    @apply(step, extra_size: whole_size - size)
   }
 
-  pair.expect_nothing_lost()
+  @expect_nothing_lost()
+}
+
+test "a region agrees with the model through a long, crowded run" (seed: u64) {
+  var pair = Pair.new(1024, [16, 32, 128][seed % 3])
+  pair.run(seed, 300, largest: 255)
+}
+
+// The larger frames take over 32 chunks, where the pool's lists hold runs of different lengths.
+test "a region with the default chunks agrees with the model" (seed: u64) {
+  var pair = Pair { region: Region.new(1 << 16), model: Model.new(1 << 16, 256) }
+  pair.run(seed, 300, largest: [600, 20_000][seed % 2])
+}
+
+test "a region agrees with the model when sizes and offsets need over 16 bits" (seed: u64) {
+  var pair = Pair.new(1 << 19, [16, 4096, 1 << 17][seed % 3])
+  pair.run(seed, 150, largest: 200_000)
 }
