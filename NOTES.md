@@ -3,6 +3,7 @@
 ## Open questions about the spec
 - **Which branch continues in the current chunk after a fork?** We let whichever pushes first have it, since "a push uses the current chunk whenever its tail is unclaimed and large enough" rules out reserving it for one of them.
 - **Does the region grow?** We took it to be a fixed budget, so a push that finds no space fails.
+- **Should a region refuse another region's handles?** It doesn't, so rule 7 is about one region. Two regions that got the same calls are equal values, so telling them apart takes an id from outside. A random one would stop every importer from building until it granted `may use Random`, and one from the caller would change `Region.new`.
 
 ## Rules that must always hold
 1. A branch sees exactly the frames that it pushed or inherited and hasn't popped, in order, whatever other branches do.
@@ -11,7 +12,7 @@
 4. Dropping a branch gives back, at once, all the space that only it was using, and no other.
 5. A push uses the current chunk whenever its tail is unclaimed and large enough.
 6. A push is refused only if the region has no place for it, and then no branch changes.
-7. A dropped branch's handle never reaches another branch's frames.
+7. In the region that made it, a dropped branch's handle never reaches another branch's frames. Any other region may take a handle, dropped or not, for one of its own branches.
 
 ## Other rules
 - A frame may be empty, and still takes its 8 bytes.

@@ -187,7 +187,7 @@ test "an absurd size is refused" {
 
 test "using a dropped branch panics, even once another has its slot" {
   sim.allow_panics(1)
-  call = each(0..5)
+  call = each(0..13)
   expect tasks.isolated(() => {
     var region = Region.new(256)
     dropped = region.new_branch()
@@ -198,9 +198,27 @@ test "using a dropped branch panics, even once another has its slot" {
       1 => _ = region.fork(dropped)
       2 => region.push(dropped, "lupu")
       3 => _ = region.pop(dropped)
+      4 => _ = region.allocate(dropped, 4)
+      5 => _ = region.edit_frame(dropped, 0)
+      6 => _ = region.edit_top(dropped)
+      7 => _ = region.frame(dropped, 0)
+      8 => _ = region.oldest_first(dropped)
+      9 => _ = region.newest_first(dropped)
+      10 => _ = region.depth(dropped)
+      11 => _ = region.tail_bytes(dropped)
       else => _ = region.top(dropped)
     }
   }) fails tasks.StopReport { .. }
+}
+
+// This is the limit of rule 7 in NOTES.md. If handles are ever tied to regions, change both.
+test "a handle isn't tied to its region" {
+  var first = Region.new(256), second = Region.new(256)
+  dropped = first.new_branch()
+  second.push(second.new_branch(), "noctem")
+  first.drop(dropped)
+  expect not first.has(dropped)
+  expect second.top(dropped) == "noctem".bytes
 }
 
 // A step's first number picks one of the live branches.

@@ -34,7 +34,7 @@ pub fn Branches.stack(self, branch: Branch) -> edit Stack {
     return stack
   }
 
-  panic("the branch was dropped, or belongs to another region")
+  panic("the region has no such branch")
 }
 
 // Whether the table has given out this handle's serial number, and so never will again.
