@@ -6,6 +6,8 @@
 // Most requests are for one block. So a single block that's released is kept as a spare, ready for
 // the next such request, and the spares are only merged when a longer request would fail otherwise.
 
+part proofs/pool
+
 // Ends a list. A pool has too few blocks for one to have this number.
 const no_block: u32 = 0xffff_ffff
 
@@ -25,10 +27,19 @@ pub type Pool {
   nonempty_lists: u64 = 0,  // A bit for each of `heads`.
   first_spare: u32 = no_block,
   pub readonly free_count: Int,  // This includes the spares.
+  ledger: ProofOnly<Ledger>,
 }
 
 pub fn Pool.new(block_count: BlockCount) -> Pool {
-  var pool = Pool { tags: List.filled(block_count, Tag {}), free_count: block_count }
+  claim result.is_valid() and result.block_count() == block_count
+  claim every block in 0..block_count { result.is_free(block) }
+
+  var pool = Pool {
+    tags: List.filled(block_count, Tag {}),
+    free_count: block_count,
+    ledger: proof_only(Ledger.all_taken(block_count)),
+  }
+
   if block_count > 0 { pool.link(0, block_count) }
   pool
 }
@@ -36,34 +47,63 @@ pub fn Pool.new(block_count: BlockCount) -> Pool {
 // Takes `count` adjacent blocks, and returns the first. Returns none only if there's no such run.
 pub fn Pool.acquire(edit self, count: Int) -> Size? {
   require count >= 1
+  proved require @is_valid()
+  claim @is_valid()
+  claim if result is some(first) { @has_taken(old self, first, first + count) }
+  claim if result is none { @has_taken(old self, 0, 0) }
 
   if count > @free_count { return none }
-  first = if count == 1 and @first_spare != no_block { @take_spare() } else { try @take_run(count) }
+  found = if count == 1 and @first_spare != no_block { @take_spare() } else { @take_run(count) }
+  first = found else {
+    proof count_after_taking((old @ledger).blocks, @ledger.blocks, 0, 0)
+    return none
+  }
+
   @free_count -= count
+  proof count_after_taking((old @ledger).blocks, @ledger.blocks, first, first + count)
   first
 }
 
 // Gives back the blocks from a call of `acquire`.
 pub fn Pool.release(edit self, first: Size, count: RunLength) {
+  proved require @is_valid() and @are_taken(first, first + count)
+  claim @is_valid() and (old self).has_taken(self, first, first + count)
+
   if count == 1 {
     @tags[first].next = @first_spare
     @first_spare = u32(first)
+    @ledger = proof_only(@ledger.with_spare(first))
   } else {
     @merge(first, count)
   }
 
   @free_count += count
+  proof count_after_taking(@ledger.blocks, (old @ledger).blocks, first, first + count)
 }
 
 fn Pool.take_spare(edit self) -> Size {
+  proved require @is_sound() and @first_spare != no_block
+  claim @is_sound() and @has_taken(old self, result, result + 1)
+
   block = @first_spare
   @first_spare = @tags[block].next
+  @ledger = proof_only(@ledger.without_spare(block))
   block
 }
 
 fn Pool.take_run(edit self, count: RunLength) -> Size? {
+  proved require @is_sound()
+  claim @is_sound()
+  claim if result is some(first) { @has_taken(old self, first, first + count) }
+  claim if result is none { @has_taken(old self, 0, 0) }
+
   first = @find_run(count) else {
-    while @first_spare != no_block { @merge(@take_spare(), 1) }
+    while @first_spare != no_block {
+      invariant @is_sound() and @has_taken(old self, 0, 0)
+
+      @merge(@take_spare(), 1)
+    }
+
     try @find_run(count)
   }
 
@@ -87,6 +127,9 @@ test list_for {
 }
 
 fn Pool.find_run(self, count: RunLength) -> Size? {
+  proved require @is_sound()
+  claim if result is some(first) { @starts_run(first) and @length_at(first) >= count }
+
   list = list_for(count)
   var run = @heads[list]
   if run != no_block and @tags[run].length >= count { return run }
@@ -97,6 +140,8 @@ fn Pool.find_run(self, count: RunLength) -> Size? {
 
   // This loop only runs for a long request, when no free run is twice as long.
   while run != no_block {
+    invariant run == no_block or @is_in_list(run, list)
+
     if @tags[run].length >= count { return run }
     run = @tags[run].next
   }
@@ -106,6 +151,9 @@ fn Pool.find_run(self, count: RunLength) -> Size? {
 
 // Lists a run as free, together with the free runs on either side of it.
 fn Pool.merge(edit self, first: Size, count: RunLength) {
+  proved require @is_sound() and @are_taken(first, first + count)
+  claim @is_sound() and (old self).has_taken(self, first, first + count)
+
   var start = first, end = first + count
   if start > 0 and @tags[start - 1].length > 0 { start -= @unlink(start - @tags[start - 1].length) }
 
@@ -114,6 +162,9 @@ fn Pool.merge(edit self, first: Size, count: RunLength) {
 }
 
 fn Pool.link(edit self, first: Size, length: RunLength) {
+  proved require @is_sound() and @are_taken(first, first + length)
+  claim @is_sound() and @ledger == (old @ledger).with_run(first, first + length)
+
   list = list_for(length)
   next = @heads[list]
   @tags[first] = Tag { length: u32(length), previous: no_block, next }
@@ -121,10 +172,15 @@ fn Pool.link(edit self, first: Size, length: RunLength) {
   if next != no_block { @tags[next].previous = u32(first) }
   @heads[list] = u32(first)
   @nonempty_lists |= u64(1) << list
+  @ledger = proof_only(@ledger.with_run(first, first + length))
 }
 
 // Takes the free run that starts at `first` out of its list, and returns its length.
 fn Pool.unlink(edit self, first: Size) -> RunLength {
+  proved require @is_sound() and @starts_run(first)
+  claim result == (old self).length_at(first)
+  claim @is_sound() and @ledger == (old @ledger).without_run(first, first + result)
+
   Tag { length, previous, next } = @tags[first]
   list = list_for(length)
   if previous == no_block { @heads[list] = next } else { @tags[previous].next = next }
@@ -132,5 +188,41 @@ fn Pool.unlink(edit self, first: Size) -> RunLength {
   if @heads[list] == no_block { @nonempty_lists &= ~(u64(1) << list) }
   @tags[first].length = 0
   @tags[first + length - 1].length = 0
+  @ledger = proof_only(@ledger.without_run(first, first + length))
+  prove @runs_are_whole()
+  prove @runs_are_tagged()
+  prove every block in 0..@tags.size {
+    @starts_run(block) == (block != first and (old self).starts_run(block))
+      and (not @starts_run(block) or @run_at(block) == (old self).run_at(block))
+  }
+
+  prove @runs_are_linked()
+  prove @heads_start_lists()
+  prove @spares_are_chained()
   length
+}
+
+// The claims are written in terms of these definitions, which are never compiled.
+
+pub spec fn Pool.is_valid(self) -> Bool {
+  @is_sound() and @free_count == count_free(@ledger.blocks)
+}
+
+pub spec fn Pool.block_count(self) -> Int { @ledger.blocks.size }
+
+pub spec fn Pool.is_free(self, block: Int) -> Bool { @use_of(block) != :taken }
+
+pub spec fn Pool.are_taken(self, first: Int, end: Int) -> Bool {
+  0 <= first <= end <= @block_count() and every block in first..end { not @is_free(block) }
+}
+
+// The blocks in `first..end` were free and are now taken, and no others have changed.
+pub spec fn Pool.has_taken(self, before: Pool, first: Int, end: Int) -> Bool {
+  0 <= first <= end <= @block_count() == before.block_count() and every block in 0..@block_count() {
+    if first <= block < end {
+      before.is_free(block) and not @is_free(block)
+    } else {
+      @is_free(block) == before.is_free(block)
+    }
+  }
 }

@@ -1,0 +1,160 @@
+// Why the pool is right. Its ledger says what each block is used for, and `is_sound` says that the
+// tags, the lists and the spares all agree with the ledger. None of this is compiled.
+part of pool
+
+// A free run is the blocks in `first..end`.
+spec data Run { first: Int, end: Int }
+
+// A spare holds its position among the spares.
+spec type Use = taken | spare(Int) | listed(Run)
+
+// The newest spare is the last.
+spec data Ledger { blocks: List<Use>, spares: List<Int> = [] }
+
+spec fn Ledger.all_taken(count: Int) -> Ledger {
+  Ledger { blocks: range_list(0, count).map(_ => Use.taken) }
+}
+
+spec fn marked(blocks: [Use], first: Int, end: Int, use: Use) -> [Use] {
+  opaque
+
+  claim result.size == blocks.size
+  claim every at in 0..blocks.size {
+    result[at] == if first <= at < end { use } else { blocks[at] }
+  }
+
+  range_list(0, blocks.size).map(at => if first <= at < end { use } else { blocks[at] })
+}
+
+spec fn Ledger.with_run(self, first: Int, end: Int) -> Ledger {
+  Ledger { ..self, blocks: marked(@blocks, first, end, :listed(Run { first, end })) }
+}
+
+spec fn Ledger.without_run(self, first: Int, end: Int) -> Ledger {
+  Ledger { ..self, blocks: marked(@blocks, first, end, :taken) }
+}
+
+spec fn Ledger.with_spare(self, block: Int) -> Ledger {
+  blocks = marked(@blocks, block, block + 1, :spare(@spares.size))
+  Ledger { ..self, blocks, spares: @spares + [block] }
+}
+
+spec fn Ledger.without_spare(self, block: Int) -> Ledger {
+  blocks = marked(@blocks, block, block + 1, :taken)
+  Ledger { ..self, blocks, spares: @spares[..max(@spares.size - 1, 0)] }
+}
+
+spec fn Pool.use_of(self, block: Int) -> Use {
+  if 0 <= block < @ledger.blocks.size { @ledger.blocks[block] } else { :taken }
+}
+
+spec fn Pool.is_listed(self, block: Int) -> Bool { @use_of(block) is :listed(_) }
+
+spec fn Pool.run_at(self, block: Int) -> Run {
+  if @use_of(block) is :listed(run) { run } else { Run { first: -1, end: -1 } }
+}
+
+spec fn Pool.starts_run(self, block: Int) -> Bool {
+  @is_listed(block) and @run_at(block).first == block
+}
+
+spec fn Pool.length_at(self, block: Int) -> Int { @run_at(block).end - @run_at(block).first }
+
+spec fn Pool.is_in_list(self, block: Int, list: Int) -> Bool {
+  @starts_run(block) and list_of(@length_at(block)) == list
+}
+
+spec fn list_of(length: Int) -> Int {
+  opaque
+
+  claim 0 <= result < 63
+
+  if 1 <= length <= no_block { list_for(length) } else { 0 }
+}
+
+spec fn Pool.is_sound(self) -> Bool {
+  @ledger.blocks.size == @tags.size <= no_block
+    and @runs_are_whole()
+    and @runs_are_tagged()
+    and @runs_are_linked()
+    and @heads_start_lists()
+    and @spares_are_chained()
+}
+
+spec fn Pool.runs_are_whole(self) -> Bool {
+  every block in 0..@ledger.blocks.size {
+    if @ledger.blocks[block] is :listed(run) {
+      0 <= run.first <= block < run.end <= @ledger.blocks.size
+        and every other in run.first..run.end { @ledger.blocks[other] == :listed(run) }
+    }
+  }
+}
+
+spec fn Pool.runs_are_tagged(self) -> Bool {
+  every block in 0..@tags.size {
+    run = @run_at(block)
+    is_end = @is_listed(block) and (block == run.first or block == run.end - 1)
+    @tags[block].length == if is_end { run.end - run.first } else { 0 }
+  }
+}
+
+spec fn Pool.runs_are_linked(self) -> Bool {
+  every block in 0..@tags.size {
+    if @starts_run(block) {
+      list = list_of(@length_at(block))
+      Tag { previous, next, .. } = @tags[block]
+      (if previous == no_block {
+        @heads[list] == block
+      } else {
+        previous < @tags.size and @is_in_list(previous, list) and @tags[previous].next == block
+      })
+        and (next == no_block
+          or next < @tags.size and @is_in_list(next, list) and @tags[next].previous == block)
+    }
+  }
+}
+
+spec fn Pool.heads_start_lists(self) -> Bool {
+  every list in 0..64 {
+    head = @heads[list]
+    has_bit(@nonempty_lists, list) == (head != no_block)
+      and (head == no_block
+        or head < @tags.size and @is_in_list(head, list) and @tags[head].previous == no_block)
+  }
+}
+
+spec fn Pool.spares_are_chained(self) -> Bool {
+  spares = @ledger.spares
+  @first_spare == (if spares.size == 0 { Int(no_block) } else { spares[spares.size - 1] })
+    and (every at in 0..spares.size { @use_of(spares[at]) == :spare(at) })
+    and every block in 0..@tags.size {
+      if @use_of(block) is :spare(at) {
+        0 <= at < spares.size
+          and spares[at] == block
+          and @tags[block].next == if at == 0 { Int(no_block) } else { spares[at - 1] }
+      }
+    }
+}
+
+proof fn count_after_taking(before: [Use], after: [Use], first: Int, end: Int) {
+  require before.size == after.size, 0 <= first <= end <= before.size
+  require every at in 0..before.size {
+    if first <= at < end {
+      before[at] != :taken and after[at] == :taken
+    } else {
+      (before[at] == :taken) == (after[at] == :taken)
+    }
+  }
+
+  claim count_free(after) == count_free(before) - (end - first)
+  decreases before.size
+
+  if before.size > 0 {
+    last = before.size - 1
+    count_after_taking(before[..last], after[..last], min(first, last), min(end, last))
+    prove before == before[..last] + [before[last]]
+    prove after == after[..last] + [after[last]]
+  }
+}
+
+spec fn count_free(blocks: [Use]) -> Int { blocks.count(use => use != :taken) }
