@@ -50,9 +50,13 @@ pub fn Pool.acquire(edit self, count: Int) -> Size? {
   proved require @is_valid()
   claim @is_valid()
   claim if result is some(first) { @has_taken(old self, first, first + count) }
-  claim if result is none { @has_taken(old self, 0, 0) }
+  claim if result is none { @has_taken(old self, 0, 0) and not @has_room(count) }
 
-  if count > @free_count { return none }
+  if count > @free_count {
+    proof no_room_without_enough_blocks(self, count)
+    return none
+  }
+
   found = if count == 1 and @first_spare != no_block { @take_spare() } else { @take_run(count) }
   first = found else {
     proof count_after_taking((old @ledger).blocks, @ledger.blocks, 0, 0)
@@ -95,7 +99,7 @@ fn Pool.take_run(edit self, count: RunLength) -> Size? {
   proved require @is_sound()
   claim @is_sound()
   claim if result is some(first) { @has_taken(old self, first, first + count) }
-  claim if result is none { @has_taken(old self, 0, 0) }
+  claim if result is none { @has_taken(old self, 0, 0) and not @has_room(count) }
 
   first = @find_run(count) else {
     while @first_spare != no_block {
@@ -104,7 +108,10 @@ fn Pool.take_run(edit self, count: RunLength) -> Size? {
       @merge(@take_spare(), 1)
     }
 
-    try @find_run(count)
+    @find_run(count) else {
+      proof no_room_without_a_run(self, count)
+      return none
+    }
   }
 
   length = @unlink(first)
@@ -129,8 +136,22 @@ test list_for {
 fn Pool.find_run(self, count: RunLength) -> Size? {
   proved require @is_sound()
   claim if result is some(first) { @starts_run(first) and @length_at(first) >= count }
+  claim if result is none { @has_only_shorter_runs(count) }
 
   list = list_for(count)
+  prove list == list_of(count)
+  prove every block in 0..@tags.size {
+    if @starts_run(block) {
+      if @length_at(block) >= count {
+        list_of(@length_at(block)) >= list
+      } else {
+        list_of(@length_at(block)) <= list
+      }
+    }
+  } by {
+    longer_runs_are_in_later_lists(min(count, @length_at(block)), max(count, @length_at(block)))
+  }
+
   var run = @heads[list]
   if run != no_block and @tags[run].length >= count { return run }
 
@@ -138,9 +159,16 @@ fn Pool.find_run(self, count: RunLength) -> Size? {
   later_lists = @nonempty_lists >> (list + 1)
   if later_lists != 0 { return @heads[list + 1 + later_lists.trailing_zeros()] }
 
+  prove every later in list + 1..64 { not has_bit(@nonempty_lists, later) }
+
   // This loop only runs for a long request, when no free run is twice as long.
   while run != no_block {
     invariant run == no_block or @is_in_list(run, list)
+    invariant every block in 0..@tags.size {
+      if @is_in_list(block, list) and @length_at(block) >= count {
+        run != no_block and @run_at(block).serial <= @run_at(run).serial
+      }
+    }
 
     if @tags[run].length >= count { return run }
     run = @tags[run].next
@@ -163,6 +191,7 @@ fn Pool.merge(edit self, first: Size, count: RunLength) {
 
 fn Pool.link(edit self, first: Size, length: RunLength) {
   proved require @is_sound() and @are_taken(first, first + length)
+  proved require not @is_listed(first - 1) and not @is_listed(first + length)
   claim @is_sound() and @ledger == (old @ledger).with_run(first, first + length)
 
   list = list_for(length)
@@ -199,6 +228,8 @@ fn Pool.unlink(edit self, first: Size) -> RunLength {
   prove @runs_are_linked()
   prove @heads_start_lists()
   prove @spares_are_chained()
+  prove @lists_skip_no_run()
+  prove @runs_are_merged()
   length
 }
 
@@ -214,6 +245,14 @@ pub spec fn Pool.is_free(self, block: Int) -> Bool { @use_of(block) != :taken }
 
 pub spec fn Pool.are_taken(self, first: Int, end: Int) -> Bool {
   0 <= first <= end <= @block_count() and every block in first..end { not @is_free(block) }
+}
+
+pub spec fn Pool.are_free(self, first: Int, end: Int) -> Bool {
+  every block in first..end { @is_free(block) }
+}
+
+pub spec fn Pool.has_room(self, count: Int) -> Bool {
+  any first in 0..@block_count() { @are_free(first, first + count) }
 }
 
 // The blocks in `first..end` were free and are now taken, and no others have changed.

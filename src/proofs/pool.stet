@@ -2,14 +2,14 @@
 // tags, the lists and the spares all agree with the ledger. None of this is compiled.
 part of pool
 
-// A free run is the blocks in `first..end`.
-spec data Run { first: Int, end: Int }
+// A free run is the blocks in `first..end`. `serial` counts the runs that were listed before it.
+spec data Run { first: Int, end: Int, serial: Int }
 
 // A spare holds its position among the spares.
 spec type Use = taken | spare(Int) | listed(Run)
 
 // The newest spare is the last.
-spec data Ledger { blocks: List<Use>, spares: List<Int> = [] }
+spec data Ledger { blocks: List<Use>, spares: List<Int> = [], next_serial: Int = 0 }
 
 spec fn Ledger.all_taken(count: Int) -> Ledger {
   Ledger { blocks: range_list(0, count).map(_ => Use.taken) }
@@ -27,7 +27,8 @@ spec fn marked(blocks: [Use], first: Int, end: Int, use: Use) -> [Use] {
 }
 
 spec fn Ledger.with_run(self, first: Int, end: Int) -> Ledger {
-  Ledger { ..self, blocks: marked(@blocks, first, end, :listed(Run { first, end })) }
+  blocks = marked(@blocks, first, end, :listed(Run { first, end, serial: @next_serial }))
+  Ledger { ..self, blocks, next_serial: @next_serial + 1 }
 }
 
 spec fn Ledger.without_run(self, first: Int, end: Int) -> Ledger {
@@ -51,7 +52,7 @@ spec fn Pool.use_of(self, block: Int) -> Use {
 spec fn Pool.is_listed(self, block: Int) -> Bool { @use_of(block) is :listed(_) }
 
 spec fn Pool.run_at(self, block: Int) -> Run {
-  if @use_of(block) is :listed(run) { run } else { Run { first: -1, end: -1 } }
+  if @use_of(block) is :listed(run) { run } else { Run { first: -1, end: -1, serial: -1 } }
 }
 
 spec fn Pool.starts_run(self, block: Int) -> Bool {
@@ -78,6 +79,8 @@ spec fn Pool.is_sound(self) -> Bool {
     and @runs_are_tagged()
     and @runs_are_linked()
     and @heads_start_lists()
+    and @lists_skip_no_run()
+    and @runs_are_merged()
     and @spares_are_chained()
 }
 
@@ -123,6 +126,44 @@ spec fn Pool.heads_start_lists(self) -> Bool {
   }
 }
 
+// A list goes from its newest run to its oldest, by way of all the others.
+spec fn Pool.lists_skip_no_run(self) -> Bool {
+  (every block in 0..@tags.size {
+    if @starts_run(block) {
+      head = @heads[list_of(@length_at(block))]
+      next = @tags[block].next
+      head != no_block
+        and @run_at(block).serial <= @run_at(head).serial < @ledger.next_serial
+        and (next == no_block or @run_at(next).serial < @run_at(block).serial)
+    }
+  })
+    and every block in 0..@tags.size {
+      every other in 0..@tags.size {
+        if @starts_run(block)
+            and @is_in_list(other, list_of(@length_at(block)))
+            and other != block
+            and @run_at(other).serial <= @run_at(block).serial {
+          next = @tags[block].next
+          next != no_block and @run_at(other).serial <= @run_at(next).serial
+        }
+      }
+    }
+}
+
+spec fn Pool.runs_are_merged(self) -> Bool {
+  every block in 0..@tags.size {
+    if @is_listed(block) {
+      not @is_listed(@run_at(block).end) and not @is_listed(@run_at(block).first - 1)
+    }
+  }
+}
+
+spec fn Pool.has_only_shorter_runs(self, count: Int) -> Bool {
+  every block in 0..@tags.size {
+    if @starts_run(block) { @length_at(block) < count }
+  }
+}
+
 spec fn Pool.spares_are_chained(self) -> Bool {
   spares = @ledger.spares
   @first_spare == (if spares.size == 0 { Int(no_block) } else { spares[spares.size - 1] })
@@ -158,3 +199,41 @@ proof fn count_after_taking(before: [Use], after: [Use], first: Int, end: Int) {
 }
 
 spec fn count_free(blocks: [Use]) -> Int { blocks.count(use => use != :taken) }
+
+proof fn longer_runs_are_in_later_lists(short: Int, long: Int) {
+  require 1 <= short <= long <= no_block
+  claim list_of(short) <= list_of(long)
+
+  unfold list_of(short)
+  unfold list_of(long)
+}
+
+// With no spares, adjacent free blocks are all in one run.
+proof fn no_room_without_a_run(pool: Pool, count: Int) {
+  require pool.is_sound(),
+    pool.first_spare == no_block,
+    pool.has_only_shorter_runs(count),
+    count >= 1
+  claim not pool.has_room(count)
+
+  prove every first in 0..pool.block_count() { not pool.are_free(first, first + count) } by {
+    if pool.is_free(first) {
+      run = pool.run_at(first)
+      prove pool.is_listed(first) and pool.starts_run(run.first) and run.end < first + count
+      prove not pool.is_free(run.end)
+    }
+  }
+}
+
+proof fn no_room_without_enough_blocks(pool: Pool, count: Int) {
+  require count > count_free(pool.ledger.blocks)
+  claim not pool.has_room(count)
+
+  prove every first in 0..pool.block_count() { not pool.are_free(first, first + count) } by {
+    if pool.are_free(first, first + count) {
+      blocks = pool.ledger.blocks
+      prove every at in first..first + count { pool.is_free(at) and blocks[at] != :taken }
+      count_after_taking(blocks, marked(blocks, first, first + count, :taken), first, first + count)
+    }
+  }
+}
