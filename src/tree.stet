@@ -1,0 +1,210 @@
+// The live frames as proofs see them: a tree in which each frame sits on the one below it. None of
+// this is compiled.
+
+// `path` lists the frames that a branch sees if this is its top, oldest first.
+pub spec data Node { size: Int, below: Int, path: List<Int> }
+
+// A frame's number is its index in `nodes`, where 0 is the ground. No path is longer than `height`.
+pub spec data Tree { nodes: List<Node?>, height: Int }
+
+pub spec fn Tree.empty(end: Int) -> Tree {
+  Tree { nodes: range_list(0, end).map(_ => no_node()), height: 0 }
+}
+
+spec fn no_node() -> Node? { none }
+
+// Every frame's number is less than this.
+pub spec fn Tree.end(self) -> Int { @nodes.size }
+
+pub spec fn Tree.has(self, frame: Int) -> Bool { 0 <= frame < @end() and @nodes[frame] is not none }
+
+pub spec fn Tree.is_top(self, frame: Int) -> Bool { frame == 0 or @has(frame) }
+
+pub spec fn Tree.node(self, frame: Int) -> Node {
+  if 0 <= frame < @end() and @nodes[frame] is some(node) {
+    node
+  } else {
+    Node { size: 0, below: 0, path: [] }
+  }
+}
+
+pub spec fn Tree.below(self, frame: Int) -> Int { @node(frame).below }
+
+pub spec fn Tree.path(self, top: Int) -> [Int] { @node(top).path }
+
+pub spec fn Tree.depth(self, top: Int) -> Int { @path(top).size }
+
+pub spec fn Tree.sees(self, top: Int, frame: Int) -> Bool { @path(top).has(frame) }
+
+// How many frames sit directly on this one.
+pub spec fn Tree.children(self, frame: Int) -> Int {
+  opaque
+
+  claim result >= 0
+
+  @nodes.count(node => sits_on(node, frame))
+}
+
+spec fn sits_on(node: Node?, frame: Int) -> Bool { node is some(found) and found.below == frame }
+
+pub spec fn Tree.is_valid(self) -> Bool {
+  @end() > 0 and not @has(0) and @height >= 0 and every frame in 0..@end() {
+    if @has(frame) { @is_rooted(frame) }
+  }
+}
+
+spec fn Tree.is_rooted(self, frame: Int) -> Bool {
+  opaque
+  @is_top(@below(frame))
+    and @path(frame) == @path(@below(frame)) + [frame]
+    and @depth(frame) <= @height
+}
+
+pub spec fn Tree.with_frame(self, frame: Int, size: Int, below: Int) -> Tree {
+  require 0 <= frame < @end()
+
+  node = Node { size, below, path: @path(below) + [frame] }
+  Tree { nodes: @nodes.with_item_at(frame, node), height: @height + 1 }
+}
+
+pub spec fn Tree.without(self, frame: Int) -> Tree {
+  require 0 <= frame < @end()
+
+  Tree { ..self, nodes: @nodes.with_item_at(frame, none) }
+}
+
+pub proof fn sits_on_below(tree: Tree, frame: Int) {
+  require tree.is_valid(), tree.has(frame)
+  claim tree.is_top(tree.below(frame)) and tree.below(frame) != frame
+  claim tree.path(frame) == tree.path(tree.below(frame)) + [frame]
+  claim tree.depth(frame) <= tree.height
+
+  unfold tree.is_rooted(frame)
+}
+
+pub proof fn along_path(tree: Tree, top: Int, index: Int) {
+  require tree.is_valid(), 0 <= index < tree.depth(top)
+
+  spec frame = tree.path(top)[index]
+  claim tree.has(frame) and tree.path(frame) == tree.path(top)[..=index]
+  claim tree.below(frame) == if index == 0 { 0 } else { tree.path(top)[index - 1] }
+
+  decreases tree.depth(top)
+
+  sits_on_below(tree, top)
+  if index < tree.depth(top) - 1 {
+    along_path(tree, tree.below(top), index)
+  } else {
+    if index > 0 { sits_on_below(tree, tree.below(top)) }
+  }
+}
+
+pub proof fn on_path(tree: Tree, top: Int, frame: Int) {
+  require tree.is_valid(), tree.sees(top, frame)
+  claim tree.has(frame) and 1 <= tree.depth(frame) <= tree.depth(top)
+  claim tree.path(frame) == tree.path(top)[..tree.depth(frame)]
+  claim tree.path(top)[tree.depth(frame) - 1] == frame
+  claim (tree.depth(frame) == tree.depth(top)) == (frame == top)
+
+  sits_on_below(tree, top)
+  if tree.path(top).find(frame) is some(index) { along_path(tree, top, index) }
+}
+
+pub proof fn sees_beneath(tree: Tree, top: Int, middle: Int, frame: Int) {
+  require tree.is_valid(), tree.sees(top, middle), tree.sees(middle, frame)
+  claim tree.sees(top, frame)
+
+  on_path(tree, top, middle)
+  on_path(tree, middle, frame)
+  prove tree.path(top)[tree.depth(frame) - 1] == frame
+}
+
+pub proof fn count_children(tree: Tree, frame: Int) {
+  claim (tree.children(frame) > 0)
+    == any child in 0..tree.end() { tree.has(child) and tree.below(child) == frame }
+
+  unfold tree.children(frame)
+  count_range(tree.nodes, node => sits_on(node, frame))
+}
+
+pub proof fn children_without(tree: Tree, gone: Int, frame: Int) {
+  require tree.has(gone)
+  claim tree.without(gone).children(frame) == tree.children(frame) - Int(tree.below(gone) == frame)
+
+  unfold tree.children(frame)
+  unfold tree.without(gone).children(frame)
+}
+
+pub proof fn empty_is_valid(end: Int) {
+  require end > 0
+  claim Tree.empty(end).is_valid()
+}
+
+pub proof fn after_adding(tree: Tree, frame: Int, size: Int, below: Int) {
+  require tree.is_valid(), tree.is_top(below), 0 < frame < tree.end(), not tree.has(frame)
+
+  spec after = tree.with_frame(frame, size, below)
+  claim after.is_valid() and after.children(frame) == 0
+  claim every other in 0..tree.end() {
+    after.children(other) == tree.children(other) + Int(other == below)
+  }
+
+  prove every other in 0..tree.end() {
+    after.children(other) == tree.children(other) + Int(other == below)
+  } by {
+    unfold tree.children(other)
+    unfold after.children(other)
+  }
+
+  prove every other in 0..tree.end() {
+    if tree.has(other) { tree.below(other) != frame and after.is_rooted(other) }
+  } by {
+    sits_on_below(tree, other)
+    unfold after.is_rooted(other)
+  }
+
+  count_children(tree, frame)
+  if below != 0 { sits_on_below(tree, below) }
+  unfold after.is_rooted(frame)
+}
+
+pub proof fn after_removing(tree: Tree, frame: Int) {
+  require tree.is_valid(), tree.has(frame), tree.children(frame) == 0
+
+  spec after = tree.without(frame)
+  claim after.is_valid()
+  claim every other in 0..tree.end() {
+    after.children(other) == tree.children(other) - Int(other == tree.below(frame))
+  } by {
+    children_without(tree, frame, other)
+  }
+
+  count_children(tree, frame)
+  prove every other in 0..tree.end() {
+    if after.has(other) { after.is_rooted(other) }
+  } by {
+    sits_on_below(tree, other)
+    unfold after.is_rooted(other)
+  }
+}
+
+// Every frame is seen from one that nothing sits on.
+pub proof fn has_a_leaf(tree: Tree, frame: Int) {
+  require tree.is_valid(), tree.has(frame)
+  claim any leaf in 0..tree.end() { tree.children(leaf) == 0 and tree.sees(leaf, frame) }
+  decreases tree.height - tree.depth(frame)
+
+  sits_on_below(tree, frame)
+  count_children(tree, frame)
+  if tree.nodes.find_where(node => sits_on(node, frame)) is some(child) {
+    sits_on_below(tree, child)
+    has_a_leaf(tree, child)
+    prove every leaf in 0..tree.end() {
+      if tree.sees(leaf, child) { tree.sees(leaf, frame) }
+    } by {
+      sees_beneath(tree, leaf, child, frame)
+    }
+  } else {
+    prove tree.children(frame) == 0 and tree.sees(frame, frame)
+  }
+}
