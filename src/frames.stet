@@ -9,7 +9,16 @@
 //
 // A frame's holders are the branches whose top it is, and the frames that sit directly on it. So a
 // frame with no holders is the last in its chunk, and freeing it never leaves a hole.
+import ./holds {
+  Holds, all_beneath_are_shared, below_is_shared, live_frames_are_seen, top_is_shared,
+}
 import ./pool { BlockCount, Pool }
+import ./tree {
+  Tree, after_adding, after_removing, along_path, count_children, empty_is_valid, on_path,
+  sits_on_below,
+}
+
+part proofs/frames
 
 // Two u32s: the frame's size, and then its count of holders.
 pub const trailer_size = 8
@@ -39,14 +48,25 @@ pub type Frames {
   chunks: List<Chunk>,
 
   pub readonly used_bytes: Int = 0,
+
+  pub readonly tree: ProofOnly<Tree>,
+  pub readonly holds: ProofOnly<Holds>,
 }
 
 pub fn Frames.new(block_count: BlockCount, block_size: BlockSize) -> Frames {
+  claim result.is_valid() and result.capacity() == block_count * block_size
+  claim every frame in 0..result.tree.end() { result.holds.on(frame) == 0 }
+
+  spec grid = Grid { shift: block_size.trailing_zeros() }
+  prove grid.edge(block_count) == block_count * block_size by { unfold grid.edge(block_count) }
+  proof empty_is_valid(block_count * block_size + 1)
   Frames {
     memory: List.filled(block_count * block_size, u8(0)),
     block_shift: block_size.trailing_zeros(),
     pool: Pool.new(block_count),
     chunks: List.filled(block_count, Chunk {}),
+    tree: proof_only(Tree.empty(block_count * block_size + 1)),
+    holds: proof_only(Holds.empty(block_count * block_size + 1)),
   }
 }
 
@@ -59,23 +79,59 @@ pub fn Frames.bytes(self, frame: Frame) -> edit [u8] {
 }
 
 pub fn Frames.below(self, frame: Frame) -> Frame {
+  proved require @is_valid() and @tree.has(frame)
+  claim result == @tree.below(frame)
+
+  proof unfold @layout().is_in_chunk(frame)
   start = @start(frame)
   if @is_block_edge(start) { @chunks[@last_block(frame)].base } else { start }
 }
 
 // The frame that's `count` below `top`.
 pub fn Frames.descend(self, top: Frame, count: Size) -> Frame {
+  spec path = @tree.path(top)
+  proved require @is_valid() and count < path.size
+  claim result == path[path.size - 1 - count] and @tree.has(result)
+
+  proof sits_on_below(@tree, top)
   var frame = top
-  for _ in 0..count { frame = @below(frame) }
+  for step in 0..count {
+    invariant frame == path[path.size - 1 - step] and @tree.has(frame)
+
+    proof along_path(@tree, top, path.size - 1 - step)
+    proof along_path(@tree, top, path.size - 2 - step)
+    frame = @below(frame)
+  }
+
   frame
 }
 
 // Like `descend`, but returns none if another branch can see that frame. One can if it, or any
 // frame on the way to it, has a second holder.
 pub fn Frames.descend_unshared(self, top: Frame, count: Size) -> Frame? {
+  spec path = @tree.path(top)
+  spec wanted = path[path.size - 1 - count]
+  proved require @is_valid() and @is_held(top) and count < path.size
+  claim (result is none) == @holds.is_seen_apart_from(@tree, top, wanted)
+  claim if result is some(found) { found == wanted and @tree.has(found) }
+
+  proof sits_on_below(@tree, top)
+  proof top_is_shared(@tree, @holds, top)
   var frame = top
-  for _ in 0..count {
-    if @holders(frame) > 1 { return none }
+  for step in 0..count {
+    spec index = path.size - 1 - step
+
+    invariant frame == path[index] and @tree.has(frame)
+    invariant @holds.is_seen_apart_from(@tree, top, frame) == (@holds.holders(@tree, frame) > 1)
+
+    if @holders(frame) > 1 {
+      proof all_beneath_are_shared(@tree, @holds, top, index, path.size - 1 - count)
+      return none
+    }
+
+    proof along_path(@tree, top, index)
+    proof along_path(@tree, top, index - 1)
+    proof below_is_shared(@tree, @holds, top, frame)
     frame = @below(frame)
   }
 
@@ -84,8 +140,11 @@ pub fn Frames.descend_unshared(self, top: Frame, count: Size) -> Frame? {
 
 // Visits a branch's frames from its top down.
 pub type NewestFirst { frames: read Frames, frame: Frame }
+  claim @frames.is_valid() and @frames.tree.is_top(@frame)
 
 pub fn Frames.newest_first(self, top: Frame) -> NewestFirst {
+  proved require @is_valid() and @tree.is_top(top)
+
   NewestFirst { frames: self, frame: top }
 }
 
@@ -93,6 +152,7 @@ pub NewestFirst is Iterator {
   fn next(edit self) -> [u8]? {
     frame = @frame
     if frame == ground { return none }
+    proof sits_on_below(@frames.tree, frame)
     @frame = @frames.below(frame)
     @frames.bytes(frame)
   }
@@ -102,52 +162,116 @@ pub NewestFirst is Iterator {
 pub fn Frames.room_after(self, top: Frame) -> Int {
   if top == ground { return 0 }
   block = @last_block(top)
-  if @chunks[block].last == top { ((block + 1) << @block_shift) - top } else { 0 }
+  if @chunks[block].last == top { @block_start(block + 1) - top } else { 0 }
 }
 
 // Puts a frame on `top`, or returns none if there's no place for it. The caller's hold on `top`
 // passes to the new frame, which the caller then holds. Its bytes are left over from other frames,
 // so the caller has to overwrite them all.
 pub fn Frames.push(edit self, top: Frame, size: FrameSize) -> Frame? {
-  footprint = size + trailer_size
-  frame = if footprint <= @room_after(top) {
-    top + footprint
-  } else {
-    try @start_chunk(top, footprint)
+  proved require @is_valid() and @is_held(top)
+  claim @is_valid() and @keeps_frames(old self)
+  claim if result is none { @has_same_contents(old self) }
+  claim if result is some(frame) {
+    0 < frame < (old @tree).end()
+      and not (old @tree).has(frame)
+      and @tree == (old @tree).with_frame(frame, size, top)
+      and @holds == (old @holds).moved(top, frame)
   }
 
+  claim if size + trailer_size <= (old self).room_after(top) {
+    result is some(frame)
+      and frame == top + size + trailer_size
+      and @pool.free_count == old @pool.free_count
+  }
+
+  footprint = size + trailer_size
+  continues = footprint <= @room_after(top)
+  frame = if continues { top + footprint } else { try @start_chunk(top, footprint) }
   @chunks[@last_block(frame)].last = frame
   @memory.store_le32(frame - trailer_size, u32(size))
   @set_holders(frame, 1)
   @used_bytes += footprint
+  @tree = proof_only(@tree.with_frame(frame, size, top))
+  @holds = proof_only(@holds.moved(top, frame))
+  proof {
+    if continues {
+      layout_after_continuing((old self).layout(), @layout(), top, size)
+    } else {
+      layout_after_opening(
+        (old self).layout(),
+        @layout(),
+        top,
+        size,
+        @grid().block(frame - footprint),
+      )
+    }
+
+    after_pushing(old self, self, top, frame, size)
+  }
+
   frame
 }
 
 // Adds a holder, which keeps this frame and all those beneath it.
 pub fn Frames.hold(edit self, frame: Frame) {
-  if frame != ground { @set_holders(frame, @holders(frame) + 1) }
+  proved require @is_valid() and @tree.is_top(frame)
+  claim @has_moved_hold(old self, ground, frame) and @differs_only_in_holders(old self, frame)
+
+  if frame == ground { return }
+  @set_holders(frame, @holders(frame) + 1)
+  @holds = proof_only(@holds.moved(ground, frame))
+  proof after_counting(old self, self, frame)
 }
 
 // Moves the caller's hold from `top` to the frame below, and returns that.
 pub fn Frames.pop(edit self, top: Frame) -> Frame {
+  proved require @is_valid() and @holds.on(top) >= 1
+  claim result == (old @tree).below(top) and @has_moved_hold(old self, top, result)
+
   if @holders(top) == 1 { return @free(top) }
+  proof sits_on_below(@tree, top)
   below = @below(top)
-  @set_holders(top, @holders(top) - 1)
+  @let_go(top)
   @hold(below)
   below
 }
 
 // Gives up a hold on `top`, and frees the frames that nothing else was keeping.
 pub fn Frames.release(edit self, top: Frame) {
+  proved require @is_valid() and @is_held(top)
+  claim @has_moved_hold(old self, top, ground)
+
   var frame = top
-  while frame != ground and @holders(frame) == 1 { frame = @free(frame) }
-  if frame != ground { @set_holders(frame, @holders(frame) - 1) }
+  while frame != ground and @holders(frame) == 1 {
+    invariant @has_moved_hold(old self, top, frame) and @is_held(frame)
+
+    frame = @free(frame)
+  }
+
+  if frame != ground { @let_go(frame) }
+}
+
+// Gives up a hold on a frame that has another holder.
+fn Frames.let_go(edit self, frame: Frame) {
+  proved require @is_valid() and @holds.on(frame) >= 1 and @holds.holders(@tree, frame) > 1
+  claim @has_moved_hold(old self, frame, ground) and @tree == old @tree
+
+  @set_holders(frame, @holders(frame) - 1)
+  @holds = proof_only(@holds.moved(frame, ground))
+  proof after_counting(old self, self, frame)
 }
 
 // Returns where the new chunk's first frame will end.
-fn Frames.start_chunk(edit self, base: Frame, footprint: Int) -> Frame? {
-  first_block = try @pool.acquire(@last_block(footprint) + 1)
-  frame = (first_block << @block_shift) + footprint
+inline fn Frames.start_chunk(edit self, base: Frame, footprint: Int) -> Frame? {
+  proved require @is_valid() and footprint >= trailer_size
+
+  proof first_edge(@grid())
+  count = @last_block(footprint) + 1
+  first_block = try @pool.acquire(count)
+  frame = @block_start(first_block) + footprint
+  proof edges_add_up(@grid(), first_block, count - 1)
+  proof edges_add_up(@grid(), first_block, count)
   @chunks[@last_block(frame)].base = base
   frame
 }
@@ -155,17 +279,33 @@ fn Frames.start_chunk(edit self, base: Frame, footprint: Int) -> Frame? {
 // Gives back the space of the last frame in a chunk, and returns the frame that it sat on. Its
 // hold on that one passes to the caller.
 fn Frames.free(edit self, frame: Frame) -> Frame {
+  proved require @is_valid() and @holds.on(frame) == 1 and @tree.children(frame) == 0
+  claim result == (old @tree).below(frame) and @has_moved_hold(old self, frame, result)
+  claim @is_held(result)
+
+  proof unfold @layout().is_in_chunk(frame)
   start = @start(frame)
   block = @last_block(frame)
   @used_bytes -= frame - start
-  if not @is_block_edge(start) {
+  below = if @is_block_edge(start) {
+    first_block = @block_at(start)
+    prove every covered in first_block..=block { @layout().is_in_use(covered) } by {
+      unfold @layout().is_in_use(covered)
+      prove @layout().covers(frame, covered)
+    }
+
+    @pool.release(first_block, block - first_block + 1)
+    @chunks[block].base
+  } else {
     @chunks[block].last = start
-    return start
+    start
   }
 
-  first_block = start >> @block_shift
-  @pool.release(first_block, block - first_block + 1)
-  @chunks[block].base
+  @tree = proof_only(@tree.without(frame))
+  @holds = proof_only(@holds.moved(frame, below))
+  proof layout_after_freeing((old self).layout(), @layout(), frame)
+  proof after_freeing(old self, self, frame)
+  below
 }
 
 fn Frames.start(self, frame: Frame) -> Size {
@@ -178,11 +318,65 @@ fn Frames.set_holders(edit self, frame: Frame, count: u32) {
   @memory.store_le32(frame - holders_size, count)
 }
 
+fn Frames.block_start(self, block: Int) -> Int {
+  claim if 0 <= block <= 1 << 57 { result == @grid().edge(block) } by {
+    shifts_agree(@grid(), block)
+  }
+
+  block << @block_shift
+}
+
+fn Frames.block_at(self, offset: Int) -> Int {
+  claim if 0 <= offset <= 1 << 57 { result == @grid().block(offset) } by {
+    shifts_agree(@grid(), offset)
+  }
+
+  offset >> @block_shift
+}
+
 // The block that has the byte before `end`.
-fn Frames.last_block(self, end: Int) -> Int { (end - 1) >> @block_shift }
+fn Frames.last_block(self, end: Int) -> Int { @block_at(end - 1) }
 
 // Only a chunk's first frame starts on an edge, as the others start inside its last block.
-fn Frames.is_block_edge(self, offset: Size) -> Bool { (offset & ((1 << @block_shift) - 1)) == 0 }
+fn Frames.is_block_edge(self, offset: Size) -> Bool {
+  claim result == (offset == @grid().edge(@grid().block(offset)))
+
+  proof shifts_agree(@grid(), offset)
+  (offset & ((1 << @block_shift) - 1)) == 0
+}
+
+// The claims are written in terms of these definitions, which are never compiled.
+
+pub spec fn Frames.is_valid(self) -> Bool {
+  @layout().is_valid()
+    and @holds.fit(@tree)
+    and @pool_agrees()
+    and @trailers_agree()
+    and @used_bytes == total_footprint(@tree)
+}
+
+pub spec fn Frames.is_held(self, top: Int) -> Bool { top == ground or @holds.on(top) >= 1 }
+
+pub spec fn Frames.contents(self, frame: Int) -> [u8] {
+  slice_of(@memory, start_of(@tree, frame), frame - trailer_size)
+}
+
+// Each frame that's live in both has the same bytes, and sits on the same frames.
+pub spec fn Frames.keeps_frames(self, before: Frames) -> Bool {
+  @tree.end() == before.tree.end() and every frame in 0..@tree.end() {
+    if @tree.has(frame) and before.tree.has(frame) {
+      @tree.node(frame) == before.tree.node(frame) and @contents(frame) == before.contents(frame)
+    }
+  }
+}
+
+// One hold has moved. That may have freed some frames, but hasn't added or changed any.
+pub spec fn Frames.has_moved_hold(self, before: Frames, from: Int, to: Int) -> Bool {
+  @is_valid() and @keeps_frames(before) and every frame in 1..@tree.end() {
+    @holds.on(frame) == before.holds.on(frame) - Int(frame == from) + Int(frame == to)
+      and (before.tree.has(frame) or not @tree.has(frame))
+  }
+}
 
 // The pool may have merged its free blocks, but nothing else differs.
 pub spec fn Frames.has_same_contents(self, before: Frames) -> Bool {

@@ -1,0 +1,440 @@
+// Why the frames' memory agrees with their tree, and stays that way. None of this is compiled.
+part of frames
+
+// Proofs only need the order of blocks and offsets, so these hide the shifts.
+spec data Grid { shift: BlockShift }
+
+spec fn Grid.edge(self, block: Int) -> Int {
+  opaque
+  block * (1 << @shift)
+}
+
+spec fn Grid.block(self, offset: Int) -> Int {
+  opaque
+
+  claim @edge(result) <= offset < @edge(result + 1)
+
+  offset.floor_div(1 << @shift)
+}
+
+proof fn edges_are_in_order(grid: Grid, low: Int, high: Int) {
+  about grid.edge(low), grid.edge(high)
+  claim if low < high { grid.edge(low) + 2 * trailer_size <= grid.edge(high) }
+
+  unfold grid.edge(low)
+  unfold grid.edge(high)
+  cases grid.shift
+}
+
+proof fn first_edge(grid: Grid) {
+  claim grid.edge(0) == 0
+
+  unfold grid.edge(0)
+}
+
+proof fn edges_add_up(grid: Grid, a: Int, b: Int) {
+  claim grid.edge(a + b) == grid.edge(a) + grid.edge(b)
+
+  unfold grid.edge(a)
+  unfold grid.edge(b)
+  unfold grid.edge(a + b)
+}
+
+// Where the live frames lie.
+spec data Layout { tree: Tree, grid: Grid, chunks: List<Chunk> }
+
+spec fn Frames.grid(self) -> Grid { Grid { shift: @block_shift } }
+
+spec fn Frames.layout(self) -> Layout { Layout { tree: @tree, grid: @grid(), chunks: @chunks } }
+
+spec fn start_of(tree: Tree, frame: Int) -> Int { frame - trailer_size - tree.node(frame).size }
+
+spec fn Layout.first_block(self, frame: Int) -> Int { @grid.block(start_of(@tree, frame)) }
+
+spec fn Layout.last_block(self, frame: Int) -> Int { @grid.block(frame - 1) }
+
+spec fn Layout.opens_chunk(self, frame: Int) -> Bool {
+  start_of(@tree, frame) == @grid.edge(@first_block(frame))
+}
+
+spec fn Layout.chunk(self, block: Int) -> Chunk {
+  if 0 <= block < @chunks.size { @chunks[block] } else { Chunk {} }
+}
+
+spec fn Layout.is_valid(self) -> Bool {
+  @tree.is_valid()
+    and @tree.end() == @grid.edge(@chunks.size) + 1
+    and frames_are_apart(@tree)
+    and every frame in 0..@tree.end() {
+      if @tree.has(frame) { @is_in_chunk(frame) }
+    }
+}
+
+spec fn frames_are_apart(tree: Tree) -> Bool {
+  (every frame in 0..tree.end() {
+    if tree.has(frame) { tree.node(frame).size >= 0 and start_of(tree, frame) >= 0 }
+  })
+    and every high in 0..tree.end() {
+      every low in 0..high {
+        if tree.has(low) and tree.has(high) { low <= start_of(tree, high) }
+      }
+    }
+}
+
+spec fn Layout.is_in_chunk(self, frame: Int) -> Bool {
+  opaque
+  block = @last_block(frame)
+  chunk = @chunk(block)
+  0 <= @first_block(frame) <= block < @chunks.size
+    and @tree.has(chunk.last)
+    and frame <= chunk.last <= @grid.edge(block + 1)
+    and if @opens_chunk(frame) {
+      @tree.below(frame) == chunk.base
+    } else {
+      @tree.below(frame) == start_of(@tree, frame) and @first_block(frame) == block
+    }
+}
+
+spec fn Layout.covers(self, frame: Int, block: Int) -> Bool {
+  @tree.has(frame) and @first_block(frame) <= block <= @last_block(frame)
+}
+
+spec fn Layout.is_in_use(self, block: Int) -> Bool {
+  opaque
+  any frame in 0..@tree.end() { @covers(frame, block) }
+}
+
+spec fn Frames.pool_agrees(self) -> Bool {
+  @pool.is_valid()
+    and @pool.block_count() == @chunks.size
+    and every block in 0..@chunks.size { @pool.is_free(block) == not @layout().is_in_use(block) }
+}
+
+spec fn Frames.trailers_agree(self) -> Bool {
+  @memory.size == @tree.end() - 1 and every frame in 0..@tree.end() {
+    if @tree.has(frame) { @trailer_agrees(frame) }
+  }
+}
+
+spec fn Frames.trailer_agrees(self, frame: Int) -> Bool {
+  trailer_size <= frame <= @memory.size
+    and @memory.load_le32(frame - trailer_size) == @tree.node(frame).size
+    and @memory.load_le32(frame - holders_size) == @holds.holders(@tree, frame)
+}
+
+spec fn total_footprint(tree: Tree) -> Int {
+  tree.nodes.sum(node => if node is some(found) { found.size + trailer_size } else { 0 })
+}
+
+spec fn differ_only_in(before: [u8], after: [u8], start: Int, end: Int) -> Bool {
+  before.size == after.size
+    and every at in 0..before.size { start <= at < end or after[at] == before[at] }
+}
+
+spec fn slice_of(memory: [u8], start: Int, end: Int) -> [u8] {
+  if 0 <= start <= end <= memory.size { memory[start..end] } else { [] }
+}
+
+// The frame lies right after the last one in its chunk.
+spec fn Layout.fits_after(self, top: Int, frame: Int) -> Bool {
+  @tree.has(top)
+    and @chunk(@last_block(top)).last == top
+    and frame <= @grid.edge(@last_block(top) + 1)
+}
+
+spec fn Layout.is_vacant(self, first: Int, end: Int) -> Bool {
+  0 <= first < end <= @chunks.size and every block in first..end { not @is_in_use(block) }
+}
+
+spec fn Layout.differs_in_one_chunk(self, before: Layout, block: Int) -> Bool {
+  @grid == before.grid
+    and @chunks.size == before.chunks.size
+    and every other in 0..@chunks.size { other == block or @chunks[other] == before.chunks[other] }
+}
+
+proof fn tail_is_clear(layout: Layout, top: Int, other: Int) {
+  require layout.is_valid(), layout.fits_after(top, top), layout.tree.has(other)
+  claim other <= top or start_of(layout.tree, other) >= layout.grid.edge(layout.last_block(top) + 1)
+
+  unfold layout.is_in_chunk(other)
+  start = start_of(layout.tree, other)
+  if other > top and start < layout.grid.edge(layout.last_block(top) + 1) {
+    prove top <= start
+    prove layout.first_block(other) == layout.last_block(top)
+    prove not layout.opens_chunk(other)
+  }
+}
+
+proof fn vacant_blocks_are_clear(layout: Layout, first: Int, end: Int, other: Int) {
+  require layout.is_valid(), layout.is_vacant(first, end), layout.tree.has(other)
+  claim layout.last_block(other) < first or layout.first_block(other) >= end
+
+  unfold layout.is_in_chunk(other)
+  unfold layout.is_in_use(max(first, layout.first_block(other)))
+}
+
+proof fn layout_after_continuing(before: Layout, after: Layout, top: Int, size: Int) {
+  spec frame = top + size + trailer_size
+  spec block = before.last_block(top)
+
+  require before.is_valid(), size >= 0, before.fits_after(top, frame), frame < before.tree.end()
+  require after.tree == before.tree.with_frame(frame, size, top)
+  require after.differs_in_one_chunk(before, block)
+  require after.chunk(block).base == before.chunk(block).base, after.chunk(block).last == frame
+
+  claim after.is_valid() and before.is_clear(top, frame)
+  claim every other in 0..before.chunks.size { after.is_in_use(other) == before.is_in_use(other) }
+
+  prove before.is_clear(top, frame) by {
+    prove every other in 0..before.tree.end() {
+      if before.tree.has(other) { other <= top or start_of(before.tree, other) >= frame }
+    } by {
+      tail_is_clear(before, top, other)
+    }
+  }
+
+  after_adding(before.tree, frame, size, top)
+  prove frames_are_apart(after.tree)
+  unfold before.is_in_chunk(top)
+  prove after.first_block(frame) == block and after.last_block(frame) == block
+  prove every other in 0..after.tree.end() {
+    if after.tree.has(other) { after.is_in_chunk(other) }
+  } by {
+    unfold before.is_in_chunk(other)
+    unfold after.is_in_chunk(other)
+  }
+
+  prove before.covers(top, block)
+  prove every other in 0..before.chunks.size {
+    after.is_in_use(other) == before.is_in_use(other)
+  } by {
+    unfold before.is_in_use(other)
+    unfold after.is_in_use(other)
+    prove every old_frame in 0..before.tree.end() {
+      old_frame == frame or after.covers(old_frame, other) == before.covers(old_frame, other)
+    }
+  }
+}
+
+spec fn Layout.is_clear(self, start: Int, end: Int) -> Bool {
+  every other in 0..@tree.end() {
+    if @tree.has(other) { other <= start or start_of(@tree, other) >= end }
+  }
+}
+
+proof fn layout_after_opening(before: Layout, after: Layout, top: Int, size: Int, first: Int) {
+  spec frame = before.grid.edge(first) + size + trailer_size
+  spec block = before.last_block(frame)
+
+  require before.is_valid(), size >= 0, before.tree.is_top(top), before.is_vacant(first, block + 1)
+  require 0 < frame < before.tree.end(), after.tree == before.tree.with_frame(frame, size, top)
+  require after.differs_in_one_chunk(before, block)
+  require after.chunk(block).base == top, after.chunk(block).last == frame
+
+  claim after.is_valid() and before.is_clear(before.grid.edge(first), frame)
+  claim every other in 0..before.chunks.size {
+    after.is_in_use(other) == (before.is_in_use(other) or first <= other <= block)
+  }
+
+  prove every other in 0..before.tree.end() {
+    if before.tree.has(other) {
+      before.last_block(other) < first or before.first_block(other) > block
+    }
+  } by {
+    vacant_blocks_are_clear(before, first, block + 1, other)
+  }
+
+  prove before.is_clear(before.grid.edge(first), frame)
+  after_adding(before.tree, frame, size, top)
+  first_edge(before.grid)
+  prove frames_are_apart(after.tree)
+  prove after.first_block(frame) == first
+  prove every other in 0..after.tree.end() {
+    if after.tree.has(other) { after.is_in_chunk(other) }
+  } by {
+    unfold before.is_in_chunk(other)
+    unfold after.is_in_chunk(other)
+  }
+
+  prove every other in 0..before.chunks.size {
+    after.is_in_use(other) == (before.is_in_use(other) or first <= other <= block)
+  } by {
+    unfold before.is_in_use(other)
+    unfold after.is_in_use(other)
+    prove after.covers(frame, other) == (first <= other <= block)
+    prove every old_frame in 0..before.tree.end() {
+      old_frame == frame or after.covers(old_frame, other) == before.covers(old_frame, other)
+    }
+  }
+}
+
+// Something sits on each frame that has a later one in its chunk.
+proof fn later_frames_sit_on(layout: Layout, frame: Int, later: Int) {
+  require layout.is_valid(), layout.tree.has(frame), layout.tree.has(later)
+  require frame < later <= layout.grid.edge(layout.last_block(frame) + 1)
+  claim layout.tree.children(frame) > 0
+  decreases later
+
+  prove frame <= start_of(layout.tree, later)
+  prove layout.first_block(later) == layout.last_block(frame)
+
+  unfold layout.is_in_chunk(later)
+  sits_on_below(layout.tree, later)
+  below = layout.tree.below(later)
+  if below == frame {
+    count_children(layout.tree, frame)
+  } else {
+    later_frames_sit_on(layout, frame, below)
+  }
+}
+
+proof fn layout_after_freeing(before: Layout, after: Layout, frame: Int) {
+  spec start = start_of(before.tree, frame)
+  spec block = before.last_block(frame)
+
+  require before.is_valid(), before.tree.has(frame), before.tree.children(frame) == 0
+  require after.tree == before.tree.without(frame), after.differs_in_one_chunk(before, block)
+  require before.opens_chunk(frame)
+    or after.chunk(block).base == before.chunk(block).base and after.chunk(block).last == start
+
+  claim after.is_valid()
+  claim every other in 0..before.chunks.size {
+    after.is_in_use(other)
+      == (before.is_in_use(other)
+        and not (before.opens_chunk(frame) and before.covers(frame, other)))
+  }
+
+  unfold before.is_in_chunk(frame)
+  sits_on_below(before.tree, frame)
+  first_edge(before.grid)
+  if before.chunk(block).last != frame {
+    later_frames_sit_on(before, frame, before.chunk(block).last)
+  }
+
+  prove every other in 0..after.tree.end() {
+    if after.tree.has(other) { other <= start or before.first_block(other) > block }
+  } by {
+    tail_is_clear(before, frame, other)
+  }
+
+  after_removing(before.tree, frame)
+  prove frames_are_apart(after.tree)
+  prove before.opens_chunk(frame)
+    or after.covers(start, block) and before.last_block(start) == block
+  prove every other in 0..after.tree.end() {
+    if after.tree.has(other) { after.is_in_chunk(other) }
+  } by {
+    unfold before.is_in_chunk(other)
+    unfold after.is_in_chunk(other)
+  }
+
+  prove every other in 0..before.chunks.size {
+    after.is_in_use(other)
+      == (before.is_in_use(other)
+        and not (before.opens_chunk(frame) and before.covers(frame, other)))
+  } by {
+    unfold before.is_in_use(other)
+    unfold after.is_in_use(other)
+    prove every kept in 0..before.tree.end() {
+      after.covers(kept, other) == (kept != frame and before.covers(kept, other))
+    }
+
+    prove every kept in 0..before.tree.end() {
+      not (after.covers(kept, other) and before.opens_chunk(frame) and before.covers(frame, other))
+    }
+  }
+}
+
+// The shifts in the code are the grid's.
+proof fn shifts_agree(grid: Grid, number: Int) {
+  require 0 <= number <= 1 << 57
+  claim number << grid.shift == grid.edge(number) and number >> grid.shift == grid.block(number)
+  claim (number & ((1 << grid.shift) - 1) == 0) == (number == grid.edge(grid.block(number)))
+
+  unfold grid.edge(number)
+  unfold grid.block(number)
+  unfold grid.edge(grid.block(number))
+  cases grid.shift
+}
+
+// A write to `start..end` leaves a frame alone, as far as the frame lies outside it.
+proof fn frame_survives(before: Frames, after: Frames, start: Int, end: Int, frame: Int) {
+  require before.is_valid(),
+    before.tree.has(frame),
+    after.tree.node(frame) == before.tree.node(frame)
+  require differ_only_in(before.memory, after.memory, start, end)
+
+  spec size_at = frame - trailer_size
+  spec holders_at = frame - holders_size
+  claim if end <= start_of(before.tree, frame) or size_at <= start {
+    after.contents(frame) == before.contents(frame)
+  }
+
+  claim if end <= size_at or holders_at <= start {
+    after.memory.load_le32(size_at) == before.memory.load_le32(size_at)
+  }
+
+  claim if end <= holders_at or frame <= start {
+    after.memory.load_le32(holders_at) == before.memory.load_le32(holders_at)
+  }
+}
+
+proof fn after_counting(before: Frames, after: Frames, frame: Int) {
+  require before.is_valid(), before.tree.has(frame)
+  require identical(after, Frames { ..before, memory: after.memory, holds: after.holds })
+  require after.holds == before.holds.moved(ground, frame)
+    or after.holds == before.holds.moved(frame, ground)
+      and before.holds.on(frame) >= 1
+      and before.holds.holders(before.tree, frame) > 1
+  require differ_only_in(before.memory, after.memory, frame - holders_size, frame)
+  require after.memory.load_le32(frame - holders_size) == after.holds.holders(after.tree, frame)
+  claim after.is_valid() and after.keeps_frames(before)
+
+  prove every other in 0..before.tree.end() {
+    if before.tree.has(other) {
+      after.contents(other) == before.contents(other) and after.trailer_agrees(other)
+    }
+  } by {
+    frame_survives(before, after, frame - holders_size, frame, other)
+  }
+}
+
+proof fn after_pushing(before: Frames, after: Frames, top: Int, frame: Int, size: Int) {
+  require before.is_valid(),
+    before.is_held(top),
+    size >= 0,
+    trailer_size <= frame < before.tree.end()
+  require before.layout().is_clear(frame - trailer_size - size, frame)
+  require after.tree == before.tree.with_frame(frame, size, top)
+  require after.holds == before.holds.moved(top, frame)
+  require differ_only_in(before.memory, after.memory, frame - trailer_size, frame)
+  require after.memory.load_le32(frame - trailer_size) == size
+  require after.memory.load_le32(frame - holders_size) == 1
+  claim not before.tree.has(frame) and after.holds.fit(after.tree) and after.trailers_agree()
+  claim after.keeps_frames(before)
+  claim total_footprint(after.tree) == total_footprint(before.tree) + size + trailer_size
+
+  prove not before.tree.has(frame)
+
+  after_adding(before.tree, frame, size, top)
+  prove every other in 0..before.tree.end() {
+    if before.tree.has(other) {
+      after.contents(other) == before.contents(other) and after.trailer_agrees(other)
+    }
+  } by {
+    frame_survives(before, after, frame - trailer_size, frame, other)
+  }
+}
+
+proof fn after_freeing(before: Frames, after: Frames, frame: Int) {
+  require before.is_valid(), before.holds.on(frame) == 1, before.tree.children(frame) == 0
+  require after.tree == before.tree.without(frame), after.memory == before.memory
+  require after.holds == before.holds.moved(frame, before.tree.below(frame))
+  claim after.holds.fit(after.tree) and after.trailers_agree() and after.keeps_frames(before)
+  claim after.is_held(before.tree.below(frame))
+  claim total_footprint(after.tree)
+    == total_footprint(before.tree) - (frame - start_of(before.tree, frame))
+
+  sits_on_below(before.tree, frame)
+  after_removing(before.tree, frame)
+}
