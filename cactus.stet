@@ -3,8 +3,8 @@
 
 pub module
 
-import ./src/branches { Branches, Stack }
-import ./src/frames { Frame, FrameSize, Frames, ground }
+import ./src/branches { Branches, Stack, is_counted }
+import ./src/frames { Frame, FrameSize, Frames, ground, view_ends_with_top }
 
 pub type Branch = branches.Branch
 
@@ -41,6 +41,10 @@ EditError is Shown {
 // A fixed amount of memory, and the branches that keep their frames in it. Every method that takes
 // a Branch, apart from `has`, panics if that branch has been dropped.
 pub unique type Region { frames: Frames, branches: Branches }
+  claim @frames.is_valid() and @branches.stand_in(@frames.tree)
+  claim every frame in 1..@frames.tree.end() {
+    @frames.holds.on(frame) == @branches.count_on(frame)
+  }
 
 // Makes a region of `capacity` bytes, rounded down to whole chunks. Each branch that can't continue
 // in a chunk takes at least `chunk_size` bytes, so choose a size that holds a few typical frames.
@@ -72,6 +76,7 @@ pub fn Region.drop(edit self, branch: Branch) {
   claim not @has(branch)
   claim every other: Branch { other == branch or @has(other) == (old self).has(other) }
 
+  proof if @has(branch) { is_counted(@branches, branch) }
   @frames.release(@branches.remove(branch).top)
 }
 
@@ -116,6 +121,7 @@ fn Region.push_zeros(edit self, branch: Branch, size: Size) -> Frame fails PushE
 }
 
 inline fn Region.push_unfilled(edit self, branch: Branch, size: Size) -> Frame fails PushError {
+  proof if @has(branch) { is_counted(@branches, branch) }
   edit stack = @branches.stack(branch)
   frame_size = FrameSize.of(size) else fail :frame_too_large
   stack.top = @frames.push(stack.top, frame_size) else fail :region_full
@@ -128,8 +134,10 @@ inline fn Region.push_unfilled(edit self, branch: Branch, size: Size) -> Frame f
 pub fn Region.pop(edit self, branch: Branch) -> ignorable Bool {
   claim never allocates
 
+  proof if @has(branch) { is_counted(@branches, branch) }
   edit stack = @branches.stack(branch)
   if stack.depth == 0 { return false }
+  proof view_ends_with_top(@frames, stack.top)
   stack.top = @frames.pop(stack.top)
   stack.depth -= 1
   true
@@ -138,10 +146,17 @@ pub fn Region.pop(edit self, branch: Branch) -> ignorable Bool {
 // Returns the branch's frame at `index`, where the oldest is 0, to be changed in place. That's only
 // allowed while no other branch can see it.
 pub fn Region.edit_frame(edit self, branch: Branch, index: Int) -> edit [u8] fails EditError {
+  frame = @find_unshared(branch, index)
+  @frames.bytes(frame)
+}
+
+fn Region.find_unshared(self, branch: Branch, index: Int) -> Frame fails EditError {
+  claim if succeeds { @frames.tree.has(result) }
+
   stack = @branches.stack(branch)
   if not 0 <= index < stack.depth { fail :no_such_frame }
-  frame = @frames.descend_unshared(stack.top, stack.depth - 1 - index) else fail :shared
-  @frames.bytes(frame)
+  proof is_counted(@branches, branch)
+  @frames.descend_unshared(stack.top, stack.depth - 1 - index) else fail :shared
 }
 
 // Like `edit_frame`, for the branch's newest frame.

@@ -1,5 +1,6 @@
 // The table of live branches, and the handles that refer to them.
-import ./frames { Frame }
+import ./frames { Frame, ground }
+import ./tree { Tree }
 
 // A handle to one stack in a Region. A copy of it refers to the same branch, and only `fork` makes
 // another. Nothing ties it to its region, so use it only with the one that it came from.
@@ -57,4 +58,36 @@ pub fn Branches.remove(edit self, branch: Branch) -> Stack {
   @first_vacant = branch.slot
   @count -= 1
   stack
+}
+
+// The claims are written in terms of these definitions, which are never compiled.
+
+// The branch's top frame, or the ground if the table doesn't have it.
+pub spec fn Branches.top(self, branch: Branch) -> Int {
+  if @slots.get(branch.slot) is some(:live(serial, stack)) and serial == branch.serial {
+    stack.top
+  } else {
+    ground
+  }
+}
+
+// How many branches have this frame as their top.
+pub spec fn Branches.count_on(self, frame: Int) -> Int { @slots.count(slot => is_on(slot, frame)) }
+
+spec fn is_on(slot: Slot, frame: Int) -> Bool { slot is :live(_, stack) and stack.top == frame }
+
+// Each branch is on a live frame or the ground, and knows its depth.
+pub spec fn Branches.stand_in(self, tree: Tree) -> Bool {
+  every slot in @slots {
+    if slot is :live(_, stack) {
+      tree.is_top(stack.top) and stack.depth == tree.depth(stack.top)
+    }
+  }
+}
+
+pub proof fn is_counted(branches: Branches, branch: Branch) {
+  require branches.has(branch)
+  claim branches.count_on(branches.top(branch)) >= 1
+
+  count_range(branches.slots, slot => is_on(slot, branches.top(branch)))
 }

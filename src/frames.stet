@@ -361,6 +361,40 @@ pub spec fn Frames.contents(self, frame: Int) -> [u8] {
   slice_of(@memory, start_of(@tree, frame), frame - trailer_size)
 }
 
+// The bytes of the frames that a branch with this top sees, oldest first.
+pub spec fn Frames.view(self, top: Int) -> [[u8]] {
+  opaque
+
+  claim result.size == @tree.depth(top)
+  claim every index in 0..result.size { result[index] == @contents(@tree.path(top)[index]) }
+
+  @tree.path(top).map(frame => @contents(frame))
+}
+
+pub proof fn keeps_view(before: Frames, after: Frames, top: Int) {
+  require before.is_valid(), after.is_valid(), after.keeps_frames(before)
+  require before.tree.is_top(top), after.tree.is_top(top)
+  claim after.tree.path(top) == before.tree.path(top) and after.view(top) == before.view(top)
+
+  prove after.tree.path(top) == before.tree.path(top)
+  prove every index in 0..after.tree.depth(top) {
+    after.view(top)[index] == before.view(top)[index]
+  } by {
+    along_path(before.tree, top, index)
+    along_path(after.tree, top, index)
+  }
+}
+
+pub proof fn view_ends_with_top(frames: Frames, top: Int) {
+  require frames.is_valid(), frames.tree.has(top)
+
+  spec below = frames.tree.below(top)
+  claim frames.tree.is_top(below) and frames.tree.path(top) == frames.tree.path(below) + [top]
+  claim frames.view(top) == frames.view(below) + [frames.contents(top)]
+
+  sits_on_below(frames.tree, top)
+}
+
 // Each frame that's live in both has the same bytes, and sits on the same frames.
 pub spec fn Frames.keeps_frames(self, before: Frames) -> Bool {
   @tree.end() == before.tree.end() and every frame in 0..@tree.end() {
