@@ -4,7 +4,12 @@
 pub module
 
 import ./src/branches { Branches, Stack, is_counted }
-import ./src/frames { Frame, FrameSize, Frames, ground, view_ends_with_top }
+import ./src/frames {
+  Frame, FrameSize, Frames, ground, after_writing, keeps_view, view_ends_with_top,
+}
+import ./src/tree { on_path }
+
+part proofs/cactus
 
 pub type Branch = branches.Branch
 
@@ -50,12 +55,18 @@ pub unique type Region { frames: Frames, branches: Branches }
 // in a chunk takes at least `chunk_size` bytes, so choose a size that holds a few typical frames.
 pub fn Region.new(capacity: Size, chunk_size: ChunkSize = 256) -> Region {
   require capacity / chunk_size < 1 << 32
+  claim every branch: Branch { not result.has(branch) }
 
   Region { frames: Frames.new(capacity / chunk_size, chunk_size), branches: Branches.new() }
 }
 
 // Starts a branch with no frames.
-pub fn Region.new_branch(edit self) -> Branch { @branches.add(Stack { top: ground, depth: 0 }) }
+pub fn Region.new_branch(edit self) -> Branch {
+  claim @has(result) and not (old self).has(result) and @view(result).is_empty()
+  claim @keeps_others(old self, result)
+
+  @branches.add(Stack { top: ground, depth: 0 })
+}
 
 // Starts a branch that shares all the frames that `branch` has now. The two are equals: whichever
 // pushes first continues in the current chunk, and either can be dropped first.
@@ -64,10 +75,14 @@ pub fn Region.fork(edit self, branch: Branch) -> Branch {
   claim @branches.stack(result) == (old @branches).stack(branch)
   claim @used_bytes() == (old self).used_bytes() and @free_bytes() == (old self).free_bytes()
   claim @frames.differs_only_in_holders(old @frames, (old @branches).stack(branch).top)
+  claim @view(result) == (old self).view(branch) and @places(result) == (old self).places(branch)
+  claim @keeps_others(old self, result)
 
   stack = @branches.stack(branch)
   @frames.hold(stack.top)
-  @branches.add(stack)
+  fork = @branches.add(stack)
+  proof others_are_kept(old self, self, fork)
+  fork
 }
 
 // Ends a branch, and gives back the space that only it was using.
@@ -75,9 +90,11 @@ pub fn Region.drop(edit self, branch: Branch) {
   claim never allocates
   claim not @has(branch)
   claim every other: Branch { other == branch or @has(other) == (old self).has(other) }
+  claim @keeps_others(old self, branch)
 
   proof if @has(branch) { is_counted(@branches, branch) }
   @frames.release(@branches.remove(branch).top)
+  proof others_are_kept(old self, self, branch)
 }
 
 // Pushes a frame that holds a copy of `bytes`.
@@ -87,13 +104,20 @@ pub fn Region.push(edit self, branch: Branch, bytes: [u8]) fails PushError {
     @top(branch) == bytes and @depth(branch) == (old self).depth(branch) + 1
   }
 
-  claim if fails { @has_same_contents(old self) }
+  claim if succeeds { @has_pushed(old self, branch, bytes) }
+  claim @keeps_others(old self, branch)
+  claim if fails {
+    @has_same_contents(old self) and @keeps_branch(old self, branch)
+  }
+
   claim if bytes.size + frame_overhead <= (old self).tail_bytes(branch) {
     succeeds and @used_tail(old self, branch, bytes.size)
   }
 
   frame = @push_unfilled(branch, bytes.size)
+  spec unfilled = self
   @frames.bytes(frame).copy_from(bytes)
+  proof after_filling(old self, unfilled, self, branch)
 }
 
 // Pushes a frame of `size` zeros, and returns it to be filled in place.
@@ -110,29 +134,65 @@ fn Region.push_zeros(edit self, branch: Branch, size: Size) -> Frame fails PushE
   }
 
   claim if succeeds { @frames.bytes(result) == List.filled(size, u8(0)) }
-  claim if fails { @has_same_contents(old self) }
+  claim if succeeds { @has_pushed(old self, branch, repeated_byte(0, size)) }
+  claim @keeps_others(old self, branch)
+  claim if fails {
+    @has_same_contents(old self) and @keeps_branch(old self, branch)
+  }
+
   claim if size + frame_overhead <= (old self).tail_bytes(branch) {
     succeeds and @used_tail(old self, branch, size)
   }
 
   frame = @push_unfilled(branch, size)
+  spec unfilled = self
   @frames.bytes(frame).fill(0)
+  proof after_filling(old self, unfilled, self, branch)
   frame
 }
 
 inline fn Region.push_unfilled(edit self, branch: Branch, size: Size) -> Frame fails PushError {
+  claim @keeps_others(old self, branch)
+  claim if fails {
+    @has_same_contents(old self) and @keeps_branch(old self, branch)
+  }
+
+  claim if succeeds {
+    result == @branches.top(branch)
+      and @frames.tree.has(result)
+      and @frames.contents(result).size == size
+      and @has_pushed(old self, branch, @frames.contents(result))
+  }
+
+  claim if size + frame_overhead <= (old self).tail_bytes(branch) {
+    succeeds and @used_tail(old self, branch, size)
+  }
+
   proof if @has(branch) { is_counted(@branches, branch) }
   edit stack = @branches.stack(branch)
   frame_size = FrameSize.of(size) else fail :frame_too_large
-  stack.top = @frames.push(stack.top, frame_size) else fail :region_full
+  frame = @frames.push(stack.top, frame_size) else {
+    proof keeps_view(old @frames, @frames, stack.top)
+    proof others_are_kept(old self, self, branch)
+    fail :region_full
+  }
+
+  stack.top = frame
   stack.depth += 1
-  stack.top
+  proof others_are_kept(old self, self, branch)
+  proof after_pushing(old self, self, branch)
+  frame
 }
 
 // Takes the top frame off a branch, or returns false if it has none. Other branches that share the
 // frame keep it.
 pub fn Region.pop(edit self, branch: Branch) -> ignorable Bool {
+  spec depth = (old self).view(branch).size
   claim never allocates
+  claim result == (depth > 0) and @has(branch)
+  claim @view(branch) == (old self).view(branch)[..max(depth - 1, 0)]
+  claim @places(branch) == (old self).places(branch)[..max(depth - 1, 0)]
+  claim @keeps_others(old self, branch)
 
   proof if @has(branch) { is_counted(@branches, branch) }
   edit stack = @branches.stack(branch)
@@ -140,6 +200,8 @@ pub fn Region.pop(edit self, branch: Branch) -> ignorable Bool {
   proof view_ends_with_top(@frames, stack.top)
   stack.top = @frames.pop(stack.top)
   stack.depth -= 1
+  proof keeps_view(old @frames, @frames, @branches.top(branch))
+  proof others_are_kept(old self, self, branch)
   true
 }
 
@@ -168,17 +230,27 @@ pub fn Region.edit_top(edit self, branch: Branch) -> edit [u8] fails EditError {
 pub fn Region.has(self, branch: Branch) -> Bool { @branches.has(branch) }
 
 // How many frames the branch sees.
-pub fn Region.depth(self, branch: Branch) -> Size { @branches.stack(branch).depth }
+pub fn Region.depth(self, branch: Branch) -> Size {
+  claim result == @view(branch).size
+
+  @branches.stack(branch).depth
+}
 
 // The branch's newest frame.
 pub fn Region.top(self, branch: Branch) -> [u8]? {
+  claim result == @view(branch).last()
+
   stack = @branches.stack(branch)
-  if stack.depth == 0 { none } else { @frames.bytes(stack.top) }
+  if stack.depth == 0 { return none }
+  proof view_ends_with_top(@frames, stack.top)
+  @frames.bytes(stack.top)
 }
 
 // The branch's frame at `index`, where the oldest is 0. This steps down from the top, so use
 // `oldest_first` or `newest_first` to read them all.
 pub fn Region.frame(self, branch: Branch, index: Int) -> [u8]? {
+  claim result == @view(branch).get(index)
+
   stack = @branches.stack(branch)
   if not 0 <= index < stack.depth { return none }
   @frames.bytes(@frames.descend(stack.top, stack.depth - 1 - index))
@@ -186,12 +258,16 @@ pub fn Region.frame(self, branch: Branch, index: Int) -> [u8]? {
 
 // An iterator over the branch's frames, from its top down.
 pub fn Region.newest_first(self, branch: Branch) -> NewestFirst {
+  claim result.remaining() == @view(branch).reversed()
+
   @frames.newest_first(@branches.stack(branch).top)
 }
 
 // The branch's frames, in the order that they were pushed. The list is new, and borrows their
 // bytes.
 pub fn Region.oldest_first(self, branch: Branch) -> List<[u8]> {
+  claim result == @view(branch)
+
   var found = @newest_first(branch).list()
   found.reverse()
   found
@@ -214,6 +290,39 @@ pub fn Region.tail_bytes(self, branch: Branch) -> Int {
 }
 
 // The claims are written in terms of these definitions, which are never compiled.
+
+// The bytes of each frame that the branch sees, oldest first. Each way of reading a branch is
+// proved to agree with this.
+pub spec fn Region.view(self, branch: Branch) -> [[u8]] { @frames.view(@branches.top(branch)) }
+
+// Where each of those frames is. Two branches share a frame if they both have its place.
+pub spec fn Region.places(self, branch: Branch) -> [Int] {
+  @frames.tree.path(@branches.top(branch))
+}
+
+pub spec fn Region.keeps_branch(self, before: Region, branch: Branch) -> Bool {
+  @has(branch) == before.has(branch)
+    and @view(branch) == before.view(branch)
+    and @places(branch) == before.places(branch)
+}
+
+pub spec fn Region.keeps_others(self, before: Region, changed: Branch) -> Bool {
+  every other: Branch { other == changed or @keeps_branch(before, other) }
+}
+
+// Whether any branch sees a frame at this place.
+pub spec fn Region.is_seen(self, place: Int) -> Bool {
+  any branch: Branch { @places(branch).has(place) }
+}
+
+// The branch has one more frame, which holds `bytes` and isn't one that any branch had.
+pub spec fn Region.has_pushed(self, before: Region, branch: Branch, bytes: [u8]) -> Bool {
+  place = @branches.top(branch)
+  @has(branch)
+    and @view(branch) == before.view(branch) + [bytes]
+    and @places(branch) == before.places(branch) + [place]
+    and not before.is_seen(place)
+}
 
 spec fn Region.has_same_contents(self, before: Region) -> Bool {
   identical(@branches, before.branches) and @frames.has_same_contents(before.frames)

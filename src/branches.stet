@@ -71,6 +71,12 @@ pub spec fn Branches.top(self, branch: Branch) -> Int {
   }
 }
 
+pub spec fn Branches.keeps_others(self, before: Branches, changed: Branch) -> Bool {
+  every other: Branch {
+    other == changed or @has(other) == before.has(other) and @top(other) == before.top(other)
+  }
+}
+
 // How many branches have this frame as their top.
 pub spec fn Branches.count_on(self, frame: Int) -> Int { @slots.count(slot => is_on(slot, frame)) }
 

@@ -148,11 +148,18 @@ pub fn Frames.newest_first(self, top: Frame) -> NewestFirst {
   NewestFirst { frames: self, frame: top }
 }
 
+pub spec fn NewestFirst.remaining(self) -> [[u8]] { @frames.view(@frame).reversed() }
+
 pub NewestFirst is Iterator {
   fn next(edit self) -> [u8]? {
+    claim match result {
+      some(bytes) => (old self).remaining() == [bytes] + @remaining()
+      none => (old self).remaining().is_empty() and @remaining().is_empty()
+    }
+
     frame = @frame
     if frame == ground { return none }
-    proof sits_on_below(@frames.tree, frame)
+    proof view_ends_with_top(@frames, frame)
     @frame = @frames.below(frame)
     @frames.bytes(frame)
   }
@@ -369,6 +376,22 @@ pub spec fn Frames.view(self, top: Int) -> [[u8]] {
   claim every index in 0..result.size { result[index] == @contents(@tree.path(top)[index]) }
 
   @tree.path(top).map(frame => @contents(frame))
+}
+
+// Nothing differs but this frame's bytes.
+pub spec fn Frames.differs_only_in_frame(self, before: Frames, frame: Int) -> Bool {
+  identical(self, Frames { ..before, memory: @memory })
+    and differ_only_in(before.memory, @memory, start_of(@tree, frame), frame - trailer_size)
+}
+
+pub proof fn after_writing(before: Frames, after: Frames, frame: Int, top: Int) {
+  require before.is_valid(), before.tree.has(frame), after.differs_only_in_frame(before, frame)
+  claim every index, seen in before.tree.path(top) {
+    seen == frame or after.view(top)[index] == before.view(top)[index]
+  } by {
+    along_path(before.tree, top, index)
+    frame_survives(before, after, start_of(before.tree, frame), frame - trailer_size, seen)
+  }
 }
 
 pub proof fn keeps_view(before: Frames, after: Frames, top: Int) {
