@@ -3,11 +3,11 @@
 
 pub module
 
-import ./src/branches { Branches, Stack, is_counted }
+import ./src/branches { Branches, Stack, is_counted, others_are_counted }
 import ./src/frames {
   Frame, FrameSize, Frames, ground, after_writing, keeps_view, view_ends_with_top,
 }
-import ./src/tree { on_path }
+import ./src/tree { along_path, on_path }
 
 part proofs/cactus
 
@@ -213,11 +213,17 @@ pub fn Region.edit_frame(edit self, branch: Branch, index: Int) -> edit [u8] fai
 }
 
 fn Region.find_unshared(self, branch: Branch, index: Int) -> Frame fails EditError {
-  claim if succeeds { @frames.tree.has(result) }
+  claim @has(branch)
+  claim (fails :no_such_frame) == not 0 <= index < @view(branch).size
+  claim (fails :shared) == @is_shared(branch, index)
+  claim if succeeds {
+    @frames.tree.has(result) and result == @places(branch)[index]
+  }
 
   stack = @branches.stack(branch)
   if not 0 <= index < stack.depth { fail :no_such_frame }
   proof is_counted(@branches, branch)
+  proof holds_are_branches(self, branch, @places(branch)[index])
   @frames.descend_unshared(stack.top, stack.depth - 1 - index) else fail :shared
 }
 
@@ -313,6 +319,13 @@ pub spec fn Region.keeps_others(self, before: Region, changed: Branch) -> Bool {
 // Whether any branch sees a frame at this place.
 pub spec fn Region.is_seen(self, place: Int) -> Bool {
   any branch: Branch { @places(branch).has(place) }
+}
+
+// Whether the branch has a frame at `index` that another branch sees too.
+pub spec fn Region.is_shared(self, branch: Branch, index: Int) -> Bool {
+  0 <= index < @places(branch).size and any other: Branch {
+    other != branch and @places(other).has(@places(branch)[index])
+  }
 }
 
 // The branch has one more frame, which holds `bytes` and isn't one that any branch had.

@@ -1,5 +1,6 @@
-// Laws about several calls. This file is only here for its proofs, and users can't import it.
-import ./cactus { Branch, Region }
+// Laws about several calls, and about the calls that lend a place, which can't have claims of their
+// own. This file is only here for its proofs, and users can't import it.
+import ./cactus { Branch, EditError, PushError, Region, after_editing, after_filling }
 
 pub type Call =
   | new_branch
@@ -30,4 +31,82 @@ pub fn drop_then_call(edit region: Region, dropped: Branch, calls: [Call]) {
       }
     }
   }
+}
+
+// Returns what was in a place, and writes `bytes` there if they're the right size. That stands for
+// anything that a caller can do with the place.
+inline fn exchange(edit place: [u8], bytes: [u8]) -> List<u8> {
+  found = copy place
+  if place.size == bytes.size { place.copy_from(bytes) }
+  found
+}
+
+// The place that `allocate` returns is the branch's new frame, and is all zeros.
+pub fn allocate_then_write(edit region: Region, branch: Branch, bytes: [u8]) -> List<u8>
+    fails PushError {
+  claim (old region).has(branch)
+  claim if succeeds {
+    result == repeated_byte(0, bytes.size) and region.has_pushed(old region, branch, bytes)
+  }
+
+  claim if fails { region.keeps_branch(old region, branch) }
+  claim region.keeps_others(old region, branch)
+
+  edit place = region.allocate(branch, bytes.size)
+  spec unfilled = region
+  found = exchange(edit place, bytes)
+  proof after_filling(old region, unfilled, region, branch)
+  found
+}
+
+// The place that `edit_frame` returns is that frame alone, and no other branch sees it.
+pub fn edit_frame_then_write(
+  edit region: Region,
+  branch: Branch,
+  index: Int,
+  bytes: [u8],
+) -> List<u8> fails EditError {
+  claim (old region).has(branch)
+  claim (fails :no_such_frame) == not 0 <= index < (old region).view(branch).size
+  claim (fails :shared) == (old region).is_shared(branch, index)
+  claim if fails { identical(region, old region) }
+  claim if succeeds {
+    has_exchanged(old region, region, branch, index, result, bytes)
+  }
+
+  found = exchange(edit region.edit_frame(branch, index), bytes)
+  proof after_editing(old region, region, branch, index)
+  found
+}
+
+pub fn edit_top_then_write(edit region: Region, branch: Branch, bytes: [u8]) -> List<u8>
+    fails EditError {
+  spec index = (old region).view(branch).size - 1
+  claim (old region).has(branch)
+  claim (fails :no_such_frame) == (index < 0)
+  claim (fails :shared) == (old region).is_shared(branch, index)
+  claim if fails { identical(region, old region) }
+  claim if succeeds {
+    has_exchanged(old region, region, branch, index, result, bytes)
+  }
+
+  found = exchange(edit region.edit_top(branch), bytes)
+  proof after_editing(old region, region, branch, index)
+  found
+}
+
+spec fn has_exchanged(
+  before: Region,
+  after: Region,
+  branch: Branch,
+  index: Int,
+  found: [u8],
+  bytes: [u8],
+) -> Bool {
+  written = if found.size == bytes.size { bytes } else { found }
+  before.view(branch).get(index) == found
+    and after.view(branch) == before.view(branch).with_item_at(index, written)
+    and after.has(branch)
+    and after.places(branch) == before.places(branch)
+    and after.keeps_others(before, branch)
 }

@@ -12,7 +12,7 @@ proof fn others_are_kept(before: Region, after: Region, changed: Branch) {
   }
 }
 
-proof fn after_filling(before: Region, unfilled: Region, after: Region, branch: Branch) {
+internal proof fn after_filling(before: Region, unfilled: Region, after: Region, branch: Branch) {
   spec frame = after.branches.top(branch)
 
   require unfilled.keeps_others(before, branch)
@@ -48,4 +48,42 @@ proof fn after_pushing(before: Region, after: Region, branch: Branch) {
   prove every other: Branch { not before.places(other).has(frame) } by {
     on_path(before.frames.tree, before.branches.top(other), frame)
   }
+}
+
+proof fn holds_are_branches(region: Region, branch: Branch, place: Int) {
+  spec tree = region.frames.tree
+  claim region.frames.holds.is_seen_apart_from(tree, region.branches.top(branch), place)
+    == any other: Branch { other != branch and region.places(other).has(place) }
+
+  prove every top in 1..tree.end() {
+    (region.frames.holds.on(top) > Int(top == region.branches.top(branch)))
+      == any other: Branch { other != branch and region.branches.top(other) == top }
+  } by {
+    others_are_counted(region.branches, branch, top)
+  }
+}
+
+internal proof fn after_editing(before: Region, after: Region, branch: Branch, index: Int) {
+  require 0 <= index < before.places(branch).size, not before.is_shared(branch, index)
+
+  spec frame = before.places(branch)[index]
+
+  require identical(after.branches, before.branches)
+  require after.frames.differs_only_in_frame(before.frames, frame)
+
+  claim after.keeps_others(before, branch)
+  claim after.view(branch) == before.view(branch).with_item_at(index, after.frames.contents(frame))
+
+  top = before.branches.top(branch)
+  along_path(before.frames.tree, top, index)
+  prove every other: Branch { other == branch or after.keeps_branch(before, other) } by {
+    prove not before.places(other).has(frame)
+    after_writing(before.frames, after.frames, frame, before.branches.top(other))
+  }
+
+  prove every at, place in before.places(branch) { at == index or place != frame } by {
+    along_path(before.frames.tree, top, at)
+  }
+
+  after_writing(before.frames, after.frames, frame, top)
 }

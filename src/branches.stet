@@ -97,3 +97,28 @@ pub proof fn is_counted(branches: Branches, branch: Branch) {
 
   count_range(branches.slots, slot => is_on(slot, branches.top(branch)))
 }
+
+pub proof fn others_are_counted(branches: Branches, branch: Branch, frame: Int) {
+  require frame != ground
+  claim (branches.count_on(frame) > Int(branches.top(branch) == frame))
+    == any other: Branch { other != branch and branches.top(other) == frame }
+
+  others = if branches.has(branch) {
+    branches.slots.with_item_at(branch.slot, :vacant(none))
+  } else {
+    branches.slots
+  }
+
+  prove others.count(slot => is_on(slot, frame))
+    == branches.count_on(frame) - Int(branches.top(branch) == frame)
+  count_range(others, slot => is_on(slot, frame))
+  if others.find_where(slot => is_on(slot, frame)) is some(slot)
+      and others[slot] is :live(serial, _) {
+    found = Branch { slot, serial }
+    prove found != branch and branches.top(found) == frame
+  } else {
+    prove every other: Branch { other == branch or branches.top(other) != frame } by {
+      if branches.has(other) { prove others[other.slot] == branches.slots[other.slot] }
+    }
+  }
+}
