@@ -3,10 +3,11 @@
 
 pub module
 
-import ./src/branches { Branches, Stack, is_counted, others_are_counted }
+import ./src/branches { Branches, Stack, all_are_counted, is_counted, others_are_counted }
 import ./src/frames {
-  Frame, FrameSize, Frames, ground, after_writing, keeps_view, view_ends_with_top,
+  Frame, FrameSize, Frames, ground, after_writing, block_ends, keeps_view, view_ends_with_top,
 }
+import ./src/holds { live_frames_are_seen }
 import ./src/tree { along_path, on_path }
 
 part proofs/cactus
@@ -50,12 +51,16 @@ pub unique type Region { frames: Frames, branches: Branches }
   claim every frame in 1..@frames.tree.end() {
     @frames.holds.on(frame) == @branches.count_on(frame)
   }
+  claim every method except [allocate, edit_frame, edit_top] {
+    @chunk_size() == (old self).chunk_size() and @chunk_count() == (old self).chunk_count()
+  }
 
 // Makes a region of `capacity` bytes, rounded down to whole chunks. Each branch that can't continue
 // in a chunk takes at least `chunk_size` bytes, so choose a size that holds a few typical frames.
 pub fn Region.new(capacity: Size, chunk_size: ChunkSize = 256) -> Region {
   require capacity / chunk_size < 1 << 32
   claim every branch: Branch { not result.has(branch) }
+  claim result.chunk_size() == chunk_size and result.chunk_count() == capacity / chunk_size
 
   Region { frames: Frames.new(capacity / chunk_size, chunk_size), branches: Branches.new() }
 }
@@ -110,7 +115,8 @@ pub fn Region.push(edit self, branch: Branch, bytes: [u8]) fails PushError {
     @has_same_contents(old self) and @keeps_branch(old self, branch)
   }
 
-  claim if bytes.size + frame_overhead <= (old self).tail_bytes(branch) {
+  claim if fails problem { (old self).must_refuse(branch, bytes.size, problem) }
+  claim if bytes.size + frame_overhead <= (old self).unclaimed_tail(branch) {
     succeeds and @used_tail(old self, branch, bytes.size)
   }
 
@@ -140,7 +146,8 @@ fn Region.push_zeros(edit self, branch: Branch, size: Size) -> Frame fails PushE
     @has_same_contents(old self) and @keeps_branch(old self, branch)
   }
 
-  claim if size + frame_overhead <= (old self).tail_bytes(branch) {
+  claim if fails problem { (old self).must_refuse(branch, size, problem) }
+  claim if size + frame_overhead <= (old self).unclaimed_tail(branch) {
     succeeds and @used_tail(old self, branch, size)
   }
 
@@ -164,11 +171,14 @@ inline fn Region.push_unfilled(edit self, branch: Branch, size: Size) -> Frame f
       and @has_pushed(old self, branch, @frames.contents(result))
   }
 
-  claim if size + frame_overhead <= (old self).tail_bytes(branch) {
+  claim if fails problem { (old self).must_refuse(branch, size, problem) }
+  claim if size + frame_overhead <= (old self).unclaimed_tail(branch) {
     succeeds and @used_tail(old self, branch, size)
   }
 
   proof if @has(branch) { is_counted(@branches, branch) }
+  proof tails_agree(self, branch)
+  proof room_agrees(self, size + frame_overhead)
   edit stack = @branches.stack(branch)
   frame_size = FrameSize.of(size) else fail :frame_too_large
   frame = @frames.push(stack.top, frame_size) else {
@@ -292,6 +302,8 @@ pub fn Region.free_bytes(self) -> Int { @frames.free_bytes() }
 // The size of the tail that the branch's next push can use, or 0 if another frame has claimed it.
 // A frame goes there if its size plus `frame_overhead` is no more than this.
 pub fn Region.tail_bytes(self, branch: Branch) -> Int {
+  claim result == @unclaimed_tail(branch) by { tails_agree(self, branch) }
+
   @frames.room_after(@branches.stack(branch).top)
 }
 
@@ -321,6 +333,52 @@ pub spec fn Region.is_seen(self, place: Int) -> Bool {
   any branch: Branch { @places(branch).has(place) }
 }
 
+// The bytes that the frame at this place takes up. They end at the place.
+pub spec fn Region.footprint(self, place: Int) -> Int {
+  @frames.contents(place).size + frame_overhead
+}
+
+// No frame that a branch sees has a byte in `start..end`.
+pub spec fn Region.is_vacant(self, start: Int, end: Int) -> Bool {
+  opaque
+  every place: Int {
+    not @is_seen(place) or place <= start or place - @footprint(place) >= end
+  }
+}
+
+pub spec fn Region.chunk_size(self) -> Int { 1 << @frames.grid().shift }
+
+// How many chunks of that size the region could be cut into.
+pub spec fn Region.chunk_count(self) -> Int { @frames.block_count() }
+
+// The bytes from the branch's top frame to the end of its chunk, if no frame has any of them.
+pub spec fn Region.unclaimed_tail(self, branch: Branch) -> Int {
+  opaque
+  top = @places(branch).last() else return 0
+  end = top.round_up(@chunk_size())
+  if @is_vacant(top, end) { end - top } else { 0 }
+}
+
+// Some adjacent chunks are vacant, and have this many bytes between them.
+pub spec fn Region.has_room(self, bytes: Int) -> Bool {
+  opaque
+  any first in 0..@chunk_count() {
+    any end in first + 1..=@chunk_count() {
+      (end - first) * @chunk_size() >= bytes
+        and @is_vacant(first * @chunk_size(), end * @chunk_size())
+    }
+  }
+}
+
+// The only reasons to refuse a frame of this size.
+pub spec fn Region.must_refuse(self, branch: Branch, size: Int, problem: PushError) -> Bool {
+  needed = size + frame_overhead
+  match problem {
+    :frame_too_large => size >= 1 << 32
+    :region_full => size < 1 << 32 and needed > @unclaimed_tail(branch) and not @has_room(needed)
+  }
+}
+
 // Whether the branch has a frame at `index` that another branch sees too.
 pub spec fn Region.is_shared(self, branch: Branch, index: Int) -> Bool {
   0 <= index < @places(branch).size and any other: Branch {
@@ -342,7 +400,7 @@ spec fn Region.has_same_contents(self, before: Region) -> Bool {
 }
 
 // The branch's top frame lies right after its earlier one, and no chunk was started for it.
-spec fn Region.used_tail(self, before: Region, branch: Branch, size: Int) -> Bool {
+pub spec fn Region.used_tail(self, before: Region, branch: Branch, size: Int) -> Bool {
   @branches.stack(branch).top == before.branches.stack(branch).top + size + frame_overhead
     and @free_bytes() == before.free_bytes()
 }

@@ -1,6 +1,8 @@
 // Laws about several calls, and about the calls that lend a place, which can't have claims of their
 // own. This file is only here for its proofs, and users can't import it.
-import ./cactus { Branch, EditError, PushError, Region, after_editing, after_filling }
+import ./cactus {
+  Branch, EditError, PushError, Region, after_editing, after_filling, frame_overhead,
+}
 
 pub type Call =
   | new_branch
@@ -49,7 +51,15 @@ pub fn allocate_then_write(edit region: Region, branch: Branch, bytes: [u8]) -> 
     result == repeated_byte(0, bytes.size) and region.has_pushed(old region, branch, bytes)
   }
 
-  claim if fails { region.keeps_branch(old region, branch) }
+  claim if fails problem {
+    (old region).must_refuse(branch, bytes.size, problem)
+      and region.keeps_branch(old region, branch)
+  }
+
+  claim if bytes.size + frame_overhead <= (old region).unclaimed_tail(branch) {
+    succeeds and region.used_tail(old region, branch, bytes.size)
+  }
+
   claim region.keeps_others(old region, branch)
 
   edit place = region.allocate(branch, bytes.size)

@@ -87,3 +87,60 @@ internal proof fn after_editing(before: Region, after: Region, branch: Branch, i
 
   after_writing(before.frames, after.frames, frame, top)
 }
+
+proof fn seen_frames_are_live(region: Region, place: Int) {
+  claim region.is_seen(place) == region.frames.tree.has(place)
+  claim if region.is_seen(place) {
+    region.footprint(place) == region.frames.tree.node(place).size + frame_overhead
+  }
+
+  live_frames_are_seen(region.frames.tree, region.frames.holds, place)
+  prove every top in 1..region.frames.tree.end() {
+    (region.frames.holds.on(top) > 0) == any branch: Branch { region.branches.top(branch) == top }
+  } by {
+    all_are_counted(region.branches, top)
+  }
+}
+
+proof fn vacancy_agrees(region: Region, start: Int, end: Int) {
+  claim region.is_vacant(start, end) == region.frames.is_clear(start, end)
+
+  unfold region.is_vacant(start, end)
+  prove every place: Int {
+    region.is_seen(place) == region.frames.tree.has(place)
+      and (not region.is_seen(place)
+        or region.footprint(place) == region.frames.tree.node(place).size + frame_overhead)
+  } by {
+    seen_frames_are_live(region, place)
+  }
+}
+
+proof fn tails_agree(region: Region, branch: Branch) {
+  spec top = region.branches.top(branch)
+  claim region.unclaimed_tail(branch) == region.frames.tail_after(top)
+
+  unfold region.unclaimed_tail(branch)
+  if top != ground {
+    view_ends_with_top(region.frames, top)
+    grid = region.frames.grid()
+    block_ends(grid, top)
+    vacancy_agrees(region, top, grid.edge(grid.block(top - 1) + 1))
+  }
+}
+
+proof fn room_agrees(region: Region, bytes: Int) {
+  claim region.has_room(bytes) == region.frames.has_room(bytes)
+
+  unfold region.has_room(bytes)
+  size = region.chunk_size()
+  prove every first in 0..region.chunk_count() {
+    every end in first + 1..=region.chunk_count() {
+      region.frames.can_hold(first, end, bytes)
+        == ((end - first) * size >= bytes and region.is_vacant(first * size, end * size))
+    }
+  } by {
+    unfold region.frames.grid().edge(first)
+    unfold region.frames.grid().edge(end)
+    vacancy_agrees(region, first * size, end * size)
+  }
+}

@@ -122,3 +122,10 @@ pub proof fn others_are_counted(branches: Branches, branch: Branch, frame: Int) 
     }
   }
 }
+
+pub proof fn all_are_counted(branches: Branches, frame: Int) {
+  require frame != ground
+  claim (branches.count_on(frame) > 0) == any branch: Branch { branches.top(branch) == frame }
+
+  others_are_counted(branches, Branch { slot: branches.slots.size, serial: 0 }, frame)
+}

@@ -54,7 +54,8 @@ pub type Frames {
 }
 
 pub fn Frames.new(block_count: BlockCount, block_size: BlockSize) -> Frames {
-  claim result.is_valid() and result.capacity() == block_count * block_size
+  claim result.is_valid() and result.block_count() == block_count
+  claim 1 << result.grid().shift == block_size
   claim every frame in 0..result.tree.end() { result.holds.on(frame) == 0 }
 
   spec grid = Grid { shift: block_size.trailing_zeros() }
@@ -167,7 +168,11 @@ pub NewestFirst is Iterator {
 
 // How many bytes of its chunk a push onto `top` could use.
 pub fn Frames.room_after(self, top: Frame) -> Int {
+  proved require @is_valid() and @tree.is_top(top)
+  claim result == @tail_after(top)
+
   if top == ground { return 0 }
+  proof last_in_chunk(@layout(), top)
   block = @last_block(top)
   if @chunks[block].last == top { @block_start(block + 1) - top } else { 0 }
 }
@@ -178,7 +183,10 @@ pub fn Frames.room_after(self, top: Frame) -> Int {
 pub fn Frames.push(edit self, top: Frame, size: FrameSize) -> Frame? {
   proved require @is_valid() and @is_held(top)
   claim @is_valid() and @keeps_frames(old self)
-  claim if result is none { @has_same_contents(old self) }
+  claim if result is none {
+    @has_same_contents(old self) and not @has_room(size + trailer_size)
+  }
+
   claim if result is some(frame) {
     0 < frame < (old @tree).end()
       and not (old @tree).has(frame)
@@ -186,7 +194,7 @@ pub fn Frames.push(edit self, top: Frame, size: FrameSize) -> Frame? {
       and @holds == (old @holds).moved(top, frame)
   }
 
-  claim if size + trailer_size <= (old self).room_after(top) {
+  claim if size + trailer_size <= (old self).tail_after(top) {
     result is some(frame)
       and frame == top + size + trailer_size
       and @pool.free_count == old @pool.free_count
@@ -194,6 +202,7 @@ pub fn Frames.push(edit self, top: Frame, size: FrameSize) -> Frame? {
 
   footprint = size + trailer_size
   continues = footprint <= @room_after(top)
+  proof if top != ground { last_in_chunk(@layout(), top) }
   frame = if continues { top + footprint } else { try @start_chunk(top, footprint) }
   @chunks[@last_block(frame)].last = frame
   @memory.store_le32(frame - trailer_size, u32(size))
@@ -275,7 +284,11 @@ inline fn Frames.start_chunk(edit self, base: Frame, footprint: Int) -> Frame? {
 
   proof first_edge(@grid())
   count = @last_block(footprint) + 1
-  first_block = try @pool.acquire(count)
+  first_block = @pool.acquire(count) else {
+    proof no_room_outside_the_pool(self, footprint, count)
+    return none
+  }
+
   frame = @block_start(first_block) + footprint
   proof edges_add_up(@grid(), first_block, count - 1)
   proof edges_add_up(@grid(), first_block, count)
@@ -368,6 +381,30 @@ pub spec fn Frames.contents(self, frame: Int) -> [u8] {
   slice_of(@memory, start_of(@tree, frame), frame - trailer_size)
 }
 
+pub spec fn Frames.block_count(self) -> Int { @chunks.size }
+
+spec fn Frames.has_same_blocks(self, before: Frames) -> Bool {
+  @grid() == before.grid() and @block_count() == before.block_count()
+}
+
+pub spec fn Frames.is_clear(self, start: Int, end: Int) -> Bool { @layout().is_clear(start, end) }
+
+pub spec fn Frames.tail_after(self, top: Int) -> Int {
+  end = @grid().edge(@grid().block(top - 1) + 1)
+  if top != ground and @is_clear(top, end) { end - top } else { 0 }
+}
+
+pub spec fn Frames.can_hold(self, first: Int, end: Int, footprint: Int) -> Bool {
+  @grid().edge(end) - @grid().edge(first) >= footprint
+    and @is_clear(@grid().edge(first), @grid().edge(end))
+}
+
+pub spec fn Frames.has_room(self, footprint: Int) -> Bool {
+  any first in 0..@block_count() {
+    any end in first + 1..=@block_count() { @can_hold(first, end, footprint) }
+  }
+}
+
 // The bytes of the frames that a branch with this top sees, oldest first.
 pub spec fn Frames.view(self, top: Int) -> [[u8]] {
   opaque
@@ -420,7 +457,7 @@ pub proof fn view_ends_with_top(frames: Frames, top: Int) {
 
 // Each frame that's live in both has the same bytes, and sits on the same frames.
 pub spec fn Frames.keeps_frames(self, before: Frames) -> Bool {
-  @tree.end() == before.tree.end() and every frame in 0..@tree.end() {
+  @has_same_blocks(before) and @tree.end() == before.tree.end() and every frame in 0..@tree.end() {
     if @tree.has(frame) and before.tree.has(frame) {
       @tree.node(frame) == before.tree.node(frame) and @contents(frame) == before.contents(frame)
     }

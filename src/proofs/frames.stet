@@ -2,14 +2,16 @@
 part of frames
 
 // Proofs only need the order of blocks and offsets, so these hide the shifts.
-spec data Grid { shift: BlockShift }
+pub spec data Grid { shift: BlockShift }
 
-spec fn Grid.edge(self, block: Int) -> Int {
+// The offset at which a block begins.
+pub spec fn Grid.edge(self, block: Int) -> Int {
   opaque
   block * (1 << @shift)
 }
 
-spec fn Grid.block(self, offset: Int) -> Int {
+// The block that has the byte at `offset`.
+pub spec fn Grid.block(self, offset: Int) -> Int {
   opaque
 
   claim @edge(result) <= offset < @edge(result + 1)
@@ -40,10 +42,19 @@ proof fn edges_add_up(grid: Grid, a: Int, b: Int) {
   unfold grid.edge(a + b)
 }
 
+pub proof fn block_ends(grid: Grid, offset: Int) {
+  require 0 < offset <= 1 << 56
+  claim grid.edge(grid.block(offset - 1) + 1) == offset.round_up(1 << grid.shift)
+
+  unfold grid.block(offset - 1)
+  unfold grid.edge(grid.block(offset - 1) + 1)
+  cases grid.shift
+}
+
 // Where the live frames lie.
 spec data Layout { tree: Tree, grid: Grid, chunks: List<Chunk> }
 
-spec fn Frames.grid(self) -> Grid { Grid { shift: @block_shift } }
+pub spec fn Frames.grid(self) -> Grid { Grid { shift: @block_shift } }
 
 spec fn Frames.layout(self) -> Layout { Layout { tree: @tree, grid: @grid(), chunks: @chunks } }
 
@@ -216,6 +227,7 @@ proof fn layout_after_continuing(before: Layout, after: Layout, top: Int, size: 
   }
 }
 
+// No frame has a byte in `start..end`.
 spec fn Layout.is_clear(self, start: Int, end: Int) -> Bool {
   every other in 0..@tree.end() {
     if @tree.has(other) { other <= start or start_of(@tree, other) >= end }
@@ -406,7 +418,7 @@ proof fn after_pushing(before: Frames, after: Frames, top: Int, frame: Int, size
     trailer_size <= frame < before.tree.end()
   require before.layout().is_clear(frame - trailer_size - size, frame)
   require after.tree == before.tree.with_frame(frame, size, top)
-  require after.holds == before.holds.moved(top, frame)
+  require after.holds == before.holds.moved(top, frame), after.has_same_blocks(before)
   require differ_only_in(before.memory, after.memory, frame - trailer_size, frame)
   require after.memory.load_le32(frame - trailer_size) == size
   require after.memory.load_le32(frame - holders_size) == 1
@@ -429,6 +441,7 @@ proof fn after_pushing(before: Frames, after: Frames, top: Int, frame: Int, size
 proof fn after_freeing(before: Frames, after: Frames, frame: Int) {
   require before.is_valid(), before.holds.on(frame) == 1, before.tree.children(frame) == 0
   require after.tree == before.tree.without(frame), after.memory == before.memory
+  require after.has_same_blocks(before)
   require after.holds == before.holds.moved(frame, before.tree.below(frame))
   claim after.holds.fit(after.tree) and after.trailers_agree() and after.keeps_frames(before)
   claim after.is_held(before.tree.below(frame))
@@ -437,4 +450,61 @@ proof fn after_freeing(before: Frames, after: Frames, frame: Int) {
 
   sits_on_below(before.tree, frame)
   after_removing(before.tree, frame)
+}
+
+// The code's test for an unclaimed tail is that `top` is the last frame in its chunk.
+proof fn last_in_chunk(layout: Layout, top: Int) {
+  require layout.is_valid(), layout.tree.has(top)
+
+  spec block = layout.last_block(top)
+  claim 0 <= block < layout.chunks.size
+  claim (layout.chunk(block).last == top) == layout.is_clear(top, layout.grid.edge(block + 1))
+
+  unfold layout.is_in_chunk(top)
+  prove every other in 0..layout.tree.end() {
+    if layout.chunk(block).last == top and layout.tree.has(other) {
+      other <= top or start_of(layout.tree, other) >= layout.grid.edge(block + 1)
+    }
+  } by {
+    tail_is_clear(layout, top, other)
+  }
+}
+
+proof fn clear_blocks_are_free(frames: Frames, block: Int) {
+  require frames.is_valid(), 0 <= block < frames.block_count()
+  claim frames.pool.is_free(block)
+    == frames.is_clear(frames.grid().edge(block), frames.grid().edge(block + 1))
+
+  layout = frames.layout()
+  unfold layout.is_in_use(block)
+  prove every frame in 0..frames.tree.end() {
+    layout.covers(frame, block)
+      == (frames.tree.has(frame)
+        and frame > layout.grid.edge(block)
+        and start_of(frames.tree, frame) < layout.grid.edge(block + 1))
+  }
+}
+
+// `count` is the fewest blocks that would hold `footprint` bytes.
+proof fn no_room_outside_the_pool(frames: Frames, footprint: Int, count: Int) {
+  spec grid = frames.grid()
+
+  require frames.is_valid(), count >= 1, grid.edge(count - 1) < footprint
+  require every first in 0..frames.block_count() { not frames.pool.are_free(first, first + count) }
+
+  claim not frames.has_room(footprint)
+
+  prove every first in 0..frames.block_count() {
+    every end in first + 1..=frames.block_count() { not frames.can_hold(first, end, footprint) }
+  } by {
+    if frames.can_hold(first, end, footprint) {
+      edges_add_up(grid, first, count - 1)
+      prove first + count <= end
+      prove every block in first..first + count { frames.pool.is_free(block) } by {
+        clear_blocks_are_free(frames, block)
+      }
+
+      prove frames.pool.are_free(first, first + count)
+    }
+  }
 }
