@@ -5,7 +5,8 @@ pub module
 
 import ./src/branches { Branches, Stack, all_are_counted, is_counted, others_are_counted }
 import ./src/frames {
-  Frame, FrameSize, Frames, ground, after_writing, block_ends, keeps_view, view_ends_with_top,
+  Frame, FrameSize, Frames, ground, adds_up_live_frames, after_writing, counts_clear_blocks,
+  block_ends, keeps_view, view_ends_with_top,
 }
 import ./src/holds { live_frames_are_seen }
 import ./src/tree { along_path, on_path }
@@ -291,13 +292,30 @@ pub fn Region.oldest_first(self, branch: Branch) -> List<[u8]> {
 
 pub fn Region.branch_count(self) -> Size { @branches.count }
 
-pub fn Region.capacity(self) -> Size { @frames.capacity() }
+pub fn Region.capacity(self) -> Size {
+  claim result == @chunk_count() * @chunk_size()
+
+  @frames.capacity()
+}
 
 // The bytes that frames take up, with their overhead. A shared frame counts once.
-pub fn Region.used_bytes(self) -> Int { @frames.used_bytes }
+pub fn Region.used_bytes(self) -> Int {
+  claim result == range_list(0, @capacity() + 1).sum(place => @bytes_used_at(place)) by {
+    used_bytes_agree(self)
+  }
+
+  @frames.used_bytes
+}
 
 // The bytes that are in no chunk. This leaves out the tails of chunks that are in use.
-pub fn Region.free_bytes(self) -> Int { @frames.free_bytes() }
+pub fn Region.free_bytes(self) -> Int {
+  claim result
+      == @chunk_size() * range_list(0, @chunk_count()).count(chunk => @is_chunk_vacant(chunk)) by {
+    free_bytes_agree(self)
+  }
+
+  @frames.free_bytes()
+}
 
 // The size of the tail that the branch's next push can use, or 0 if another frame has claimed it.
 // A frame goes there if its size plus `frame_overhead` is no more than this.
@@ -346,6 +364,15 @@ pub spec fn Region.is_vacant(self, start: Int, end: Int) -> Bool {
   }
 }
 
+pub spec fn Region.bytes_used_at(self, place: Int) -> Int {
+  opaque
+  if @is_seen(place) { @footprint(place) } else { 0 }
+}
+
+pub spec fn Region.is_chunk_vacant(self, chunk: Int) -> Bool {
+  @is_vacant(chunk * @chunk_size(), (chunk + 1) * @chunk_size())
+}
+
 pub spec fn Region.chunk_size(self) -> Int { 1 << @frames.grid().shift }
 
 // How many chunks of that size the region could be cut into.
@@ -381,9 +408,18 @@ pub spec fn Region.must_refuse(self, branch: Branch, size: Int, problem: PushErr
 
 // Whether the branch has a frame at `index` that another branch sees too.
 pub spec fn Region.is_shared(self, branch: Branch, index: Int) -> Bool {
-  0 <= index < @places(branch).size and any other: Branch {
-    other != branch and @places(other).has(@places(branch)[index])
-  }
+  0 <= index < @places(branch).size and @is_seen_apart_from(branch, @places(branch)[index])
+}
+
+pub spec fn Region.is_seen_apart_from(self, branch: Branch, place: Int) -> Bool {
+  any other: Branch { other != branch and @places(other).has(place) }
+}
+
+// The bytes of a frame at this place that this branch sees, and no other does.
+pub spec fn Region.bytes_only_for(self, branch: Branch, place: Int) -> Int {
+  opaque
+  is_its_own = @places(branch).has(place) and not @is_seen_apart_from(branch, place)
+  if is_its_own { @footprint(place) } else { 0 }
 }
 
 // The branch has one more frame, which holds `bytes` and isn't one that any branch had.

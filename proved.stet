@@ -1,7 +1,8 @@
 // Laws about several calls, and about the calls that lend a place, which can't have claims of their
 // own. This file is only here for its proofs, and users can't import it.
 import ./cactus {
-  Branch, EditError, PushError, Region, after_editing, after_filling, frame_overhead,
+  Branch, EditError, PushError, Region, after_dropping, after_editing, seen_frames_are_live,
+  after_filling, frame_overhead,
 }
 
 pub type Call =
@@ -119,4 +120,37 @@ spec fn has_exchanged(
     and after.has(branch)
     and after.places(branch) == before.places(branch)
     and after.keeps_others(before, branch)
+}
+
+// A drop ends the frames that only its branch saw, and gives back exactly their bytes.
+pub fn drop_and_measure(edit region: Region, branch: Branch) -> Int {
+  spec places = range_list(0, (old region).capacity() + 1)
+  claim every place: Int {
+    region.is_seen(place) == (old region).is_seen_apart_from(branch, place)
+  }
+
+  claim result == places.sum(place => (old region).bytes_only_for(branch, place))
+
+  used_before = region.used_bytes()
+  region.drop(branch)
+  prove every place: Int {
+    region.is_seen(place) == (old region).is_seen_apart_from(branch, place)
+      and region.bytes_used_at(place)
+        == (old region).bytes_used_at(place) - (old region).bytes_only_for(branch, place)
+  } by {
+    after_dropping(old region, region, branch, place)
+  }
+
+  prove region.capacity() == (old region).capacity()
+  used_before - region.used_bytes()
+}
+
+// Frames lie inside the region, and never overlap.
+pub proof fn frames_never_overlap(region: Region, low: Int, high: Int) {
+  require region.is_seen(low), region.is_seen(high)
+  claim region.footprint(high) <= high <= region.capacity()
+  claim if low < high { low <= high - region.footprint(high) }
+
+  seen_frames_are_live(region, low)
+  seen_frames_are_live(region, high)
 }

@@ -88,7 +88,7 @@ internal proof fn after_editing(before: Region, after: Region, branch: Branch, i
   after_writing(before.frames, after.frames, frame, top)
 }
 
-proof fn seen_frames_are_live(region: Region, place: Int) {
+internal proof fn seen_frames_are_live(region: Region, place: Int) {
   claim region.is_seen(place) == region.frames.tree.has(place)
   claim if region.is_seen(place) {
     region.footprint(place) == region.frames.tree.node(place).size + frame_overhead
@@ -142,5 +142,57 @@ proof fn room_agrees(region: Region, bytes: Int) {
     unfold region.frames.grid().edge(first)
     unfold region.frames.grid().edge(end)
     vacancy_agrees(region, first * size, end * size)
+  }
+}
+
+proof fn used_bytes_agree(region: Region) {
+  spec tree = region.frames.tree
+  claim region.frames.used_bytes
+    == range_list(0, region.capacity() + 1).sum(place => region.bytes_used_at(place))
+
+  adds_up_live_frames(region.frames)
+  prove every place in 0..tree.end() {
+    region.bytes_used_at(place)
+      == if tree.has(place) { tree.node(place).size + frame_overhead } else { 0 }
+  } by {
+    seen_frames_are_live(region, place)
+    unfold region.bytes_used_at(place)
+  }
+}
+
+proof fn free_bytes_agree(region: Region) {
+  spec size = region.chunk_size()
+  claim region.frames.free_bytes()
+    == size * range_list(0, region.chunk_count()).count(chunk => region.is_chunk_vacant(chunk))
+
+  counts_clear_blocks(region.frames)
+  prove every chunk in 0..region.chunk_count() {
+    region.is_chunk_vacant(chunk) == region.frames.is_clear(chunk * size, (chunk + 1) * size)
+  } by {
+    vacancy_agrees(region, chunk * size, (chunk + 1) * size)
+  }
+
+  count_same(
+    range_list(0, region.chunk_count()),
+    chunk => region.is_chunk_vacant(chunk),
+    chunk => region.frames.is_clear(chunk * size, (chunk + 1) * size),
+  )
+}
+
+internal proof fn after_dropping(before: Region, after: Region, branch: Branch, place: Int) {
+  require after.keeps_others(before, branch), not after.has(branch)
+  claim after.is_seen(place) == before.is_seen_apart_from(branch, place)
+  claim after.bytes_used_at(place)
+    == before.bytes_used_at(place) - before.bytes_only_for(branch, place)
+
+  unfold before.bytes_used_at(place)
+  unfold after.bytes_used_at(place)
+  unfold before.bytes_only_for(branch, place)
+  prove every other: Branch {
+    if after.places(other).has(place) { after.footprint(place) == before.footprint(place) }
+  } by {
+    if after.places(other).find(place) is some(index) {
+      prove after.view(other)[index] == before.view(other)[index]
+    }
   }
 }

@@ -12,7 +12,7 @@
 import ./holds {
   Holds, all_beneath_are_shared, below_is_shared, live_frames_are_seen, top_is_shared,
 }
-import ./pool { BlockCount, Pool }
+import ./pool { BlockCount, Pool, counts_free_blocks }
 import ./tree {
   Tree, after_adding, after_removing, along_path, count_children, empty_is_valid, on_path,
   sits_on_below,
@@ -71,7 +71,13 @@ pub fn Frames.new(block_count: BlockCount, block_size: BlockSize) -> Frames {
   }
 }
 
-pub fn Frames.capacity(self) -> Size { @memory.size }
+pub fn Frames.capacity(self) -> Size {
+  claim if @is_valid() { result == @block_count() * (1 << @block_shift) } by {
+    unfold @grid().edge(@block_count())
+  }
+
+  @memory.size
+}
 
 pub fn Frames.free_bytes(self) -> Int { @pool.free_count << @block_shift }
 

@@ -508,3 +508,40 @@ proof fn no_room_outside_the_pool(frames: Frames, footprint: Int, count: Int) {
     }
   }
 }
+
+pub proof fn counts_clear_blocks(frames: Frames) {
+  spec size = 1 << frames.grid().shift
+
+  require frames.is_valid()
+
+  claim frames.free_bytes()
+    == size * range_list(0, frames.block_count())
+      .count(block => frames.is_clear(block * size, (block + 1) * size))
+
+  counts_free_blocks(frames.pool)
+  prove every block in 0..frames.block_count() {
+    frames.pool.is_free(block) == frames.is_clear(block * size, (block + 1) * size)
+  } by {
+    clear_blocks_are_free(frames, block)
+    unfold frames.grid().edge(block)
+    unfold frames.grid().edge(block + 1)
+  }
+
+  count_same(
+    range_list(0, frames.block_count()),
+    block => frames.pool.is_free(block),
+    block => frames.is_clear(block * size, (block + 1) * size),
+  )
+}
+
+pub proof fn adds_up_live_frames(frames: Frames) {
+  spec tree = frames.tree
+
+  require frames.is_valid()
+
+  claim tree.end() == frames.capacity() + 1
+  claim frames.used_bytes == range_list(0, tree.end())
+    .sum(frame => if tree.has(frame) { tree.node(frame).size + trailer_size } else { 0 })
+
+  prove tree.nodes == range_list(0, tree.end()).map(frame => tree.nodes[frame])
+}

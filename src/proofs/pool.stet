@@ -237,3 +237,10 @@ proof fn no_room_without_enough_blocks(pool: Pool, count: Int) {
     }
   }
 }
+
+pub proof fn counts_free_blocks(pool: Pool) {
+  require pool.is_valid()
+  claim pool.free_count == range_list(0, pool.block_count()).count(block => pool.is_free(block))
+
+  prove pool.ledger.blocks == range_list(0, pool.block_count()).map(block => pool.use_of(block))
+}
