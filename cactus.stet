@@ -3,13 +3,16 @@
 
 pub module
 
-import ./src/branches { Branches, Stack, all_are_counted, is_counted, others_are_counted }
+import ./src/branches {
+  Branches, Stack, all_are_counted, is_counted, no_such_branch, out_of_serial_numbers,
+  others_are_counted,
+}
 import ./src/frames {
   Frame, FrameSize, Frames, ground, adds_up_live_frames, after_writing, counts_clear_blocks,
-  block_ends, keeps_view, view_ends_with_top,
+  block_ends, keeps_view, too_many_holders, view_ends_with_top,
 }
 import ./src/holds { live_frames_are_seen }
-import ./src/tree { along_path, on_path }
+import ./src/tree { along_path, depth_is_limited, on_path }
 
 part proofs/cactus
 
@@ -68,6 +71,7 @@ pub fn Region.new(capacity: Size, chunk_size: ChunkSize = 256) -> Region {
 
 // Starts a branch with no frames.
 pub fn Region.new_branch(edit self) -> Branch {
+  claim never panics except [out_of_serial_numbers]
   claim @has(result) and not (old self).has(result) and @view(result).is_empty()
   claim @keeps_others(old self, result)
 
@@ -77,6 +81,8 @@ pub fn Region.new_branch(edit self) -> Branch {
 // Starts a branch that shares all the frames that `branch` has now. The two are equals: whichever
 // pushes first continues in the current chunk, and either can be dropped first.
 pub fn Region.fork(edit self, branch: Branch) -> Branch {
+  claim never panics except [no_such_branch, out_of_serial_numbers, too_many_holders]
+  claim (old self).has(branch)
   claim @has(result) and not (old self).has(result)
   claim @branches.stack(result) == (old @branches).stack(branch)
   claim @used_bytes() == (old self).used_bytes() and @free_bytes() == (old self).free_bytes()
@@ -93,7 +99,9 @@ pub fn Region.fork(edit self, branch: Branch) -> Branch {
 
 // Ends a branch, and gives back the space that only it was using.
 pub fn Region.drop(edit self, branch: Branch) {
+  claim never panics except [no_such_branch]
   claim never allocates
+  claim (old self).has(branch)
   claim not @has(branch)
   claim every other: Branch { other == branch or @has(other) == (old self).has(other) }
   claim @keeps_others(old self, branch)
@@ -105,7 +113,9 @@ pub fn Region.drop(edit self, branch: Branch) {
 
 // Pushes a frame that holds a copy of `bytes`.
 pub fn Region.push(edit self, branch: Branch, bytes: [u8]) fails PushError {
+  claim never panics except [no_such_branch]
   claim never allocates
+  claim (old self).has(branch)
   claim if succeeds {
     @top(branch) == bytes and @depth(branch) == (old self).depth(branch) + 1
   }
@@ -135,6 +145,7 @@ pub fn Region.allocate(edit self, branch: Branch, size: Size) -> edit [u8] fails
 
 // This is apart from `allocate`, since a function that returns a place can't have claims.
 fn Region.push_zeros(edit self, branch: Branch, size: Size) -> Frame fails PushError {
+  claim never panics except [no_such_branch]
   claim never allocates
   claim if succeeds {
     result == @branches.stack(branch).top and @depth(branch) == (old self).depth(branch) + 1
@@ -160,6 +171,7 @@ fn Region.push_zeros(edit self, branch: Branch, size: Size) -> Frame fails PushE
 }
 
 inline fn Region.push_unfilled(edit self, branch: Branch, size: Size) -> Frame fails PushError {
+  claim never panics except [no_such_branch]
   claim @keeps_others(old self, branch)
   claim if fails {
     @has_same_contents(old self) and @keeps_branch(old self, branch)
@@ -188,6 +200,7 @@ inline fn Region.push_unfilled(edit self, branch: Branch, size: Size) -> Frame f
     fail :region_full
   }
 
+  proof depth_is_limited(@frames.tree, frame)
   stack.top = frame
   stack.depth += 1
   proof others_are_kept(old self, self, branch)
@@ -199,7 +212,9 @@ inline fn Region.push_unfilled(edit self, branch: Branch, size: Size) -> Frame f
 // frame keep it.
 pub fn Region.pop(edit self, branch: Branch) -> ignorable Bool {
   spec depth = (old self).view(branch).size
+  claim never panics except [no_such_branch, too_many_holders]
   claim never allocates
+  claim (old self).has(branch)
   claim result == (depth > 0) and @has(branch)
   claim @view(branch) == (old self).view(branch)[..max(depth - 1, 0)]
   claim @places(branch) == (old self).places(branch)[..max(depth - 1, 0)]
@@ -224,6 +239,7 @@ pub fn Region.edit_frame(edit self, branch: Branch, index: Int) -> edit [u8] fai
 }
 
 fn Region.find_unshared(self, branch: Branch, index: Int) -> Frame fails EditError {
+  claim never panics except [no_such_branch]
   claim @has(branch)
   claim (fails :no_such_frame) == not 0 <= index < @view(branch).size
   claim (fails :shared) == @is_shared(branch, index)
@@ -248,6 +264,8 @@ pub fn Region.has(self, branch: Branch) -> Bool { @branches.has(branch) }
 
 // How many frames the branch sees.
 pub fn Region.depth(self, branch: Branch) -> Size {
+  claim never panics except [no_such_branch]
+  claim @has(branch)
   claim result == @view(branch).size
 
   @branches.stack(branch).depth
@@ -255,6 +273,8 @@ pub fn Region.depth(self, branch: Branch) -> Size {
 
 // The branch's newest frame.
 pub fn Region.top(self, branch: Branch) -> [u8]? {
+  claim never panics except [no_such_branch]
+  claim @has(branch)
   claim result == @view(branch).last()
 
   stack = @branches.stack(branch)
@@ -266,6 +286,8 @@ pub fn Region.top(self, branch: Branch) -> [u8]? {
 // The branch's frame at `index`, where the oldest is 0. This steps down from the top, so use
 // `oldest_first` or `newest_first` to read them all.
 pub fn Region.frame(self, branch: Branch, index: Int) -> [u8]? {
+  claim never panics except [no_such_branch]
+  claim @has(branch)
   claim result == @view(branch).get(index)
 
   stack = @branches.stack(branch)
@@ -275,6 +297,8 @@ pub fn Region.frame(self, branch: Branch, index: Int) -> [u8]? {
 
 // An iterator over the branch's frames, from its top down.
 pub fn Region.newest_first(self, branch: Branch) -> NewestFirst {
+  claim never panics except [no_such_branch]
+  claim @has(branch)
   claim result.remaining() == @view(branch).reversed()
 
   @frames.newest_first(@branches.stack(branch).top)
@@ -283,6 +307,8 @@ pub fn Region.newest_first(self, branch: Branch) -> NewestFirst {
 // The branch's frames, in the order that they were pushed. The list is new, and borrows their
 // bytes.
 pub fn Region.oldest_first(self, branch: Branch) -> List<[u8]> {
+  claim never panics except [no_such_branch]
+  claim @has(branch)
   claim result == @view(branch)
 
   var found = @newest_first(branch).list()
@@ -309,6 +335,7 @@ pub fn Region.used_bytes(self) -> Int {
 
 // The bytes that are in no chunk. This leaves out the tails of chunks that are in use.
 pub fn Region.free_bytes(self) -> Int {
+  claim never panics
   claim result
       == @chunk_size() * range_list(0, @chunk_count()).count(chunk => @is_chunk_vacant(chunk)) by {
     free_bytes_agree(self)
@@ -320,6 +347,8 @@ pub fn Region.free_bytes(self) -> Int {
 // The size of the tail that the branch's next push can use, or 0 if another frame has claimed it.
 // A frame goes there if its size plus `frame_overhead` is no more than this.
 pub fn Region.tail_bytes(self, branch: Branch) -> Int {
+  claim never panics except [no_such_branch]
+  claim @has(branch)
   claim result == @unclaimed_tail(branch) by { tails_agree(self, branch) }
 
   @frames.room_after(@branches.stack(branch).top)

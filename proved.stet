@@ -4,6 +4,8 @@ import ./cactus {
   Branch, EditError, PushError, Region, after_dropping, after_editing, seen_frames_are_live,
   after_filling, frame_overhead,
 }
+import ./src/branches { out_of_serial_numbers }
+import ./src/frames { too_many_holders }
 
 pub type Call =
   | new_branch
@@ -12,7 +14,56 @@ pub type Call =
   | push(Branch, List<u8>)
   | allocate(Branch, Size)
   | pop(Branch)
-  | overwrite(Branch, Int, u8)
+  | overwrite(Branch, Int, List<u8>)
+  | overwrite_top(Branch, List<u8>)
+  | read(Branch, Int)
+
+fn Call.branch(self) -> Branch? {
+  match self {
+    :new_branch => none
+    :fork(branch) | :drop(branch) | :pop(branch) => branch
+    :push(branch, _) | :allocate(branch, _) | :read(branch, _) => branch
+    :overwrite(branch, _, _) | :overwrite_top(branch, _) => branch
+  }
+}
+
+fn make(edit region: Region, call: Call) {
+  claim every branch: Branch {
+    region.has_dropped(branch) or not (old region).has_dropped(branch)
+  }
+
+  match call {
+    :new_branch => _ = region.new_branch()
+    :fork(branch) => _ = region.fork(branch)
+    :drop(branch) => region.drop(branch)
+    :push(branch, bytes) => region.push(branch, bytes) catch _ { return }
+    :allocate(branch, size) => _ = region.allocate(branch, size) catch _ { return }
+    :pop(branch) => region.pop(branch)
+    :overwrite(branch, index, bytes) => _ = edit_frame_then_write(
+      edit region,
+      branch,
+      index,
+      bytes,
+    ) catch _ {
+      return
+    }
+    :overwrite_top(branch, bytes) => _ = edit_top_then_write(edit region, branch, bytes) catch _ {
+      return
+    }
+    :read(branch, index) => {
+      _ = (region.depth(branch), region.top(branch), region.frame(branch, index))
+      _ = (region.oldest_first(branch), region.newest_first(branch), region.tail_bytes(branch))
+    }
+  }
+}
+
+// A call on a live branch only panics if one of the two counters is full.
+pub fn call_on_a_live_branch(edit region: Region, call: Call) {
+  require if call.branch() is some(branch) { region.has(branch) }
+  claim never panics except [out_of_serial_numbers, too_many_holders]
+
+  make(edit region, call)
+}
 
 // A dropped branch never comes back, whatever is done to the region afterward.
 pub fn drop_then_call(edit region: Region, dropped: Branch, calls: [Call]) {
@@ -22,17 +73,7 @@ pub fn drop_then_call(edit region: Region, dropped: Branch, calls: [Call]) {
   for call in calls {
     invariant region.has_dropped(dropped)
 
-    match call {
-      :new_branch => _ = region.new_branch()
-      :fork(branch) => _ = region.fork(branch)
-      :drop(branch) => region.drop(branch)
-      :push(branch, bytes) => region.push(branch, bytes) catch _ { continue }
-      :allocate(branch, size) => _ = region.allocate(branch, size) catch _ { continue }
-      :pop(branch) => region.pop(branch)
-      :overwrite(branch, index, byte) => region.edit_frame(branch, index).fill(byte) catch _ {
-        continue
-      }
-    }
+    make(edit region, call)
   }
 }
 

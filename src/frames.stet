@@ -188,6 +188,7 @@ pub fn Frames.room_after(self, top: Frame) -> Int {
 // so the caller has to overwrite them all.
 pub fn Frames.push(edit self, top: Frame, size: FrameSize) -> Frame? {
   proved require @is_valid() and @is_held(top)
+  claim never panics
   claim @is_valid() and @keeps_frames(old self)
   claim if result is none {
     @has_same_contents(old self) and not @has_room(size + trailer_size)
@@ -206,6 +207,7 @@ pub fn Frames.push(edit self, top: Frame, size: FrameSize) -> Frame? {
       and @pool.free_count == old @pool.free_count
   }
 
+  proof frames_fit(@tree, @tree.end(), @memory.size)
   footprint = size + trailer_size
   continues = footprint <= @room_after(top)
   proof if top != ground { last_in_chunk(@layout(), top) }
@@ -241,10 +243,12 @@ pub fn Frames.hold(edit self, frame: Frame) {
   claim @has_moved_hold(old self, ground, frame) and @differs_only_in_holders(old self, frame)
 
   if frame == ground { return }
-  @set_holders(frame, @holders(frame) + 1)
+  @set_holders(frame, @holders(frame).checked_add(1) else too_many_holders())
   @holds = proof_only(@holds.moved(ground, frame))
   proof after_counting(old self, self, frame)
 }
+
+pub fn too_many_holders() -> never { panic("a frame has too many branches on it") }
 
 // Moves the caller's hold from `top` to the frame below, and returns that.
 pub fn Frames.pop(edit self, top: Frame) -> Frame {
@@ -295,6 +299,8 @@ inline fn Frames.start_chunk(edit self, base: Frame, footprint: Int) -> Frame? {
     return none
   }
 
+  prove 0 <= @grid().edge(first_block) <= @grid().edge(@block_count())
+  proof shifts_agree(@grid(), first_block)
   frame = @block_start(first_block) + footprint
   proof edges_add_up(@grid(), first_block, count - 1)
   proof edges_add_up(@grid(), first_block, count)

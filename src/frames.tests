@@ -1,3 +1,6 @@
+import sim
+import tasks
+
 test "frames lie end to end until the chunk is full" {
   var frames = Frames.new(2, 32)
   first = try frames.push(ground, 3)
@@ -38,4 +41,14 @@ test "the largest frame that fits takes the whole region" {
   expect frames.push(ground, 121) is none
   top = try frames.push(ground, 120)
   expect frames.push(top, 0) is none
+}
+
+test "a full count of holders panics, and doesn't wrap" {
+  sim.allow_panics(1)
+  expect tasks.isolated(() => {
+    var frames = Frames.new(1, 16)
+    frame = frames.push(ground, 0) else return
+    frames.set_holders(frame, 0xffff_ffff)
+    frames.hold(frame)
+  }) fails tasks.StopReport { .. }
 }

@@ -208,3 +208,17 @@ pub proof fn has_a_leaf(tree: Tree, frame: Int) {
     prove tree.children(frame) == 0 and tree.sees(frame, frame)
   }
 }
+
+// A path has no frame twice.
+pub proof fn depth_is_limited(tree: Tree, top: Int) {
+  require tree.is_valid()
+  claim tree.depth(top) < tree.end()
+
+  prove every index, frame in tree.path(top) {
+    tree.has(frame) and tree.depth(frame) == index + 1
+  } by {
+    along_path(tree, top, index)
+  }
+
+  pigeonhole_in_range(tree.path(top), frame => frame, 1, tree.end())
+}

@@ -133,8 +133,23 @@ spec fn Frames.trailer_agrees(self, frame: Int) -> Bool {
     and @memory.load_le32(frame - holders_size) == @holds.holders(@tree, frame)
 }
 
-spec fn total_footprint(tree: Tree) -> Int {
-  tree.nodes.sum(node => if node is some(found) { found.size + trailer_size } else { 0 })
+spec fn total_footprint(tree: Tree) -> Int { tree.nodes.sum(node => footprint_of(node)) }
+
+spec fn footprint_of(node: tree.Node?) -> Int {
+  if node is some(found) { found.size + trailer_size } else { 0 }
+}
+
+// The frames that end before `end` fit in `limit` bytes, if none ends after that.
+proof fn frames_fit(tree: Tree, end: Int, limit: Int) {
+  require frames_are_apart(tree), 0 <= end <= tree.end(), limit >= 0
+  require every frame in 0..end { not tree.has(frame) or frame <= limit }
+  claim 0 <= tree.nodes[..end].sum(node => footprint_of(node)) <= limit
+  decreases end
+
+  if end > 0 {
+    frames_fit(tree, end - 1, if tree.has(end - 1) { start_of(tree, end - 1) } else { limit })
+    prove tree.nodes[..end] == tree.nodes[..end - 1] + [tree.nodes[end - 1]]
+  }
 }
 
 spec fn differ_only_in(before: [u8], after: [u8], start: Int, end: Int) -> Bool {
