@@ -57,10 +57,11 @@ fn make(edit region: Region, call: Call) {
   }
 }
 
-// A call on a live branch only panics if one of the two counters is full.
+// A call on a live branch always ends, and only panics if one of the two counters is full.
 pub fn call_on_a_live_branch(edit region: Region, call: Call) {
   require if call.branch() is some(branch) { region.has(branch) }
   claim never panics except [out_of_serial_numbers, too_many_holders]
+  claim terminates
 
   make(edit region, call)
 }

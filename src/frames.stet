@@ -270,8 +270,12 @@ pub fn Frames.release(edit self, top: Frame) {
 
   var frame = top
   while frame != ground and @holders(frame) == 1 {
-    invariant @has_moved_hold(old self, top, frame) and @is_held(frame)
+    spec depth = @tree.depth(frame)
 
+    invariant @has_moved_hold(old self, top, frame) and @is_held(frame)
+    decreases depth
+
+    proof sits_on_below(@tree, frame)
     frame = @free(frame)
   }
 

@@ -88,6 +88,7 @@ pub fn Pool.release(edit self, first: Size, count: RunLength) {
 fn Pool.take_spare(edit self) -> Size {
   proved require @is_sound() and @first_spare != no_block
   claim @is_sound() and @has_taken(old self, result, result + 1)
+  claim @ledger.spares.size < (old @ledger).spares.size
 
   block = @first_spare
   @first_spare = @tags[block].next
@@ -103,7 +104,10 @@ fn Pool.take_run(edit self, count: RunLength) -> Size? {
 
   first = @find_run(count) else {
     while @first_spare != no_block {
+      spec spares_left = @ledger.spares.size
+
       invariant @is_sound() and @has_taken(old self, 0, 0)
+      decreases spares_left
 
       @merge(@take_spare(), 1)
     }
@@ -163,6 +167,9 @@ fn Pool.find_run(self, count: RunLength) -> Size? {
 
   // This loop only runs for a long request, when no free run is twice as long.
   while run != no_block {
+    spec serials_left = if run == no_block { 0 } else { @run_at(run).serial + 1 }
+
+    decreases serials_left
     invariant run == no_block or @is_in_list(run, list)
     invariant every block in 0..@tags.size {
       if @is_in_list(block, list) and @length_at(block) >= count {
@@ -181,6 +188,7 @@ fn Pool.find_run(self, count: RunLength) -> Size? {
 fn Pool.merge(edit self, first: Size, count: RunLength) {
   proved require @is_sound() and @are_taken(first, first + count)
   claim @is_sound() and (old self).has_taken(self, first, first + count)
+  claim @ledger.spares == (old @ledger).spares
 
   var start = first, end = first + count
   if start > 0 and @tags[start - 1].length > 0 { start -= @unlink(start - @tags[start - 1].length) }
