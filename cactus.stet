@@ -106,7 +106,6 @@ pub fn Region.drop(edit self, branch: Branch) {
   claim every other: Branch { other == branch or @has(other) == (old self).has(other) }
   claim @keeps_others(old self, branch)
 
-  proof if @has(branch) { is_counted(@branches, branch) }
   @frames.release(@branches.remove(branch).top)
   proof others_are_kept(old self, self, branch)
 }
@@ -189,16 +188,11 @@ inline fn Region.push_unfilled(edit self, branch: Branch, size: Size) -> Frame f
     succeeds and @used_tail(old self, branch, size)
   }
 
-  proof if @has(branch) { is_counted(@branches, branch) }
   proof tails_agree(self, branch)
   proof room_agrees(self, size + frame_overhead)
   edit stack = @branches.stack(branch)
   frame_size = FrameSize.of(size) else fail :frame_too_large
-  frame = @frames.push(stack.top, frame_size) else {
-    proof keeps_view(old @frames, @frames, stack.top)
-    proof others_are_kept(old self, self, branch)
-    fail :region_full
-  }
+  frame = @frames.push(stack.top, frame_size) else fail :region_full
 
   proof depth_is_limited(@frames.tree, frame)
   stack.top = frame
@@ -249,7 +243,6 @@ fn Region.find_unshared(self, branch: Branch, index: Int) -> Frame fails EditErr
 
   stack = @branches.stack(branch)
   if not 0 <= index < stack.depth { fail :no_such_frame }
-  proof is_counted(@branches, branch)
   proof holds_are_branches(self, branch, @places(branch)[index])
   @frames.descend_unshared(stack.top, stack.depth - 1 - index) else fail :shared
 }

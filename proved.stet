@@ -183,7 +183,6 @@ pub fn drop_and_measure(edit region: Region, branch: Branch) -> Int {
     after_dropping(old region, region, branch, place)
   }
 
-  prove region.capacity() == (old region).capacity()
   used_before - region.used_bytes()
 }
 

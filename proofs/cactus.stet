@@ -24,9 +24,7 @@ internal proof fn after_filling(before: Region, unfilled: Region, after: Region,
   claim after.has_pushed(before, branch, after.frames.contents(frame))
 
   prove every other: Branch { other == branch or after.keeps_branch(before, other) } by {
-    prove not before.places(other).has(frame)
     after_writing(unfilled.frames, after.frames, frame, after.branches.top(other))
-    prove after.view(other) == unfilled.view(other)
   }
 
   prove not before.places(branch).has(frame)
@@ -77,15 +75,12 @@ internal proof fn after_editing(before: Region, after: Region, branch: Branch, i
   top = before.branches.top(branch)
   along_path(before.frames.tree, top, index)
   prove every other: Branch { other == branch or after.keeps_branch(before, other) } by {
-    prove not before.places(other).has(frame)
     after_writing(before.frames, after.frames, frame, before.branches.top(other))
   }
 
   prove every at, place in before.places(branch) { at == index or place != frame } by {
     along_path(before.frames.tree, top, at)
   }
-
-  after_writing(before.frames, after.frames, frame, top)
 }
 
 internal proof fn seen_frames_are_live(region: Region, place: Int) {
@@ -105,7 +100,6 @@ internal proof fn seen_frames_are_live(region: Region, place: Int) {
 proof fn vacancy_agrees(region: Region, start: Int, end: Int) {
   claim region.is_vacant(start, end) == region.frames.is_clear(start, end)
 
-  unfold region.is_vacant(start, end)
   prove every place: Int {
     region.is_seen(place) == region.frames.tree.has(place)
       and (not region.is_seen(place)
@@ -119,7 +113,6 @@ proof fn tails_agree(region: Region, branch: Branch) {
   spec top = region.branches.top(branch)
   claim region.unclaimed_tail(branch) == region.frames.tail_after(top)
 
-  unfold region.unclaimed_tail(branch)
   if top != ground {
     view_ends_with_top(region.frames, top)
     grid = region.frames.grid()
@@ -131,7 +124,6 @@ proof fn tails_agree(region: Region, branch: Branch) {
 proof fn room_agrees(region: Region, bytes: Int) {
   claim region.has_room(bytes) == region.frames.has_room(bytes)
 
-  unfold region.has_room(bytes)
   size = region.chunk_size()
   prove every first in 0..region.chunk_count() {
     every end in first + 1..=region.chunk_count() {
@@ -139,8 +131,6 @@ proof fn room_agrees(region: Region, bytes: Int) {
         == ((end - first) * size >= bytes and region.is_vacant(first * size, end * size))
     }
   } by {
-    unfold region.frames.grid().edge(first)
-    unfold region.frames.grid().edge(end)
     vacancy_agrees(region, first * size, end * size)
   }
 }
@@ -156,7 +146,6 @@ proof fn used_bytes_agree(region: Region) {
       == if tree.has(place) { tree.node(place).size + frame_overhead } else { 0 }
   } by {
     seen_frames_are_live(region, place)
-    unfold region.bytes_used_at(place)
   }
 }
 
@@ -185,14 +174,7 @@ internal proof fn after_dropping(before: Region, after: Region, branch: Branch, 
   claim after.bytes_used_at(place)
     == before.bytes_used_at(place) - before.bytes_only_for(branch, place)
 
-  unfold before.bytes_used_at(place)
-  unfold after.bytes_used_at(place)
-  unfold before.bytes_only_for(branch, place)
   prove every other: Branch {
     if after.places(other).has(place) { after.footprint(place) == before.footprint(place) }
-  } by {
-    if after.places(other).find(place) is some(index) {
-      prove after.view(other)[index] == before.view(other)[index]
-    }
   }
 }

@@ -115,8 +115,6 @@ pub spec fn Branches.stand_in(self, tree: Tree) -> Bool {
 pub proof fn is_counted(branches: Branches, branch: Branch) {
   require branches.has(branch)
   claim branches.count_on(branches.top(branch)) >= 1
-
-  count_range(branches.slots, slot => is_on(slot, branches.top(branch)))
 }
 
 pub proof fn others_are_counted(branches: Branches, branch: Branch, frame: Int) {

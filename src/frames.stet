@@ -72,9 +72,7 @@ pub fn Frames.new(block_count: BlockCount, block_size: BlockSize) -> Frames {
 }
 
 pub fn Frames.capacity(self) -> Size {
-  claim if @is_valid() { result == @block_count() * (1 << @block_shift) } by {
-    unfold @grid().edge(@block_count())
-  }
+  claim if @is_valid() { result == @block_count() * (1 << @block_shift) }
 
   @memory.size
 }
@@ -106,7 +104,6 @@ pub fn Frames.descend(self, top: Frame, count: Size) -> Frame {
     invariant frame == path[path.size - 1 - step] and @tree.has(frame)
 
     proof along_path(@tree, top, path.size - 1 - step)
-    proof along_path(@tree, top, path.size - 2 - step)
     frame = @below(frame)
   }
 
@@ -137,7 +134,6 @@ pub fn Frames.descend_unshared(self, top: Frame, count: Size) -> Frame? {
     }
 
     proof along_path(@tree, top, index)
-    proof along_path(@tree, top, index - 1)
     proof below_is_shared(@tree, @holds, top, frame)
     frame = @below(frame)
   }
@@ -256,7 +252,6 @@ pub fn Frames.pop(edit self, top: Frame) -> Frame {
   claim result == (old @tree).below(top) and @has_moved_hold(old self, top, result)
 
   if @holders(top) == 1 { return @free(top) }
-  proof sits_on_below(@tree, top)
   below = @below(top)
   @let_go(top)
   @hold(below)
@@ -355,17 +350,13 @@ fn Frames.set_holders(edit self, frame: Frame, count: u32) {
 }
 
 fn Frames.block_start(self, block: Int) -> Int {
-  claim if 0 <= block <= 1 << 57 { result == @grid().edge(block) } by {
-    shifts_agree(@grid(), block)
-  }
+  claim if 0 <= block <= 1 << 57 { result == @grid().edge(block) }
 
   block << @block_shift
 }
 
 fn Frames.block_at(self, offset: Int) -> Int {
-  claim if 0 <= offset <= 1 << 57 { result == @grid().block(offset) } by {
-    shifts_agree(@grid(), offset)
-  }
+  claim if 0 <= offset <= 1 << 57 { result == @grid().block(offset) }
 
   offset >> @block_shift
 }
@@ -377,7 +368,6 @@ fn Frames.last_block(self, end: Int) -> Int { @block_at(end - 1) }
 fn Frames.is_block_edge(self, offset: Size) -> Bool {
   claim result == (offset == @grid().edge(@grid().block(offset)))
 
-  proof shifts_agree(@grid(), offset)
   (offset & ((1 << @block_shift) - 1)) == 0
 }
 
@@ -441,9 +431,6 @@ pub proof fn after_writing(before: Frames, after: Frames, frame: Int, top: Int) 
   require before.is_valid(), before.tree.has(frame), after.differs_only_in_frame(before, frame)
   claim every index, seen in before.tree.path(top) {
     seen == frame or after.view(top)[index] == before.view(top)[index]
-  } by {
-    along_path(before.tree, top, index)
-    frame_survives(before, after, start_of(before.tree, frame), frame - trailer_size, seen)
   }
 }
 
@@ -452,7 +439,6 @@ pub proof fn keeps_view(before: Frames, after: Frames, top: Int) {
   require before.tree.is_top(top), after.tree.is_top(top)
   claim after.tree.path(top) == before.tree.path(top) and after.view(top) == before.view(top)
 
-  prove after.tree.path(top) == before.tree.path(top)
   prove every index in 0..after.tree.depth(top) {
     after.view(top)[index] == before.view(top)[index]
   } by {
@@ -467,8 +453,6 @@ pub proof fn view_ends_with_top(frames: Frames, top: Int) {
   spec below = frames.tree.below(top)
   claim frames.tree.is_top(below) and frames.tree.path(top) == frames.tree.path(below) + [top]
   claim frames.view(top) == frames.view(below) + [frames.contents(top)]
-
-  sits_on_below(frames.tree, top)
 }
 
 // Each frame that's live in both has the same bytes, and sits on the same frames.

@@ -64,8 +64,6 @@ proof fn seen_through_a_child(tree: Tree, top: Int, frame: Int) {
 
   on_path(tree, top, frame)
   along_path(tree, top, tree.depth(frame))
-  child = tree.path(top)[tree.depth(frame)]
-  prove tree.has(child) and tree.below(child) == frame and tree.sees(top, child)
 }
 
 // A frame that's off a branch's path is only there because another branch sees it.
@@ -75,8 +73,6 @@ proof fn side_child_shares(tree: Tree, holds: Holds, top: Int, child: Int) {
   claim holds.is_seen_apart_from(tree, top, tree.below(child))
 
   live_frames_are_seen(tree, holds, child)
-  sits_on_below(tree, child)
-  sits_on_below(tree, tree.below(child))
   prove every other in 0..tree.end() {
     if tree.sees(other, child) { tree.sees(other, tree.below(child)) }
   } by {
@@ -88,13 +84,9 @@ pub proof fn top_is_shared(tree: Tree, holds: Holds, top: Int) {
   require tree.is_valid(), holds.fit(tree), holds.on(top) >= 1
   claim holds.is_seen_apart_from(tree, top, top) == (holds.holders(tree, top) > 1)
 
-  sits_on_below(tree, top)
-  count_children(tree, top)
-  prove tree.sees(top, top)
   prove every child in 0..tree.end() {
     if tree.has(child) and tree.below(child) == top { holds.is_seen_apart_from(tree, top, top) }
   } by {
-    sits_on_below(tree, child)
     if tree.sees(top, child) { on_path(tree, top, child) }
     side_child_shares(tree, holds, top, child)
   }
@@ -115,9 +107,6 @@ pub proof fn below_is_shared(tree: Tree, holds: Holds, top: Int, above: Int) {
   claim holds.is_seen_apart_from(tree, top, frame) == (holds.holders(tree, frame) > 1)
 
   on_path(tree, top, above)
-  sits_on_below(tree, above)
-  sits_on_below(tree, frame)
-  prove frame != top and tree.sees(frame, frame)
 
   others = tree.without(above)
   children_without(tree, above, frame)
@@ -138,11 +127,6 @@ pub proof fn below_is_shared(tree: Tree, holds: Holds, top: Int, above: Int) {
     }
   } by {
     seen_through_a_child(tree, other, frame)
-    prove every child in 0..tree.end() {
-      if tree.has(child) and child != above {
-        others.has(child) and others.below(child) == tree.below(child)
-      }
-    }
   }
 }
 
@@ -153,7 +137,6 @@ pub proof fn all_beneath_are_shared(tree: Tree, holds: Holds, top: Int, high: In
 
   path = tree.path(top)
   along_path(tree, top, high)
-  prove tree.path(path[high])[low] == path[low]
   prove every other in 0..tree.end() {
     if tree.sees(other, path[high]) { tree.sees(other, path[low]) }
   } by {

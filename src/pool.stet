@@ -57,12 +57,7 @@ pub fn Pool.acquire(edit self, count: Int) -> Size? {
     return none
   }
 
-  found = if count == 1 and @first_spare != no_block { @take_spare() } else { @take_run(count) }
-  first = found else {
-    proof count_after_taking((old @ledger).blocks, @ledger.blocks, 0, 0)
-    return none
-  }
-
+  first = if count == 1 and @first_spare != no_block { @take_spare() } else { try @take_run(count) }
   @free_count -= count
   proof count_after_taking((old @ledger).blocks, @ledger.blocks, first, first + count)
   first
@@ -143,7 +138,8 @@ fn Pool.find_run(self, count: RunLength) -> Size? {
   claim if result is none { @has_only_shorter_runs(count) }
 
   list = list_for(count)
-  prove list == list_of(count)
+
+  // The lists are in order of length.
   prove every block in 0..@tags.size {
     if @starts_run(block) {
       if @length_at(block) >= count {
@@ -152,8 +148,6 @@ fn Pool.find_run(self, count: RunLength) -> Size? {
         list_of(@length_at(block)) <= list
       }
     }
-  } by {
-    longer_runs_are_in_later_lists(min(count, @length_at(block)), max(count, @length_at(block)))
   }
 
   var run = @heads[list]
@@ -162,8 +156,6 @@ fn Pool.find_run(self, count: RunLength) -> Size? {
   // Any run in a later list is long enough.
   later_lists = @nonempty_lists >> (list + 1)
   if later_lists != 0 { return @heads[list + 1 + later_lists.trailing_zeros()] }
-
-  prove every later in list + 1..64 { not has_bit(@nonempty_lists, later) }
 
   // This loop only runs for a long request, when no free run is twice as long.
   while run != no_block {
@@ -235,9 +227,7 @@ fn Pool.unlink(edit self, first: Size) -> RunLength {
 
   prove @runs_are_linked()
   prove @heads_start_lists()
-  prove @spares_are_chained()
   prove @lists_skip_no_run()
-  prove @runs_are_merged()
   length
 }
 

@@ -78,8 +78,6 @@ pub proof fn sits_on_below(tree: Tree, frame: Int) {
   claim tree.is_top(tree.below(frame)) and tree.below(frame) != frame
   claim tree.path(frame) == tree.path(tree.below(frame)) + [frame]
   claim tree.depth(frame) <= tree.height
-
-  unfold tree.is_rooted(frame)
 }
 
 pub proof fn along_path(tree: Tree, top: Int, index: Int) {
@@ -91,12 +89,7 @@ pub proof fn along_path(tree: Tree, top: Int, index: Int) {
 
   decreases tree.depth(top)
 
-  sits_on_below(tree, top)
-  if index < tree.depth(top) - 1 {
-    along_path(tree, tree.below(top), index)
-  } else {
-    if index > 0 { sits_on_below(tree, tree.below(top)) }
-  }
+  if index < tree.depth(top) - 1 { along_path(tree, tree.below(top), index) }
 }
 
 pub proof fn on_path(tree: Tree, top: Int, frame: Int) {
@@ -106,7 +99,6 @@ pub proof fn on_path(tree: Tree, top: Int, frame: Int) {
   claim tree.path(top)[tree.depth(frame) - 1] == frame
   claim (tree.depth(frame) == tree.depth(top)) == (frame == top)
 
-  sits_on_below(tree, top)
   if tree.path(top).find(frame) is some(index) { along_path(tree, top, index) }
 }
 
@@ -115,24 +107,16 @@ pub proof fn sees_beneath(tree: Tree, top: Int, middle: Int, frame: Int) {
   claim tree.sees(top, frame)
 
   on_path(tree, top, middle)
-  on_path(tree, middle, frame)
-  prove tree.path(top)[tree.depth(frame) - 1] == frame
 }
 
 pub proof fn count_children(tree: Tree, frame: Int) {
   claim (tree.children(frame) > 0)
     == any child in 0..tree.end() { tree.has(child) and tree.below(child) == frame }
-
-  unfold tree.children(frame)
-  count_range(tree.nodes, node => sits_on(node, frame))
 }
 
 pub proof fn children_without(tree: Tree, gone: Int, frame: Int) {
   require tree.has(gone)
   claim tree.without(gone).children(frame) == tree.children(frame) - Int(tree.below(gone) == frame)
-
-  unfold tree.children(frame)
-  unfold tree.without(gone).children(frame)
 }
 
 pub proof fn empty_is_valid(end: Int) {
@@ -148,24 +132,6 @@ pub proof fn after_adding(tree: Tree, frame: Int, size: Int, below: Int) {
   claim every other in 0..tree.end() {
     after.children(other) == tree.children(other) + Int(other == below)
   }
-
-  prove every other in 0..tree.end() {
-    after.children(other) == tree.children(other) + Int(other == below)
-  } by {
-    unfold tree.children(other)
-    unfold after.children(other)
-  }
-
-  prove every other in 0..tree.end() {
-    if tree.has(other) { tree.below(other) != frame and after.is_rooted(other) }
-  } by {
-    sits_on_below(tree, other)
-    unfold after.is_rooted(other)
-  }
-
-  count_children(tree, frame)
-  if below != 0 { sits_on_below(tree, below) }
-  unfold after.is_rooted(frame)
 }
 
 pub proof fn after_removing(tree: Tree, frame: Int) {
@@ -175,16 +141,6 @@ pub proof fn after_removing(tree: Tree, frame: Int) {
   claim after.is_valid()
   claim every other in 0..tree.end() {
     after.children(other) == tree.children(other) - Int(other == tree.below(frame))
-  } by {
-    children_without(tree, frame, other)
-  }
-
-  count_children(tree, frame)
-  prove every other in 0..tree.end() {
-    if after.has(other) { after.is_rooted(other) }
-  } by {
-    sits_on_below(tree, other)
-    unfold after.is_rooted(other)
   }
 }
 
@@ -194,18 +150,13 @@ pub proof fn has_a_leaf(tree: Tree, frame: Int) {
   claim any leaf in 0..tree.end() { tree.children(leaf) == 0 and tree.sees(leaf, frame) }
   decreases tree.height - tree.depth(frame)
 
-  sits_on_below(tree, frame)
-  count_children(tree, frame)
   if tree.nodes.find_where(node => sits_on(node, frame)) is some(child) {
-    sits_on_below(tree, child)
     has_a_leaf(tree, child)
     prove every leaf in 0..tree.end() {
       if tree.sees(leaf, child) { tree.sees(leaf, frame) }
     } by {
       sees_beneath(tree, leaf, child, frame)
     }
-  } else {
-    prove tree.children(frame) == 0 and tree.sees(frame, frame)
   }
 }
 

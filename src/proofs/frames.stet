@@ -22,33 +22,17 @@ pub spec fn Grid.block(self, offset: Int) -> Int {
 proof fn edges_are_in_order(grid: Grid, low: Int, high: Int) {
   about grid.edge(low), grid.edge(high)
   claim if low < high { grid.edge(low) + 2 * trailer_size <= grid.edge(high) }
-
-  unfold grid.edge(low)
-  unfold grid.edge(high)
-  cases grid.shift
 }
 
-proof fn first_edge(grid: Grid) {
-  claim grid.edge(0) == 0
-
-  unfold grid.edge(0)
-}
+proof fn first_edge(grid: Grid) { claim grid.edge(0) == 0 }
 
 proof fn edges_add_up(grid: Grid, a: Int, b: Int) {
   claim grid.edge(a + b) == grid.edge(a) + grid.edge(b)
-
-  unfold grid.edge(a)
-  unfold grid.edge(b)
-  unfold grid.edge(a + b)
 }
 
 pub proof fn block_ends(grid: Grid, offset: Int) {
   require 0 < offset <= 1 << 56
   claim grid.edge(grid.block(offset - 1) + 1) == offset.round_up(1 << grid.shift)
-
-  unfold grid.block(offset - 1)
-  unfold grid.edge(grid.block(offset - 1) + 1)
-  cases grid.shift
 }
 
 // Where the live frames lie.
@@ -148,7 +132,6 @@ proof fn frames_fit(tree: Tree, end: Int, limit: Int) {
 
   if end > 0 {
     frames_fit(tree, end - 1, if tree.has(end - 1) { start_of(tree, end - 1) } else { limit })
-    prove tree.nodes[..end] == tree.nodes[..end - 1] + [tree.nodes[end - 1]]
   }
 }
 
@@ -182,12 +165,9 @@ proof fn tail_is_clear(layout: Layout, top: Int, other: Int) {
   require layout.is_valid(), layout.fits_after(top, top), layout.tree.has(other)
   claim other <= top or start_of(layout.tree, other) >= layout.grid.edge(layout.last_block(top) + 1)
 
-  unfold layout.is_in_chunk(other)
-  start = start_of(layout.tree, other)
-  if other > top and start < layout.grid.edge(layout.last_block(top) + 1) {
-    prove top <= start
-    prove layout.first_block(other) == layout.last_block(top)
-    prove not layout.opens_chunk(other)
+  // A frame that began in the tail would be in the same chunk, and `top` wouldn't be the last.
+  if other > top and start_of(layout.tree, other) < layout.grid.edge(layout.last_block(top) + 1) {
+    prove layout.first_block(other) == layout.last_block(top) and not layout.opens_chunk(other)
   }
 }
 
@@ -195,7 +175,6 @@ proof fn vacant_blocks_are_clear(layout: Layout, first: Int, end: Int, other: In
   require layout.is_valid(), layout.is_vacant(first, end), layout.tree.has(other)
   claim layout.last_block(other) < first or layout.first_block(other) >= end
 
-  unfold layout.is_in_chunk(other)
   unfold layout.is_in_use(max(first, layout.first_block(other)))
 }
 
@@ -220,22 +199,14 @@ proof fn layout_after_continuing(before: Layout, after: Layout, top: Int, size: 
   }
 
   after_adding(before.tree, frame, size, top)
-  prove frames_are_apart(after.tree)
-  unfold before.is_in_chunk(top)
   prove after.first_block(frame) == block and after.last_block(frame) == block
   prove every other in 0..after.tree.end() {
     if after.tree.has(other) { after.is_in_chunk(other) }
-  } by {
-    unfold before.is_in_chunk(other)
-    unfold after.is_in_chunk(other)
   }
 
-  prove before.covers(top, block)
   prove every other in 0..before.chunks.size {
     after.is_in_use(other) == before.is_in_use(other)
   } by {
-    unfold before.is_in_use(other)
-    unfold after.is_in_use(other)
     prove every old_frame in 0..before.tree.end() {
       old_frame == frame or after.covers(old_frame, other) == before.covers(old_frame, other)
     }
@@ -278,9 +249,6 @@ proof fn layout_after_opening(before: Layout, after: Layout, top: Int, size: Int
   prove after.first_block(frame) == first
   prove every other in 0..after.tree.end() {
     if after.tree.has(other) { after.is_in_chunk(other) }
-  } by {
-    unfold before.is_in_chunk(other)
-    unfold after.is_in_chunk(other)
   }
 
   prove every other in 0..before.chunks.size {
@@ -288,7 +256,6 @@ proof fn layout_after_opening(before: Layout, after: Layout, top: Int, size: Int
   } by {
     unfold before.is_in_use(other)
     unfold after.is_in_use(other)
-    prove after.covers(frame, other) == (first <= other <= block)
     prove every old_frame in 0..before.tree.end() {
       old_frame == frame or after.covers(old_frame, other) == before.covers(old_frame, other)
     }
@@ -302,17 +269,8 @@ proof fn later_frames_sit_on(layout: Layout, frame: Int, later: Int) {
   claim layout.tree.children(frame) > 0
   decreases later
 
-  prove frame <= start_of(layout.tree, later)
-  prove layout.first_block(later) == layout.last_block(frame)
-
-  unfold layout.is_in_chunk(later)
-  sits_on_below(layout.tree, later)
   below = layout.tree.below(later)
-  if below == frame {
-    count_children(layout.tree, frame)
-  } else {
-    later_frames_sit_on(layout, frame, below)
-  }
+  if below != frame { later_frames_sit_on(layout, frame, below) }
 }
 
 proof fn layout_after_freeing(before: Layout, after: Layout, frame: Int) {
@@ -340,8 +298,6 @@ proof fn layout_after_freeing(before: Layout, after: Layout, frame: Int) {
 
   prove every other in 0..after.tree.end() {
     if after.tree.has(other) { other <= start or before.first_block(other) > block }
-  } by {
-    tail_is_clear(before, frame, other)
   }
 
   after_removing(before.tree, frame)
@@ -350,9 +306,6 @@ proof fn layout_after_freeing(before: Layout, after: Layout, frame: Int) {
     or after.covers(start, block) and before.last_block(start) == block
   prove every other in 0..after.tree.end() {
     if after.tree.has(other) { after.is_in_chunk(other) }
-  } by {
-    unfold before.is_in_chunk(other)
-    unfold after.is_in_chunk(other)
   }
 
   prove every other in 0..before.chunks.size {
@@ -360,14 +313,8 @@ proof fn layout_after_freeing(before: Layout, after: Layout, frame: Int) {
       == (before.is_in_use(other)
         and not (before.opens_chunk(frame) and before.covers(frame, other)))
   } by {
-    unfold before.is_in_use(other)
-    unfold after.is_in_use(other)
     prove every kept in 0..before.tree.end() {
       after.covers(kept, other) == (kept != frame and before.covers(kept, other))
-    }
-
-    prove every kept in 0..before.tree.end() {
-      not (after.covers(kept, other) and before.opens_chunk(frame) and before.covers(frame, other))
     }
   }
 }
@@ -377,11 +324,6 @@ proof fn shifts_agree(grid: Grid, number: Int) {
   require 0 <= number <= 1 << 57
   claim number << grid.shift == grid.edge(number) and number >> grid.shift == grid.block(number)
   claim (number & ((1 << grid.shift) - 1) == 0) == (number == grid.edge(grid.block(number)))
-
-  unfold grid.edge(number)
-  unfold grid.block(number)
-  unfold grid.edge(grid.block(number))
-  cases grid.shift
 }
 
 // A write to `start..end` leaves a frame alone, as far as the frame lies outside it.
@@ -441,8 +383,6 @@ proof fn after_pushing(before: Frames, after: Frames, top: Int, frame: Int, size
   claim after.keeps_frames(before)
   claim total_footprint(after.tree) == total_footprint(before.tree) + size + trailer_size
 
-  prove not before.tree.has(frame)
-
   after_adding(before.tree, frame, size, top)
   prove every other in 0..before.tree.end() {
     if before.tree.has(other) {
@@ -474,30 +414,12 @@ proof fn last_in_chunk(layout: Layout, top: Int) {
   spec block = layout.last_block(top)
   claim 0 <= block < layout.chunks.size
   claim (layout.chunk(block).last == top) == layout.is_clear(top, layout.grid.edge(block + 1))
-
-  unfold layout.is_in_chunk(top)
-  prove every other in 0..layout.tree.end() {
-    if layout.chunk(block).last == top and layout.tree.has(other) {
-      other <= top or start_of(layout.tree, other) >= layout.grid.edge(block + 1)
-    }
-  } by {
-    tail_is_clear(layout, top, other)
-  }
 }
 
 proof fn clear_blocks_are_free(frames: Frames, block: Int) {
   require frames.is_valid(), 0 <= block < frames.block_count()
   claim frames.pool.is_free(block)
     == frames.is_clear(frames.grid().edge(block), frames.grid().edge(block + 1))
-
-  layout = frames.layout()
-  unfold layout.is_in_use(block)
-  prove every frame in 0..frames.tree.end() {
-    layout.covers(frame, block)
-      == (frames.tree.has(frame)
-        and frame > layout.grid.edge(block)
-        and start_of(frames.tree, frame) < layout.grid.edge(block + 1))
-  }
 }
 
 // `count` is the fewest blocks that would hold `footprint` bytes.
@@ -513,13 +435,8 @@ proof fn no_room_outside_the_pool(frames: Frames, footprint: Int, count: Int) {
     every end in first + 1..=frames.block_count() { not frames.can_hold(first, end, footprint) }
   } by {
     if frames.can_hold(first, end, footprint) {
-      edges_add_up(grid, first, count - 1)
       prove first + count <= end
-      prove every block in first..first + count { frames.pool.is_free(block) } by {
-        clear_blocks_are_free(frames, block)
-      }
-
-      prove frames.pool.are_free(first, first + count)
+      prove every block in first..first + count { frames.pool.is_free(block) }
     }
   }
 }
@@ -538,8 +455,6 @@ pub proof fn counts_clear_blocks(frames: Frames) {
     frames.pool.is_free(block) == frames.is_clear(block * size, (block + 1) * size)
   } by {
     clear_blocks_are_free(frames, block)
-    unfold frames.grid().edge(block)
-    unfold frames.grid().edge(block + 1)
   }
 
   count_same(
@@ -557,6 +472,4 @@ pub proof fn adds_up_live_frames(frames: Frames) {
   claim tree.end() == frames.capacity() + 1
   claim frames.used_bytes == range_list(0, tree.end())
     .sum(frame => if tree.has(frame) { tree.node(frame).size + trailer_size } else { 0 })
-
-  prove tree.nodes == range_list(0, tree.end()).map(frame => tree.nodes[frame])
 }

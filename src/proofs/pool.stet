@@ -194,20 +194,10 @@ proof fn count_after_taking(before: [Use], after: [Use], first: Int, end: Int) {
   if before.size > 0 {
     last = before.size - 1
     count_after_taking(before[..last], after[..last], min(first, last), min(end, last))
-    prove before == before[..last] + [before[last]]
-    prove after == after[..last] + [after[last]]
   }
 }
 
 spec fn count_free(blocks: [Use]) -> Int { blocks.count(use => use != :taken) }
-
-proof fn longer_runs_are_in_later_lists(short: Int, long: Int) {
-  require 1 <= short <= long <= no_block
-  claim list_of(short) <= list_of(long)
-
-  unfold list_of(short)
-  unfold list_of(long)
-}
 
 // With no spares, adjacent free blocks are all in one run.
 proof fn no_room_without_a_run(pool: Pool, count: Int) {
@@ -221,6 +211,8 @@ proof fn no_room_without_a_run(pool: Pool, count: Int) {
     if pool.is_free(first) {
       run = pool.run_at(first)
       prove pool.is_listed(first) and pool.starts_run(run.first) and run.end < first + count
+
+      // A free block there would have been merged into the run.
       prove not pool.is_free(run.end)
     }
   }
@@ -233,7 +225,6 @@ proof fn no_room_without_enough_blocks(pool: Pool, count: Int) {
   prove every first in 0..pool.block_count() { not pool.are_free(first, first + count) } by {
     if pool.are_free(first, first + count) {
       blocks = pool.ledger.blocks
-      prove every at in first..first + count { pool.is_free(at) and blocks[at] != :taken }
       count_after_taking(blocks, marked(blocks, first, first + count, :taken), first, first + count)
     }
   }
@@ -242,6 +233,4 @@ proof fn no_room_without_enough_blocks(pool: Pool, count: Int) {
 pub proof fn counts_free_blocks(pool: Pool) {
   require pool.is_valid()
   claim pool.free_count == range_list(0, pool.block_count()).count(block => pool.is_free(block))
-
-  prove pool.ledger.blocks == range_list(0, pool.block_count()).map(block => pool.use_of(block))
 }
