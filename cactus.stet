@@ -4,12 +4,12 @@
 pub module
 
 import ./src/branches {
-  Branches, Stack, all_are_counted, is_counted, no_such_branch, out_of_serial_numbers,
-  others_are_counted,
+  Branches, Stack, all_are_counted, is_counted, no_such_branch, others_are_counted,
+  out_of_serial_numbers,
 }
 import ./src/frames {
-  Frame, FrameSize, Frames, ground, adds_up_live_frames, after_writing, counts_clear_blocks,
-  block_ends, keeps_view, too_many_holders, view_ends_with_top,
+  Frame, FrameSize, Frames, adds_up_live_frames, after_writing, block_ends, counts_clear_blocks,
+  ground, keeps_view, too_many_holders, view_ends_with_top,
 }
 import ./src/holds { live_frames_are_seen }
 import ./src/tree { along_path, depth_is_limited, on_path }
@@ -87,7 +87,7 @@ pub fn Region.fork(edit self, branch: Branch) -> Branch {
   claim @branches.stack(result) == (old @branches).stack(branch)
   claim @used_bytes() == (old self).used_bytes() and @free_bytes() == (old self).free_bytes()
   claim @frames.differs_only_in_holders(old @frames, (old @branches).stack(branch).top)
-  claim @view(result) == (old self).view(branch) and @places(result) == (old self).places(branch)
+  claim @view(result) == (old self).view(branch) and @offsets(result) == (old self).offsets(branch)
   claim @keeps_others(old self, result)
 
   stack = @branches.stack(branch)
@@ -211,7 +211,7 @@ pub fn Region.pop(edit self, branch: Branch) -> ignorable Bool {
   claim (old self).has(branch)
   claim result == (depth > 0) and @has(branch)
   claim @view(branch) == (old self).view(branch)[..max(depth - 1, 0)]
-  claim @places(branch) == (old self).places(branch)[..max(depth - 1, 0)]
+  claim @offsets(branch) == (old self).offsets(branch)[..max(depth - 1, 0)]
   claim @keeps_others(old self, branch)
 
   proof if @has(branch) { is_counted(@branches, branch) }
@@ -232,18 +232,19 @@ pub fn Region.edit_frame(edit self, branch: Branch, index: Int) -> edit [u8] fai
   @frames.bytes(frame)
 }
 
+// This is apart from `edit_frame` for the same reason as `push_zeros`.
 fn Region.find_unshared(self, branch: Branch, index: Int) -> Frame fails EditError {
   claim never panics except [no_such_branch]
   claim @has(branch)
   claim (fails :no_such_frame) == not 0 <= index < @view(branch).size
   claim (fails :shared) == @is_shared(branch, index)
   claim if succeeds {
-    @frames.tree.has(result) and result == @places(branch)[index]
+    @frames.tree.has(result) and result == @offsets(branch)[index]
   }
 
   stack = @branches.stack(branch)
   if not 0 <= index < stack.depth { fail :no_such_frame }
-  proof holds_are_branches(self, branch, @places(branch)[index])
+  proof holds_are_branches(self, branch, @offsets(branch)[index])
   @frames.descend_unshared(stack.top, stack.depth - 1 - index) else fail :shared
 }
 
@@ -319,7 +320,7 @@ pub fn Region.capacity(self) -> Size {
 
 // The bytes that frames take up, with their overhead. A shared frame counts once.
 pub fn Region.used_bytes(self) -> Int {
-  claim result == range_list(0, @capacity() + 1).sum(place => @bytes_used_at(place)) by {
+  claim result == range_list(0, @capacity() + 1).sum(offset => @bytes_used_at(offset)) by {
     used_bytes_agree(self)
   }
 
@@ -353,42 +354,43 @@ pub fn Region.tail_bytes(self, branch: Branch) -> Int {
 // proved to agree with this.
 pub spec fn Region.view(self, branch: Branch) -> [[u8]] { @frames.view(@branches.top(branch)) }
 
-// Where each of those frames is. Two branches share a frame if they both have its place.
-pub spec fn Region.places(self, branch: Branch) -> [Int] {
+// Where each of those frames ends in the region. Two branches share a frame if both have its
+// offset.
+pub spec fn Region.offsets(self, branch: Branch) -> [Int] {
   @frames.tree.path(@branches.top(branch))
 }
 
 pub spec fn Region.keeps_branch(self, before: Region, branch: Branch) -> Bool {
   @has(branch) == before.has(branch)
     and @view(branch) == before.view(branch)
-    and @places(branch) == before.places(branch)
+    and @offsets(branch) == before.offsets(branch)
 }
 
 pub spec fn Region.keeps_others(self, before: Region, changed: Branch) -> Bool {
   every other: Branch { other == changed or @keeps_branch(before, other) }
 }
 
-// Whether any branch sees a frame at this place.
-pub spec fn Region.is_seen(self, place: Int) -> Bool {
-  any branch: Branch { @places(branch).has(place) }
+// Whether any branch sees a frame at this offset.
+pub spec fn Region.is_seen(self, offset: Int) -> Bool {
+  any branch: Branch { @offsets(branch).has(offset) }
 }
 
-// The bytes that the frame at this place takes up. They end at the place.
-pub spec fn Region.footprint(self, place: Int) -> Int {
-  @frames.contents(place).size + frame_overhead
+// The bytes that the frame at this offset takes up. They end at the offset.
+pub spec fn Region.footprint(self, offset: Int) -> Int {
+  @frames.contents(offset).size + frame_overhead
 }
 
 // No frame that a branch sees has a byte in `start..end`.
 pub spec fn Region.is_vacant(self, start: Int, end: Int) -> Bool {
   opaque
-  every place: Int {
-    not @is_seen(place) or place <= start or place - @footprint(place) >= end
+  every offset: Int {
+    not @is_seen(offset) or offset <= start or offset - @footprint(offset) >= end
   }
 }
 
-pub spec fn Region.bytes_used_at(self, place: Int) -> Int {
+pub spec fn Region.bytes_used_at(self, offset: Int) -> Int {
   opaque
-  if @is_seen(place) { @footprint(place) } else { 0 }
+  if @is_seen(offset) { @footprint(offset) } else { 0 }
 }
 
 pub spec fn Region.is_chunk_vacant(self, chunk: Int) -> Bool {
@@ -403,7 +405,7 @@ pub spec fn Region.chunk_count(self) -> Int { @frames.block_count() }
 // The bytes from the branch's top frame to the end of its chunk, if no frame has any of them.
 pub spec fn Region.unclaimed_tail(self, branch: Branch) -> Int {
   opaque
-  top = @places(branch).last() else return 0
+  top = @offsets(branch).last() else return 0
   end = top.round_up(@chunk_size())
   if @is_vacant(top, end) { end - top } else { 0 }
 }
@@ -430,27 +432,27 @@ pub spec fn Region.must_refuse(self, branch: Branch, size: Int, problem: PushErr
 
 // Whether the branch has a frame at `index` that another branch sees too.
 pub spec fn Region.is_shared(self, branch: Branch, index: Int) -> Bool {
-  0 <= index < @places(branch).size and @is_seen_apart_from(branch, @places(branch)[index])
+  0 <= index < @offsets(branch).size and @is_seen_apart_from(branch, @offsets(branch)[index])
 }
 
-pub spec fn Region.is_seen_apart_from(self, branch: Branch, place: Int) -> Bool {
-  any other: Branch { other != branch and @places(other).has(place) }
+pub spec fn Region.is_seen_apart_from(self, branch: Branch, offset: Int) -> Bool {
+  any other: Branch { other != branch and @offsets(other).has(offset) }
 }
 
-// The bytes of a frame at this place that this branch sees, and no other does.
-pub spec fn Region.bytes_only_for(self, branch: Branch, place: Int) -> Int {
+// The bytes of a frame at this offset that this branch sees, and no other does.
+pub spec fn Region.bytes_only_for(self, branch: Branch, offset: Int) -> Int {
   opaque
-  is_its_own = @places(branch).has(place) and not @is_seen_apart_from(branch, place)
-  if is_its_own { @footprint(place) } else { 0 }
+  is_its_own = @offsets(branch).has(offset) and not @is_seen_apart_from(branch, offset)
+  if is_its_own { @footprint(offset) } else { 0 }
 }
 
 // The branch has one more frame, which holds `bytes` and isn't one that any branch had.
 pub spec fn Region.has_pushed(self, before: Region, branch: Branch, bytes: [u8]) -> Bool {
-  place = @branches.top(branch)
+  offset = @branches.top(branch)
   @has(branch)
     and @view(branch) == before.view(branch) + [bytes]
-    and @places(branch) == before.places(branch) + [place]
-    and not before.is_seen(place)
+    and @offsets(branch) == before.offsets(branch) + [offset]
+    and not before.is_seen(offset)
 }
 
 spec fn Region.has_same_contents(self, before: Region) -> Bool {

@@ -1,8 +1,8 @@
 // Laws about several calls, and about the calls that lend a place, which can't have claims of their
 // own. This file is only here for its proofs, and users can't import it.
 import ./cactus {
-  Branch, EditError, PushError, Region, after_dropping, after_editing, seen_frames_are_live,
-  after_filling, frame_overhead,
+  Branch, EditError, PushError, Region, after_dropping, after_editing, after_filling,
+  frame_overhead, seen_frames_are_live,
 }
 import ./src/branches { out_of_serial_numbers }
 import ./src/frames { too_many_holders }
@@ -27,6 +27,7 @@ fn Call.branch(self) -> Branch? {
   }
 }
 
+// A refused call is passed over, as a caller may carry on after one.
 fn make(edit region: Region, call: Call) {
   claim every branch: Branch {
     region.has_dropped(branch) or not (old region).has_dropped(branch)
@@ -39,16 +40,11 @@ fn make(edit region: Region, call: Call) {
     :push(branch, bytes) => region.push(branch, bytes) catch _ { return }
     :allocate(branch, size) => _ = region.allocate(branch, size) catch _ { return }
     :pop(branch) => region.pop(branch)
-    :overwrite(branch, index, bytes) => _ = edit_frame_then_write(
-      edit region,
-      branch,
-      index,
-      bytes,
-    ) catch _ {
-      return
+    :overwrite(branch, index, bytes) => {
+      _ = edit_frame_then_write(edit region, branch, index, bytes) catch _ { return }
     }
-    :overwrite_top(branch, bytes) => _ = edit_top_then_write(edit region, branch, bytes) catch _ {
-      return
+    :overwrite_top(branch, bytes) => {
+      _ = edit_top_then_write(edit region, branch, bytes) catch _ { return }
     }
     :read(branch, index) => {
       _ = (region.depth(branch), region.top(branch), region.frame(branch, index))
@@ -148,6 +144,7 @@ pub fn edit_top_then_write(edit region: Region, branch: Branch, bytes: [u8]) -> 
   found
 }
 
+// The place held the branch's frame at `index`, and what was written there changed only that frame.
 spec fn has_exchanged(
   before: Region,
   after: Region,
@@ -160,27 +157,27 @@ spec fn has_exchanged(
   before.view(branch).get(index) == found
     and after.view(branch) == before.view(branch).with_item_at(index, written)
     and after.has(branch)
-    and after.places(branch) == before.places(branch)
+    and after.offsets(branch) == before.offsets(branch)
     and after.keeps_others(before, branch)
 }
 
 // A drop ends the frames that only its branch saw, and gives back exactly their bytes.
 pub fn drop_and_measure(edit region: Region, branch: Branch) -> Int {
-  spec places = range_list(0, (old region).capacity() + 1)
-  claim every place: Int {
-    region.is_seen(place) == (old region).is_seen_apart_from(branch, place)
+  spec offsets = range_list(0, (old region).capacity() + 1)
+  claim every offset: Int {
+    region.is_seen(offset) == (old region).is_seen_apart_from(branch, offset)
   }
 
-  claim result == places.sum(place => (old region).bytes_only_for(branch, place))
+  claim result == offsets.sum(offset => (old region).bytes_only_for(branch, offset))
 
   used_before = region.used_bytes()
   region.drop(branch)
-  prove every place: Int {
-    region.is_seen(place) == (old region).is_seen_apart_from(branch, place)
-      and region.bytes_used_at(place)
-        == (old region).bytes_used_at(place) - (old region).bytes_only_for(branch, place)
+  prove every offset: Int {
+    region.is_seen(offset) == (old region).is_seen_apart_from(branch, offset)
+      and region.bytes_used_at(offset)
+        == (old region).bytes_used_at(offset) - (old region).bytes_only_for(branch, offset)
   } by {
-    after_dropping(old region, region, branch, place)
+    after_dropping(old region, region, branch, offset)
   }
 
   used_before - region.used_bytes()

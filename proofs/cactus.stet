@@ -27,7 +27,7 @@ internal proof fn after_filling(before: Region, unfilled: Region, after: Region,
     after_writing(unfilled.frames, after.frames, frame, after.branches.top(other))
   }
 
-  prove not before.places(branch).has(frame)
+  prove not before.offsets(branch).has(frame)
   after_writing(unfilled.frames, after.frames, frame, frame)
 }
 
@@ -43,15 +43,15 @@ proof fn after_pushing(before: Region, after: Region, branch: Branch) {
 
   view_ends_with_top(after.frames, frame)
   keeps_view(before.frames, after.frames, top)
-  prove every other: Branch { not before.places(other).has(frame) } by {
+  prove every other: Branch { not before.offsets(other).has(frame) } by {
     on_path(before.frames.tree, before.branches.top(other), frame)
   }
 }
 
-proof fn holds_are_branches(region: Region, branch: Branch, place: Int) {
+proof fn holds_are_branches(region: Region, branch: Branch, offset: Int) {
   spec tree = region.frames.tree
-  claim region.frames.holds.is_seen_apart_from(tree, region.branches.top(branch), place)
-    == any other: Branch { other != branch and region.places(other).has(place) }
+  claim region.frames.holds.is_seen_apart_from(tree, region.branches.top(branch), offset)
+    == any other: Branch { other != branch and region.offsets(other).has(offset) }
 
   prove every top in 1..tree.end() {
     (region.frames.holds.on(top) > Int(top == region.branches.top(branch)))
@@ -62,9 +62,9 @@ proof fn holds_are_branches(region: Region, branch: Branch, place: Int) {
 }
 
 internal proof fn after_editing(before: Region, after: Region, branch: Branch, index: Int) {
-  require 0 <= index < before.places(branch).size, not before.is_shared(branch, index)
+  require 0 <= index < before.offsets(branch).size, not before.is_shared(branch, index)
 
-  spec frame = before.places(branch)[index]
+  spec frame = before.offsets(branch)[index]
 
   require identical(after.branches, before.branches)
   require after.frames.differs_only_in_frame(before.frames, frame)
@@ -78,18 +78,18 @@ internal proof fn after_editing(before: Region, after: Region, branch: Branch, i
     after_writing(before.frames, after.frames, frame, before.branches.top(other))
   }
 
-  prove every at, place in before.places(branch) { at == index or place != frame } by {
+  prove every at, offset in before.offsets(branch) { at == index or offset != frame } by {
     along_path(before.frames.tree, top, at)
   }
 }
 
-internal proof fn seen_frames_are_live(region: Region, place: Int) {
-  claim region.is_seen(place) == region.frames.tree.has(place)
-  claim if region.is_seen(place) {
-    region.footprint(place) == region.frames.tree.node(place).size + frame_overhead
+internal proof fn seen_frames_are_live(region: Region, offset: Int) {
+  claim region.is_seen(offset) == region.frames.tree.has(offset)
+  claim if region.is_seen(offset) {
+    region.footprint(offset) == region.frames.tree.node(offset).size + frame_overhead
   }
 
-  live_frames_are_seen(region.frames.tree, region.frames.holds, place)
+  live_frames_are_seen(region.frames.tree, region.frames.holds, offset)
   prove every top in 1..region.frames.tree.end() {
     (region.frames.holds.on(top) > 0) == any branch: Branch { region.branches.top(branch) == top }
   } by {
@@ -100,12 +100,12 @@ internal proof fn seen_frames_are_live(region: Region, place: Int) {
 proof fn vacancy_agrees(region: Region, start: Int, end: Int) {
   claim region.is_vacant(start, end) == region.frames.is_clear(start, end)
 
-  prove every place: Int {
-    region.is_seen(place) == region.frames.tree.has(place)
-      and (not region.is_seen(place)
-        or region.footprint(place) == region.frames.tree.node(place).size + frame_overhead)
+  prove every offset: Int {
+    region.is_seen(offset) == region.frames.tree.has(offset)
+      and (not region.is_seen(offset)
+        or region.footprint(offset) == region.frames.tree.node(offset).size + frame_overhead)
   } by {
-    seen_frames_are_live(region, place)
+    seen_frames_are_live(region, offset)
   }
 }
 
@@ -138,14 +138,14 @@ proof fn room_agrees(region: Region, bytes: Int) {
 proof fn used_bytes_agree(region: Region) {
   spec tree = region.frames.tree
   claim region.frames.used_bytes
-    == range_list(0, region.capacity() + 1).sum(place => region.bytes_used_at(place))
+    == range_list(0, region.capacity() + 1).sum(offset => region.bytes_used_at(offset))
 
   adds_up_live_frames(region.frames)
-  prove every place in 0..tree.end() {
-    region.bytes_used_at(place)
-      == if tree.has(place) { tree.node(place).size + frame_overhead } else { 0 }
+  prove every offset in 0..tree.end() {
+    region.bytes_used_at(offset)
+      == if tree.has(offset) { tree.node(offset).size + frame_overhead } else { 0 }
   } by {
-    seen_frames_are_live(region, place)
+    seen_frames_are_live(region, offset)
   }
 }
 
@@ -168,13 +168,13 @@ proof fn free_bytes_agree(region: Region) {
   )
 }
 
-internal proof fn after_dropping(before: Region, after: Region, branch: Branch, place: Int) {
+internal proof fn after_dropping(before: Region, after: Region, branch: Branch, offset: Int) {
   require after.keeps_others(before, branch), not after.has(branch)
-  claim after.is_seen(place) == before.is_seen_apart_from(branch, place)
-  claim after.bytes_used_at(place)
-    == before.bytes_used_at(place) - before.bytes_only_for(branch, place)
+  claim after.is_seen(offset) == before.is_seen_apart_from(branch, offset)
+  claim after.bytes_used_at(offset)
+    == before.bytes_used_at(offset) - before.bytes_only_for(branch, offset)
 
   prove every other: Branch {
-    if after.places(other).has(place) { after.footprint(place) == before.footprint(place) }
+    if after.offsets(other).has(offset) { after.footprint(offset) == before.footprint(offset) }
   }
 }

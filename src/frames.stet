@@ -49,6 +49,7 @@ pub type Frames {
 
   pub readonly used_bytes: Int = 0,
 
+  // The live frames, and the branches that are on them. Only proofs have these.
   pub readonly tree: ProofOnly<Tree>,
   pub readonly holds: ProofOnly<Holds>,
 }
@@ -298,7 +299,6 @@ inline fn Frames.start_chunk(edit self, base: Frame, footprint: Int) -> Frame? {
     return none
   }
 
-  prove 0 <= @grid().edge(first_block) <= @grid().edge(@block_count())
   proof shifts_agree(@grid(), first_block)
   frame = @block_start(first_block) + footprint
   proof edges_add_up(@grid(), first_block, count - 1)

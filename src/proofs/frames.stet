@@ -76,6 +76,7 @@ spec fn frames_are_apart(tree: Tree) -> Bool {
     }
 }
 
+// A frame either opens its chunk, or lies right after the frame that it sits on, in the same block.
 spec fn Layout.is_in_chunk(self, frame: Int) -> Bool {
   opaque
   block = @last_block(frame)
@@ -99,6 +100,7 @@ spec fn Layout.is_in_use(self, block: Int) -> Bool {
   any frame in 0..@tree.end() { @covers(frame, block) }
 }
 
+// The pool has exactly the blocks that no frame touches.
 spec fn Frames.pool_agrees(self) -> Bool {
   @pool.is_valid()
     and @pool.block_count() == @chunks.size
@@ -178,6 +180,7 @@ proof fn vacant_blocks_are_clear(layout: Layout, first: Int, end: Int, other: In
   unfold layout.is_in_use(max(first, layout.first_block(other)))
 }
 
+// A push into the tail takes no block.
 proof fn layout_after_continuing(before: Layout, after: Layout, top: Int, size: Int) {
   spec frame = top + size + trailer_size
   spec block = before.last_block(top)
@@ -220,6 +223,7 @@ spec fn Layout.is_clear(self, start: Int, end: Int) -> Bool {
   }
 }
 
+// A push that starts a chunk at block `first` takes just the blocks that its frame touches.
 proof fn layout_after_opening(before: Layout, after: Layout, top: Int, size: Int, first: Int) {
   spec frame = before.grid.edge(first) + size + trailer_size
   spec block = before.last_block(frame)
@@ -273,6 +277,8 @@ proof fn later_frames_sit_on(layout: Layout, frame: Int, later: Int) {
   if below != frame { later_frames_sit_on(layout, frame, below) }
 }
 
+// A frame that nothing sits on is the last in its chunk, and frees the chunk if it's also the
+// first.
 proof fn layout_after_freeing(before: Layout, after: Layout, frame: Int) {
   spec start = start_of(before.tree, frame)
   spec block = before.last_block(frame)
@@ -348,6 +354,7 @@ proof fn frame_survives(before: Frames, after: Frames, start: Int, end: Int, fra
   }
 }
 
+// A branch has come to a frame, or has left one that has another holder.
 proof fn after_counting(before: Frames, after: Frames, frame: Int) {
   require before.is_valid(), before.tree.has(frame)
   require identical(after, Frames { ..before, memory: after.memory, holds: after.holds })
