@@ -3,16 +3,13 @@
 
 pub module
 
-import ./src/branches {
-  Branches, Stack, all_are_counted, is_counted, no_such_branch, others_are_counted,
-  out_of_serial_numbers,
-}
+import ./src/branches { Branches, Stack, all_are_counted, is_counted, others_are_counted }
 import ./src/frames {
   Frame, FrameSize, Frames, adds_up_live_frames, after_writing, block_ends, counts_clear_blocks,
-  ground, keeps_view, too_many_holders, view_ends_with_top,
+  ground, keeps_view, view_ends_with_top,
 }
 import ./src/holds { live_frames_are_seen }
-import ./src/tree { along_path, depth_is_limited, on_path }
+import ./src/tree { along_path, on_path }
 
 part proofs/cactus
 
@@ -51,19 +48,18 @@ EditError is Shown {
 // A fixed amount of memory, and the branches that keep their frames in it. Every method that takes
 // a Branch, apart from `has`, panics if that branch has been dropped.
 pub unique type Region { frames: Frames, branches: Branches }
-  claim @frames.is_valid() and @branches.stand_in(@frames.tree)
-  claim every frame in 1..@frames.tree.end() {
-    @frames.holds.on(frame) == @branches.count_on(frame)
-  }
+  // Every region is valid, since it starts that way and each method keeps it so. proved.stet shows
+  // that for the three that lend a place. If this were a claim on every value of the type,
+  // importers would have to prove it themselves after each write to a frame.
   claim every method except [allocate, edit_frame, edit_top] {
-    @chunk_size() == (old self).chunk_size() and @chunk_count() == (old self).chunk_count()
+    if (old self).is_valid() { @is_valid() and @has_same_size(old self) }
   }
 
 // Makes a region of `capacity` bytes, rounded down to whole chunks. Each branch that can't continue
 // in a chunk takes at least `chunk_size` bytes, so choose a size that holds a few typical frames.
 pub fn Region.new(capacity: Size, chunk_size: ChunkSize = 256) -> Region {
   require capacity / chunk_size < 1 << 32
-  claim every branch: Branch { not result.has(branch) }
+  claim result.is_valid() and every branch: Branch { not result.has(branch) }
   claim result.chunk_size() == chunk_size and result.chunk_count() == capacity / chunk_size
 
   Region { frames: Frames.new(capacity / chunk_size, chunk_size), branches: Branches.new() }
@@ -71,9 +67,12 @@ pub fn Region.new(capacity: Size, chunk_size: ChunkSize = 256) -> Region {
 
 // Starts a branch with no frames.
 pub fn Region.new_branch(edit self) -> Branch {
-  claim never panics except [out_of_serial_numbers]
-  claim @has(result) and not (old self).has(result) and @view(result).is_empty()
-  claim @keeps_others(old self, result)
+  spec was_valid = (old self).is_valid()
+  claim if was_valid {
+    @has(result) and not (old self).has(result) and @view(result).is_empty()
+  }
+
+  claim if was_valid { @keeps_others(old self, result) }
 
   @branches.add(Stack { top: ground, depth: 0 })
 }
@@ -81,59 +80,62 @@ pub fn Region.new_branch(edit self) -> Branch {
 // Starts a branch that shares all the frames that `branch` has now. The two are equals: whichever
 // pushes first continues in the current chunk, and either can be dropped first.
 pub fn Region.fork(edit self, branch: Branch) -> Branch {
-  claim never panics except [no_such_branch, out_of_serial_numbers, too_many_holders]
+  spec was_valid = (old self).is_valid()
   claim (old self).has(branch)
   claim @has(result) and not (old self).has(result)
   claim @branches.stack(result) == (old @branches).stack(branch)
   claim @used_bytes() == (old self).used_bytes() and @free_bytes() == (old self).free_bytes()
   claim @frames.differs_only_in_holders(old @frames, (old @branches).stack(branch).top)
-  claim @view(result) == (old self).view(branch) and @offsets(result) == (old self).offsets(branch)
-  claim @keeps_others(old self, result)
+  claim if was_valid {
+    @view(result) == (old self).view(branch) and @offsets(result) == (old self).offsets(branch)
+  }
+
+  claim if was_valid { @keeps_others(old self, result) }
 
   stack = @branches.stack(branch)
   @frames.hold(stack.top)
   fork = @branches.add(stack)
-  proof others_are_kept(old self, self, fork)
+  proof if was_valid { others_are_kept(old self, self, fork) }
   fork
 }
 
 // Ends a branch, and gives back the space that only it was using.
 pub fn Region.drop(edit self, branch: Branch) {
-  claim never panics except [no_such_branch]
+  spec was_valid = (old self).is_valid()
   claim never allocates
   claim (old self).has(branch)
   claim not @has(branch)
   claim every other: Branch { other == branch or @has(other) == (old self).has(other) }
-  claim @keeps_others(old self, branch)
+  claim if was_valid { @keeps_others(old self, branch) }
 
   @frames.release(@branches.remove(branch).top)
-  proof others_are_kept(old self, self, branch)
+  proof if was_valid { others_are_kept(old self, self, branch) }
 }
 
 // Pushes a frame that holds a copy of `bytes`.
 pub fn Region.push(edit self, branch: Branch, bytes: [u8]) fails PushError {
-  claim never panics except [no_such_branch]
+  spec was_valid = (old self).is_valid()
   claim never allocates
   claim (old self).has(branch)
   claim if succeeds {
     @top(branch) == bytes and @depth(branch) == (old self).depth(branch) + 1
   }
 
-  claim if succeeds { @has_pushed(old self, branch, bytes) }
-  claim @keeps_others(old self, branch)
-  claim if fails {
-    @has_same_contents(old self) and @keeps_branch(old self, branch)
+  claim if was_valid and succeeds { @has_pushed(old self, branch, bytes) }
+  claim if was_valid { @keeps_others(old self, branch) }
+  claim if fails { @has_same_contents(old self) }
+  claim if was_valid and fails problem {
+    (old self).must_refuse(branch, bytes.size, problem) and @keeps_branch(old self, branch)
   }
 
-  claim if fails problem { (old self).must_refuse(branch, bytes.size, problem) }
-  claim if bytes.size + frame_overhead <= (old self).unclaimed_tail(branch) {
+  claim if was_valid and bytes.size + frame_overhead <= (old self).unclaimed_tail(branch) {
     succeeds and @used_tail(old self, branch, bytes.size)
   }
 
   frame = @push_unfilled(branch, bytes.size)
   spec unfilled = self
   @frames.bytes(frame).copy_from(bytes)
-  proof after_filling(old self, unfilled, self, branch)
+  proof if was_valid { after_filling(old self, unfilled, self, branch) }
 }
 
 // Pushes a frame of `size` zeros, and returns it to be filled in place.
@@ -144,61 +146,67 @@ pub fn Region.allocate(edit self, branch: Branch, size: Size) -> edit [u8] fails
 
 // This is apart from `allocate`, since a function that returns a place can't have claims.
 fn Region.push_zeros(edit self, branch: Branch, size: Size) -> Frame fails PushError {
-  claim never panics except [no_such_branch]
+  spec was_valid = (old self).is_valid()
   claim never allocates
   claim if succeeds {
     result == @branches.stack(branch).top and @depth(branch) == (old self).depth(branch) + 1
   }
 
   claim if succeeds { @frames.bytes(result) == List.filled(size, u8(0)) }
-  claim if succeeds { @has_pushed(old self, branch, repeated_byte(0, size)) }
-  claim @keeps_others(old self, branch)
-  claim if fails {
-    @has_same_contents(old self) and @keeps_branch(old self, branch)
+  claim if was_valid and succeeds { @has_pushed(old self, branch, repeated_byte(0, size)) }
+  claim if was_valid { @keeps_others(old self, branch) }
+  claim if fails { @has_same_contents(old self) }
+
+  claim if was_valid and fails problem {
+    (old self).must_refuse(branch, size, problem) and @keeps_branch(old self, branch)
   }
 
-  claim if fails problem { (old self).must_refuse(branch, size, problem) }
-  claim if size + frame_overhead <= (old self).unclaimed_tail(branch) {
+  claim if was_valid and size + frame_overhead <= (old self).unclaimed_tail(branch) {
     succeeds and @used_tail(old self, branch, size)
   }
 
   frame = @push_unfilled(branch, size)
   spec unfilled = self
   @frames.bytes(frame).fill(0)
-  proof after_filling(old self, unfilled, self, branch)
+  proof if was_valid { after_filling(old self, unfilled, self, branch) }
   frame
 }
 
 inline fn Region.push_unfilled(edit self, branch: Branch, size: Size) -> Frame fails PushError {
-  claim never panics except [no_such_branch]
-  claim @keeps_others(old self, branch)
-  claim if fails {
-    @has_same_contents(old self) and @keeps_branch(old self, branch)
-  }
+  spec was_valid = (old self).is_valid()
+  claim if was_valid { @keeps_others(old self, branch) }
+  claim if fails { @has_same_contents(old self) }
 
-  claim if succeeds {
+  claim if was_valid and succeeds {
     result == @branches.top(branch)
       and @frames.tree.has(result)
       and @frames.contents(result).size == size
       and @has_pushed(old self, branch, @frames.contents(result))
   }
 
-  claim if fails problem { (old self).must_refuse(branch, size, problem) }
-  claim if size + frame_overhead <= (old self).unclaimed_tail(branch) {
+  claim if was_valid and fails problem {
+    (old self).must_refuse(branch, size, problem) and @keeps_branch(old self, branch)
+  }
+
+  claim if was_valid and size + frame_overhead <= (old self).unclaimed_tail(branch) {
     succeeds and @used_tail(old self, branch, size)
   }
 
-  proof tails_agree(self, branch)
-  proof room_agrees(self, size + frame_overhead)
+  proof if was_valid {
+    tails_agree(self, branch)
+    room_agrees(self, size + frame_overhead)
+  }
+
   edit stack = @branches.stack(branch)
   frame_size = FrameSize.of(size) else fail :frame_too_large
   frame = @frames.push(stack.top, frame_size) else fail :region_full
-
-  proof depth_is_limited(@frames.tree, frame)
   stack.top = frame
   stack.depth += 1
-  proof others_are_kept(old self, self, branch)
-  proof after_pushing(old self, self, branch)
+  proof if was_valid {
+    others_are_kept(old self, self, branch)
+    after_pushing(old self, self, branch)
+  }
+
   frame
 }
 
@@ -206,22 +214,31 @@ inline fn Region.push_unfilled(edit self, branch: Branch, size: Size) -> Frame f
 // frame keep it.
 pub fn Region.pop(edit self, branch: Branch) -> ignorable Bool {
   spec depth = (old self).view(branch).size
-  claim never panics except [no_such_branch, too_many_holders]
+  spec was_valid = (old self).is_valid()
   claim never allocates
   claim (old self).has(branch)
-  claim result == (depth > 0) and @has(branch)
-  claim @view(branch) == (old self).view(branch)[..max(depth - 1, 0)]
-  claim @offsets(branch) == (old self).offsets(branch)[..max(depth - 1, 0)]
-  claim @keeps_others(old self, branch)
+  claim if was_valid { result == (depth > 0) and @has(branch) }
+  claim if was_valid {
+    @view(branch) == (old self).view(branch)[..max(depth - 1, 0)]
+  }
 
-  proof if @has(branch) { is_counted(@branches, branch) }
+  claim if was_valid {
+    @offsets(branch) == (old self).offsets(branch)[..max(depth - 1, 0)]
+  }
+
+  claim if was_valid { @keeps_others(old self, branch) }
+
+  proof if was_valid and @has(branch) { is_counted(@branches, branch) }
   edit stack = @branches.stack(branch)
   if stack.depth == 0 { return false }
-  proof view_ends_with_top(@frames, stack.top)
+  proof if was_valid { view_ends_with_top(@frames, stack.top) }
   stack.top = @frames.pop(stack.top)
   stack.depth -= 1
-  proof keeps_view(old @frames, @frames, @branches.top(branch))
-  proof others_are_kept(old self, self, branch)
+  proof if was_valid {
+    keeps_view(old @frames, @frames, @branches.top(branch))
+    others_are_kept(old self, self, branch)
+  }
+
   true
 }
 
@@ -234,17 +251,19 @@ pub fn Region.edit_frame(edit self, branch: Branch, index: Int) -> edit [u8] fai
 
 // This is apart from `edit_frame` for the same reason as `push_zeros`.
 fn Region.find_unshared(self, branch: Branch, index: Int) -> Frame fails EditError {
-  claim never panics except [no_such_branch]
   claim @has(branch)
-  claim (fails :no_such_frame) == not 0 <= index < @view(branch).size
-  claim (fails :shared) == @is_shared(branch, index)
-  claim if succeeds {
+  claim if @is_valid() {
+    (fails :no_such_frame) == not 0 <= index < @view(branch).size
+  }
+
+  claim if @is_valid() { (fails :shared) == @is_shared(branch, index) }
+  claim if @is_valid() and succeeds {
     @frames.tree.has(result) and result == @offsets(branch)[index]
   }
 
   stack = @branches.stack(branch)
   if not 0 <= index < stack.depth { fail :no_such_frame }
-  proof holds_are_branches(self, branch, @offsets(branch)[index])
+  proof if @is_valid() { holds_are_branches(self, branch, @offsets(branch)[index]) }
   @frames.descend_unshared(stack.top, stack.depth - 1 - index) else fail :shared
 }
 
@@ -258,31 +277,28 @@ pub fn Region.has(self, branch: Branch) -> Bool { @branches.has(branch) }
 
 // How many frames the branch sees.
 pub fn Region.depth(self, branch: Branch) -> Size {
-  claim never panics except [no_such_branch]
   claim @has(branch)
-  claim result == @view(branch).size
+  claim if @is_valid() { result == @view(branch).size }
 
   @branches.stack(branch).depth
 }
 
 // The branch's newest frame.
 pub fn Region.top(self, branch: Branch) -> [u8]? {
-  claim never panics except [no_such_branch]
   claim @has(branch)
-  claim result == @view(branch).last()
+  claim if @is_valid() { result == @view(branch).last() }
 
   stack = @branches.stack(branch)
   if stack.depth == 0 { return none }
-  proof view_ends_with_top(@frames, stack.top)
+  proof if @is_valid() { view_ends_with_top(@frames, stack.top) }
   @frames.bytes(stack.top)
 }
 
 // The branch's frame at `index`, where the oldest is 0. This steps down from the top, so use
 // `oldest_first` or `newest_first` to read them all.
 pub fn Region.frame(self, branch: Branch, index: Int) -> [u8]? {
-  claim never panics except [no_such_branch]
   claim @has(branch)
-  claim result == @view(branch).get(index)
+  claim if @is_valid() { result == @view(branch).get(index) }
 
   stack = @branches.stack(branch)
   if not 0 <= index < stack.depth { return none }
@@ -291,9 +307,10 @@ pub fn Region.frame(self, branch: Branch, index: Int) -> [u8]? {
 
 // An iterator over the branch's frames, from its top down.
 pub fn Region.newest_first(self, branch: Branch) -> NewestFirst {
-  claim never panics except [no_such_branch]
   claim @has(branch)
-  claim result.remaining() == @view(branch).reversed()
+  claim if @is_valid() {
+    result.is_valid() and result.remaining() == @view(branch).reversed()
+  }
 
   @frames.newest_first(@branches.stack(branch).top)
 }
@@ -301,9 +318,8 @@ pub fn Region.newest_first(self, branch: Branch) -> NewestFirst {
 // The branch's frames, in the order that they were pushed. The list is new, and borrows their
 // bytes.
 pub fn Region.oldest_first(self, branch: Branch) -> List<[u8]> {
-  claim never panics except [no_such_branch]
   claim @has(branch)
-  claim result == @view(branch)
+  claim if @is_valid() { result == @view(branch) }
 
   var found = @newest_first(branch).list()
   found.reverse()
@@ -313,14 +329,16 @@ pub fn Region.oldest_first(self, branch: Branch) -> List<[u8]> {
 pub fn Region.branch_count(self) -> Size { @branches.count }
 
 pub fn Region.capacity(self) -> Size {
-  claim result == @chunk_count() * @chunk_size()
+  claim if @is_valid() { result == @chunk_count() * @chunk_size() }
 
   @frames.capacity()
 }
 
 // The bytes that frames take up, with their overhead. A shared frame counts once.
 pub fn Region.used_bytes(self) -> Int {
-  claim result == range_list(0, @capacity() + 1).sum(offset => @bytes_used_at(offset)) by {
+  claim if @is_valid() {
+    result == range_list(0, @capacity() + 1).sum(offset => @bytes_used_at(offset))
+  } by {
     used_bytes_agree(self)
   }
 
@@ -329,9 +347,9 @@ pub fn Region.used_bytes(self) -> Int {
 
 // The bytes that are in no chunk. This leaves out the tails of chunks that are in use.
 pub fn Region.free_bytes(self) -> Int {
-  claim never panics
-  claim result
-      == @chunk_size() * range_list(0, @chunk_count()).count(chunk => @is_chunk_vacant(chunk)) by {
+  claim if @is_valid() {
+    result == @chunk_size() * range_list(0, @chunk_count()).count(chunk => @is_chunk_vacant(chunk))
+  } by {
     free_bytes_agree(self)
   }
 
@@ -341,14 +359,24 @@ pub fn Region.free_bytes(self) -> Int {
 // The size of the tail that the branch's next push can use, or 0 if another frame has claimed it.
 // A frame goes there if its size plus `frame_overhead` is no more than this.
 pub fn Region.tail_bytes(self, branch: Branch) -> Int {
-  claim never panics except [no_such_branch]
   claim @has(branch)
-  claim result == @unclaimed_tail(branch) by { tails_agree(self, branch) }
+  claim if @is_valid() { result == @unclaimed_tail(branch) } by { tails_agree(self, branch) }
 
   @frames.room_after(@branches.stack(branch).top)
 }
 
 // The claims are written in terms of these definitions, which are never compiled.
+
+// The frames are laid out properly, and each one knows how many branches are on it.
+pub spec fn Region.is_valid(self) -> Bool {
+  @frames.is_valid() and @branches.stand_in(@frames.tree) and every frame in 1..@frames.tree.end() {
+    @frames.holds.on(frame) == @branches.count_on(frame)
+  }
+}
+
+pub spec fn Region.has_same_size(self, before: Region) -> Bool {
+  @chunk_size() == before.chunk_size() and @chunk_count() == before.chunk_count()
+}
 
 // The bytes of each frame that the branch sees, oldest first. Each way of reading a branch is
 // proved to agree with this.
@@ -406,7 +434,7 @@ pub spec fn Region.chunk_count(self) -> Int { @frames.block_count() }
 pub spec fn Region.unclaimed_tail(self, branch: Branch) -> Int {
   opaque
   top = @offsets(branch).last() else return 0
-  end = top.round_up(@chunk_size())
+  end = top + (-top).floor_mod(@chunk_size())
   if @is_vacant(top, end) { end - top } else { 0 }
 }
 

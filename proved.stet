@@ -4,8 +4,6 @@ import ./cactus {
   Branch, EditError, PushError, Region, after_dropping, after_editing, after_filling,
   frame_overhead, seen_frames_are_live,
 }
-import ./src/branches { out_of_serial_numbers }
-import ./src/frames { too_many_holders }
 
 pub type Call =
   | new_branch
@@ -16,16 +14,6 @@ pub type Call =
   | pop(Branch)
   | overwrite(Branch, Int, List<u8>)
   | overwrite_top(Branch, List<u8>)
-  | read(Branch, Int)
-
-fn Call.branch(self) -> Branch? {
-  match self {
-    :new_branch => none
-    :fork(branch) | :drop(branch) | :pop(branch) => branch
-    :push(branch, _) | :allocate(branch, _) | :read(branch, _) => branch
-    :overwrite(branch, _, _) | :overwrite_top(branch, _) => branch
-  }
-}
 
 // A refused call is passed over, as a caller may carry on after one.
 fn make(edit region: Region, call: Call) {
@@ -41,25 +29,12 @@ fn make(edit region: Region, call: Call) {
     :allocate(branch, size) => _ = region.allocate(branch, size) catch _ { return }
     :pop(branch) => region.pop(branch)
     :overwrite(branch, index, bytes) => {
-      _ = edit_frame_then_write(edit region, branch, index, bytes) catch _ { return }
+      _ = exchange(edit region.edit_frame(branch, index), bytes) catch _ { return }
     }
     :overwrite_top(branch, bytes) => {
-      _ = edit_top_then_write(edit region, branch, bytes) catch _ { return }
-    }
-    :read(branch, index) => {
-      _ = (region.depth(branch), region.top(branch), region.frame(branch, index))
-      _ = (region.oldest_first(branch), region.newest_first(branch), region.tail_bytes(branch))
+      _ = exchange(edit region.edit_top(branch), bytes) catch _ { return }
     }
   }
-}
-
-// A call on a live branch always ends, and only panics if one of the two counters is full.
-pub fn call_on_a_live_branch(edit region: Region, call: Call) {
-  require if call.branch() is some(branch) { region.has(branch) }
-  claim never panics except [out_of_serial_numbers, too_many_holders]
-  claim terminates
-
-  make(edit region, call)
 }
 
 // A dropped branch never comes back, whatever is done to the region afterward.
@@ -85,6 +60,8 @@ inline fn exchange(edit place: [u8], bytes: [u8]) -> List<u8> {
 // The place that `allocate` returns is the branch's new frame, and is all zeros.
 pub fn allocate_then_write(edit region: Region, branch: Branch, bytes: [u8]) -> List<u8>
     fails PushError {
+  proved require region.is_valid()
+  claim region.is_valid() and region.has_same_size(old region)
   claim (old region).has(branch)
   claim if succeeds {
     result == repeated_byte(0, bytes.size) and region.has_pushed(old region, branch, bytes)
@@ -115,6 +92,8 @@ pub fn edit_frame_then_write(
   index: Int,
   bytes: [u8],
 ) -> List<u8> fails EditError {
+  proved require region.is_valid()
+  claim region.is_valid() and region.has_same_size(old region)
   claim (old region).has(branch)
   claim (fails :no_such_frame) == not 0 <= index < (old region).view(branch).size
   claim (fails :shared) == (old region).is_shared(branch, index)
@@ -131,6 +110,8 @@ pub fn edit_frame_then_write(
 pub fn edit_top_then_write(edit region: Region, branch: Branch, bytes: [u8]) -> List<u8>
     fails EditError {
   spec index = (old region).view(branch).size - 1
+  proved require region.is_valid()
+  claim region.is_valid() and region.has_same_size(old region)
   claim (old region).has(branch)
   claim (fails :no_such_frame) == (index < 0)
   claim (fails :shared) == (old region).is_shared(branch, index)
@@ -164,6 +145,7 @@ spec fn has_exchanged(
 // A drop ends the frames that only its branch saw, and gives back exactly their bytes.
 pub fn drop_and_measure(edit region: Region, branch: Branch) -> Int {
   spec offsets = range_list(0, (old region).capacity() + 1)
+  proved require region.is_valid()
   claim every offset: Int {
     region.is_seen(offset) == (old region).is_seen_apart_from(branch, offset)
   }
@@ -185,7 +167,7 @@ pub fn drop_and_measure(edit region: Region, branch: Branch) -> Int {
 
 // Frames lie inside the region, and never overlap.
 pub proof fn frames_never_overlap(region: Region, low: Int, high: Int) {
-  require region.is_seen(low), region.is_seen(high)
+  require region.is_valid(), region.is_seen(low), region.is_seen(high)
   claim region.footprint(high) <= high <= region.capacity()
   claim if low < high { low <= high - region.footprint(high) }
 

@@ -3,6 +3,7 @@
 part of cactus
 
 proof fn others_are_kept(before: Region, after: Region, changed: Branch) {
+  require before.is_valid(), after.is_valid()
   require after.frames.keeps_frames(before.frames)
   require after.branches.keeps_others(before.branches, changed)
   claim after.keeps_others(before, changed)
@@ -13,6 +14,8 @@ proof fn others_are_kept(before: Region, after: Region, changed: Branch) {
 }
 
 internal proof fn after_filling(before: Region, unfilled: Region, after: Region, branch: Branch) {
+  require before.is_valid(), unfilled.is_valid()
+
   spec frame = after.branches.top(branch)
 
   require unfilled.keeps_others(before, branch)
@@ -20,7 +23,7 @@ internal proof fn after_filling(before: Region, unfilled: Region, after: Region,
   require identical(after.branches, unfilled.branches)
   require after.frames.differs_only_in_frame(unfilled.frames, frame)
 
-  claim after.keeps_others(before, branch)
+  claim after.is_valid() and after.keeps_others(before, branch)
   claim after.has_pushed(before, branch, after.frames.contents(frame))
 
   prove every other: Branch { other == branch or after.keeps_branch(before, other) } by {
@@ -32,6 +35,8 @@ internal proof fn after_filling(before: Region, unfilled: Region, after: Region,
 }
 
 proof fn after_pushing(before: Region, after: Region, branch: Branch) {
+  require before.is_valid(), after.is_valid()
+
   spec top = before.branches.top(branch)
   spec frame = after.branches.top(branch)
 
@@ -49,6 +54,8 @@ proof fn after_pushing(before: Region, after: Region, branch: Branch) {
 }
 
 proof fn holds_are_branches(region: Region, branch: Branch, offset: Int) {
+  require region.is_valid()
+
   spec tree = region.frames.tree
   claim region.frames.holds.is_seen_apart_from(tree, region.branches.top(branch), offset)
     == any other: Branch { other != branch and region.offsets(other).has(offset) }
@@ -62,6 +69,7 @@ proof fn holds_are_branches(region: Region, branch: Branch, offset: Int) {
 }
 
 internal proof fn after_editing(before: Region, after: Region, branch: Branch, index: Int) {
+  require before.is_valid()
   require 0 <= index < before.offsets(branch).size, not before.is_shared(branch, index)
 
   spec frame = before.offsets(branch)[index]
@@ -69,7 +77,7 @@ internal proof fn after_editing(before: Region, after: Region, branch: Branch, i
   require identical(after.branches, before.branches)
   require after.frames.differs_only_in_frame(before.frames, frame)
 
-  claim after.keeps_others(before, branch)
+  claim after.is_valid() and after.keeps_others(before, branch)
   claim after.view(branch) == before.view(branch).with_item_at(index, after.frames.contents(frame))
 
   top = before.branches.top(branch)
@@ -84,6 +92,7 @@ internal proof fn after_editing(before: Region, after: Region, branch: Branch, i
 }
 
 internal proof fn seen_frames_are_live(region: Region, offset: Int) {
+  require region.is_valid()
   claim region.is_seen(offset) == region.frames.tree.has(offset)
   claim if region.is_seen(offset) {
     region.footprint(offset) == region.frames.tree.node(offset).size + frame_overhead
@@ -98,6 +107,7 @@ internal proof fn seen_frames_are_live(region: Region, offset: Int) {
 }
 
 proof fn vacancy_agrees(region: Region, start: Int, end: Int) {
+  require region.is_valid()
   claim region.is_vacant(start, end) == region.frames.is_clear(start, end)
 
   prove every offset: Int {
@@ -110,6 +120,8 @@ proof fn vacancy_agrees(region: Region, start: Int, end: Int) {
 }
 
 proof fn tails_agree(region: Region, branch: Branch) {
+  require region.is_valid()
+
   spec top = region.branches.top(branch)
   claim region.unclaimed_tail(branch) == region.frames.tail_after(top)
 
@@ -122,6 +134,7 @@ proof fn tails_agree(region: Region, branch: Branch) {
 }
 
 proof fn room_agrees(region: Region, bytes: Int) {
+  require region.is_valid()
   claim region.has_room(bytes) == region.frames.has_room(bytes)
 
   size = region.chunk_size()
@@ -136,6 +149,8 @@ proof fn room_agrees(region: Region, bytes: Int) {
 }
 
 proof fn used_bytes_agree(region: Region) {
+  require region.is_valid()
+
   spec tree = region.frames.tree
   claim region.frames.used_bytes
     == range_list(0, region.capacity() + 1).sum(offset => region.bytes_used_at(offset))
@@ -150,6 +165,8 @@ proof fn used_bytes_agree(region: Region) {
 }
 
 proof fn free_bytes_agree(region: Region) {
+  require region.is_valid()
+
   spec size = region.chunk_size()
   claim region.frames.free_bytes()
     == size * range_list(0, region.chunk_count()).count(chunk => region.is_chunk_vacant(chunk))
@@ -169,6 +186,7 @@ proof fn free_bytes_agree(region: Region) {
 }
 
 internal proof fn after_dropping(before: Region, after: Region, branch: Branch, offset: Int) {
+  require before.is_valid(), after.is_valid()
   require after.keeps_others(before, branch), not after.has(branch)
   claim after.is_seen(offset) == before.is_seen_apart_from(branch, offset)
   claim after.bytes_used_at(offset)

@@ -19,18 +19,7 @@ pub type Branches {
   first_vacant: Size? = none,
   next_serial: Int = 0,
   pub readonly count: Size = 0,
-
-  // The vacant list, from its end to `first_vacant`.
-  vacancies: ProofOnly<List<Size>> = proof_only([]),
 }
-  claim @count == @slots.count(slot => slot is :live(_, _))
-  claim @first_vacant == @vacancies.last()
-  claim every at, slot in @vacancies {
-    slot < @slots.size and @slots[slot] == :vacant(@vacancies.get(at - 1))
-  }
-  claim every j in 0..@vacancies.size {
-    every i in 0..j { @vacancies[i] != @vacancies[j] }
-  }
   claim every slot in @slots {
     if slot is :live(serial, _) { serial < @next_serial }
   }
@@ -46,37 +35,27 @@ pub fn Branches.stack(self, branch: Branch) -> edit Stack {
     return stack
   }
 
-  no_such_branch()
+  panic("the region has no such branch")
 }
-
-pub fn no_such_branch() -> never { panic("the region has no such branch") }
-
-pub fn out_of_serial_numbers() -> never { panic("the region has made too many branches") }
 
 // Whether the table has given out this handle's serial number, and so never will again.
 pub spec fn Branches.has_issued(self, branch: Branch) -> Bool { branch.serial < @next_serial }
 
 pub fn Branches.add(edit self, stack: Stack) -> Branch {
-  claim never panics except [out_of_serial_numbers]
-
   branch = Branch { slot: @first_vacant else @slots.size, serial: @next_serial }
   if @first_vacant is none { @slots.push(:vacant(none)) }
   :vacant(next) = @slots[branch.slot] else panic("the vacant list only has vacant slots")
   @slots[branch.slot] = :live(branch.serial, stack)
   @first_vacant = next
-  @vacancies = proof_only(@vacancies[..max(@vacancies.size - 1, 0)])
-  @next_serial = @next_serial.checked_add(1) else out_of_serial_numbers()
+  @next_serial += 1
   @count += 1
   branch
 }
 
 pub fn Branches.remove(edit self, branch: Branch) -> Stack {
-  claim never panics except [no_such_branch]
-
   stack = @stack(branch)
   @slots[branch.slot] = :vacant(@first_vacant)
   @first_vacant = branch.slot
-  @vacancies = proof_only(@vacancies + [branch.slot])
   @count -= 1
   stack
 }

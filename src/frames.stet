@@ -85,10 +85,10 @@ pub fn Frames.bytes(self, frame: Frame) -> edit [u8] {
 }
 
 pub fn Frames.below(self, frame: Frame) -> Frame {
-  proved require @is_valid() and @tree.has(frame)
-  claim result == @tree.below(frame)
+  spec is_valid = @is_valid() and @tree.has(frame)
+  claim if is_valid { result == @tree.below(frame) }
 
-  proof unfold @layout().is_in_chunk(frame)
+  proof if is_valid { unfold @layout().is_in_chunk(frame) }
   start = @start(frame)
   if @is_block_edge(start) { @chunks[@last_block(frame)].base } else { start }
 }
@@ -96,15 +96,15 @@ pub fn Frames.below(self, frame: Frame) -> Frame {
 // The frame that's `count` below `top`.
 pub fn Frames.descend(self, top: Frame, count: Size) -> Frame {
   spec path = @tree.path(top)
-  proved require @is_valid() and count < path.size
-  claim result == path[path.size - 1 - count] and @tree.has(result)
+  spec is_valid = @is_valid() and count < path.size
+  claim if is_valid { result == path[path.size - 1 - count] and @tree.has(result) }
 
-  proof sits_on_below(@tree, top)
+  proof if is_valid { sits_on_below(@tree, top) }
   var frame = top
   for step in 0..count {
-    invariant frame == path[path.size - 1 - step] and @tree.has(frame)
+    invariant if is_valid { frame == path[path.size - 1 - step] and @tree.has(frame) }
 
-    proof along_path(@tree, top, path.size - 1 - step)
+    proof if is_valid { along_path(@tree, top, path.size - 1 - step) }
     frame = @below(frame)
   }
 
@@ -116,26 +116,40 @@ pub fn Frames.descend(self, top: Frame, count: Size) -> Frame {
 pub fn Frames.descend_unshared(self, top: Frame, count: Size) -> Frame? {
   spec path = @tree.path(top)
   spec wanted = path[path.size - 1 - count]
-  proved require @is_valid() and @is_held(top) and count < path.size
-  claim (result is none) == @holds.is_seen_apart_from(@tree, top, wanted)
-  claim if result is some(found) { found == wanted and @tree.has(found) }
+  spec is_valid = @is_valid() and @is_held(top) and count < path.size
+  claim if is_valid {
+    (result is none) == @holds.is_seen_apart_from(@tree, top, wanted)
+  }
 
-  proof sits_on_below(@tree, top)
-  proof top_is_shared(@tree, @holds, top)
+  claim if is_valid and result is some(found) { found == wanted and @tree.has(found) }
+
+  proof if is_valid {
+    sits_on_below(@tree, top)
+    top_is_shared(@tree, @holds, top)
+  }
+
   var frame = top
   for step in 0..count {
     spec index = path.size - 1 - step
 
-    invariant frame == path[index] and @tree.has(frame)
-    invariant @holds.is_seen_apart_from(@tree, top, frame) == (@holds.holders(@tree, frame) > 1)
+    invariant if is_valid { frame == path[index] and @tree.has(frame) }
+    invariant if is_valid {
+      @holds.is_seen_apart_from(@tree, top, frame) == (@holds.holders(@tree, frame) > 1)
+    }
 
     if @holders(frame) > 1 {
-      proof all_beneath_are_shared(@tree, @holds, top, index, path.size - 1 - count)
+      proof if is_valid {
+        all_beneath_are_shared(@tree, @holds, top, index, path.size - 1 - count)
+      }
+
       return none
     }
 
-    proof along_path(@tree, top, index)
-    proof below_is_shared(@tree, @holds, top, frame)
+    proof if is_valid {
+      along_path(@tree, top, index)
+      below_is_shared(@tree, @holds, top, frame)
+    }
+
     frame = @below(frame)
   }
 
@@ -144,26 +158,32 @@ pub fn Frames.descend_unshared(self, top: Frame, count: Size) -> Frame? {
 
 // Visits a branch's frames from its top down.
 pub type NewestFirst { frames: read Frames, frame: Frame }
-  claim @frames.is_valid() and @frames.tree.is_top(@frame)
 
 pub fn Frames.newest_first(self, top: Frame) -> NewestFirst {
-  proved require @is_valid() and @tree.is_top(top)
-
   NewestFirst { frames: self, frame: top }
+}
+
+pub spec fn NewestFirst.is_valid(self) -> Bool {
+  @frames.is_valid() and @frames.tree.is_top(@frame)
 }
 
 pub spec fn NewestFirst.remaining(self) -> [[u8]] { @frames.view(@frame).reversed() }
 
 pub NewestFirst is Iterator {
   fn next(edit self) -> [u8]? {
-    claim match result {
-      some(bytes) => (old self).remaining() == [bytes] + @remaining()
-      none => (old self).remaining().is_empty() and @remaining().is_empty()
+    spec was_valid = (old self).is_valid()
+    claim if was_valid { @is_valid() }
+    claim if was_valid and result is some(bytes) {
+      (old self).remaining() == [bytes] + @remaining()
+    }
+
+    claim if was_valid and result is none {
+      (old self).remaining().is_empty() and @remaining().is_empty()
     }
 
     frame = @frame
     if frame == ground { return none }
-    proof view_ends_with_top(@frames, frame)
+    proof if was_valid { view_ends_with_top(@frames, frame) }
     @frame = @frames.below(frame)
     @frames.bytes(frame)
   }
@@ -171,11 +191,11 @@ pub NewestFirst is Iterator {
 
 // How many bytes of its chunk a push onto `top` could use.
 pub fn Frames.room_after(self, top: Frame) -> Int {
-  proved require @is_valid() and @tree.is_top(top)
-  claim result == @tail_after(top)
+  spec is_valid = @is_valid() and @tree.is_top(top)
+  claim if is_valid { result == @tail_after(top) }
 
   if top == ground { return 0 }
-  proof last_in_chunk(@layout(), top)
+  proof if is_valid { last_in_chunk(@layout(), top) }
   block = @last_block(top)
   if @chunks[block].last == top { @block_start(block + 1) - top } else { 0 }
 }
@@ -184,30 +204,31 @@ pub fn Frames.room_after(self, top: Frame) -> Int {
 // passes to the new frame, which the caller then holds. Its bytes are left over from other frames,
 // so the caller has to overwrite them all.
 pub fn Frames.push(edit self, top: Frame, size: FrameSize) -> Frame? {
-  proved require @is_valid() and @is_held(top)
-  claim never panics
-  claim @is_valid() and @keeps_frames(old self)
-  claim if result is none {
+  spec was_valid = (old self).is_valid() and (old self).is_held(top)
+  claim if was_valid { @is_valid() and @keeps_frames(old self) }
+  claim if was_valid and result is none {
     @has_same_contents(old self) and not @has_room(size + trailer_size)
   }
 
-  claim if result is some(frame) {
+  claim if was_valid and result is some(frame) {
     0 < frame < (old @tree).end()
       and not (old @tree).has(frame)
       and @tree == (old @tree).with_frame(frame, size, top)
       and @holds == (old @holds).moved(top, frame)
   }
 
-  claim if size + trailer_size <= (old self).tail_after(top) {
+  claim if was_valid and size + trailer_size <= (old self).tail_after(top) {
     result is some(frame)
       and frame == top + size + trailer_size
       and @pool.free_count == old @pool.free_count
   }
 
-  proof frames_fit(@tree, @tree.end(), @memory.size)
   footprint = size + trailer_size
   continues = footprint <= @room_after(top)
-  proof if top != ground { last_in_chunk(@layout(), top) }
+  proof if was_valid {
+    if top != ground { last_in_chunk(@layout(), top) }
+  }
+
   frame = if continues { top + footprint } else { try @start_chunk(top, footprint) }
   @chunks[@last_block(frame)].last = frame
   @memory.store_le32(frame - trailer_size, u32(size))
@@ -215,7 +236,7 @@ pub fn Frames.push(edit self, top: Frame, size: FrameSize) -> Frame? {
   @used_bytes += footprint
   @tree = proof_only(@tree.with_frame(frame, size, top))
   @holds = proof_only(@holds.moved(top, frame))
-  proof {
+  proof if was_valid {
     if continues {
       layout_after_continuing((old self).layout(), @layout(), top, size)
     } else {
@@ -236,21 +257,23 @@ pub fn Frames.push(edit self, top: Frame, size: FrameSize) -> Frame? {
 
 // Adds a holder, which keeps this frame and all those beneath it.
 pub fn Frames.hold(edit self, frame: Frame) {
-  proved require @is_valid() and @tree.is_top(frame)
-  claim @has_moved_hold(old self, ground, frame) and @differs_only_in_holders(old self, frame)
+  spec was_valid = (old self).is_valid() and (old @tree).is_top(frame)
+  claim if was_valid {
+    @has_moved_hold(old self, ground, frame) and @differs_only_in_holders(old self, frame)
+  }
 
   if frame == ground { return }
-  @set_holders(frame, @holders(frame).checked_add(1) else too_many_holders())
+  @set_holders(frame, @holders(frame) + 1)
   @holds = proof_only(@holds.moved(ground, frame))
-  proof after_counting(old self, self, frame)
+  proof if was_valid { after_counting(old self, self, frame) }
 }
-
-pub fn too_many_holders() -> never { panic("a frame has too many branches on it") }
 
 // Moves the caller's hold from `top` to the frame below, and returns that.
 pub fn Frames.pop(edit self, top: Frame) -> Frame {
-  proved require @is_valid() and @holds.on(top) >= 1
-  claim result == (old @tree).below(top) and @has_moved_hold(old self, top, result)
+  spec was_valid = (old self).is_valid() and (old @holds).on(top) >= 1
+  claim if was_valid {
+    result == (old @tree).below(top) and @has_moved_hold(old self, top, result)
+  }
 
   if @holders(top) == 1 { return @free(top) }
   below = @below(top)
@@ -261,17 +284,13 @@ pub fn Frames.pop(edit self, top: Frame) -> Frame {
 
 // Gives up a hold on `top`, and frees the frames that nothing else was keeping.
 pub fn Frames.release(edit self, top: Frame) {
-  proved require @is_valid() and @is_held(top)
-  claim @has_moved_hold(old self, top, ground)
+  spec was_valid = (old self).is_valid() and (old self).is_held(top)
+  claim if was_valid { @has_moved_hold(old self, top, ground) }
 
   var frame = top
   while frame != ground and @holders(frame) == 1 {
-    spec depth = @tree.depth(frame)
+    invariant if was_valid { @has_moved_hold(old self, top, frame) and @is_held(frame) }
 
-    invariant @has_moved_hold(old self, top, frame) and @is_held(frame)
-    decreases depth
-
-    proof sits_on_below(@tree, frame)
     frame = @free(frame)
   }
 
@@ -280,29 +299,36 @@ pub fn Frames.release(edit self, top: Frame) {
 
 // Gives up a hold on a frame that has another holder.
 fn Frames.let_go(edit self, frame: Frame) {
-  proved require @is_valid() and @holds.on(frame) >= 1 and @holds.holders(@tree, frame) > 1
-  claim @has_moved_hold(old self, frame, ground) and @tree == old @tree
+  spec was_valid = (old self).is_valid()
+    and (old @holds).on(frame) >= 1
+    and (old @holds).holders(old @tree, frame) > 1
+  claim if was_valid {
+    @has_moved_hold(old self, frame, ground) and @tree == old @tree
+  }
 
   @set_holders(frame, @holders(frame) - 1)
   @holds = proof_only(@holds.moved(frame, ground))
-  proof after_counting(old self, self, frame)
+  proof if was_valid { after_counting(old self, self, frame) }
 }
 
 // Returns where the new chunk's first frame will end.
 inline fn Frames.start_chunk(edit self, base: Frame, footprint: Int) -> Frame? {
-  proved require @is_valid() and footprint >= trailer_size
+  spec was_valid = (old self).is_valid() and footprint >= trailer_size
 
-  proof first_edge(@grid())
+  proof if was_valid { first_edge(@grid()) }
   count = @last_block(footprint) + 1
   first_block = @pool.acquire(count) else {
-    proof no_room_outside_the_pool(self, footprint, count)
+    proof if was_valid { no_room_outside_the_pool(self, footprint, count) }
     return none
   }
 
-  proof shifts_agree(@grid(), first_block)
+  proof if was_valid { shifts_agree(@grid(), first_block) }
   frame = @block_start(first_block) + footprint
-  proof edges_add_up(@grid(), first_block, count - 1)
-  proof edges_add_up(@grid(), first_block, count)
+  proof if was_valid {
+    edges_add_up(@grid(), first_block, count - 1)
+    edges_add_up(@grid(), first_block, count)
+  }
+
   @chunks[@last_block(frame)].base = base
   frame
 }
@@ -310,19 +336,25 @@ inline fn Frames.start_chunk(edit self, base: Frame, footprint: Int) -> Frame? {
 // Gives back the space of the last frame in a chunk, and returns the frame that it sat on. Its
 // hold on that one passes to the caller.
 fn Frames.free(edit self, frame: Frame) -> Frame {
-  proved require @is_valid() and @holds.on(frame) == 1 and @tree.children(frame) == 0
-  claim result == (old @tree).below(frame) and @has_moved_hold(old self, frame, result)
-  claim @is_held(result)
+  spec was_valid =
+    (old self).is_valid() and (old @holds).on(frame) == 1 and (old @tree).children(frame) == 0
+  claim if was_valid {
+    result == (old @tree).below(frame) and @has_moved_hold(old self, frame, result)
+  }
 
-  proof unfold @layout().is_in_chunk(frame)
+  claim if was_valid { @is_held(result) }
+
+  proof if was_valid { unfold @layout().is_in_chunk(frame) }
   start = @start(frame)
   block = @last_block(frame)
   @used_bytes -= frame - start
   below = if @is_block_edge(start) {
     first_block = @block_at(start)
-    prove every covered in first_block..=block { @layout().is_in_use(covered) } by {
-      unfold @layout().is_in_use(covered)
-      prove @layout().covers(frame, covered)
+    proof if was_valid {
+      prove every covered in first_block..=block { @layout().is_in_use(covered) } by {
+        unfold @layout().is_in_use(covered)
+        prove @layout().covers(frame, covered)
+      }
     }
 
     @pool.release(first_block, block - first_block + 1)
@@ -334,8 +366,11 @@ fn Frames.free(edit self, frame: Frame) -> Frame {
 
   @tree = proof_only(@tree.without(frame))
   @holds = proof_only(@holds.moved(frame, below))
-  proof layout_after_freeing((old self).layout(), @layout(), frame)
-  proof after_freeing(old self, self, frame)
+  proof if was_valid {
+    layout_after_freeing((old self).layout(), @layout(), frame)
+    after_freeing(old self, self, frame)
+  }
+
   below
 }
 

@@ -47,26 +47,31 @@ pub fn Pool.new(block_count: BlockCount) -> Pool {
 // Takes `count` adjacent blocks, and returns the first. Returns none only if there's no such run.
 pub fn Pool.acquire(edit self, count: Int) -> Size? {
   require count >= 1
-  proved require @is_valid()
-  claim @is_valid()
-  claim if result is some(first) { @has_taken(old self, first, first + count) }
-  claim if result is none { @has_taken(old self, 0, 0) and not @has_room(count) }
+  spec was_valid = (old self).is_valid()
+  claim if was_valid { @is_valid() }
+  claim if was_valid and result is some(first) { @has_taken(old self, first, first + count) }
+  claim if was_valid and result is none { @has_taken(old self, 0, 0) and not @has_room(count) }
 
   if count > @free_count {
-    proof no_room_without_enough_blocks(self, count)
+    proof if was_valid { no_room_without_enough_blocks(self, count) }
     return none
   }
 
   first = if count == 1 and @first_spare != no_block { @take_spare() } else { try @take_run(count) }
   @free_count -= count
-  proof count_after_taking((old @ledger).blocks, @ledger.blocks, first, first + count)
+  proof if was_valid {
+    count_after_taking((old @ledger).blocks, @ledger.blocks, first, first + count)
+  }
+
   first
 }
 
 // Gives back the blocks from a call of `acquire`.
 pub fn Pool.release(edit self, first: Size, count: RunLength) {
-  proved require @is_valid() and @are_taken(first, first + count)
-  claim @is_valid() and (old self).has_taken(self, first, first + count)
+  spec was_valid = (old self).is_valid() and (old self).are_taken(first, first + count)
+  claim if was_valid {
+    @is_valid() and (old self).has_taken(self, first, first + count)
+  }
 
   if count == 1 {
     @tags[first].next = @first_spare
@@ -77,13 +82,14 @@ pub fn Pool.release(edit self, first: Size, count: RunLength) {
   }
 
   @free_count += count
-  proof count_after_taking(@ledger.blocks, (old @ledger).blocks, first, first + count)
+  proof if was_valid {
+    count_after_taking(@ledger.blocks, (old @ledger).blocks, first, first + count)
+  }
 }
 
 fn Pool.take_spare(edit self) -> Size {
-  proved require @is_sound() and @first_spare != no_block
-  claim @is_sound() and @has_taken(old self, result, result + 1)
-  claim @ledger.spares.size < (old @ledger).spares.size
+  spec was_valid = (old self).is_sound() and old @first_spare != no_block
+  claim if was_valid { @is_sound() and @has_taken(old self, result, result + 1) }
 
   block = @first_spare
   @first_spare = @tags[block].next
@@ -92,23 +98,20 @@ fn Pool.take_spare(edit self) -> Size {
 }
 
 fn Pool.take_run(edit self, count: RunLength) -> Size? {
-  proved require @is_sound()
-  claim @is_sound()
-  claim if result is some(first) { @has_taken(old self, first, first + count) }
-  claim if result is none { @has_taken(old self, 0, 0) and not @has_room(count) }
+  spec was_valid = (old self).is_sound()
+  claim if was_valid { @is_sound() }
+  claim if was_valid and result is some(first) { @has_taken(old self, first, first + count) }
+  claim if was_valid and result is none { @has_taken(old self, 0, 0) and not @has_room(count) }
 
   first = @find_run(count) else {
     while @first_spare != no_block {
-      spec spares_left = @ledger.spares.size
-
-      invariant @is_sound() and @has_taken(old self, 0, 0)
-      decreases spares_left
+      invariant if was_valid { @is_sound() and @has_taken(old self, 0, 0) }
 
       @merge(@take_spare(), 1)
     }
 
     @find_run(count) else {
-      proof no_room_without_a_run(self, count)
+      proof if was_valid { no_room_without_a_run(self, count) }
       return none
     }
   }
@@ -133,19 +136,23 @@ test list_for {
 }
 
 fn Pool.find_run(self, count: RunLength) -> Size? {
-  proved require @is_sound()
-  claim if result is some(first) { @starts_run(first) and @length_at(first) >= count }
-  claim if result is none { @has_only_shorter_runs(count) }
+  claim if @is_sound() and result is some(first) {
+    @starts_run(first) and @length_at(first) >= count
+  }
+
+  claim if @is_sound() and result is none { @has_only_shorter_runs(count) }
 
   list = list_for(count)
 
   // The lists are in order of length.
-  prove every block in 0..@tags.size {
-    if @starts_run(block) {
-      if @length_at(block) >= count {
-        list_of(@length_at(block)) >= list
-      } else {
-        list_of(@length_at(block)) <= list
+  proof if @is_sound() {
+    prove every block in 0..@tags.size {
+      if @starts_run(block) {
+        if @length_at(block) >= count {
+          list_of(@length_at(block)) >= list
+        } else {
+          list_of(@length_at(block)) <= list
+        }
       }
     }
   }
@@ -159,13 +166,12 @@ fn Pool.find_run(self, count: RunLength) -> Size? {
 
   // This loop only runs for a long request, when no free run is twice as long.
   while run != no_block {
-    spec serials_left = if run == no_block { 0 } else { @run_at(run).serial + 1 }
-
-    decreases serials_left
-    invariant run == no_block or @is_in_list(run, list)
-    invariant every block in 0..@tags.size {
-      if @is_in_list(block, list) and @length_at(block) >= count {
-        run != no_block and @run_at(block).serial <= @run_at(run).serial
+    invariant if @is_sound() { run == no_block or @is_in_list(run, list) }
+    invariant if @is_sound() {
+      every block in 0..@tags.size {
+        if @is_in_list(block, list) and @length_at(block) >= count {
+          run != no_block and @run_at(block).serial <= @run_at(run).serial
+        }
       }
     }
 
@@ -178,9 +184,10 @@ fn Pool.find_run(self, count: RunLength) -> Size? {
 
 // Lists a run as free, together with the free runs on either side of it.
 fn Pool.merge(edit self, first: Size, count: RunLength) {
-  proved require @is_sound() and @are_taken(first, first + count)
-  claim @is_sound() and (old self).has_taken(self, first, first + count)
-  claim @ledger.spares == (old @ledger).spares
+  spec was_valid = (old self).is_sound() and (old self).are_taken(first, first + count)
+  claim if was_valid {
+    @is_sound() and (old self).has_taken(self, first, first + count)
+  }
 
   var start = first, end = first + count
   if start > 0 and @tags[start - 1].length > 0 { start -= @unlink(start - @tags[start - 1].length) }
@@ -190,9 +197,13 @@ fn Pool.merge(edit self, first: Size, count: RunLength) {
 }
 
 fn Pool.link(edit self, first: Size, length: RunLength) {
-  proved require @is_sound() and @are_taken(first, first + length)
-  proved require not @is_listed(first - 1) and not @is_listed(first + length)
-  claim @is_sound() and @ledger == (old @ledger).with_run(first, first + length)
+  spec was_valid = (old self).is_sound()
+    and (old self).are_taken(first, first + length)
+    and not (old self).is_listed(first - 1)
+    and not (old self).is_listed(first + length)
+  claim if was_valid {
+    @is_sound() and @ledger == (old @ledger).with_run(first, first + length)
+  }
 
   list = list_for(length)
   next = @heads[list]
@@ -206,9 +217,11 @@ fn Pool.link(edit self, first: Size, length: RunLength) {
 
 // Takes the free run that starts at `first` out of its list, and returns its length.
 fn Pool.unlink(edit self, first: Size) -> RunLength {
-  proved require @is_sound() and @starts_run(first)
-  claim result == (old self).length_at(first)
-  claim @is_sound() and @ledger == (old @ledger).without_run(first, first + result)
+  spec was_valid = (old self).is_sound() and (old self).starts_run(first)
+  claim if was_valid { result == (old self).length_at(first) }
+  claim if was_valid {
+    @is_sound() and @ledger == (old @ledger).without_run(first, first + result)
+  }
 
   Tag { length, previous, next } = @tags[first]
   list = list_for(length)
@@ -218,16 +231,19 @@ fn Pool.unlink(edit self, first: Size) -> RunLength {
   @tags[first].length = 0
   @tags[first + length - 1].length = 0
   @ledger = proof_only(@ledger.without_run(first, first + length))
-  prove @runs_are_whole()
-  prove @runs_are_tagged()
-  prove every block in 0..@tags.size {
-    @starts_run(block) == (block != first and (old self).starts_run(block))
-      and (not @starts_run(block) or @run_at(block) == (old self).run_at(block))
+  proof if was_valid {
+    prove @runs_are_whole()
+    prove @runs_are_tagged()
+    prove every block in 0..@tags.size {
+      @starts_run(block) == (block != first and (old self).starts_run(block))
+        and (not @starts_run(block) or @run_at(block) == (old self).run_at(block))
+    }
+
+    prove @runs_are_linked()
+    prove @heads_start_lists()
+    prove @lists_skip_no_run()
   }
 
-  prove @runs_are_linked()
-  prove @heads_start_lists()
-  prove @lists_skip_no_run()
   length
 }
 

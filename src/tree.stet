@@ -61,15 +61,13 @@ spec fn Tree.is_rooted(self, frame: Int) -> Bool {
 }
 
 pub spec fn Tree.with_frame(self, frame: Int, size: Int, below: Int) -> Tree {
-  require 0 <= frame < @end()
-
+  if not 0 <= frame < @end() { return self }
   node = Node { size, below, path: @path(below) + [frame] }
   Tree { nodes: @nodes.with_item_at(frame, node), height: @height + 1 }
 }
 
 pub spec fn Tree.without(self, frame: Int) -> Tree {
-  require 0 <= frame < @end()
-
+  if not 0 <= frame < @end() { return self }
   Tree { ..self, nodes: @nodes.with_item_at(frame, none) }
 }
 
@@ -158,18 +156,4 @@ pub proof fn has_a_leaf(tree: Tree, frame: Int) {
       sees_beneath(tree, leaf, child, frame)
     }
   }
-}
-
-// A path has no frame twice.
-pub proof fn depth_is_limited(tree: Tree, top: Int) {
-  require tree.is_valid()
-  claim tree.depth(top) < tree.end()
-
-  prove every index, frame in tree.path(top) {
-    tree.has(frame) and tree.depth(frame) == index + 1
-  } by {
-    along_path(tree, top, index)
-  }
-
-  pigeonhole_in_range(tree.path(top), frame => frame, 1, tree.end())
 }

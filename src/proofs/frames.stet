@@ -32,7 +32,9 @@ proof fn edges_add_up(grid: Grid, a: Int, b: Int) {
 
 pub proof fn block_ends(grid: Grid, offset: Int) {
   require 0 < offset <= 1 << 56
-  claim grid.edge(grid.block(offset - 1) + 1) == offset.round_up(1 << grid.shift)
+  claim grid.edge(grid.block(offset - 1) + 1) == offset + (-offset).floor_mod(1 << grid.shift)
+
+  cases grid.shift
 }
 
 // Where the live frames lie.
@@ -123,18 +125,6 @@ spec fn total_footprint(tree: Tree) -> Int { tree.nodes.sum(node => footprint_of
 
 spec fn footprint_of(node: tree.Node?) -> Int {
   if node is some(found) { found.size + trailer_size } else { 0 }
-}
-
-// The frames that end before `end` fit in `limit` bytes, if none ends after that.
-proof fn frames_fit(tree: Tree, end: Int, limit: Int) {
-  require frames_are_apart(tree), 0 <= end <= tree.end(), limit >= 0
-  require every frame in 0..end { not tree.has(frame) or frame <= limit }
-  claim 0 <= tree.nodes[..end].sum(node => footprint_of(node)) <= limit
-  decreases end
-
-  if end > 0 {
-    frames_fit(tree, end - 1, if tree.has(end - 1) { start_of(tree, end - 1) } else { limit })
-  }
 }
 
 spec fn differ_only_in(before: [u8], after: [u8], start: Int, end: Int) -> Bool {

@@ -75,7 +75,6 @@ spec fn list_of(length: Int) -> Int {
 
 spec fn Pool.is_sound(self) -> Bool {
   @ledger.blocks.size == @tags.size <= no_block
-    and @ledger.next_serial >= 0
     and @runs_are_whole()
     and @runs_are_tagged()
     and @runs_are_linked()
@@ -134,7 +133,7 @@ spec fn Pool.lists_skip_no_run(self) -> Bool {
       head = @heads[list_of(@length_at(block))]
       next = @tags[block].next
       head != no_block
-        and 0 <= @run_at(block).serial <= @run_at(head).serial < @ledger.next_serial
+        and @run_at(block).serial <= @run_at(head).serial < @ledger.next_serial
         and (next == no_block or @run_at(next).serial < @run_at(block).serial)
     }
   })
