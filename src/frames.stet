@@ -224,12 +224,14 @@ pub fn Frames.push(edit self, top: Frame, size: FrameSize) -> Frame? {
   }
 
   footprint = size + trailer_size
-  continues = footprint <= @room_after(top)
-  proof if was_valid {
-    if top != ground { last_in_chunk(@layout(), top) }
+  spec continues = footprint <= @tail_after(top)
+  proof if was_valid and top != ground { last_in_chunk(@layout(), top) }
+  frame = if footprint <= @room_after(top) {
+    top + footprint
+  } else {
+    try @start_chunk(top, footprint)
   }
 
-  frame = if continues { top + footprint } else { try @start_chunk(top, footprint) }
   @chunks[@last_block(frame)].last = frame
   @memory.store_le32(frame - trailer_size, u32(size))
   @set_holders(frame, 1)
@@ -298,7 +300,7 @@ pub fn Frames.release(edit self, top: Frame) {
 }
 
 // Gives up a hold on a frame that has another holder.
-fn Frames.let_go(edit self, frame: Frame) {
+inline fn Frames.let_go(edit self, frame: Frame) {
   spec was_valid = (old self).is_valid()
     and (old @holds).on(frame) >= 1
     and (old @holds).holders(old @tree, frame) > 1
@@ -312,7 +314,7 @@ fn Frames.let_go(edit self, frame: Frame) {
 }
 
 // Returns where the new chunk's first frame will end.
-inline fn Frames.start_chunk(edit self, base: Frame, footprint: Int) -> Frame? {
+fn Frames.start_chunk(edit self, base: Frame, footprint: Int) -> Frame? {
   spec was_valid = (old self).is_valid() and footprint >= trailer_size
 
   proof if was_valid { first_edge(@grid()) }
@@ -384,13 +386,13 @@ fn Frames.set_holders(edit self, frame: Frame, count: u32) {
   @memory.store_le32(frame - holders_size, count)
 }
 
-fn Frames.block_start(self, block: Int) -> Int {
+inline fn Frames.block_start(self, block: Int) -> Int {
   claim if 0 <= block <= 1 << 57 { result == @grid().edge(block) }
 
   block << @block_shift
 }
 
-fn Frames.block_at(self, offset: Int) -> Int {
+inline fn Frames.block_at(self, offset: Int) -> Int {
   claim if 0 <= offset <= 1 << 57 { result == @grid().block(offset) }
 
   offset >> @block_shift
