@@ -5,8 +5,8 @@ pub module
 
 import ./src/branches { Branches, Stack, all_are_counted, is_counted, others_are_counted }
 import ./src/frames {
-  Frame, FrameSize, Frames, adds_up_live_frames, after_writing, block_ends, counts_clear_blocks,
-  ground, keeps_view, view_ends_with_top,
+  Frame, FrameSize, Frames, adds_up_live_frames, after_writing, counts_clear_blocks, ground,
+  keeps_view, view_ends_with_top,
 }
 import ./src/holds { live_frames_are_seen }
 import ./src/tree { along_path, on_path }

@@ -26,11 +26,8 @@ internal proof fn after_filling(before: Region, unfilled: Region, after: Region,
   claim after.is_valid() and after.keeps_others(before, branch)
   claim after.has_pushed(before, branch, after.frames.contents(frame))
 
-  prove every other: Branch { other == branch or after.keeps_branch(before, other) } by {
-    after_writing(unfilled.frames, after.frames, frame, after.branches.top(other))
-  }
+  prove every other: Branch { other == branch or after.keeps_branch(before, other) }
 
-  prove not before.offsets(branch).has(frame)
   after_writing(unfilled.frames, after.frames, frame, frame)
 }
 
@@ -128,7 +125,6 @@ proof fn tails_agree(region: Region, branch: Branch) {
   if top != ground {
     view_ends_with_top(region.frames, top)
     grid = region.frames.grid()
-    block_ends(grid, top)
     vacancy_agrees(region, top, grid.edge(grid.block(top - 1) + 1))
   }
 }

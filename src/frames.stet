@@ -9,14 +9,9 @@
 //
 // A frame's holders are the branches whose top it is, and the frames that sit directly on it. So a
 // frame with no holders is the last in its chunk, and freeing it never leaves a hole.
-import ./holds {
-  Holds, all_beneath_are_shared, below_is_shared, live_frames_are_seen, top_is_shared,
-}
+import ./holds { Holds, all_beneath_are_shared, below_is_shared, top_is_shared }
 import ./pool { BlockCount, Pool, counts_free_blocks }
-import ./tree {
-  Tree, after_adding, after_removing, along_path, count_children, empty_is_valid, on_path,
-  sits_on_below,
-}
+import ./tree { Tree, after_adding, after_removing, along_path, empty_is_valid, sits_on_below }
 
 part proofs/frames
 
@@ -99,7 +94,6 @@ pub fn Frames.descend(self, top: Frame, count: Size) -> Frame {
   spec is_valid = @is_valid() and count < path.size
   claim if is_valid { result == path[path.size - 1 - count] and @tree.has(result) }
 
-  proof if is_valid { sits_on_below(@tree, top) }
   var frame = top
   for step in 0..count {
     invariant if is_valid { frame == path[path.size - 1 - step] and @tree.has(frame) }
@@ -123,10 +117,7 @@ pub fn Frames.descend_unshared(self, top: Frame, count: Size) -> Frame? {
 
   claim if is_valid and result is some(found) { found == wanted and @tree.has(found) }
 
-  proof if is_valid {
-    sits_on_below(@tree, top)
-    top_is_shared(@tree, @holds, top)
-  }
+  proof if is_valid { top_is_shared(@tree, @holds, top) }
 
   var frame = top
   for step in 0..count {
@@ -317,7 +308,6 @@ inline fn Frames.let_go(edit self, frame: Frame) {
 fn Frames.start_chunk(edit self, base: Frame, footprint: Int) -> Frame? {
   spec was_valid = (old self).is_valid() and footprint >= trailer_size
 
-  proof if was_valid { first_edge(@grid()) }
   count = @last_block(footprint) + 1
   first_block = @pool.acquire(count) else {
     proof if was_valid { no_room_outside_the_pool(self, footprint, count) }
@@ -326,10 +316,7 @@ fn Frames.start_chunk(edit self, base: Frame, footprint: Int) -> Frame? {
 
   proof if was_valid { shifts_agree(@grid(), first_block) }
   frame = @block_start(first_block) + footprint
-  proof if was_valid {
-    edges_add_up(@grid(), first_block, count - 1)
-    edges_add_up(@grid(), first_block, count)
-  }
+  proof if was_valid { edges_add_up(@grid(), first_block, count - 1) }
 
   @chunks[@last_block(frame)].base = base
   frame
@@ -352,13 +339,6 @@ fn Frames.free(edit self, frame: Frame) -> Frame {
   @used_bytes -= frame - start
   below = if @is_block_edge(start) {
     first_block = @block_at(start)
-    proof if was_valid {
-      prove every covered in first_block..=block { @layout().is_in_use(covered) } by {
-        unfold @layout().is_in_use(covered)
-        prove @layout().covers(frame, covered)
-      }
-    }
-
     @pool.release(first_block, block - first_block + 1)
     @chunks[block].base
   } else {

@@ -30,13 +30,6 @@ proof fn edges_add_up(grid: Grid, a: Int, b: Int) {
   claim grid.edge(a + b) == grid.edge(a) + grid.edge(b)
 }
 
-pub proof fn block_ends(grid: Grid, offset: Int) {
-  require 0 < offset <= 1 << 56
-  claim grid.edge(grid.block(offset - 1) + 1) == offset + (-offset).floor_mod(1 << grid.shift)
-
-  cases grid.shift
-}
-
 // Where the live frames lie.
 spec data Layout { tree: Tree, grid: Grid, chunks: List<Chunk> }
 
@@ -153,16 +146,6 @@ spec fn Layout.differs_in_one_chunk(self, before: Layout, block: Int) -> Bool {
     and every other in 0..@chunks.size { other == block or @chunks[other] == before.chunks[other] }
 }
 
-proof fn tail_is_clear(layout: Layout, top: Int, other: Int) {
-  require layout.is_valid(), layout.fits_after(top, top), layout.tree.has(other)
-  claim other <= top or start_of(layout.tree, other) >= layout.grid.edge(layout.last_block(top) + 1)
-
-  // A frame that began in the tail would be in the same chunk, and `top` wouldn't be the last.
-  if other > top and start_of(layout.tree, other) < layout.grid.edge(layout.last_block(top) + 1) {
-    prove layout.first_block(other) == layout.last_block(top) and not layout.opens_chunk(other)
-  }
-}
-
 proof fn vacant_blocks_are_clear(layout: Layout, first: Int, end: Int, other: Int) {
   require layout.is_valid(), layout.is_vacant(first, end), layout.tree.has(other)
   claim layout.last_block(other) < first or layout.first_block(other) >= end
@@ -183,11 +166,10 @@ proof fn layout_after_continuing(before: Layout, after: Layout, top: Int, size: 
   claim after.is_valid() and before.is_clear(top, frame)
   claim every other in 0..before.chunks.size { after.is_in_use(other) == before.is_in_use(other) }
 
+  // A frame that began in the tail would be in the same chunk, and `top` wouldn't be the last.
   prove before.is_clear(top, frame) by {
     prove every other in 0..before.tree.end() {
       if before.tree.has(other) { other <= top or start_of(before.tree, other) >= frame }
-    } by {
-      tail_is_clear(before, top, other)
     }
   }
 
@@ -249,7 +231,6 @@ proof fn layout_after_opening(before: Layout, after: Layout, top: Int, size: Int
     after.is_in_use(other) == (before.is_in_use(other) or first <= other <= block)
   } by {
     unfold before.is_in_use(other)
-    unfold after.is_in_use(other)
     prove every old_frame in 0..before.tree.end() {
       old_frame == frame or after.covers(old_frame, other) == before.covers(old_frame, other)
     }
@@ -285,7 +266,6 @@ proof fn layout_after_freeing(before: Layout, after: Layout, frame: Int) {
         and not (before.opens_chunk(frame) and before.covers(frame, other)))
   }
 
-  unfold before.is_in_chunk(frame)
   sits_on_below(before.tree, frame)
   first_edge(before.grid)
   if before.chunk(block).last != frame {
@@ -432,7 +412,6 @@ proof fn no_room_outside_the_pool(frames: Frames, footprint: Int, count: Int) {
     every end in first + 1..=frames.block_count() { not frames.can_hold(first, end, footprint) }
   } by {
     if frames.can_hold(first, end, footprint) {
-      prove first + count <= end
       prove every block in first..first + count { frames.pool.is_free(block) }
     }
   }
