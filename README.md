@@ -65,20 +65,40 @@ bench/main.stet measured these on one core, as the best of six runs:
 
 ## What's proved
 
-These hold for every call that doesn't panic.
+These hold after any series of calls, for every capacity, chunk size and frame size.
 
-- A fork is a new branch with the same top frame and depth as the original. It takes no space from the region, and the only bytes there that it changes are one frame's reference count.
-- After `push`, the branch is one frame deeper, and its top frame holds the bytes that were given. The same goes for `allocate`, with zeros.
-- A frame that fits in what `tail_bytes` reports is never refused, goes right after the branch's top frame, and takes no new chunk. That `tail_bytes` is right is only tested.
-- A refused push changes no branch and no frame.
-- A dropped branch never comes back, whatever is done later (proved.stet), and dropping it ends no other branch.
+**What a branch sees**
+- A new branch sees no frames, and a fork sees the same ones as the original. A push adds one frame with the bytes that were given, and a pop takes off just the top one, if there is one.
+- `depth`, `top`, `frame`, `oldest_first` and `newest_first` show exactly those frames, in order.
+- No call changes what another branch sees, and nor does any write to a frame from `allocate`, `edit_frame` or `edit_top`. So a shared frame keeps its bytes until its final branch lets go of it.
+- `allocate` returns the branch's new frame, full of zeros. `edit_frame` and `edit_top` return the frame that was asked for. What you write there is what the branch then sees, and its other frames stay as they were.
+- An edit fails with `:shared` exactly when another branch sees that frame, and with `:no_such_frame` exactly when there's none.
+
+**Space**
+- Frames lie inside the region, and never overlap.
+- `used_bytes` is the total for the frames that some branch sees, and `free_bytes` is the total of the `chunk_size` pieces that none of them touches. So a pop or a drop gives back at once the space that only its branch was using, and no other.
+- A fork takes no space from the region, and the only bytes there that it changes are one frame's reference count.
+- `tail_bytes` is the distance from a branch's top frame to the end of its chunk, or 0 if any frame lies there. A frame that fits there is never refused, goes right after the top frame, and takes no new chunk.
+- A push is refused only if the frame has 4 GiB or more, or fits neither in that tail nor in any run of free chunks. Then no branch or frame changes.
 - `push`, `pop` and `drop` never allocate on the heap.
+
+**Handles**
+- In its own region, a dropped branch never comes back, and no call but `has` returns if it's given one.
+
+The claims are at the top of each method in cactus.stet, with their terms defined at its end. Those about several calls, or about writing to a frame, are in proved.stet. Most are about a valid region, and it's proved too that a region starts valid and stays so. An importer has none of this to prove.
+
+### Where the proofs stop
+
+- They're about calls that return. That a call on a live branch never panics or loops forever is only tested.
+- They're about one region. Nothing stops a handle from naming a branch of another.
+- They say nothing about time, or about which free chunks a push takes.
+
+## What's checked at run time
+
+A dropped handle panics. So does an index or a sum that's out of range, such as a reference count that would pass 32 bits.
 
 ## What's only tested
 
-- A branch sees exactly its own frames and those it inherited, in order.
-- Shared frames can't be edited, and last until their final branch is gone.
-- A pop or a drop gives back exactly the space that nothing else uses.
-- Chunks never overlap, and a push is refused only if there's no place for it.
+Random runs compare the whole region, after every step, with a plain model of the spec (model.tests). They write to frames in place, and use chunks from 16 bytes to 128 KiB, regions of up to 512 KiB and frames of up to 200,000 bytes. Besides the rules above, they check that calls return, that `branch_count` is right, and that a frame's overhead is 8 bytes.
 
-Random runs compare each of those, after every step, with a plain model of the spec (model.tests). test/large.stet checks every frame of a million branches, and slow/largest_frame.stet pushes the largest frame. Indexes, arithmetic and handles are checked at run time, so the package isn't proved never to panic.
+test/large.stet checks every frame of a million branches, and slow/largest_frame.stet pushes the largest frame.
