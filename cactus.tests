@@ -102,6 +102,20 @@ test "shared frames last until their final branch is gone" {
   expect region.used_bytes() == 0 and region.free_bytes() == 128
 }
 
+test "an abandoned search leaves as much room for a large frame as if it had never run" {
+  var region = Region.new(1 << 20), rng = random.new(1)
+  trunk = region.new_branch()
+  region.push(trunk, "noctem")
+  var alternatives = List.filled_by(4000, _ => region.fork(trunk))
+  for branch in alternatives { region.push(branch, "notte") }
+  rng.shuffle(edit alternatives)
+  for branch in alternatives { region.drop(branch) }
+
+  for _ in 0..100 { region.push(region.fork(trunk), "noite") }
+  rest = region.free_bytes() - frame_overhead
+  expect region.allocate(trunk, rest).size == rest
+}
+
 test "a branch that pops beneath the fork doesn't overwrite the shared frame" {
   var region = Region.new(128, chunk_size: 64)
   trunk = region.new_branch()
