@@ -132,6 +132,8 @@ pub fn Region.push(edit self, branch: Branch, bytes: [u8]) fails PushError {
     succeeds and @used_tail(old self, branch, bytes.size)
   }
 
+  claim if was_valid and succeeds { @left_no_gap(old self, branch, bytes.size) }
+
   frame = @push_unfilled(branch, bytes.size)
   spec unfilled = self
   @frames.bytes(frame).copy_from(bytes)
@@ -165,6 +167,8 @@ fn Region.push_zeros(edit self, branch: Branch, size: Size) -> Frame fails PushE
     succeeds and @used_tail(old self, branch, size)
   }
 
+  claim if was_valid and succeeds { @left_no_gap(old self, branch, size) }
+
   frame = @push_unfilled(branch, size)
   spec unfilled = self
   @frames.bytes(frame).fill(0)
@@ -191,6 +195,8 @@ inline fn Region.push_unfilled(edit self, branch: Branch, size: Size) -> Frame f
   claim if was_valid and size + frame_overhead <= (old self).unclaimed_tail(branch) {
     succeeds and @used_tail(old self, branch, size)
   }
+
+  claim if was_valid and succeeds { @left_no_gap(old self, branch, size) }
 
   proof if was_valid {
     tails_agree(self, branch)
@@ -491,6 +497,22 @@ spec fn Region.has_same_contents(self, before: Region) -> Bool {
 pub spec fn Region.used_tail(self, before: Region, branch: Branch, size: Int) -> Bool {
   @branches.stack(branch).top == before.branches.stack(branch).top + size + frame_overhead
     and @free_bytes() == before.free_bytes()
+}
+
+// The branch's top frame used the tail, or else starts a chunk at the very front of a stretch of
+// free ones. So it didn't cut that stretch in two, which could leave no room for a large frame.
+pub spec fn Region.left_no_gap(self, before: Region, branch: Branch, size: Int) -> Bool {
+  start = @branches.top(branch) - size - frame_overhead
+  size + frame_overhead <= before.unclaimed_tail(branch) or before.begins_free_space(start)
+}
+
+pub spec fn Region.begins_free_space(self, offset: Int) -> Bool {
+  opaque
+  any chunk in 0..@chunk_count() {
+    offset == chunk * @chunk_size()
+      and @is_chunk_vacant(chunk)
+      and (chunk == 0 or not @is_chunk_vacant(chunk - 1))
+  }
 }
 
 // The region has made this branch, and no longer has it.

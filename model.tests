@@ -6,7 +6,7 @@ const overhead = 8
 // `end` counts from the start of the frame's chunk.
 data Frame { bytes: List<u8>, chunk: Int, end: Int }
 
-// Where a chunk goes is the package's choice, so the model is told.
+// Which stretch of free space a chunk goes in is the package's choice, so the model is told.
 data Chunk { offset: Int, size: Int }
 
 pub type Model {
@@ -30,11 +30,10 @@ pub fn Model.pop(edit self, branch: Int) -> Bool { @branches[branch].pop() is no
 pub fn Model.can_push(self, branch: Int, size: Int) -> Bool {
   if size + overhead <= @tail_bytes(branch) { return true }
   taken = @live_chunks()
-  starts = [0] + taken.map(chunk => chunk.offset + chunk.size)
-  starts.any(offset => is_vacant(@chunk_at(offset, size), taken, @capacity))
+  boundaries(taken).any(offset => is_vacant(@chunk_at(offset, size), taken, @capacity))
 }
 
-// Pushes a frame that the package put at `offset`. Returns false if the spec rules that place out.
+// Pushes a frame that the package put at `offset`. Returns false if that place is ruled out.
 pub fn Model.push(edit self, branch: Int, bytes: [u8], offset: Int) -> Bool {
   var frame = Frame { bytes: copy bytes, chunk: @chunks.size, end: bytes.size + overhead }
   if frame.end <= @tail_bytes(branch) {
@@ -44,7 +43,8 @@ pub fn Model.push(edit self, branch: Int, bytes: [u8], offset: Int) -> Bool {
     frame.end += top.end
   } else {
     chunk = @chunk_at(offset, bytes.size)
-    if not is_vacant(chunk, @live_chunks(), @capacity) { return false }
+    taken = @live_chunks()
+    if not (boundaries(taken).has(offset) and is_vacant(chunk, taken, @capacity)) { return false }
     @chunks.push(chunk)
   }
 
@@ -89,6 +89,9 @@ fn Model.live_chunks(self) -> List<Chunk> {
 fn Model.chunk_at(self, offset: Int, frame_size: Int) -> Chunk {
   Chunk { offset, size: (frame_size + overhead).round_up(@chunk_size) }
 }
+
+// A chunk that started anywhere else would leave a gap before it.
+fn boundaries(taken: [Chunk]) -> List<Int> { [0] + taken.map(chunk => chunk.offset + chunk.size) }
 
 fn is_vacant(chunk: Chunk, taken: [Chunk], capacity: Int) -> Bool {
   end = chunk.offset + chunk.size

@@ -76,6 +76,7 @@ pub fn allocate_then_write(edit region: Region, branch: Branch, bytes: [u8]) -> 
     succeeds and region.used_tail(old region, branch, bytes.size)
   }
 
+  claim if succeeds { region.left_no_gap(old region, branch, bytes.size) }
   claim region.keeps_others(old region, branch)
 
   edit place = region.allocate(branch, bytes.size)
