@@ -11,7 +11,7 @@
 3. Forking copies no frame, and takes no space from the region.
 4. Dropping a branch gives back, at once, all the space that only it was using, and no other.
 5. A push uses the current chunk whenever its tail is unclaimed and large enough.
-6. A push is refused only if the region has no place for it, and then no branch changes.
+6. A push is refused only if the frame has 4 GiB or more, or the region has no place for it, and then nothing changes. A push never cuts a stretch of free space in two.
 7. In the region that made it, a dropped branch's handle never reaches another branch's frames. Any other region may take a handle, dropped or not, for one of its own branches.
 
 ## Other rules

@@ -56,12 +56,12 @@ bench/main.stet measured these on one core, as the best of six runs:
 
 | Work | Time for each frame |
 |-|-:|
-| Push and pop 24 bytes | 9 ns |
-| Fork, push and drop, on a trunk of 1,000 frames | 17 ns |
-| The same at random, among 1,000 branches | 47 ns |
-| The same, with frames of up to 2,000 bytes | 90 ns |
-| The same, with small frames and 1,000,000 branches | 390 ns |
-| Push, read and drop, in one branch of 20,000,000 frames | 24 ns |
+| Push and pop 24 bytes | 16 ns |
+| Fork, push and drop, on a trunk of 1,000 frames | 43 ns |
+| The same at random, among 1,000 branches | 85 ns |
+| The same, with frames of up to 2,000 bytes | 155 ns |
+| The same, with small frames and 1,000,000 branches | 570 ns |
+| Push, read and drop, in one branch of 20,000,000 frames | 41 ns |
 
 ## What's proved
 
@@ -79,7 +79,8 @@ These hold after any series of calls, for every capacity, chunk size and frame s
 - `used_bytes` is the total for the frames that some branch sees, and `free_bytes` is the total of the `chunk_size` pieces that none of them touches. So a pop or a drop gives back at once the space that only its branch was using, and no other.
 - A fork takes no space from the region, and the only bytes there that it changes are one frame's reference count.
 - `tail_bytes` is the distance from a branch's top frame to the end of its chunk, or 0 if any frame lies there. A frame that fits there is never refused, goes right after the top frame, and takes no new chunk.
-- A push is refused only if the frame has 4 GiB or more, or fits neither in that tail nor in any run of free chunks. Then no branch or frame changes.
+- Any other frame starts a new chunk, at the front of a stretch of free ones. So a push never cuts the free space in two.
+- A push is refused only if the frame has 4 GiB or more, or fits neither in that tail nor in any run of free chunks. Then nothing changes.
 - `push`, `pop` and `drop` never allocate on the heap.
 
 **Handles**
@@ -91,7 +92,7 @@ The claims are at the top of each method in cactus.stet, with their terms define
 
 - They're about calls that return. That a call on a live branch never panics or loops forever is only tested.
 - They're about one region. Nothing stops a handle from naming a branch of another.
-- They say nothing about time, or about which free chunks a push takes.
+- They say nothing about time, or about which stretch of free chunks a push takes.
 
 ## What's checked at run time
 

@@ -5,8 +5,8 @@ pub module
 
 import ./src/branches { Branches, Stack, all_are_counted, is_counted, others_are_counted }
 import ./src/frames {
-  Frame, FrameSize, Frames, adds_up_live_frames, after_writing, counts_clear_blocks, ground,
-  keeps_view, view_ends_with_top,
+  Frame, FrameSize, Frames, adds_up_live_frames, after_writing, clear_blocks_are_free,
+  counts_clear_blocks, ground, keeps_view, view_ends_with_top,
 }
 import ./src/holds { live_frames_are_seen }
 import ./src/tree { along_path, on_path }
@@ -123,7 +123,7 @@ pub fn Region.push(edit self, branch: Branch, bytes: [u8]) fails PushError {
 
   claim if was_valid and succeeds { @has_pushed(old self, branch, bytes) }
   claim if was_valid { @keeps_others(old self, branch) }
-  claim if fails { @has_same_contents(old self) }
+  claim if fails { identical(self, old self) }
   claim if was_valid and fails problem {
     (old self).must_refuse(branch, bytes.size, problem) and @keeps_branch(old self, branch)
   }
@@ -157,7 +157,7 @@ fn Region.push_zeros(edit self, branch: Branch, size: Size) -> Frame fails PushE
   claim if succeeds { @frames.bytes(result) == List.filled(size, u8(0)) }
   claim if was_valid and succeeds { @has_pushed(old self, branch, repeated_byte(0, size)) }
   claim if was_valid { @keeps_others(old self, branch) }
-  claim if fails { @has_same_contents(old self) }
+  claim if fails { identical(self, old self) }
 
   claim if was_valid and fails problem {
     (old self).must_refuse(branch, size, problem) and @keeps_branch(old self, branch)
@@ -179,7 +179,7 @@ fn Region.push_zeros(edit self, branch: Branch, size: Size) -> Frame fails PushE
 inline fn Region.push_unfilled(edit self, branch: Branch, size: Size) -> Frame fails PushError {
   spec was_valid = (old self).is_valid()
   claim if was_valid { @keeps_others(old self, branch) }
-  claim if fails { @has_same_contents(old self) }
+  claim if fails { identical(self, old self) }
 
   claim if was_valid and succeeds {
     result == @branches.top(branch)
@@ -211,6 +211,7 @@ inline fn Region.push_unfilled(edit self, branch: Branch, size: Size) -> Frame f
   proof if was_valid {
     others_are_kept(old self, self, branch)
     after_pushing(old self, self, branch)
+    free_runs_agree(old self, frame - size - frame_overhead)
   }
 
   frame
@@ -487,10 +488,6 @@ pub spec fn Region.has_pushed(self, before: Region, branch: Branch, bytes: [u8])
     and @view(branch) == before.view(branch) + [bytes]
     and @offsets(branch) == before.offsets(branch) + [offset]
     and not before.is_seen(offset)
-}
-
-spec fn Region.has_same_contents(self, before: Region) -> Bool {
-  identical(@branches, before.branches) and @frames.has_same_contents(before.frames)
 }
 
 // The branch's top frame lies right after its earlier one, and no chunk was started for it.

@@ -144,6 +144,24 @@ proof fn room_agrees(region: Region, bytes: Int) {
   }
 }
 
+proof fn free_runs_agree(region: Region, offset: Int) {
+  require region.is_valid()
+  claim if region.frames.begins_free_run(offset) { region.begins_free_space(offset) }
+
+  if region.frames.begins_free_run(offset) {
+    size = region.chunk_size()
+    chunk = region.frames.grid().block(offset)
+    clear_blocks_are_free(region.frames, chunk)
+    vacancy_agrees(region, chunk * size, (chunk + 1) * size)
+    prove offset == chunk * size and region.is_chunk_vacant(chunk)
+    if chunk > 0 {
+      clear_blocks_are_free(region.frames, chunk - 1)
+      vacancy_agrees(region, (chunk - 1) * size, chunk * size)
+      prove not region.is_chunk_vacant(chunk - 1)
+    }
+  }
+}
+
 proof fn used_bytes_agree(region: Region) {
   require region.is_valid()
 

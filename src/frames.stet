@@ -197,10 +197,8 @@ pub fn Frames.room_after(self, top: Frame) -> Int {
 pub fn Frames.push(edit self, top: Frame, size: FrameSize) -> Frame? {
   spec was_valid = (old self).is_valid() and (old self).is_held(top)
   claim if was_valid { @is_valid() and @keeps_frames(old self) }
-  claim if was_valid and result is none {
-    @has_same_contents(old self) and not @has_room(size + trailer_size)
-  }
-
+  claim if result is none { identical(self, old self) }
+  claim if was_valid and result is none { not @has_room(size + trailer_size) }
   claim if was_valid and result is some(frame) {
     0 < frame < (old @tree).end()
       and not (old @tree).has(frame)
@@ -212,6 +210,12 @@ pub fn Frames.push(edit self, top: Frame, size: FrameSize) -> Frame? {
     result is some(frame)
       and frame == top + size + trailer_size
       and @pool.free_count == old @pool.free_count
+  }
+
+  claim if was_valid
+      and size + trailer_size > (old self).tail_after(top)
+      and result is some(frame) {
+    (old self).begins_free_run(frame - size - trailer_size)
   }
 
   footprint = size + trailer_size
@@ -428,6 +432,12 @@ pub spec fn Frames.has_room(self, footprint: Int) -> Bool {
   }
 }
 
+// The offset is at the front of a run of free blocks.
+pub spec fn Frames.begins_free_run(self, offset: Int) -> Bool {
+  block = @grid().block(offset)
+  offset == @grid().edge(block) and @pool.is_free(block) and not @pool.is_free(block - 1)
+}
+
 // The bytes of the frames that a branch with this top sees, oldest first.
 pub spec fn Frames.view(self, top: Int) -> [[u8]] {
   opaque
@@ -487,11 +497,6 @@ pub spec fn Frames.has_moved_hold(self, before: Frames, from: Int, to: Int) -> B
     @holds.on(frame) == before.holds.on(frame) - Int(frame == from) + Int(frame == to)
       and (before.tree.has(frame) or not @tree.has(frame))
   }
-}
-
-// The pool may have merged its free blocks, but nothing else differs.
-pub spec fn Frames.has_same_contents(self, before: Frames) -> Bool {
-  identical(self, Frames { ..before, pool: @pool }) and @pool.free_count == before.pool.free_count
 }
 
 // No byte of memory differs, outside this frame's count of holders.

@@ -3,8 +3,8 @@
 // Each free run is in a list with others of about its length, and a released run is merged with its
 // free neighbors. So neither call has to search the region.
 //
-// Most requests are for one block. So a single block that's released is kept as a spare, ready for
-// the next such request, and the spares are only merged when a longer request would fail otherwise.
+// A request takes the front of a run. Handing a released block straight out again would be faster,
+// but would scatter small requests until no long run was left.
 
 part proofs/pool
 
@@ -18,15 +18,14 @@ type RunLength = Int where 1 <= it <= no_block
 const exact_lengths = 32
 
 // `length` is set on the first and last blocks of a free run, and is 0 on all other blocks. The
-// links are only used on the first, and spares are chained by `next`.
+// links are only used on the first.
 type Tag { length: u32 = 0, previous: u32 = 0, next: u32 = 0 }
 
 pub type Pool {
   tags: List<Tag>,
   heads: [u32; 64] = [no_block; 64],
   nonempty_lists: u64 = 0,  // A bit for each of `heads`.
-  first_spare: u32 = no_block,
-  pub readonly free_count: Int,  // This includes the spares.
+  pub readonly free_count: Int,
   ledger: ProofOnly<Ledger>,
 }
 
@@ -49,15 +48,25 @@ pub fn Pool.acquire(edit self, count: Int) -> Size? {
   require count >= 1
   spec was_valid = (old self).is_valid()
   claim if was_valid { @is_valid() }
-  claim if was_valid and result is some(first) { @has_taken(old self, first, first + count) }
-  claim if was_valid and result is none { @has_taken(old self, 0, 0) and not @has_room(count) }
+  claim if was_valid and result is some(first) {
+    @has_taken(old self, first, first + count) and not (old self).is_free(first - 1)
+  }
+
+  claim if result is none { identical(self, old self) }
+  claim if was_valid and result is none { not @has_room(count) }
 
   if count > @free_count {
     proof if was_valid { no_room_without_enough_blocks(self, count) }
     return none
   }
 
-  first = if count == 1 and @first_spare != no_block { @take_spare() } else { try @take_run(count) }
+  first = @find_run(count) else {
+    proof if was_valid { no_room_without_a_run(self, count) }
+    return none
+  }
+
+  length = @unlink(first)
+  if length > count { @link(first + count, length - count) }
   @free_count -= count
   proof if was_valid {
     count_after_taking((old @ledger).blocks, @ledger.blocks, first, first + count)
@@ -73,52 +82,11 @@ pub fn Pool.release(edit self, first: Size, count: RunLength) {
     @is_valid() and (old self).has_taken(self, first, first + count)
   }
 
-  if count == 1 {
-    @tags[first].next = @first_spare
-    @first_spare = u32(first)
-    @ledger = proof_only(@ledger.with_spare(first))
-  } else {
-    @merge(first, count)
-  }
-
+  @merge(first, count)
   @free_count += count
   proof if was_valid {
     count_after_taking(@ledger.blocks, (old @ledger).blocks, first, first + count)
   }
-}
-
-fn Pool.take_spare(edit self) -> Size {
-  spec was_valid = (old self).is_sound() and old @first_spare != no_block
-  claim if was_valid { @is_sound() and @has_taken(old self, result, result + 1) }
-
-  block = @first_spare
-  @first_spare = @tags[block].next
-  @ledger = proof_only(@ledger.without_spare(block))
-  block
-}
-
-fn Pool.take_run(edit self, count: RunLength) -> Size? {
-  spec was_valid = (old self).is_sound()
-  claim if was_valid { @is_sound() }
-  claim if was_valid and result is some(first) { @has_taken(old self, first, first + count) }
-  claim if was_valid and result is none { @has_taken(old self, 0, 0) and not @has_room(count) }
-
-  first = @find_run(count) else {
-    while @first_spare != no_block {
-      invariant if was_valid { @is_sound() and @has_taken(old self, 0, 0) }
-
-      @merge(@take_spare(), 1)
-    }
-
-    @find_run(count) else {
-      proof if was_valid { no_room_without_a_run(self, count) }
-      return none
-    }
-  }
-
-  length = @unlink(first)
-  if length > count { @link(first + count, length - count) }
-  first
 }
 
 fn list_for(length: RunLength) -> Int {

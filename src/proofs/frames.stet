@@ -393,7 +393,7 @@ proof fn last_in_chunk(layout: Layout, top: Int) {
   claim (layout.chunk(block).last == top) == layout.is_clear(top, layout.grid.edge(block + 1))
 }
 
-proof fn clear_blocks_are_free(frames: Frames, block: Int) {
+pub proof fn clear_blocks_are_free(frames: Frames, block: Int) {
   require frames.is_valid(), 0 <= block < frames.block_count()
   claim frames.pool.is_free(block)
     == frames.is_clear(frames.grid().edge(block), frames.grid().edge(block + 1))

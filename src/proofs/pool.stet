@@ -1,15 +1,13 @@
 // Why the pool is right. Its ledger says what each block is used for, and `is_sound` says that the
-// tags, the lists and the spares all agree with the ledger. None of this is compiled.
+// tags and the lists agree with the ledger. None of this is compiled.
 part of pool
 
 // A free run is the blocks in `first..end`. `serial` counts the runs that were listed before it.
 spec data Run { first: Int, end: Int, serial: Int }
 
-// A spare holds its position among the spares.
-spec type Use = taken | spare(Int) | listed(Run)
+spec type Use = taken | listed(Run)
 
-// The newest spare is the last.
-spec data Ledger { blocks: List<Use>, spares: List<Int> = [], next_serial: Int = 0 }
+spec data Ledger { blocks: List<Use>, next_serial: Int = 0 }
 
 spec fn Ledger.all_taken(count: Int) -> Ledger {
   Ledger { blocks: range_list(0, count).map(_ => Use.taken) }
@@ -33,16 +31,6 @@ spec fn Ledger.with_run(self, first: Int, end: Int) -> Ledger {
 
 spec fn Ledger.without_run(self, first: Int, end: Int) -> Ledger {
   Ledger { ..self, blocks: marked(@blocks, first, end, :taken) }
-}
-
-spec fn Ledger.with_spare(self, block: Int) -> Ledger {
-  blocks = marked(@blocks, block, block + 1, :spare(@spares.size))
-  Ledger { ..self, blocks, spares: @spares + [block] }
-}
-
-spec fn Ledger.without_spare(self, block: Int) -> Ledger {
-  blocks = marked(@blocks, block, block + 1, :taken)
-  Ledger { ..self, blocks, spares: @spares[..max(@spares.size - 1, 0)] }
 }
 
 spec fn Pool.use_of(self, block: Int) -> Use {
@@ -81,7 +69,6 @@ spec fn Pool.is_sound(self) -> Bool {
     and @heads_start_lists()
     and @lists_skip_no_run()
     and @runs_are_merged()
-    and @spares_are_chained()
 }
 
 spec fn Pool.runs_are_whole(self) -> Bool {
@@ -164,19 +151,6 @@ spec fn Pool.has_only_shorter_runs(self, count: Int) -> Bool {
   }
 }
 
-spec fn Pool.spares_are_chained(self) -> Bool {
-  spares = @ledger.spares
-  @first_spare == (if spares.size == 0 { Int(no_block) } else { spares[spares.size - 1] })
-    and (every at in 0..spares.size { @use_of(spares[at]) == :spare(at) })
-    and every block in 0..@tags.size {
-      if @use_of(block) is :spare(at) {
-        0 <= at < spares.size
-          and spares[at] == block
-          and @tags[block].next == if at == 0 { Int(no_block) } else { spares[at - 1] }
-      }
-    }
-}
-
 proof fn count_after_taking(before: [Use], after: [Use], first: Int, end: Int) {
   require before.size == after.size, 0 <= first <= end <= before.size
   require every at in 0..before.size {
@@ -198,12 +172,9 @@ proof fn count_after_taking(before: [Use], after: [Use], first: Int, end: Int) {
 
 spec fn count_free(blocks: [Use]) -> Int { blocks.count(use => use != :taken) }
 
-// With no spares, adjacent free blocks are all in one run.
+// Adjacent free blocks are all in one run.
 proof fn no_room_without_a_run(pool: Pool, count: Int) {
-  require pool.is_sound(),
-    pool.first_spare == no_block,
-    pool.has_only_shorter_runs(count),
-    count >= 1
+  require pool.is_sound(), pool.has_only_shorter_runs(count), count >= 1
   claim not pool.has_room(count)
 
   prove every first in 0..pool.block_count() { not pool.are_free(first, first + count) } by {
