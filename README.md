@@ -85,6 +85,7 @@ These hold after any series of calls, for every capacity, chunk size and frame s
 
 **Handles**
 - In its own region, a dropped branch never comes back, and no call but `has` returns if it's given one.
+- `branch_count` starts at 0, goes up by one for a new branch or a fork and down by one for a drop, and otherwise stays the same.
 
 The claims are at the top of each method in cactus.stet, with their terms defined at its end. Those about several calls, or about writing to a frame, are in proved.stet. Most are about a valid region, and it's proved too that a region starts valid and stays so. An importer has none of this to prove.
 
@@ -100,6 +101,6 @@ A dropped handle panics. So does an index or a sum that's out of range, such as 
 
 ## What's only tested
 
-Random runs compare the whole region, after every step, with a plain model of the spec (model.tests). They write to frames in place, and use chunks from 16 bytes to 128 KiB, regions of up to 512 KiB and frames of up to 200,000 bytes. Besides the rules above, they check that calls return, that `branch_count` is right, and that a frame's overhead is 8 bytes.
+Random runs compare the whole region, after every step, with a plain model of the spec (model.tests). They write to frames in place, and use chunks from 16 bytes to 128 KiB, regions of up to 512 KiB and frames of up to 200,000 bytes. Besides the rules above, they check that calls return, and that a frame's overhead is 8 bytes.
 
 test/large.stet checks every frame of a million branches, and slow/largest_frame.stet pushes the largest frame.

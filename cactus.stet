@@ -54,12 +54,16 @@ pub unique type Region { frames: Frames, branches: Branches }
   claim every method except [allocate, edit_frame, edit_top] {
     if (old self).is_valid() { @is_valid() and @has_same_size(old self) }
   }
+  claim every method except [new_branch, fork, drop, allocate, edit_frame, edit_top] {
+    @branch_count() == (old self).branch_count()
+  }
 
 // Makes a region of `capacity` bytes, rounded down to whole chunks. Each branch that can't continue
 // in a chunk takes at least `chunk_size` bytes, so choose a size that holds a few typical frames.
 pub fn Region.new(capacity: Size, chunk_size: ChunkSize = 256) -> Region {
   require capacity / chunk_size < 1 << 32
   claim result.is_valid() and every branch: Branch { not result.has(branch) }
+  claim result.branch_count() == 0
   claim result.chunk_size() == chunk_size and result.chunk_count() == capacity / chunk_size
 
   Region { frames: Frames.new(capacity / chunk_size, chunk_size), branches: Branches.new() }
@@ -73,6 +77,7 @@ pub fn Region.new_branch(edit self) -> Branch {
   }
 
   claim if was_valid { @keeps_others(old self, result) }
+  claim @branch_count() == (old self).branch_count() + 1
 
   @branches.add(Stack { top: ground, depth: 0 })
 }
@@ -91,6 +96,7 @@ pub fn Region.fork(edit self, branch: Branch) -> Branch {
   }
 
   claim if was_valid { @keeps_others(old self, result) }
+  claim @branch_count() == (old self).branch_count() + 1
 
   stack = @branches.stack(branch)
   @frames.hold(stack.top)
@@ -104,7 +110,7 @@ pub fn Region.drop(edit self, branch: Branch) {
   spec was_valid = (old self).is_valid()
   claim never allocates
   claim (old self).has(branch)
-  claim not @has(branch)
+  claim not @has(branch) and @branch_count() == (old self).branch_count() - 1
   claim every other: Branch { other == branch or @has(other) == (old self).has(other) }
   claim if was_valid { @keeps_others(old self, branch) }
 

@@ -62,6 +62,7 @@ pub fn allocate_then_write(edit region: Region, branch: Branch, bytes: [u8]) -> 
     fails PushError {
   proved require region.is_valid()
   claim region.is_valid() and region.has_same_size(old region)
+  claim region.branch_count() == (old region).branch_count()
   claim (old region).has(branch)
   claim if succeeds {
     result == repeated_byte(0, bytes.size) and region.has_pushed(old region, branch, bytes)
@@ -95,6 +96,7 @@ pub fn edit_frame_then_write(
 ) -> List<u8> fails EditError {
   proved require region.is_valid()
   claim region.is_valid() and region.has_same_size(old region)
+  claim region.branch_count() == (old region).branch_count()
   claim (old region).has(branch)
   claim (fails :no_such_frame) == not 0 <= index < (old region).view(branch).size
   claim (fails :shared) == (old region).is_shared(branch, index)
@@ -113,6 +115,7 @@ pub fn edit_top_then_write(edit region: Region, branch: Branch, bytes: [u8]) -> 
   spec index = (old region).view(branch).size - 1
   proved require region.is_valid()
   claim region.is_valid() and region.has_same_size(old region)
+  claim region.branch_count() == (old region).branch_count()
   claim (old region).has(branch)
   claim (fails :no_such_frame) == (index < 0)
   claim (fails :shared) == (old region).is_shared(branch, index)
