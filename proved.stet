@@ -43,6 +43,7 @@ pub fn drop_then_call(edit region: Region, dropped: Branch, calls: [Call]) {
 
   region.drop(dropped)
   for call in calls {
+    // Its serial number has been used, so no new branch can have it.
     invariant region.has_dropped(dropped)
 
     make(edit region, call)

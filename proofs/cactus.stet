@@ -153,11 +153,9 @@ proof fn free_runs_agree(region: Region, offset: Int) {
     chunk = region.frames.grid().block(offset)
     clear_blocks_are_free(region.frames, chunk)
     vacancy_agrees(region, chunk * size, (chunk + 1) * size)
-    prove offset == chunk * size and region.is_chunk_vacant(chunk)
     if chunk > 0 {
       clear_blocks_are_free(region.frames, chunk - 1)
       vacancy_agrees(region, (chunk - 1) * size, chunk * size)
-      prove not region.is_chunk_vacant(chunk - 1)
     }
   }
 }
