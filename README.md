@@ -48,9 +48,9 @@ That prints noctem, nocte, noite and noche. demo/main.stet is a whole search, fr
 
 ## Space and time
 
-A frame takes its size plus 8 bytes, with no padding. A branch that can't continue in its chunk takes a whole new one, so choose a `chunk_size` that holds a few typical frames. A frame that's larger than that gets a chunk of several times the size, which needs that much free space in one piece. Frames never move. Outside the region, the package keeps 28 bytes for each `chunk_size` of capacity, and a small record for each branch.
+A frame takes its size plus 8 bytes, with no padding. A branch that can't continue in its chunk takes a whole new one, so choose a `chunk_size` that holds a few typical frames. A frame that's larger than that gets a chunk of several times the size, which needs that much free space in one piece. Frames never move, so drops can leave the free space in pieces that are too short for it. Outside the region, the package keeps 28 bytes for each `chunk_size` of capacity, and a small record for each branch.
 
-`fork`, `push` and `pop` cost the same at any depth, and `drop` takes a step for each frame that it frees. `frame` and `edit_frame` step down from the top. A push that's larger than a chunk may have to look through the free space, if little of it is in large pieces.
+`fork`, `push` and `pop` cost the same at any depth, and `drop` takes a step for each frame that it frees. `frame` and `edit_frame` step down from the top. A frame of more than 32 chunks (8 KiB by default) may take a step for each free stretch of about its size, if none is twice as large. That can be slow in a large, crowded region, so choose a `chunk_size` that keeps most frames under that.
 
 bench/main.stet measured these on one core, as the best of six runs:
 

@@ -1,7 +1,7 @@
 // Keeps track of which of a region's blocks are free, and hands out runs of adjacent ones.
 //
 // Each free run is in a list with others of about its length, and a released run is merged with its
-// free neighbors. So neither call has to search the region.
+// free neighbors. So only a request for over 32 blocks may have to search, and then just one list.
 //
 // A request takes the front of a run. Handing a released block straight out again would be faster,
 // but would scatter small requests until no long run was left.
