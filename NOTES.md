@@ -4,7 +4,7 @@
 - **Which branch continues in the current chunk after a fork?** We let whichever pushes first have it, since "a push uses the current chunk whenever its tail is unclaimed and large enough" rules out reserving it for one of them.
 - **Does the region grow?** We took it to be a fixed budget, so a push that finds no space fails.
 - **Should a region refuse another region's handles?** It doesn't, so rule 7 is about one region. Two regions that got the same calls are equal values, so telling them apart takes an id from outside. A random one would stop every importer from building until it granted `may use Random`, and one from the caller would change `Region.new`.
-- **Must large frames be quick to push in a crowded region?** We took frames to be small. One of over 32 chunks may search a list of free stretches, and at worst 40,000 pushes of 8.4 KB took 35 s in 654 MiB. Keeping the long stretches in a tree by length would bound that, for more code and proof. Giving up early would be simpler, but would refuse frames that fit, against rule 6.
+- **Must large frames be quick to push in a crowded region?** We took frames to be small. One of over 32 chunks may search a list of free stretches, and in a layout made to provoke that, 40,000 pushes of 8.4 KB took 35 s in 654 MiB. Keeping the long stretches in a tree by length would bound that, for more code and proof. Giving up early would be simpler, but would refuse frames that fit, against rule 6.
 
 ## Rules that must always hold
 1. A branch sees exactly the frames that it pushed or inherited and hasn't popped, in order, whatever other branches do.
