@@ -1,19 +1,20 @@
 # Notes
 
 ## Open questions about the spec
-- **Which branch continues in the current chunk after a fork?** We let whichever pushes first have it, since "a push uses the current chunk whenever its tail is unclaimed and large enough" rules out reserving it for one of them.
-- **Does the region grow?** We took it to be a fixed budget, so a push that finds no space fails.
-- **Should a region refuse another region's handles?** It doesn't, so rule 7 is about one region. Two regions that got the same calls are equal values, so telling them apart takes an id from outside. A random one would stop every importer from building until it granted `may use Random`, and one from the caller would change `Region.new`.
-- **Must large frames be quick to push in a crowded region?** We took frames to be small. One of over 32 chunks may search a list of free stretches, and in a layout made to provoke that, 40,000 pushes of 8.4 KB took 35 s in 654 MiB. Keeping the long stretches in a tree by length would bound that, for more code and proof. Giving up early would be simpler, but would refuse frames that fit, against rule 6.
+None.
 
 ## Rules that must always hold
 1. A branch sees exactly the frames that it pushed or inherited and hasn't popped, in order, whatever other branches do.
 2. A frame that two branches can see can't be changed, and lasts until the last of them lets go of it.
 3. Forking copies no frame, and takes no space from the region.
 4. Dropping a branch gives back, at once, all the space that only it was using, and no other.
-5. A push uses the current chunk whenever its tail is unclaimed and large enough.
-6. A push is refused only if the frame has 4 GiB or more, or the region has no place for it, and then nothing changes. A push never cuts a stretch of free space in two.
+5. A push uses the current chunk whenever its tail is unclaimed and large enough. So after a fork, whichever branch pushes first continues in the chunk.
+6. A push is refused only if the frame has 4 GiB or more, or the region has no place for it, and then nothing changes. A push never cuts a stretch of free space in two. A frame that fits is never refused to save time, though one of over 32 chunks may be slow to push in a crowded region.
 7. In the region that made it, a dropped branch's handle never reaches another branch's frames. Any other region may take a handle, dropped or not, for one of its own branches.
+8. The branch table never has more records than the most branches that have been alive at once in that region. So the memory kept for branches never depends on how many have come and gone.
+9. A dropped branch stays dropped, however often its record is used again.
+10. A region never grows. It's the search's budget.
+11. An importer needs no grant, and gives a region no id.
 
 ## Other rules
 - A frame may be empty, and still takes its 8 bytes.
