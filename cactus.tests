@@ -42,6 +42,17 @@ test "a full region still lets a branch use its tail" {
   expect region.tail_bytes(branch) == 0
 }
 
+test "a region doesn't grow for the branch that pushes second" {
+  var region = Region.new(256)
+  first = region.new_branch()
+  region.push(first, "noctem")
+  fork = region.fork(first)
+  region.push(fork, "nocte")
+  expect region.tail_bytes(fork) == 229
+  expect region.push(first, "notte") fails :region_full
+  expect region.capacity() == 256
+}
+
 test "the capacity is rounded down to whole chunks" {
   expect Region.new(1000).capacity() == 768
   var region = Region.new(255)
@@ -235,6 +246,52 @@ test "a handle isn't tied to its region" {
   expect second.top(dropped) == "noctem".bytes
 }
 
+test "a long search with 1,000 forks alive needs no more records" {
+  var region = Region.new(1 << 20)
+  trunk = region.new_branch()
+  region.push(trunk, "noctem")
+  var forks = List.filled_by(1000, _ => region.fork(trunk)), rng = random.new(1)
+  for _ in 0..100_000 {
+    at = rng.below(forks.size)
+    region.drop(forks[at])
+    forks[at] = region.fork(trunk)
+  }
+
+  expect region.branch_count() == 1001 and region.branches.record_count() == 1001
+  expect region.used_bytes() == 14
+}
+
+test "new branches use up all the dropped ones' records, and don't bring those branches back" {
+  var region = Region.new(1 << 20)
+  dropped = List.filled_by(5000, _ => region.new_branch())
+  for branch in dropped { region.drop(branch) }
+  live = List.filled_by(5000, _ => region.new_branch())
+  expect region.branches.record_count() == 5000
+  expect not dropped.any(branch => region.has(branch)) and live.all(branch => region.has(branch))
+
+  _ = region.new_branch()
+  expect region.branches.record_count() == 5001
+}
+
+test "forks use the records that lie between live ones" {
+  var region = Region.new(1 << 20)
+  started = List.filled_by(200, _ => region.new_branch())
+  for at in 1..200 by 2 { region.drop(started[at]) }
+  for at in 0..200 by 2 { _ = region.fork(started[at]) }
+  expect region.branch_count() == 200 and region.branches.record_count() == 200
+}
+
+test "records are used again after drops in a random order" {
+  var region = Region.new(0), rng = random.new(1)
+  var live = List.filled_by(150, _ => region.new_branch())
+  for _ in 0..1000 {
+    for _ in 0..50 { region.drop(live.swap_remove(rng.below(live.size))) }
+    for _ in 0..50 { live.push(region.new_branch()) }
+  }
+
+  expect region.branch_count() == 150 and region.branches.record_count() == 150
+}
+
 // A step's first number picks one of the live branches.
 type Step =
   | new_branch
@@ -361,6 +418,7 @@ fn Pair.expect_agreement(self) {
   expect @region.used_bytes() == @model.used_bytes()
   expect @region.free_bytes() == @model.free_bytes()
   expect @region.branch_count() == @live.size
+  expect @region.branches.record_count() == @model.most_alive
   expect not @dropped.any(branch => @region.has(branch))
 }
 

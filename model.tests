@@ -15,13 +15,19 @@ pub type Model {
   branches: List<List<Int>> = [],
   frames: List<Frame> = [],
   chunks: List<Chunk> = [],
+  pub readonly most_alive: Int = 0,  // The most branches that there have been at once.
 }
 
 pub fn Model.new(capacity: Int, chunk_size: Int) -> Model { Model { capacity, chunk_size } }
 
-pub fn Model.new_branch(edit self) { @branches.push([]) }
+pub fn Model.new_branch(edit self) { @add([]) }
 
-pub fn Model.fork(edit self, branch: Int) { @branches.push(copy @branches[branch]) }
+pub fn Model.fork(edit self, branch: Int) { @add(@branches[branch]) }
+
+fn Model.add(edit self, take ids: List<Int>) {
+  @branches.push(ids)
+  @most_alive = max(@most_alive, @branches.size)
+}
 
 pub fn Model.drop(edit self, branch: Int) { @branches.remove(branch) }
 

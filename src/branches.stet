@@ -26,6 +26,9 @@ pub type Branches {
 
 pub fn Branches.new() -> Branches { Branches {} }
 
+// How many slots the table has, whether they're live or vacant.
+pub fn Branches.record_count(self) -> Size { @slots.size }
+
 pub fn Branches.has(self, branch: Branch) -> Bool {
   @slots.get(branch.slot) is some(:live(serial, _)) and serial == branch.serial
 }
