@@ -57,13 +57,17 @@ pub unique type Region { frames: Frames, branches: Branches }
   claim every method except [new_branch, fork, drop, allocate, edit_frame, edit_top] {
     @branch_count() == (old self).branch_count()
   }
+  // The branch table only grows when there are more branches than it has records.
+  claim every method except [allocate, edit_frame, edit_top] {
+    @record_count() == max((old self).record_count(), @branch_count())
+  }
 
 // Makes a region of `capacity` bytes, rounded down to whole chunks. Each branch that can't continue
 // in a chunk takes at least `chunk_size` bytes, so choose a size that holds a few typical frames.
 pub fn Region.new(capacity: Size, chunk_size: ChunkSize = 256) -> Region {
   require capacity / chunk_size < 1 << 32
   claim result.is_valid() and every branch: Branch { not result.has(branch) }
-  claim result.branch_count() == 0
+  claim result.branch_count() == 0 and result.record_count() == 0
   claim result.chunk_size() == chunk_size and result.chunk_count() == capacity / chunk_size
 
   Region { frames: Frames.new(capacity / chunk_size, chunk_size), branches: Branches.new() }
@@ -517,6 +521,9 @@ pub spec fn Region.begins_free_space(self, offset: Int) -> Bool {
       and (chunk == 0 or not @is_chunk_vacant(chunk - 1))
   }
 }
+
+// How many records the region keeps for branches, including those that are waiting to be reused.
+pub spec fn Region.record_count(self) -> Int { @branches.record_count() }
 
 // The region has made this branch, and no longer has it.
 pub spec fn Region.has_dropped(self, branch: Branch) -> Bool {

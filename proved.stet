@@ -1,7 +1,7 @@
 // Laws about several calls, and about the calls that lend a place, which can't have claims of their
 // own. This file is only here for its proofs, and users can't import it.
 import ./cactus {
-  Branch, EditError, PushError, Region, after_dropping, after_editing, after_filling,
+  Branch, ChunkSize, EditError, PushError, Region, after_dropping, after_editing, after_filling,
   frame_overhead, seen_frames_are_live,
 }
 
@@ -20,6 +20,8 @@ fn make(edit region: Region, call: Call) {
   claim every branch: Branch {
     region.has_dropped(branch) or not (old region).has_dropped(branch)
   }
+
+  claim region.record_count() == max((old region).record_count(), region.branch_count())
 
   match call {
     :new_branch => _ = region.new_branch()
@@ -48,6 +50,22 @@ pub fn drop_then_call(edit region: Region, dropped: Branch, calls: [Call]) {
 
     make(edit region, call)
   }
+}
+
+// Whatever is done to a new region, it has exactly as many records as the most branches that have
+// been alive at once. This returns the region, and that number of branches.
+pub fn call_and_count(capacity: Size, chunk_size: ChunkSize, calls: [Call]) -> (Region, Size) {
+  claim result.0.record_count() == result.1
+
+  var region = Region.new(capacity, chunk_size), most_alive: Size = 0
+  for call in calls {
+    invariant region.record_count() == most_alive
+
+    make(edit region, call)
+    most_alive = max(most_alive, region.branch_count())
+  }
+
+  (region, most_alive)
 }
 
 // Returns what was in a place, and writes `bytes` there if they're the right size. That stands for

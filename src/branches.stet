@@ -19,9 +19,19 @@ pub type Branches {
   first_vacant: Size? = none,
   next_serial: Int = 0,
   pub readonly count: Size = 0,
+  vacancies: ProofOnly<List<Size>> = proof_only([]),  // The vacant list, from its end to its start.
 }
   claim every slot in @slots {
     if slot is :live(serial, _) { serial < @next_serial }
+  }
+  // No slot is ever lost: the vacant list has one for each that no branch is using.
+  claim @count + @vacancies.size == @slots.size
+  claim @first_vacant == @vacancies.last()
+  claim every at, slot in @vacancies {
+    slot < @slots.size and @slots[slot] is :vacant(next) and next == @vacancies.get(at - 1)
+  }
+  claim every at, slot in @vacancies {
+    every earlier in 0..at { @vacancies[earlier] != slot }
   }
 
 pub fn Branches.new() -> Branches { Branches {} }
@@ -50,6 +60,7 @@ pub fn Branches.add(edit self, stack: Stack) -> Branch {
   :vacant(next) = @slots[branch.slot] else panic("the vacant list only has vacant slots")
   @slots[branch.slot] = :live(branch.serial, stack)
   @first_vacant = next
+  @vacancies = proof_only(@vacancies[..max(@vacancies.size - 1, 0)])
   @next_serial += 1
   @count += 1
   branch
@@ -59,6 +70,7 @@ pub fn Branches.remove(edit self, branch: Branch) -> Stack {
   stack = @stack(branch)
   @slots[branch.slot] = :vacant(@first_vacant)
   @first_vacant = branch.slot
+  @vacancies = proof_only(@vacancies + [branch.slot])
   @count -= 1
   stack
 }
