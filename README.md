@@ -48,7 +48,7 @@ That prints noctem, nocte, noite and noche. demo/main.stet is a whole search, fr
 
 ## Space and time
 
-A frame takes its size plus 8 bytes, with no padding. A branch that can't continue in its chunk takes a whole new one, so choose a `chunk_size` that holds a few typical frames. A frame that's larger than that gets a chunk of several times the size, which needs that much free space in one piece. Frames never move, so drops can leave the free space in pieces that are too short for it. Outside the region, the package keeps 28 bytes for each `chunk_size` of capacity, and a small record for each branch.
+A frame takes its size plus 8 bytes, with no padding. A branch that can't continue in its chunk takes a whole new one, so choose a `chunk_size` that holds a few typical frames. A frame that's larger than that gets a chunk of several times the size, which needs that much free space in one piece. Frames never move, so drops can leave the free space in pieces that are too short for it. Outside the region, the package keeps 28 bytes for each `chunk_size` of capacity, and a table of small records for the branches. A dropped branch's record is used again, so the table never has more records than the most branches that have been alive at once in that region. That bound is proved.
 
 `fork`, `push` and `pop` cost the same at any depth, and `drop` takes a step for each frame that it frees. `frame` and `edit_frame` step down from the top. A frame of more than 32 chunks (8 KiB by default) may take a step for each free stretch of about its size, if none is twice as large. That can be slow in a large, crowded region, so choose a `chunk_size` that keeps most frames under that.
 
@@ -86,6 +86,7 @@ These hold after any series of calls, for every capacity, chunk size and frame s
 **Handles**
 - In its own region, a dropped branch never comes back, and no call but `has` returns if it's given one.
 - `branch_count` starts at 0, goes up by one for a new branch or a fork and down by one for a drop, and otherwise stays the same.
+- The branch table has exactly as many records as the highest that `branch_count` has been, however many branches have come and gone, and in whatever order.
 
 The claims are at the top of each method in cactus.stet, with their terms defined at its end. Those about several calls, or about writing to a frame, are in proved.stet. Most are about a valid region, and it's proved too that a region starts valid and stays so. An importer has none of this to prove.
 
@@ -93,6 +94,7 @@ The claims are at the top of each method in cactus.stet, with their terms define
 
 - They're about calls that return. That a call on a live branch never panics or loops forever is only tested.
 - They're about one region. Nothing stops a handle from naming a branch of another.
+- They count the branch table's records, and not its bytes. The table is a list, which keeps spare room as it grows and never shrinks.
 - They say nothing about time, or about which stretch of free chunks a push takes.
 
 ## What's checked at run time
@@ -103,4 +105,4 @@ A dropped handle panics. So does an index or a sum that's out of range, such as 
 
 Random runs compare the whole region, after every step, with a plain model of the spec (model.tests). They write to frames in place, and use chunks from 16 bytes to 128 KiB, regions of up to 512 KiB and frames of up to 200,000 bytes. Besides the rules above, they check that calls return, and that a frame's overhead is 8 bytes.
 
-test/large.stet checks every frame of a million branches, and slow/largest_frame.stet pushes the largest frame.
+test/large.stet checks every frame of a million branches, and slow/largest_frame.stet pushes the largest frame. test/long_search.stet checks that memory stays level through 20 million drops and forks, with 1,000 forks alive.
