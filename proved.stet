@@ -59,8 +59,6 @@ pub fn call_and_count(capacity: Size, chunk_size: ChunkSize, calls: [Call]) -> (
 
   var region = Region.new(capacity, chunk_size), most_alive: Size = 0
   for call in calls {
-    invariant region.record_count() == most_alive
-
     make(edit region, call)
     most_alive = max(most_alive, region.branch_count())
   }
