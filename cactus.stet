@@ -3,7 +3,9 @@
 
 pub module
 
-import ./src/branches { Branches, Stack, all_are_counted, is_counted, others_are_counted }
+import ./src/branches {
+  Branches, Stack, all_are_counted, is_counted, others_are_counted, sort_earliest_first,
+}
 import ./src/frames {
   Frame, FrameSize, Frames, adds_up_live_frames, after_writing, clear_blocks_are_free,
   counts_clear_blocks, ground, keeps_view, view_ends_with_top,
@@ -340,6 +342,13 @@ pub fn Region.oldest_first(self, branch: Branch) -> List<[u8]> {
 
   var found = @newest_first(branch).list()
   found.reverse()
+  found
+}
+
+// Every branch that hasn't been dropped, in the order that they were started or forked.
+pub fn Region.live_branches(self) -> List<Branch> {
+  var found = @branches.list()
+  sort_earliest_first(edit found)
   found
 }
 

@@ -292,6 +292,15 @@ test "records are used again after drops in a random order" {
   expect region.branch_count() == 150 and region.branches.record_count() == 150
 }
 
+test "the live branches are listed earliest first, whichever records they have" {
+  var region = Region.new(0)
+  expect region.live_branches().is_empty()
+  started = List.filled_by(4, _ => region.new_branch())
+  for at in [0, 2] { region.drop(started[at]) }
+  later = [region.fork(started[3]), region.new_branch(), region.fork(started[1])]
+  expect region.live_branches() == [started[1], started[3]] + later.list()
+}
+
 // A step's first number picks one of the live branches.
 type Step =
   | new_branch
@@ -417,7 +426,7 @@ fn Pair.expect_agreement(self) {
 
   expect @region.used_bytes() == @model.used_bytes()
   expect @region.free_bytes() == @model.free_bytes()
-  expect @region.branch_count() == @live.size
+  expect @region.branch_count() == @live.size and @region.live_branches() == @live
   expect @region.branches.record_count() == @model.most_alive
   expect not @dropped.any(branch => @region.has(branch))
 }

@@ -4,34 +4,39 @@ import ./tree { Tree }
 
 // A handle to one stack in a Region. A copy of it refers to the same branch, and only `fork` makes
 // another. Nothing ties it to its region, so use it only with the one that it came from.
-pub type Branch { slot: Size, serial: Int }
+pub type Branch { slot: Size, serial: Serial }
 
 Branch is Equal
 
 pub data Stack { top: Frame, depth: Size }
 
 // A serial number is never given out twice, so an old handle can't match a slot that's been reused.
-// The vacant slots form a list, which lets `remove` do without allocating.
-type Slot = live(Int, Stack) | vacant(Size?)
+type Serial = Int where it >= 0
+
+// What a vacant slot has in place of a serial number, so that no handle matches it.
+const vacant = -1
+
+// `position` is where the table's roster lists this slot.
+type Slot { serial: Int, stack: Stack, position: Size }
 
 pub type Branches {
   slots: List<Slot> = [],
-  first_vacant: Size? = none,
-  next_serial: Int = 0,
+
+  // Every slot's number, with the live ones first. So `remove` does without allocating, and the
+  // live branches can be visited without a step for each one that has been dropped.
+  roster: List<Size> = [],
+
+  next_serial: Serial = 0,
   pub readonly count: Size = 0,
-  vacancies: ProofOnly<List<Size>> = proof_only([]),  // The vacant list, from its end to its start.
 }
-  claim every slot in @slots {
-    if slot is :live(serial, _) { serial < @next_serial }
-  }
-  // No slot is ever lost: the vacant list has one for each that no branch is using.
-  claim @count + @vacancies.size == @slots.size
-  claim @first_vacant == @vacancies.last()
-  claim every at, slot in @vacancies {
-    slot < @slots.size and @slots[slot] is :vacant(next) and next == @vacancies.get(at - 1)
-  }
-  claim every at, slot in @vacancies {
-    every earlier in 0..at { @vacancies[earlier] != slot }
+  claim every slot in @slots { vacant <= slot.serial < @next_serial }
+  // No slot is ever lost: the roster has each just once, and those after `count` are vacant.
+  claim @count <= @roster.size == @slots.size
+  claim every at, number in @roster { number < @slots.size and @slots[number].position == at }
+  claim every number, slot in @slots {
+    slot.position < @roster.size
+      and @roster[slot.position] == number
+      and (slot.serial == vacant) == (slot.position >= @count)
   }
 
 pub fn Branches.new() -> Branches { Branches {} }
@@ -40,12 +45,12 @@ pub fn Branches.new() -> Branches { Branches {} }
 pub fn Branches.record_count(self) -> Size { @slots.size }
 
 pub fn Branches.has(self, branch: Branch) -> Bool {
-  @slots.get(branch.slot) is some(:live(serial, _)) and serial == branch.serial
+  @slots.get(branch.slot) is some(slot) and slot.serial == branch.serial
 }
 
 pub fn Branches.stack(self, branch: Branch) -> edit Stack {
-  if edit @slots.get(branch.slot) is some(:live(serial, stack)) and serial == branch.serial {
-    return stack
+  if edit @slots.get(branch.slot) is some(slot) and slot.serial == branch.serial {
+    return slot.stack
   }
 
   panic("the region has no such branch")
@@ -55,12 +60,15 @@ pub fn Branches.stack(self, branch: Branch) -> edit Stack {
 pub spec fn Branches.has_issued(self, branch: Branch) -> Bool { branch.serial < @next_serial }
 
 pub fn Branches.add(edit self, stack: Stack) -> Branch {
-  branch = Branch { slot: @first_vacant else @slots.size, serial: @next_serial }
-  if @first_vacant is none { @slots.push(:vacant(none)) }
-  :vacant(next) = @slots[branch.slot] else panic("the vacant list only has vacant slots")
-  @slots[branch.slot] = :live(branch.serial, stack)
-  @first_vacant = next
-  @vacancies = proof_only(@vacancies[..max(@vacancies.size - 1, 0)])
+  slot = Slot { serial: @next_serial, stack, position: @count }
+  if @count < @roster.size {
+    @slots[@roster[@count]] = slot
+  } else {
+    @roster.push(@slots.size)
+    @slots.push(slot)
+  }
+
+  branch = Branch { slot: @roster[@count], serial: @next_serial }
   @next_serial += 1
   @count += 1
   branch
@@ -68,19 +76,33 @@ pub fn Branches.add(edit self, stack: Stack) -> Branch {
 
 pub fn Branches.remove(edit self, branch: Branch) -> Stack {
   stack = @stack(branch)
-  @slots[branch.slot] = :vacant(@first_vacant)
-  @first_vacant = branch.slot
-  @vacancies = proof_only(@vacancies + [branch.slot])
   @count -= 1
+
+  // The slot changes places in the roster with the last live one.
+  position = @slots[branch.slot].position
+  last = @roster[@count]
+  @roster.swap(position, @count)
+  @slots[last].position = position
+  @slots[branch.slot].position = @count
+  @slots[branch.slot].serial = vacant
   stack
+}
+
+// The live branches, in no particular order.
+pub fn Branches.list(self) -> List<Branch> {
+  @roster[..@count].map(slot => Branch { slot, serial: @slots[slot].serial })
+}
+
+pub fn sort_earliest_first(edit branches: [Branch]) {
+  branches.sort_by_int(branch => branch.serial)
 }
 
 // The claims are written in terms of these definitions, which are never compiled.
 
 // The branch's top frame, or the ground if the table doesn't have it.
 pub spec fn Branches.top(self, branch: Branch) -> Int {
-  if @slots.get(branch.slot) is some(:live(serial, stack)) and serial == branch.serial {
-    stack.top
+  if @slots.get(branch.slot) is some(slot) and slot.serial == branch.serial {
+    slot.stack.top
   } else {
     ground
   }
@@ -95,13 +117,13 @@ pub spec fn Branches.keeps_others(self, before: Branches, changed: Branch) -> Bo
 // How many branches have this frame as their top.
 pub spec fn Branches.count_on(self, frame: Int) -> Int { @slots.count(slot => is_on(slot, frame)) }
 
-spec fn is_on(slot: Slot, frame: Int) -> Bool { slot is :live(_, stack) and stack.top == frame }
+spec fn is_on(slot: Slot, frame: Int) -> Bool { slot.serial != vacant and slot.stack.top == frame }
 
 // Each branch is on a live frame or the ground, and knows its depth.
 pub spec fn Branches.stand_in(self, tree: Tree) -> Bool {
   every slot in @slots {
-    if slot is :live(_, stack) {
-      tree.is_top(stack.top) and stack.depth == tree.depth(stack.top)
+    if slot.serial != vacant {
+      tree.is_top(slot.stack.top) and slot.stack.depth == tree.depth(slot.stack.top)
     }
   }
 }
@@ -117,7 +139,7 @@ pub proof fn others_are_counted(branches: Branches, branch: Branch, frame: Int) 
     == any other: Branch { other != branch and branches.top(other) == frame }
 
   others = if branches.has(branch) {
-    branches.slots.with_item_at(branch.slot, :vacant(none))
+    branches.slots.with_item_at(branch.slot, Slot { ..branches.slots[branch.slot], serial: vacant })
   } else {
     branches.slots
   }
@@ -125,9 +147,8 @@ pub proof fn others_are_counted(branches: Branches, branch: Branch, frame: Int) 
   prove others.count(slot => is_on(slot, frame))
     == branches.count_on(frame) - Int(branches.top(branch) == frame)
   count_range(others, slot => is_on(slot, frame))
-  if others.find_where(slot => is_on(slot, frame)) is some(slot)
-      and others[slot] is :live(serial, _) {
-    found = Branch { slot, serial }
+  if others.find_where(slot => is_on(slot, frame)) is some(slot) {
+    found = Branch { slot, serial: others[slot].serial }
     prove found != branch and branches.top(found) == frame
   } else {
     prove every other: Branch { other == branch or branches.top(other) != frame } by {
