@@ -345,6 +345,19 @@ pub fn Region.oldest_first(self, branch: Branch) -> List<[u8]> {
   found
 }
 
+// How many frames two branches share. Frames that were pushed separately aren't shared, even if
+// their bytes are equal.
+pub fn Region.shared_depth(self, first: Branch, second: Branch) -> Size {
+  depth = min(@depth(first), @depth(second))
+  @frames.shared_depth(@top_at(first, depth), @top_at(second, depth), depth)
+}
+
+// What the branch's top would be if it only had `depth` frames.
+fn Region.top_at(self, branch: Branch, depth: Size) -> Frame {
+  stack = @branches.stack(branch)
+  @frames.descend(stack.top, stack.depth - depth)
+}
+
 // Every branch that hasn't been dropped, in the order that they were started or forked.
 pub fn Region.live_branches(self) -> List<Branch> {
   var found = @branches.list()

@@ -212,12 +212,13 @@ test "an absurd size is refused" {
 
 test "using a dropped branch panics, even once another has its slot" {
   sim.allow_panics(1)
-  call = each(0..13)
+  call = each(0..15)
   expect tasks.isolated(() => {
     var region = Region.new(256)
     dropped = region.new_branch()
     region.drop(dropped)
-    region.push(region.new_branch(), "lupum")
+    live = region.new_branch()
+    region.push(live, "lupum")
     match call {
       0 => region.drop(dropped)
       1 => _ = region.fork(dropped)
@@ -231,6 +232,8 @@ test "using a dropped branch panics, even once another has its slot" {
       9 => _ = region.newest_first(dropped)
       10 => _ = region.depth(dropped)
       11 => _ = region.tail_bytes(dropped)
+      12 => _ = region.shared_depth(dropped, live)
+      13 => _ = region.shared_depth(live, dropped)
       else => _ = region.top(dropped)
     }
   }) fails tasks.StopReport { .. }
@@ -299,6 +302,31 @@ test "the live branches are listed earliest first, whichever records they have" 
   for at in [0, 2] { region.drop(started[at]) }
   later = [region.fork(started[3]), region.new_branch(), region.fork(started[1])]
   expect region.live_branches() == [started[1], started[3]] + later.list()
+}
+
+// A sees "noctem nocte notte", B "noctem nocte noite nuit" and C "noctem nocte noite noche". D has
+// a "noctem" of its own.
+fn night_in_four_branches() -> (Region, Branch, Branch, Branch, Branch) {
+  var region = Region.new(1024, chunk_size: 64)
+  a = region.new_branch()
+  for word in ["noctem", "nocte"] { region.push(a, word) }
+  b = region.fork(a)
+  region.push(a, "notte")
+  region.push(b, "noite")
+  c = region.fork(b)
+  region.push(c, "noche")
+  region.push(b, "nuit")
+  d = region.new_branch()
+  region.push(d, "noctem")
+  expect region.used_bytes() == 92 and region.free_bytes() == 768
+  (region, a, b, c, d)
+}
+
+test "branches share the frames that they see through forks, and not ones that are only equal" {
+  (region, a, b, c, d) = night_in_four_branches()
+  (first, second, shared) = each((a, b, 2), (b, c, 3), (b, b, 4), (a, d, 0))
+  expect region.shared_depth(first, second) == shared
+  expect region.shared_depth(second, first) == shared
 }
 
 // A step's first number picks one of the live branches.
@@ -422,6 +450,9 @@ fn Pair.expect_agreement(self) {
     expect @region.depth(branch) == expected.size and @region.top(branch) == expected.last()
     expect @region.frame(branch, expected.size / 2) == expected.get(expected.size / 2)
     expect @region.tail_bytes(branch) == @model.tail_bytes(at)
+
+    other = @step_count % @live.size
+    expect @region.shared_depth(branch, @live[other]) == @model.shared_depth(at, other)
   }
 
   expect @region.used_bytes() == @model.used_bytes()

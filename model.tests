@@ -63,6 +63,10 @@ pub fn Model.is_shared(self, branch: Int, index: Int) -> Bool {
   @branches.count(ids => ids.has(@branches[branch][index])) > 1
 }
 
+pub fn Model.shared_depth(self, first: Int, second: Int) -> Int {
+  @branches[first].count(id => @branches[second].has(id))
+}
+
 pub fn Model.write(edit self, branch: Int, index: Int, bytes: [u8]) {
   @frames[@branches[branch][index]].bytes.copy_from(bytes)
 }

@@ -147,6 +147,18 @@ pub fn Frames.descend_unshared(self, top: Frame, count: Size) -> Frame? {
   if @holders(frame) > 1 { none } else { frame }
 }
 
+// How many frames lie at or beneath both of two that have the same depth.
+pub fn Frames.shared_depth(self, first: Frame, second: Frame, depth: Size) -> Size {
+  var left = first, right = second, shared = depth
+  while left != right {
+    left = @below(left)
+    right = @below(right)
+    shared -= 1
+  }
+
+  shared
+}
+
 // Visits a branch's frames from its top down.
 pub type NewestFirst { frames: read Frames, frame: Frame }
 
