@@ -47,6 +47,16 @@ EditError is Shown {
   }
 }
 
+pub type DepthError = no_such_depth
+
+DepthError is Shown {
+  fn text(self) -> LogLine {
+    match self {
+      :no_such_depth => "a depth has to be from 0 to the branch's own"
+    }
+  }
+}
+
 // A fixed amount of memory, and the branches that keep their frames in it. Every method that takes
 // a Branch, apart from `has`, panics if that branch has been dropped.
 pub unique type Region { frames: Frames, branches: Branches }
@@ -56,7 +66,7 @@ pub unique type Region { frames: Frames, branches: Branches }
   claim every method except [allocate, edit_frame, edit_top] {
     if (old self).is_valid() { @is_valid() and @has_same_size(old self) }
   }
-  claim every method except [new_branch, fork, drop, allocate, edit_frame, edit_top] {
+  claim every method except [new_branch, fork, fork_at, drop, allocate, edit_frame, edit_top] {
     @branch_count() == (old self).branch_count()
   }
   // The branch table only grows when there are more branches than it has records.
@@ -109,6 +119,20 @@ pub fn Region.fork(edit self, branch: Branch) -> Branch {
   fork = @branches.add(stack)
   proof if was_valid { others_are_kept(old self, self, fork) }
   fork
+}
+
+// Like `fork`, but the new branch shares just the oldest `depth` frames. `branch` keeps all of its.
+pub fn Region.fork_at(edit self, branch: Branch, depth: Int) -> Branch fails DepthError {
+  @check_depth(branch, depth)
+  top = @top_at(branch, depth)
+  @frames.hold(top)
+  @branches.add(Stack { top, depth })
+}
+
+fn Region.check_depth(self, branch: Branch, depth: Int) fails DepthError {
+  // This is looked up first, so that a dropped branch panics whatever depth comes with it.
+  own_depth = @depth(branch)
+  if not 0 <= depth <= own_depth { fail :no_such_depth }
 }
 
 // Ends a branch, and gives back the space that only it was using.
@@ -259,6 +283,12 @@ pub fn Region.pop(edit self, branch: Branch) -> ignorable Bool {
   }
 
   true
+}
+
+// Pops a branch until it has just `depth` frames.
+pub fn Region.cut_back(edit self, branch: Branch, depth: Int) fails DepthError {
+  @check_depth(branch, depth)
+  for _ in depth..@depth(branch) { @pop(branch) }
 }
 
 // Returns the branch's frame at `index`, where the oldest is 0, to be changed in place. That's only

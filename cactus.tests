@@ -212,7 +212,8 @@ test "an absurd size is refused" {
 
 test "using a dropped branch panics, even once another has its slot" {
   sim.allow_panics(1)
-  call = each(0..15)
+  call = each(0..17)
+  depth = each(0, -1)
   expect tasks.isolated(() => {
     var region = Region.new(256)
     dropped = region.new_branch()
@@ -234,6 +235,8 @@ test "using a dropped branch panics, even once another has its slot" {
       11 => _ = region.tail_bytes(dropped)
       12 => _ = region.shared_depth(dropped, live)
       13 => _ = region.shared_depth(live, dropped)
+      14 => _ = region.fork_at(dropped, depth)
+      15 => region.cut_back(dropped, depth)
       else => _ = region.top(dropped)
     }
   }) fails tasks.StopReport { .. }
@@ -329,6 +332,42 @@ test "branches share the frames that they see through forks, and not ones that a
   expect region.shared_depth(second, first) == shared
 }
 
+test "a fork at a depth takes the tail that a cut gives up" {
+  var (region, a, _, c, _) = night_in_four_branches()
+  e = region.fork_at(c, 2)
+  expect words_of(region.oldest_first(e)) == "noctem nocte" and region.depth(c) == 4
+  expect region.tail_bytes(e) == 0 and region.used_bytes() == 92
+
+  region.cut_back(a, 2)
+  expect region.used_bytes() == 79 and region.tail_bytes(e) == 37
+  region.push(e, "notte")
+  expect region.free_bytes() == 768 and region.shared_depth(a, e) == 2
+}
+
+test "a fork at a depth shares no more than that, and a cut lets go of it, in a full region" {
+  var region = Region.new(64, chunk_size: 64)
+  a = region.new_branch()
+  for word in ["lupum", "lupu", "lopo"] { region.push(a, word) }
+  b = region.fork_at(a, 1)
+  expect region.edit_frame(a, 0) fails :shared
+  expect region.edit_frame(a, 1) == "lupu".bytes
+  expect region.cut_back(a, 4) fails :no_such_depth
+  expect region.depth(a) == 3
+
+  region.cut_back(a, 0)
+  expect region.has(a) and region.used_bytes() == 13
+  expect region.edit_frame(b, 0) == "lupum".bytes
+}
+
+test "a depth that the branch doesn't have is refused, and nothing changes" {
+  var (region, a, b, c, d) = night_in_four_branches()
+  depth = each(Int.min_value(), -1, 4, Int.max_value())
+  expect region.fork_at(a, depth) fails :no_such_depth
+  expect region.cut_back(a, depth) fails :no_such_depth
+  expect region.live_branches() == [a, b, c, d] and region.used_bytes() == 92
+  expect words_of(region.oldest_first(a)) == "noctem nocte notte"
+}
+
 // A step's first number picks one of the live branches.
 type Step =
   | new_branch
@@ -339,6 +378,8 @@ type Step =
   | pop(u8)
   | overwrite(u8, u8)
   | overwrite_top(u8)
+  | fork_at(u8, u8)
+  | cut_back(u8, u8)
 
 // A region and the model, which take the same steps. `live` is in the model's order.
 type Pair {
@@ -383,9 +424,25 @@ fn Pair.apply(edit self, step: Step, extra_size: Size = 0) {
     }
     :overwrite(pick, index) => @overwrite(Int(pick) % @live.size, index)
     :overwrite_top(pick) => @overwrite(Int(pick) % @live.size, none)
+    :fork_at(pick, level) => {
+      (at, depth) = @pick_depth(pick, level)
+      @live.push(@region.fork_at(@live[at], depth))
+      @model.fork_at(at, depth)
+    }
+    :cut_back(pick, level) => {
+      (at, depth) = @pick_depth(pick, level)
+      @region.cut_back(@live[at], depth)
+      @model.cut_back(at, depth)
+    }
   }
 
   @expect_agreement()
+}
+
+// Chooses a live branch, and a depth from 0 to its own.
+fn Pair.pick_depth(self, pick: Int, level: Int) -> (Int, Int) {
+  at = pick % @live.size
+  (at, level % (@model.view(at).size + 1))
 }
 
 // These differ from one step to the next, and from one byte to the next.
@@ -481,9 +538,10 @@ fn Pair.run(edit self, seed: u64, steps: Size, largest: Size) {
   var rng = random.new(seed)
   for _ in 0..steps {
     pick = u8(rng.below(256))
+    level = u8(rng.below(256))
     whole_size = rng.below(if rng.below(8) == 0 { largest + 1 } else { 25 })
     size = u8.wrap(whole_size)
-    step: Step = match rng.below(20) {
+    step: Step = match rng.below(22) {
       0 => :new_branch
       1..=3 => if @live.size < 8 { :fork(pick) } else { :drop(pick) }
       4..=5 => :drop(pick)
@@ -491,6 +549,8 @@ fn Pair.run(edit self, seed: u64, steps: Size, largest: Size) {
       11..=13 => :allocate(pick, size)
       14..=16 => :pop(pick)
       17 => :overwrite_top(pick)
+      18 => if @live.size < 8 { :fork_at(pick, level) } else { :drop(pick) }
+      19 => :cut_back(pick, level)
       else => :overwrite(pick, u8(rng.below(256)))
     }
 

@@ -24,6 +24,8 @@ pub fn Model.new_branch(edit self) { @add([]) }
 
 pub fn Model.fork(edit self, branch: Int) { @add(@branches[branch]) }
 
+pub fn Model.fork_at(edit self, branch: Int, depth: Int) { @add(@branches[branch][..depth]) }
+
 fn Model.add(edit self, take ids: List<Int>) {
   @branches.push(ids)
   @most_alive = max(@most_alive, @branches.size)
@@ -32,6 +34,8 @@ fn Model.add(edit self, take ids: List<Int>) {
 pub fn Model.drop(edit self, branch: Int) { @branches.remove(branch) }
 
 pub fn Model.pop(edit self, branch: Int) -> Bool { @branches[branch].pop() is not none }
+
+pub fn Model.cut_back(edit self, branch: Int, depth: Int) { @branches[branch].truncate(depth) }
 
 pub fn Model.can_push(self, branch: Int, size: Int) -> Bool {
   if size + overhead <= @tail_bytes(branch) { return true }
