@@ -6,6 +6,7 @@ pub module
 import ./src/branches {
   Branches, Stack, all_are_counted, is_counted, others_are_counted, sort_earliest_first,
 }
+import ./src/families { find_family }
 import ./src/frames {
   Frame, FrameSize, Frames, adds_up_live_frames, after_writing, clear_blocks_are_free,
   counts_clear_blocks, ground, keeps_view, view_ends_with_top,
@@ -66,9 +67,16 @@ pub unique type Region { frames: Frames, branches: Branches }
   claim every method except [allocate, edit_frame, edit_top] {
     if (old self).is_valid() { @is_valid() and @has_same_size(old self) }
   }
-  claim every method except [new_branch, fork, fork_at, drop, allocate, edit_frame, edit_top] {
-    @branch_count() == (old self).branch_count()
-  }
+  claim every method except [
+    new_branch,
+    fork,
+    fork_at,
+    drop,
+    drop_family,
+    allocate,
+    edit_frame,
+    edit_top,
+  ] { @branch_count() == (old self).branch_count() }
   // The branch table only grows when there are more branches than it has records.
   claim every method except [allocate, edit_frame, edit_top] {
     @record_count() == max((old self).record_count(), @branch_count())
@@ -146,6 +154,14 @@ pub fn Region.drop(edit self, branch: Branch) {
 
   @frames.release(@branches.remove(branch).top)
   proof if was_valid { others_are_kept(old self, self, branch) }
+}
+
+// Drops the branches that `family` would list, and returns that list.
+pub fn Region.drop_family(edit self, branch: Branch, depth: Int) -> ignorable List<Branch>
+    fails DepthError {
+  members = @family(branch, depth)
+  for member in members { @drop(member) }
+  members
 }
 
 // Pushes a frame that holds a copy of `bytes`.
@@ -386,6 +402,13 @@ pub fn Region.shared_depth(self, first: Branch, second: Branch) -> Size {
 fn Region.top_at(self, branch: Branch, depth: Size) -> Frame {
   stack = @branches.stack(branch)
   @frames.descend(stack.top, stack.depth - depth)
+}
+
+// Each live branch that shares at least `depth` frames with this one, itself included, in the order
+// that they were started or forked.
+pub fn Region.family(self, branch: Branch, depth: Int) -> List<Branch> fails DepthError {
+  @check_depth(branch, depth)
+  find_family(@frames, @branches, @top_at(branch, depth), depth)
 }
 
 // Every branch that hasn't been dropped, in the order that they were started or forked.

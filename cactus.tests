@@ -212,7 +212,7 @@ test "an absurd size is refused" {
 
 test "using a dropped branch panics, even once another has its slot" {
   sim.allow_panics(1)
-  call = each(0..17)
+  call = each(0..19)
   depth = each(0, -1)
   expect tasks.isolated(() => {
     var region = Region.new(256)
@@ -237,6 +237,8 @@ test "using a dropped branch panics, even once another has its slot" {
       13 => _ = region.shared_depth(live, dropped)
       14 => _ = region.fork_at(dropped, depth)
       15 => region.cut_back(dropped, depth)
+      16 => _ = region.family(dropped, depth)
+      17 => _ = region.drop_family(dropped, depth)
       else => _ = region.top(dropped)
     }
   }) fails tasks.StopReport { .. }
@@ -359,11 +361,44 @@ test "a fork at a depth shares no more than that, and a cut lets go of it, in a 
   expect region.edit_frame(b, 0) == "lupum".bytes
 }
 
+test "a family is the branches that share at least that many frames, earliest first" {
+  var (region, a, b, c, d) = night_in_four_branches()
+  expect region.family(c, 4) == [c]
+  expect region.family(c, 3) == [b, c]
+  expect region.family(c, 2) == [a, b, c]
+  expect region.family(d, 1) == [d]
+  expect region.family(d, 0) == [a, b, c, d]
+
+  region.drop(a)
+  e = region.fork(c)
+  expect region.family(c, 2) == [b, c, e] and region.live_branches() == [b, c, d, e]
+}
+
+test "dropping a family leaves the other branches as they were" {
+  var (region, a, b, c, d) = night_in_four_branches()
+  expect region.drop_family(b, 3) == [b, c]
+  expect region.live_branches() == [a, d]
+  expect region.used_bytes() == 54 and region.free_bytes() == 896
+  expect words_of(region.oldest_first(a)) == "noctem nocte notte"
+}
+
+test "a branch with no frames is in every family of depth 0, and in no other" {
+  var region = Region.new(16, chunk_size: 16)
+  empty = region.new_branch()
+  full = region.new_branch()
+  region.push(full, "lupum")
+  expect region.family(full, 1) == [full]
+  expect region.drop_family(each(empty, full), 0) == [empty, full]
+  expect region.branch_count() == 0 and region.free_bytes() == 16
+}
+
 test "a depth that the branch doesn't have is refused, and nothing changes" {
   var (region, a, b, c, d) = night_in_four_branches()
   depth = each(Int.min_value(), -1, 4, Int.max_value())
   expect region.fork_at(a, depth) fails :no_such_depth
   expect region.cut_back(a, depth) fails :no_such_depth
+  expect region.family(a, depth) fails :no_such_depth
+  expect region.drop_family(a, depth) fails :no_such_depth
   expect region.live_branches() == [a, b, c, d] and region.used_bytes() == 92
   expect words_of(region.oldest_first(a)) == "noctem nocte notte"
 }
@@ -380,6 +415,7 @@ type Step =
   | overwrite_top(u8)
   | fork_at(u8, u8)
   | cut_back(u8, u8)
+  | drop_family(u8, u8)
 
 // A region and the model, which take the same steps. `live` is in the model's order.
 type Pair {
@@ -434,6 +470,13 @@ fn Pair.apply(edit self, step: Step, extra_size: Size = 0) {
       @region.cut_back(@live[at], depth)
       @model.cut_back(at, depth)
     }
+    :drop_family(pick, level) => {
+      (at, depth) = @pick_depth(pick, level)
+      members = @model.family(at, depth)
+      expected = members.map(member => @live[member])
+      expect @region.drop_family(@live[at], depth) == expected
+      for member in reverse members { @forget(member) }
+    }
   }
 
   @expect_agreement()
@@ -457,6 +500,11 @@ fn Pair.add_branch(edit self) {
 
 fn Pair.drop(edit self, at: Int) {
   @region.drop(@live[at])
+  @forget(at)
+}
+
+// Catches up with a branch that the region has dropped.
+fn Pair.forget(edit self, at: Int) {
   @model.drop(at)
   @dropped.push(@live.remove(at))
 }
@@ -512,6 +560,11 @@ fn Pair.expect_agreement(self) {
     expect @region.shared_depth(branch, @live[other]) == @model.shared_depth(at, other)
   }
 
+  if not @live.is_empty() {
+    (at, depth) = @pick_depth(@step_count, @step_count / 3)
+    expect @region.family(@live[at], depth) == @model.family(at, depth).map(member => @live[member])
+  }
+
   expect @region.used_bytes() == @model.used_bytes()
   expect @region.free_bytes() == @model.free_bytes()
   expect @region.branch_count() == @live.size and @region.live_branches() == @live
@@ -541,7 +594,7 @@ fn Pair.run(edit self, seed: u64, steps: Size, largest: Size) {
     level = u8(rng.below(256))
     whole_size = rng.below(if rng.below(8) == 0 { largest + 1 } else { 25 })
     size = u8.wrap(whole_size)
-    step: Step = match rng.below(22) {
+    step: Step = match rng.below(23) {
       0 => :new_branch
       1..=3 => if @live.size < 8 { :fork(pick) } else { :drop(pick) }
       4..=5 => :drop(pick)
@@ -551,6 +604,8 @@ fn Pair.run(edit self, seed: u64, steps: Size, largest: Size) {
       17 => :overwrite_top(pick)
       18 => if @live.size < 8 { :fork_at(pick, level) } else { :drop(pick) }
       19 => :cut_back(pick, level)
+      // A family is often most of the tree, so dropping many would keep the region empty.
+      20 if rng.below(8) == 0 => :drop_family(pick, level)
       else => :overwrite(pick, u8(rng.below(256)))
     }
 

@@ -71,6 +71,10 @@ pub fn Model.shared_depth(self, first: Int, second: Int) -> Int {
   @branches[first].count(id => @branches[second].has(id))
 }
 
+pub fn Model.family(self, branch: Int, depth: Int) -> List<Int> {
+  List.filled_by(@branches.size, at => at).filter(other => @shared_depth(branch, other) >= depth)
+}
+
 pub fn Model.write(edit self, branch: Int, index: Int, bytes: [u8]) {
   @frames[@branches[branch][index]].bytes.copy_from(bytes)
 }

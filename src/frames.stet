@@ -88,6 +88,9 @@ pub fn Frames.below(self, frame: Frame) -> Frame {
   if @is_block_edge(start) { @chunks[@last_block(frame)].base } else { start }
 }
 
+// Whether there's more than one way down to this frame.
+pub fn Frames.is_junction(self, frame: Frame) -> Bool { @holders(frame) > 1 }
+
 // The frame that's `count` below `top`.
 pub fn Frames.descend(self, top: Frame, count: Size) -> Frame {
   spec path = @tree.path(top)
