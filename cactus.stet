@@ -8,7 +8,7 @@ import ./src/branches {
 }
 import ./src/families { find_family }
 import ./src/frames {
-  Frame, FrameSize, Frames, adds_up_live_frames, after_writing, clear_blocks_are_free,
+  Frame, FrameSize, Frames, Rehearsal, adds_up_live_frames, after_writing, clear_blocks_are_free,
   counts_clear_blocks, ground, keeps_view, view_ends_with_top,
 }
 import ./src/holds { live_frames_are_seen }
@@ -57,6 +57,9 @@ DepthError is Shown {
     }
   }
 }
+
+// How far dropping some branches would move `used_bytes` and `free_bytes`.
+pub data Forecast { used_bytes_fall: Int, free_bytes_rise: Int }
 
 // A fixed amount of memory, and the branches that keep their frames in it. Every method that takes
 // a Branch, apart from `has`, panics if that branch has been dropped.
@@ -446,6 +449,19 @@ pub fn Region.free_bytes(self) -> Int {
   }
 
   @frames.free_bytes()
+}
+
+// What dropping just these branches would give back. One that's listed twice counts once.
+pub fn Region.forecast(self, listed: [Branch]) -> Forecast {
+  var rehearsal = Rehearsal.new(), done = Set<Branch>()
+  for branch in listed {
+    if done.add(branch) { rehearsal.release(@frames, @branches.stack(branch).top) }
+  }
+
+  Forecast {
+    used_bytes_fall: rehearsal.freed_bytes,
+    free_bytes_rise: rehearsal.freed_chunk_bytes(@frames),
+  }
 }
 
 // The size of the tail that the branch's next push can use, or 0 if another frame has claimed it.

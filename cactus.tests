@@ -212,7 +212,7 @@ test "an absurd size is refused" {
 
 test "using a dropped branch panics, even once another has its slot" {
   sim.allow_panics(1)
-  call = each(0..19)
+  call = each(0..20)
   depth = each(0, -1)
   expect tasks.isolated(() => {
     var region = Region.new(256)
@@ -239,6 +239,7 @@ test "using a dropped branch panics, even once another has its slot" {
       15 => region.cut_back(dropped, depth)
       16 => _ = region.family(dropped, depth)
       17 => _ = region.drop_family(dropped, depth)
+      18 => _ = region.forecast([live, dropped])
       else => _ = region.top(dropped)
     }
   }) fails tasks.StopReport { .. }
@@ -353,6 +354,7 @@ test "a fork at a depth shares no more than that, and a cut lets go of it, in a 
   b = region.fork_at(a, 1)
   expect region.edit_frame(a, 0) fails :shared
   expect region.edit_frame(a, 1) == "lupu".bytes
+  expect region.figures_for([a]) == (24, 0)
   expect region.cut_back(a, 4) fails :no_such_depth
   expect region.depth(a) == 3
 
@@ -392,6 +394,33 @@ test "a branch with no frames is in every family of depth 0, and in no other" {
   expect region.branch_count() == 0 and region.free_bytes() == 16
 }
 
+fn Region.figures_for(self, listed: [Branch]) -> (Int, Int) {
+  forecast = @forecast(listed)
+  (forecast.used_bytes_fall, forecast.free_bytes_rise)
+}
+
+test "a forecast counts, once, the space that its branches only share with each other" {
+  (region, a, b, c, d) = night_in_four_branches()
+  expect region.figures_for([]) == (0, 0)
+  expect region.figures_for([a]) == (13, 0)
+  expect region.figures_for([b]) == (12, 64)
+  expect region.figures_for([c]) == (13, 0)
+  expect region.figures_for([b, c]) == (38, 128)
+  expect region.figures_for([b, c, b]) == (38, 128)
+  expect region.figures_for([a, b, c, d]) == (92, 256)
+}
+
+test "a forecast counts the whole of a large frame's chunk, once no frame would be left in it" {
+  var region = Region.new(1024, chunk_size: 64)
+  a = region.new_branch()
+  region.push(a, List.filled(200, u8(7)))
+  b = region.fork(a)
+  region.push(b, "nocte")
+  expect region.figures_for([a]) == (0, 0) and region.figures_for([a, a]) == (0, 0)
+  expect region.figures_for([b]) == (13, 0)
+  expect region.figures_for([a, b]) == (221, 256)
+}
+
 test "a depth that the branch doesn't have is refused, and nothing changes" {
   var (region, a, b, c, d) = night_in_four_branches()
   depth = each(Int.min_value(), -1, 4, Int.max_value())
@@ -416,6 +445,7 @@ type Step =
   | fork_at(u8, u8)
   | cut_back(u8, u8)
   | drop_family(u8, u8)
+  | drop_as_forecast(List<u8>)
 
 // A region and the model, which take the same steps. `live` is in the model's order.
 type Pair {
@@ -477,6 +507,7 @@ fn Pair.apply(edit self, step: Step, extra_size: Size = 0) {
       expect @region.drop_family(@live[at], depth) == expected
       for member in reverse members { @forget(member) }
     }
+    :drop_as_forecast(picks) => @drop_as_forecast(picks.map(pick => @live[Int(pick) % @live.size]))
   }
 
   @expect_agreement()
@@ -501,6 +532,17 @@ fn Pair.add_branch(edit self) {
 fn Pair.drop(edit self, at: Int) {
   @region.drop(@live[at])
   @forget(at)
+}
+
+// Drops the branches in another order than they're listed in.
+fn Pair.drop_as_forecast(edit self, listed: [Branch]) {
+  (fall, rise) = @region.figures_for(listed)
+  expected = (@region.used_bytes() - fall, @region.free_bytes() + rise)
+  for branch in reverse listed {
+    if @live.find(branch) is some(at) { @drop(at) }
+  }
+
+  expect (@region.used_bytes(), @region.free_bytes()) == expected
 }
 
 // Catches up with a branch that the region has dropped.
@@ -562,7 +604,10 @@ fn Pair.expect_agreement(self) {
 
   if not @live.is_empty() {
     (at, depth) = @pick_depth(@step_count, @step_count / 3)
-    expect @region.family(@live[at], depth) == @model.family(at, depth).map(member => @live[member])
+    members = @model.family(at, depth)
+    family = @region.family(@live[at], depth)
+    expect family == members.map(member => @live[member])
+    expect @region.figures_for(family) == @model.forecast(members)
   }
 
   expect @region.used_bytes() == @model.used_bytes()
@@ -594,7 +639,7 @@ fn Pair.run(edit self, seed: u64, steps: Size, largest: Size) {
     level = u8(rng.below(256))
     whole_size = rng.below(if rng.below(8) == 0 { largest + 1 } else { 25 })
     size = u8.wrap(whole_size)
-    step: Step = match rng.below(23) {
+    step: Step = match rng.below(24) {
       0 => :new_branch
       1..=3 => if @live.size < 8 { :fork(pick) } else { :drop(pick) }
       4..=5 => :drop(pick)
@@ -606,6 +651,7 @@ fn Pair.run(edit self, seed: u64, steps: Size, largest: Size) {
       19 => :cut_back(pick, level)
       // A family is often most of the tree, so dropping many would keep the region empty.
       20 if rng.below(8) == 0 => :drop_family(pick, level)
+      21 if rng.below(4) == 0 => :drop_as_forecast(List.filled_by(4, _ => u8(rng.below(256))))
       else => :overwrite(pick, u8(rng.below(256)))
     }
 

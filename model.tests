@@ -98,6 +98,16 @@ pub fn Model.used_bytes(self) -> Int { @live_frames().sum(id => @frames[id].byte
 
 pub fn Model.free_bytes(self) -> Int { @capacity - @live_chunks().sum(chunk => chunk.size) }
 
+// How far the bytes in frames would fall, and the free bytes rise, without these branches.
+pub fn Model.forecast(self, listed: [Int]) -> (Int, Int) {
+  var after = copy self
+  for branch in reverse 0..@branches.size {
+    if listed.has(branch) { after.drop(branch) }
+  }
+
+  (@used_bytes() - after.used_bytes(), after.free_bytes() - @free_bytes())
+}
+
 fn Model.live_frames(self) -> List<Int> { Set.of(@branches.flatten()).keys() }
 
 fn Model.live_chunks(self) -> List<Chunk> {

@@ -13,7 +13,7 @@ import ./holds { Holds, all_beneath_are_shared, below_is_shared, top_is_shared }
 import ./pool { BlockCount, Pool, counts_free_blocks }
 import ./tree { Tree, after_adding, after_removing, along_path, empty_is_valid, sits_on_below }
 
-part proofs/frames
+part rehearsal, proofs/frames
 
 // Two u32s: the frame's size, and then its count of holders.
 pub const trailer_size = 8
