@@ -9,10 +9,10 @@ import ./src/branches {
 import ./src/families { find_family }
 import ./src/frames {
   Frame, FrameSize, Frames, Rehearsal, adds_up_live_frames, after_writing, clear_blocks_are_free,
-  counts_clear_blocks, ground, keeps_view, view_ends_with_top,
+  counts_clear_blocks, ground, keeps_view, view_at_depth, view_ends_with_top,
 }
 import ./src/holds { live_frames_are_seen }
-import ./src/tree { along_path, on_path }
+import ./src/tree { along_path, at_depth, on_path, shares_up_to }
 
 part proofs/cactus
 
@@ -134,10 +134,31 @@ pub fn Region.fork(edit self, branch: Branch) -> Branch {
 
 // Like `fork`, but the new branch shares just the oldest `depth` frames. `branch` keeps all of its.
 pub fn Region.fork_at(edit self, branch: Branch, depth: Int) -> Branch fails DepthError {
+  spec was_valid = (old self).is_valid()
+  claim (old self).has(branch)
+  claim fails == not 0 <= depth <= (old self).depth(branch)
+  claim if fails { identical(self, old self) }
+  claim if succeeds { @has(result) and not (old self).has(result) }
+  claim @used_bytes() == (old self).used_bytes() and @free_bytes() == (old self).free_bytes()
+  claim if was_valid and succeeds {
+    @frames.differs_only_in_holders(old @frames, @branches.stack(result).top)
+  }
+
+  claim if was_valid and succeeds { @sees_oldest(result, old self, branch, depth) }
+  claim if was_valid and succeeds { @keeps_others(old self, result) }
+  claim @branch_count() == (old self).branch_count() + Int(succeeds)
+
   @check_depth(branch, depth)
   top = @top_at(branch, depth)
+  proof if was_valid { view_at_depth(@frames, @branches.top(branch), depth) }
   @frames.hold(top)
-  @branches.add(Stack { top, depth })
+  fork = @branches.add(Stack { top, depth })
+  proof if was_valid {
+    keeps_view(old @frames, @frames, top)
+    others_are_kept(old self, self, fork)
+  }
+
+  fork
 }
 
 fn Region.check_depth(self, branch: Branch, depth: Int) fails DepthError {
@@ -306,8 +327,27 @@ pub fn Region.pop(edit self, branch: Branch) -> ignorable Bool {
 
 // Pops a branch until it has just `depth` frames.
 pub fn Region.cut_back(edit self, branch: Branch, depth: Int) fails DepthError {
+  spec was_valid = (old self).is_valid()
+  claim never allocates
+  claim (old self).has(branch)
+  claim fails == not 0 <= depth <= (old self).depth(branch)
+  claim if fails { identical(self, old self) }
+  claim if was_valid and succeeds {
+    @has(branch) and @sees_oldest(branch, old self, branch, depth)
+  }
+
+  claim if was_valid { @keeps_others(old self, branch) }
+
   @check_depth(branch, depth)
-  for _ in depth..@depth(branch) { @pop(branch) }
+  for kept in reverse depth..@depth(branch) {
+    invariant @branch_count() == (old self).branch_count()
+    invariant @record_count() == (old self).record_count()
+    invariant if was_valid { @is_valid() and @has_same_size(old self) and @has(branch) }
+    invariant if was_valid { @sees_oldest(branch, old self, branch, kept) }
+    invariant if was_valid { @keeps_others(old self, branch) }
+
+    @pop(branch)
+  }
 }
 
 // Returns the branch's frame at `index`, where the oldest is 0, to be changed in place. That's only
@@ -397,12 +437,25 @@ pub fn Region.oldest_first(self, branch: Branch) -> List<[u8]> {
 // How many frames two branches share. Frames that were pushed separately aren't shared, even if
 // their bytes are equal.
 pub fn Region.shared_depth(self, first: Branch, second: Branch) -> Size {
+  claim @has(first) and @has(second)
+  claim if @is_valid() { result == @frames_in_common(first, second) }
+
   depth = min(@depth(first), @depth(second))
-  @frames.shared_depth(@top_at(first, depth), @top_at(second, depth), depth)
+  shared = @frames.shared_depth(@top_at(first, depth), @top_at(second, depth), depth)
+  proof if @is_valid() {
+    at_depth(@frames.tree, @branches.top(first), depth)
+    at_depth(@frames.tree, @branches.top(second), depth)
+    sharing_agrees(self, first, second, shared)
+    if shared < @depth(first) { sharing_agrees(self, first, second, shared + 1) }
+  }
+
+  shared
 }
 
 // What the branch's top would be if it only had `depth` frames.
 fn Region.top_at(self, branch: Branch, depth: Size) -> Frame {
+  claim if @is_valid() { result == @frames.tree.top_at(@branches.top(branch), depth) }
+
   stack = @branches.stack(branch)
   @frames.descend(stack.top, stack.depth - depth)
 }
@@ -504,6 +557,25 @@ pub spec fn Region.keeps_branch(self, before: Region, branch: Branch) -> Bool {
 
 pub spec fn Region.keeps_others(self, before: Region, changed: Branch) -> Bool {
   every other: Branch { other == changed or @keeps_branch(before, other) }
+}
+
+// The branch sees just the oldest `depth` frames that `source` saw, and they're the very same ones.
+pub spec fn Region.sees_oldest(
+  self,
+  branch: Branch,
+  before: Region,
+  source: Branch,
+  depth: Int,
+) -> Bool {
+  0 <= depth <= before.offsets(source).size
+    and @view(branch) == before.view(source)[..depth]
+    and @offsets(branch) == before.offsets(source)[..depth]
+}
+
+// How many frames both branches see.
+pub spec fn Region.frames_in_common(self, first: Branch, second: Branch) -> Int {
+  opaque
+  @offsets(first).count(offset => @offsets(second).has(offset))
 }
 
 // Whether any branch sees a frame at this offset.

@@ -208,3 +208,19 @@ internal proof fn after_dropping(before: Region, after: Region, branch: Branch, 
     if after.offsets(other).has(offset) { after.footprint(offset) == before.footprint(offset) }
   }
 }
+
+proof fn sharing_agrees(region: Region, first: Branch, second: Branch, depth: Int) {
+  spec tree = region.frames.tree
+  spec left = region.branches.top(first)
+  spec right = region.branches.top(second)
+
+  require region.is_valid(), 0 <= depth <= tree.depth(left)
+
+  claim 0 <= region.frames_in_common(first, second) <= tree.depth(left)
+  claim (region.frames_in_common(first, second) >= depth)
+    == (depth <= tree.depth(right) and tree.top_at(left, depth) == tree.top_at(right, depth))
+
+  shares_up_to(tree, left, right, depth)
+  unfold tree.in_common(left, right)
+  unfold region.frames_in_common(first, second)
+}

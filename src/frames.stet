@@ -11,7 +11,10 @@
 // frame with no holders is the last in its chunk, and freeing it never leaves a hole.
 import ./holds { Holds, all_beneath_are_shared, below_is_shared, top_is_shared }
 import ./pool { BlockCount, Pool, counts_free_blocks }
-import ./tree { Tree, after_adding, after_removing, along_path, empty_is_valid, sits_on_below }
+import ./tree {
+  Tree, after_adding, after_removing, along_path, at_depth, at_own_depth, empty_is_valid,
+  sits_on_below,
+}
 
 part rehearsal, proofs/frames
 
@@ -94,14 +97,23 @@ pub fn Frames.is_junction(self, frame: Frame) -> Bool { @holders(frame) > 1 }
 // The frame that's `count` below `top`.
 pub fn Frames.descend(self, top: Frame, count: Size) -> Frame {
   spec path = @tree.path(top)
-  spec is_valid = @is_valid() and count < path.size
-  claim if is_valid { result == path[path.size - 1 - count] and @tree.has(result) }
+  spec is_valid = @is_valid() and @tree.is_top(top) and count <= path.size
+  claim if @is_valid() and count < path.size {
+    result == path[path.size - 1 - count] and @tree.has(result)
+  }
+
+  claim if is_valid { result == @tree.top_at(top, path.size - count) }
+
+  proof if is_valid {
+    at_own_depth(@tree, top)
+    at_depth(@tree, top, path.size - count)
+  }
 
   var frame = top
   for step in 0..count {
-    invariant if is_valid { frame == path[path.size - 1 - step] and @tree.has(frame) }
+    invariant if is_valid { frame == @tree.top_at(top, path.size - step) }
 
-    proof if is_valid { along_path(@tree, top, path.size - 1 - step) }
+    proof if is_valid { at_depth(@tree, top, path.size - step) }
     frame = @below(frame)
   }
 
@@ -152,8 +164,40 @@ pub fn Frames.descend_unshared(self, top: Frame, count: Size) -> Frame? {
 
 // How many frames lie at or beneath both of two that have the same depth.
 pub fn Frames.shared_depth(self, first: Frame, second: Frame, depth: Size) -> Size {
+  spec is_valid = @is_valid()
+    and @tree.is_top(first)
+    and @tree.is_top(second)
+    and @tree.depth(first) == depth == @tree.depth(second)
+  claim if is_valid {
+    result <= depth and @tree.top_at(first, result) == @tree.top_at(second, result)
+  }
+
+  claim if is_valid and result < depth {
+    @tree.top_at(first, result + 1) != @tree.top_at(second, result + 1)
+  }
+
+  proof if is_valid {
+    at_own_depth(@tree, first)
+    at_own_depth(@tree, second)
+  }
+
   var left = first, right = second, shared = depth
   while left != right {
+    invariant if is_valid {
+      shared <= depth
+        and left == @tree.top_at(first, shared)
+        and right == @tree.top_at(second, shared)
+    }
+
+    invariant if is_valid and shared < depth {
+      @tree.top_at(first, shared + 1) != @tree.top_at(second, shared + 1)
+    }
+
+    proof if is_valid {
+      at_depth(@tree, first, shared)
+      at_depth(@tree, second, shared)
+    }
+
     left = @below(left)
     right = @below(right)
     shared -= 1
@@ -487,6 +531,16 @@ pub proof fn keeps_view(before: Frames, after: Frames, top: Int) {
     along_path(before.tree, top, index)
     along_path(after.tree, top, index)
   }
+}
+
+pub proof fn view_at_depth(frames: Frames, top: Int, depth: Int) {
+  require frames.is_valid(), 0 <= depth <= frames.tree.depth(top)
+
+  spec frame = frames.tree.top_at(top, depth)
+  claim frames.tree.is_top(frame) and frames.tree.path(frame) == frames.tree.path(top)[..depth]
+  claim frames.view(frame) == frames.view(top)[..depth]
+
+  at_depth(frames.tree, top, depth)
 }
 
 pub proof fn view_ends_with_top(frames: Frames, top: Int) {

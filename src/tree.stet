@@ -36,6 +36,17 @@ pub spec fn Tree.depth(self, top: Int) -> Int { @path(top).size }
 
 pub spec fn Tree.sees(self, top: Int, frame: Int) -> Bool { @path(top).has(frame) }
 
+// What the top would be if it only had `depth` frames.
+pub spec fn Tree.top_at(self, top: Int, depth: Int) -> Int {
+  if 0 < depth <= @depth(top) { @path(top)[depth - 1] } else { 0 }
+}
+
+// How many frames both tops see.
+pub spec fn Tree.in_common(self, first: Int, second: Int) -> Int {
+  opaque
+  @path(first).count(frame => @sees(second, frame))
+}
+
 // How many frames sit directly on this one.
 pub spec fn Tree.children(self, frame: Int) -> Int {
   opaque
@@ -105,6 +116,53 @@ pub proof fn sees_beneath(tree: Tree, top: Int, middle: Int, frame: Int) {
   claim tree.sees(top, frame)
 
   on_path(tree, top, middle)
+}
+
+pub proof fn at_depth(tree: Tree, top: Int, depth: Int) {
+  require tree.is_valid(), 0 <= depth <= tree.depth(top)
+
+  spec frame = tree.top_at(top, depth)
+  claim tree.is_top(frame) and tree.path(frame) == tree.path(top)[..depth]
+  claim if depth > 0 {
+    tree.has(frame) and tree.below(frame) == tree.top_at(top, depth - 1)
+  }
+
+  if depth > 0 { along_path(tree, top, depth - 1) }
+}
+
+pub proof fn at_own_depth(tree: Tree, top: Int) {
+  require tree.is_valid(), tree.is_top(top)
+  claim tree.top_at(top, tree.depth(top)) == top
+
+  if top != 0 { sits_on_below(tree, top) }
+}
+
+// Paths that have parted never meet again, so one frame tells whether they share all up to it.
+pub proof fn shares_up_to(tree: Tree, first: Int, second: Int, depth: Int) {
+  require tree.is_valid(), 0 <= depth <= tree.depth(first)
+  claim 0 <= tree.in_common(first, second) <= tree.depth(first)
+  claim (tree.in_common(first, second) >= depth)
+    == (depth <= tree.depth(second) and tree.top_at(first, depth) == tree.top_at(second, depth))
+
+  path = tree.path(first)
+  unfold tree.in_common(first, second)
+  if depth > 0 {
+    if depth <= tree.depth(second) and tree.top_at(first, depth) == tree.top_at(second, depth) {
+      at_depth(tree, first, depth)
+      at_depth(tree, second, depth)
+      prove every frame in path[..depth] { tree.sees(second, frame) }
+      prove path[..depth].count(frame => tree.sees(second, frame)) == depth
+      count_join(path[..depth], path[depth..], frame => tree.sees(second, frame))
+    } else {
+      prove every index in depth - 1..path.size { not tree.sees(second, path[index]) } by {
+        along_path(tree, first, index)
+        if tree.sees(second, path[index]) { on_path(tree, second, path[index]) }
+      }
+
+      count_range(path[depth - 1..], frame => tree.sees(second, frame))
+      count_join(path[..depth - 1], path[depth - 1..], frame => tree.sees(second, frame))
+    }
+  }
 }
 
 pub proof fn count_children(tree: Tree, frame: Int) {
