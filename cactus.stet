@@ -4,7 +4,8 @@
 pub module
 
 import ./src/branches {
-  Branches, Stack, all_are_counted, is_counted, others_are_counted, sort_earliest_first,
+  Branches, Stack, all_are_counted, is_counted, is_earliest_first, others_are_counted,
+  sort_earliest_first,
 }
 import ./src/families { find_family }
 import ./src/frames {
@@ -105,6 +106,7 @@ pub fn Region.new_branch(edit self) -> Branch {
 
   claim if was_valid { @keeps_others(old self, result) }
   claim @branch_count() == (old self).branch_count() + 1
+  claim @is_newest(result)
 
   @branches.add(Stack { top: ground, depth: 0 })
 }
@@ -124,6 +126,7 @@ pub fn Region.fork(edit self, branch: Branch) -> Branch {
 
   claim if was_valid { @keeps_others(old self, result) }
   claim @branch_count() == (old self).branch_count() + 1
+  claim @is_newest(result)
 
   stack = @branches.stack(branch)
   @frames.hold(stack.top)
@@ -147,6 +150,7 @@ pub fn Region.fork_at(edit self, branch: Branch, depth: Int) -> Branch fails Dep
   claim if was_valid and succeeds { @sees_oldest(result, old self, branch, depth) }
   claim if was_valid and succeeds { @keeps_others(old self, result) }
   claim @branch_count() == (old self).branch_count() + Int(succeeds)
+  claim if succeeds { @is_newest(result) }
 
   @check_depth(branch, depth)
   top = @top_at(branch, depth)
@@ -183,8 +187,25 @@ pub fn Region.drop(edit self, branch: Branch) {
 // Drops the branches that `family` would list, and returns that list.
 pub fn Region.drop_family(edit self, branch: Branch, depth: Int) -> ignorable List<Branch>
     fails DepthError {
+  spec was_valid = (old self).is_valid()
+  claim (old self).has(branch)
+  claim fails == not 0 <= depth <= (old self).depth(branch)
+  claim if fails { identical(self, old self) }
+  claim if succeeds { @branch_count() == (old self).branch_count() - result.size }
+  claim if was_valid and succeeds {
+    (old self).is_family(result, branch, depth) and @has_dropped_just(old self, result)
+  }
+
   members = @family(branch, depth)
-  for member in members { @drop(member) }
+  for at, member in members {
+    invariant @branch_count() == (old self).branch_count() - at
+    invariant @record_count() == (old self).record_count()
+    invariant if was_valid { @is_valid() and @has_same_size(old self) }
+    invariant if was_valid { @has_dropped_just(old self, members[..at]) }
+
+    @drop(member)
+  }
+
   members
 }
 
@@ -463,12 +484,28 @@ fn Region.top_at(self, branch: Branch, depth: Size) -> Frame {
 // Each live branch that shares at least `depth` frames with this one, itself included, in the order
 // that they were started or forked.
 pub fn Region.family(self, branch: Branch, depth: Int) -> List<Branch> fails DepthError {
+  claim @has(branch)
+  claim fails == not 0 <= depth <= @depth(branch)
+  claim if @is_valid() and succeeds { @is_family(result, branch, depth) and result.has(branch) }
+
   @check_depth(branch, depth)
-  find_family(@frames, @branches, @top_at(branch, depth), depth)
+  members = find_family(@frames, @branches, @top_at(branch, depth), depth)
+  proof if @is_valid() {
+    prove every other: Branch {
+      members.has(other) == (@has(other) and @frames_in_common(branch, other) >= depth)
+    } by {
+      sharing_agrees(self, branch, other, depth)
+    }
+  }
+
+  members
 }
 
 // Every branch that hasn't been dropped, in the order that they were started or forked.
 pub fn Region.live_branches(self) -> List<Branch> {
+  claim is_earliest_first(result) and result.size == @branch_count()
+  claim every branch: Branch { result.has(branch) == @has(branch) }
+
   var found = @branches.list()
   sort_earliest_first(edit found)
   found
@@ -570,6 +607,27 @@ pub spec fn Region.sees_oldest(
   0 <= depth <= before.offsets(source).size
     and @view(branch) == before.view(source)[..depth]
     and @offsets(branch) == before.offsets(source)[..depth]
+}
+
+// Every other live branch is older. A branch's age is in its handle, so it never changes.
+pub spec fn Region.is_newest(self, branch: Branch) -> Bool {
+  every other: Branch {
+    if @has(other) and other != branch { other.is_older_than(branch) }
+  }
+}
+
+// The list has just the live branches that share at least `depth` frames with `branch`, once each.
+pub spec fn Region.is_family(self, listed: [Branch], branch: Branch, depth: Int) -> Bool {
+  is_earliest_first(listed) and every other: Branch {
+    listed.has(other) == (@has(other) and @frames_in_common(branch, other) >= depth)
+  }
+}
+
+// The listed branches are gone, and all the others are as they were.
+pub spec fn Region.has_dropped_just(self, before: Region, listed: [Branch]) -> Bool {
+  every other: Branch {
+    if listed.has(other) { not @has(other) } else { @keeps_branch(before, other) }
+  }
 }
 
 // How many frames both branches see.

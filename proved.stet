@@ -14,6 +14,9 @@ pub type Call =
   | pop(Branch)
   | overwrite(Branch, Int, List<u8>)
   | overwrite_top(Branch, List<u8>)
+  | fork_at(Branch, Int)
+  | cut_back(Branch, Int)
+  | drop_family(Branch, Int)
 
 // A refused call is passed over, as a caller may carry on after one.
 fn make(edit region: Region, call: Call) {
@@ -36,6 +39,9 @@ fn make(edit region: Region, call: Call) {
     :overwrite_top(branch, bytes) => {
       _ = exchange(edit region.edit_top(branch), bytes) catch _ { return }
     }
+    :fork_at(branch, depth) => _ = region.fork_at(branch, depth) catch _ { return }
+    :cut_back(branch, depth) => region.cut_back(branch, depth) catch _ { return }
+    :drop_family(branch, depth) => _ = region.drop_family(branch, depth) catch _ { return }
   }
 }
 

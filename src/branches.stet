@@ -30,6 +30,11 @@ pub type Branches {
   pub readonly count: Size = 0,
 }
   claim every slot in @slots { vacant <= slot.serial < @next_serial }
+  claim every number, slot in @slots {
+    every earlier in 0..number {
+      slot.serial == vacant or @slots[earlier].serial != slot.serial
+    }
+  }
   // No slot is ever lost: the roster has each just once, and those after `count` are vacant.
   claim @count <= @roster.size == @slots.size
   claim every at, number in @roster { number < @slots.size and @slots[number].position == at }
@@ -90,14 +95,40 @@ pub fn Branches.remove(edit self, branch: Branch) -> Stack {
 
 // The live branches, in no particular order.
 pub fn Branches.list(self) -> List<Branch> {
-  @roster[..@count].map(slot => Branch { slot, serial: @slots[slot].serial })
+  claim result.size == @count and have_different_ages(result)
+  claim every branch: Branch { result.has(branch) == @has(branch) }
+
+  live = @roster[..@count].map(slot => Branch { slot, serial: @slots[slot].serial })
+  prove every branch: Branch {
+    if @has(branch) { live[@slots[branch.slot].position] == branch }
+  }
+
+  live
 }
 
 pub fn sort_earliest_first(edit branches: [Branch]) {
+  claim every branch: Branch { branches.has(branch) == (old branches).has(branch) }
+  claim if have_different_ages(old branches) { is_earliest_first(branches) }
+
   branches.sort_by_int(branch => branch.serial)
 }
 
 // The claims are written in terms of these definitions, which are never compiled.
+
+pub spec fn Branch.is_older_than(self, other: Branch) -> Bool { @serial < other.serial }
+
+pub spec fn have_different_ages(branches: [Branch]) -> Bool {
+  every at, branch in branches {
+    every earlier in 0..at { branches[earlier].serial != branch.serial }
+  }
+}
+
+// Each is older than all those after it, so none appears twice.
+pub spec fn is_earliest_first(branches: [Branch]) -> Bool {
+  every at, branch in branches {
+    every earlier in 0..at { branches[earlier].is_older_than(branch) }
+  }
+}
 
 // The branch's top frame, or the ground if the table doesn't have it.
 pub spec fn Branches.top(self, branch: Branch) -> Int {
