@@ -543,7 +543,7 @@ pub fn Region.free_bytes(self) -> Int {
 
 // What dropping just these branches would give back. One that's listed twice counts once.
 pub fn Region.forecast(self, listed: [Branch]) -> Forecast {
-  var rehearsal = Rehearsal.new(), done = Set<Branch>()
+  var rehearsal = Rehearsal.new(@frames), done = Set<Branch>()
   for branch in listed {
     if done.add(branch) { rehearsal.release(@frames, @branches.stack(branch).top) }
   }

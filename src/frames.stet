@@ -16,7 +16,7 @@ import ./tree {
   sits_on_below,
 }
 
-part rehearsal, proofs/frames
+part rehearsal, proofs/frames, proofs/rehearsal
 
 // Two u32s: the frame's size, and then its count of holders.
 pub const trailer_size = 8

@@ -1,38 +1,137 @@
-// Works out what some calls of `release` would give back, without making them.
+// Works out what some calls of `Frames.release` would give back, without making them.
 part of frames
 
 pub type Rehearsal {
   pub readonly freed_bytes: Int = 0,
-  pub readonly freed_blocks: Int = 0,
+  freed_blocks: Int = 0,
 
   // How many holders each junction would have left, once it has lost one.
   holders_left: Map<Frame, Int> = Map(),
+
+  // The frames and the holds that would be left. Only proofs have these.
+  layout: ProofOnly<Layout>,
+  pub readonly holds: ProofOnly<Holds>,
 }
 
-pub fn Rehearsal.new() -> Rehearsal { Rehearsal {} }
+pub fn Rehearsal.new(frames: Frames) -> Rehearsal {
+  claim if frames.is_valid() { result.follows(frames) and result.holds == frames.holds }
 
-// Follows `Frames.release`, and counts what it would free.
-pub fn Rehearsal.release(edit self, frames: Frames, top: Frame) {
-  var frame = top
-  while frame != ground and @let_go(frames, frame) == 0 {
-    start = frames.start(frame)
-    @freed_bytes += frame - start
-    if frames.is_block_edge(start) {
-      @freed_blocks += frames.last_block(frame) - frames.block_at(start) + 1
-    }
-
-    frame = frames.below(frame)
-  }
-}
-
-// Takes one holder from a frame, and returns how many it has left.
-fn Rehearsal.let_go(edit self, frames: Frames, frame: Frame) -> Int {
-  if not frames.is_junction(frame) { return 0 }
-  edit left = @holders_left.get_or_insert(frame, frames.holders(frame))
-  left -= 1
-  left
+  Rehearsal { layout: proof_only(frames.layout()), holds: proof_only(frames.holds) }
 }
 
 pub fn Rehearsal.freed_chunk_bytes(self, frames: Frames) -> Int {
   @freed_blocks << frames.block_shift
 }
+
+// Takes the same steps as `Frames.release`, and counts what it would free.
+pub fn Rehearsal.release(edit self, frames: Frames, top: Frame) {
+  spec was_valid = (old self).follows(frames) and (old self).is_held(top)
+  claim if was_valid { @follows(frames) and @has_moved_hold(old self, top, ground) }
+
+  var frame = top
+  while frame != ground and @holders(frames, frame) == 1 {
+    invariant if was_valid {
+      @follows(frames) and @has_moved_hold(old self, top, frame) and @is_held(frame)
+    }
+
+    frame = @free(frames, frame)
+  }
+
+  if frame != ground { @let_go(frames, frame) }
+}
+
+fn Rehearsal.holders(self, frames: Frames, frame: Frame) -> Int {
+  claim if @follows(frames) and @tree().has(frame) { result == @holds.holders(@tree(), frame) }
+
+  if not frames.is_junction(frame) { return 1 }
+  @holders_left.get(frame) else frames.holders(frame)
+}
+
+fn Rehearsal.let_go(edit self, frames: Frames, frame: Frame) {
+  spec was_valid = (old self).follows(frames)
+    and (old @holds).on(frame) >= 1
+    and (old @holds).holders((old self).tree(), frame) > 1
+  claim if was_valid {
+    @follows(frames) and @has_moved_hold(old self, frame, ground)
+  }
+
+  @holders_left[frame] = @holders(frames, frame) - 1
+  @holds = proof_only(@holds.moved(frame, ground))
+}
+
+// Counts a frame as freed, and its chunk too if it's the first there. Returns the frame below.
+fn Rehearsal.free(edit self, frames: Frames, frame: Frame) -> Frame {
+  spec was_valid = (old self).follows(frames)
+    and (old @holds).on(frame) == 1
+    and (old self).tree().children(frame) == 0
+  claim if was_valid {
+    @follows(frames) and @has_moved_hold(old self, frame, result) and @is_held(result)
+  }
+
+  start = frames.start(frame)
+  @freed_bytes += frame - start
+  if frames.is_block_edge(start) {
+    @freed_blocks += frames.last_block(frame) - frames.block_at(start) + 1
+  }
+
+  below = frames.below(frame)
+  @layout = proof_only(@layout.without(frame, start))
+  @holds = proof_only(@holds.moved(frame, below))
+  proof if was_valid {
+    prove frames.tree.has(frame) and start == start_of((old self).tree(), frame)
+    space_after_freeing(old @layout, frame, start)
+    sits_on_below((old self).tree(), frame)
+    after_removing((old self).tree(), frame)
+    prove @holds.fit(@tree())
+    prove @is_part_of(frames)
+    prove @knows_holders(frames)
+  }
+
+  below
+}
+
+// The claims are written in terms of these definitions, which are never compiled.
+
+pub spec fn Rehearsal.tree(self) -> Tree { @layout.tree }
+
+// What would be left is laid out properly, and the totals are what it lacks of the real frames.
+pub spec fn Rehearsal.follows(self, frames: Frames) -> Bool {
+  frames.is_valid()
+    and @layout.is_valid()
+    and @holds.fit(@tree())
+    and @is_part_of(frames)
+    and @knows_holders(frames)
+    and @freed_bytes == total_footprint(frames.tree) - total_footprint(@tree())
+    and @freed_blocks == @layout.unused_blocks() - frames.layout().unused_blocks()
+}
+
+spec fn Rehearsal.is_part_of(self, frames: Frames) -> Bool {
+  @layout.grid == frames.grid()
+    and @layout.chunks.size == frames.block_count()
+    and every frame in 0..@tree().end() {
+      if @tree().has(frame) {
+        frames.tree.has(frame) and @tree().node(frame) == frames.tree.node(frame)
+      }
+    }
+}
+
+spec fn Rehearsal.knows_holders(self, frames: Frames) -> Bool {
+  every frame in 0..@tree().end() {
+    if @tree().has(frame) {
+      real = frames.holds.holders(frames.tree, frame)
+      @holds.holders(@tree(), frame)
+        == if real > 1 { @holders_left.get(frame) else real } else { 1 }
+    }
+  }
+}
+
+spec fn Rehearsal.is_held(self, top: Int) -> Bool { top == ground or @holds.on(top) >= 1 }
+
+pub spec fn Rehearsal.has_moved_hold(self, before: Rehearsal, from: Int, to: Int) -> Bool {
+  every frame in 1..@tree().end() {
+    @holds.on(frame) == before.holds.on(frame) - Int(frame == from) + Int(frame == to)
+  }
+}
+
+// No frame that would be left has a byte in `start..end`.
+pub spec fn Rehearsal.is_clear(self, start: Int, end: Int) -> Bool { @layout.is_clear(start, end) }
