@@ -4,13 +4,14 @@
 pub module
 
 import ./src/branches {
-  Branches, Stack, all_are_counted, is_counted, is_earliest_first, others_are_counted,
-  sort_earliest_first,
+  Branches, Stack, after_listing, all_are_counted, none_are_listed, unlisted_are_counted,
+  is_counted, is_earliest_first, others_are_counted, sort_earliest_first,
 }
 import ./src/families { find_family }
 import ./src/frames {
-  Frame, FrameSize, Frames, Rehearsal, adds_up_live_frames, after_writing, clear_blocks_are_free,
-  counts_clear_blocks, ground, keeps_view, view_at_depth, view_ends_with_top,
+  Frame, FrameSize, Frames, Rehearsal, adds_up_frames_left, counts_blocks_left_clear,
+  adds_up_live_frames, after_writing, clear_blocks_are_free, counts_clear_blocks, ground,
+  keeps_view, view_at_depth, view_ends_with_top,
 }
 import ./src/holds { live_frames_are_seen }
 import ./src/tree { along_path, at_depth, on_path, shares_up_to }
@@ -543,9 +544,40 @@ pub fn Region.free_bytes(self) -> Int {
 
 // What dropping just these branches would give back. One that's listed twice counts once.
 pub fn Region.forecast(self, listed: [Branch]) -> Forecast {
+  claim every branch in listed { @has(branch) }
+  claim if @is_valid() {
+    @used_bytes() - result.used_bytes_fall == @used_bytes_without(listed)
+  }
+
+  claim if @is_valid() {
+    @free_bytes() + result.free_bytes_rise == @free_bytes_without(listed)
+  }
+
   var rehearsal = Rehearsal.new(@frames), done = Set<Branch>()
-  for branch in listed {
+  proof if @is_valid() { before_rehearsing(self, rehearsal) }
+  for at, branch in listed {
+    invariant every other: Branch { done.has(other) == listed[..at].has(other) }
+    invariant every other in listed[..at] { @has(other) }
+    invariant if @is_valid() { @has_rehearsed(rehearsal, listed[..at]) }
+
+    proof if @is_valid() and @has(branch) {
+      prove listed[..at + 1] == listed[..at] + [branch]
+      after_listing(@branches, listed[..at], branch, @branches.top(branch))
+      prove every frame in 1..@frames.tree.end() {
+        @branches.count_unlisted_on(listed[..at + 1], frame)
+          == @branches.count_unlisted_on(listed[..at], frame)
+            - Int(not done.has(branch) and @branches.top(branch) == frame)
+      } by {
+        after_listing(@branches, listed[..at], branch, frame)
+      }
+    }
+
     if done.add(branch) { rehearsal.release(@frames, @branches.stack(branch).top) }
+  }
+
+  proof if @is_valid() {
+    used_bytes_left_agree(self, rehearsal, listed)
+    free_bytes_left_agree(self, rehearsal, listed)
   }
 
   Forecast {
@@ -710,6 +742,35 @@ pub spec fn Region.bytes_only_for(self, branch: Branch, offset: Int) -> Int {
   opaque
   is_its_own = @offsets(branch).has(offset) and not @is_seen_apart_from(branch, offset)
   if is_its_own { @footprint(offset) } else { 0 }
+}
+
+// Whether a branch that isn't listed sees a frame at this offset.
+pub spec fn Region.is_seen_without(self, listed: [Branch], offset: Int) -> Bool {
+  any other: Branch { not listed.has(other) and @offsets(other).has(offset) }
+}
+
+pub spec fn Region.bytes_kept_at(self, listed: [Branch], offset: Int) -> Int {
+  opaque
+  if @is_seen_without(listed, offset) { @footprint(offset) } else { 0 }
+}
+
+// Like `is_chunk_vacant`, if the listed branches weren't there.
+pub spec fn Region.is_chunk_vacant_without(self, listed: [Branch], chunk: Int) -> Bool {
+  opaque
+  every offset: Int {
+    not @is_seen_without(listed, offset)
+      or offset <= chunk * @chunk_size()
+      or offset - @footprint(offset) >= (chunk + 1) * @chunk_size()
+  }
+}
+
+pub spec fn Region.used_bytes_without(self, listed: [Branch]) -> Int {
+  range_list(0, @capacity() + 1).sum(offset => @bytes_kept_at(listed, offset))
+}
+
+pub spec fn Region.free_bytes_without(self, listed: [Branch]) -> Int {
+  @chunk_size()
+    * range_list(0, @chunk_count()).count(chunk => @is_chunk_vacant_without(listed, chunk))
 }
 
 // The branch has one more frame, which holds `bytes` and isn't one that any branch had.

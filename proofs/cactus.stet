@@ -224,3 +224,90 @@ proof fn sharing_agrees(region: Region, first: Branch, second: Branch, depth: In
   unfold tree.in_common(left, right)
   unfold region.frames_in_common(first, second)
 }
+
+// The rehearsal has the holds of just the branches that aren't listed.
+spec fn Region.has_rehearsed(self, rehearsal: Rehearsal, listed: [Branch]) -> Bool {
+  rehearsal.follows(@frames) and every frame in 1..@frames.tree.end() {
+    rehearsal.holds.on(frame) == @branches.count_unlisted_on(listed, frame)
+  }
+}
+
+proof fn before_rehearsing(region: Region, rehearsal: Rehearsal) {
+  require region.is_valid(),
+    rehearsal.follows(region.frames),
+    rehearsal.holds == region.frames.holds
+  claim region.has_rehearsed(rehearsal, [])
+
+  prove every frame in 1..region.frames.tree.end() {
+    region.branches.count_unlisted_on([], frame) == region.branches.count_on(frame)
+  } by {
+    none_are_listed(region.branches, frame)
+  }
+}
+
+// The frames that a rehearsal leaves are those that an unlisted branch sees.
+proof fn frames_left_are_seen(region: Region, rehearsal: Rehearsal, listed: [Branch], offset: Int) {
+  require region.is_valid(), region.has_rehearsed(rehearsal, listed)
+  require every branch in listed { region.has(branch) }
+
+  spec tree = rehearsal.tree()
+  claim region.is_seen_without(listed, offset) == tree.has(offset)
+  claim if tree.has(offset) {
+    region.footprint(offset) == tree.node(offset).size + frame_overhead
+  }
+
+  seen_frames_are_live(region, offset)
+  live_frames_are_seen(tree, rehearsal.holds, offset)
+  prove every top in 1..tree.end() {
+    (rehearsal.holds.on(top) > 0)
+      == any other: Branch { not listed.has(other) and region.branches.top(other) == top }
+  } by {
+    unlisted_are_counted(region.branches, listed, top)
+  }
+}
+
+proof fn used_bytes_left_agree(region: Region, rehearsal: Rehearsal, listed: [Branch]) {
+  require region.is_valid(), region.has_rehearsed(rehearsal, listed)
+  require every branch in listed { region.has(branch) }
+  claim region.frames.used_bytes - rehearsal.freed_bytes == region.used_bytes_without(listed)
+
+  tree = rehearsal.tree()
+  adds_up_frames_left(rehearsal, region.frames)
+  prove every offset in 0..tree.end() {
+    region.bytes_kept_at(listed, offset)
+      == if tree.has(offset) { tree.node(offset).size + frame_overhead } else { 0 }
+  } by {
+    frames_left_are_seen(region, rehearsal, listed, offset)
+  }
+}
+
+proof fn free_bytes_left_agree(region: Region, rehearsal: Rehearsal, listed: [Branch]) {
+  require region.is_valid(), region.has_rehearsed(rehearsal, listed)
+  require every branch in listed { region.has(branch) }
+  claim region.frames.free_bytes() + rehearsal.freed_chunk_bytes(region.frames)
+    == region.free_bytes_without(listed)
+
+  size = region.chunk_size()
+  tree = rehearsal.tree()
+  counts_blocks_left_clear(rehearsal, region.frames)
+  prove every offset: Int {
+    region.is_seen_without(listed, offset) == tree.has(offset)
+      and (not tree.has(offset)
+        or region.footprint(offset) == tree.node(offset).size + frame_overhead)
+  } by {
+    frames_left_are_seen(region, rehearsal, listed, offset)
+  }
+
+  prove every chunk in 0..region.chunk_count() {
+    region.is_chunk_vacant_without(listed, chunk)
+      == rehearsal.is_clear(chunk * size, (chunk + 1) * size)
+  } by {
+    unfold region.is_chunk_vacant_without(listed, chunk)
+  }
+
+  count_same(
+    range_list(0, region.chunk_count()),
+    chunk => region.is_chunk_vacant_without(listed, chunk),
+    chunk => rehearsal.is_clear(chunk * size, (chunk + 1) * size),
+  )
+}

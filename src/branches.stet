@@ -148,6 +148,18 @@ pub spec fn Branches.keeps_others(self, before: Branches, changed: Branch) -> Bo
 // How many branches have this frame as their top.
 pub spec fn Branches.count_on(self, frame: Int) -> Int { @slots.count(slot => is_on(slot, frame)) }
 
+// The same, leaving out the live branches that are listed.
+pub spec fn Branches.count_unlisted_on(self, listed: [Branch], frame: Int) -> Int {
+  opaque
+  range_list(0, @slots.size).count(number => @is_unlisted_on(listed, number, frame))
+}
+
+spec fn Branches.is_unlisted_on(self, listed: [Branch], number: Int, frame: Int) -> Bool {
+  0 <= number < @slots.size
+    and is_on(@slots[number], frame)
+    and every branch in listed { branch.slot != number }
+}
+
 spec fn is_on(slot: Slot, frame: Int) -> Bool { slot.serial != vacant and slot.stack.top == frame }
 
 // Each branch is on a live frame or the ground, and knows its depth.
@@ -193,4 +205,43 @@ pub proof fn all_are_counted(branches: Branches, frame: Int) {
   claim (branches.count_on(frame) > 0) == any branch: Branch { branches.top(branch) == frame }
 
   others_are_counted(branches, Branch { slot: branches.slots.size, serial: 0 }, frame)
+}
+
+pub proof fn none_are_listed(branches: Branches, frame: Int) {
+  claim branches.count_unlisted_on([], frame) == branches.count_on(frame)
+}
+
+pub proof fn after_listing(branches: Branches, listed: [Branch], branch: Branch, frame: Int) {
+  require branches.has(branch), every other in listed { branches.has(other) }
+  claim branches.count_unlisted_on(listed + [branch], frame)
+    == branches.count_unlisted_on(listed, frame)
+      - Int(not listed.has(branch) and branches.top(branch) == frame)
+  claim branches.count_unlisted_on(listed + [branch], frame) >= 0
+
+  count_differs_at(
+    range_list(0, branches.slots.size),
+    branch.slot,
+    number => branches.is_unlisted_on(listed + [branch], number, frame),
+    number => branches.is_unlisted_on(listed, number, frame),
+  )
+}
+
+pub proof fn unlisted_are_counted(branches: Branches, listed: [Branch], frame: Int) {
+  require frame != ground, every branch in listed { branches.has(branch) }
+  claim (branches.count_unlisted_on(listed, frame) > 0)
+    == any other: Branch { not listed.has(other) and branches.top(other) == frame }
+
+  numbers = range_list(0, branches.slots.size)
+  unfold branches.count_unlisted_on(listed, frame)
+  count_range(numbers, number => branches.is_unlisted_on(listed, number, frame))
+  if numbers.find_where(number => branches.is_unlisted_on(listed, number, frame)) is some(slot) {
+    found = Branch { slot, serial: branches.slots[slot].serial }
+    prove not listed.has(found) and branches.top(found) == frame
+  } else {
+    prove every other: Branch { listed.has(other) or branches.top(other) != frame } by {
+      if branches.has(other) {
+        prove not branches.is_unlisted_on(listed, numbers[other.slot], frame)
+      }
+    }
+  }
 }
