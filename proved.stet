@@ -1,8 +1,8 @@
 // Laws about several calls, and about the calls that lend a place, which can't have claims of their
 // own. This file is only here for its proofs, and users can't import it.
 import ./cactus {
-  Branch, ChunkSize, EditError, PushError, Region, after_dropping, after_editing, after_filling,
-  frame_overhead, seen_frames_are_live,
+  Branch, ChunkSize, DepthError, EditError, Forecast, PushError, Region, after_dropping,
+  after_dropping_all, after_editing, after_filling, frame_overhead, seen_frames_are_live,
 }
 
 pub type Call =
@@ -190,6 +190,43 @@ pub fn drop_and_measure(edit region: Region, branch: Branch) -> Int {
   }
 
   used_before - region.used_bytes()
+}
+
+// A forecast is exact, in whatever order its branches are then dropped.
+pub fn forecast_then_drop(edit region: Region, listed: [Branch], order: [Branch]) -> Forecast {
+  proved require region.is_valid()
+  proved require every branch: Branch { order.has(branch) == listed.has(branch) }
+  claim came_true(result, old region, region)
+
+  forecast = region.forecast(listed)
+  for at, branch in order {
+    invariant region.is_valid() and region.has_same_size(old region)
+    invariant region.has_dropped_just(old region, order[..at])
+
+    region.drop(branch)
+  }
+
+  proof after_dropping_all(old region, region, listed)
+  forecast
+}
+
+// So is the forecast for a family that's dropped in one call.
+pub fn forecast_then_drop_family(edit region: Region, branch: Branch, depth: Int) -> Forecast
+    fails DepthError {
+  proved require region.is_valid()
+  claim fails == not 0 <= depth <= (old region).depth(branch)
+  claim if succeeds { came_true(result, old region, region) }
+
+  members = region.family(branch, depth)
+  forecast = region.forecast(members)
+  region.drop_family(branch, depth)
+  proof after_dropping_all(old region, region, members)
+  forecast
+}
+
+spec fn came_true(forecast: Forecast, before: Region, after: Region) -> Bool {
+  after.used_bytes() == before.used_bytes() - forecast.used_bytes_fall
+    and after.free_bytes() == before.free_bytes() + forecast.free_bytes_rise
 }
 
 // Frames lie inside the region, and never overlap.

@@ -311,3 +311,35 @@ proof fn free_bytes_left_agree(region: Region, rehearsal: Rehearsal, listed: [Br
     chunk => rehearsal.is_clear(chunk * size, (chunk + 1) * size),
   )
 }
+
+internal proof fn after_dropping_all(before: Region, after: Region, listed: [Branch]) {
+  require before.is_valid(), after.is_valid(), after.has_same_size(before)
+  require after.has_dropped_just(before, listed)
+  claim after.frames.used_bytes == before.used_bytes_without(listed)
+  claim after.frames.free_bytes() == before.free_bytes_without(listed)
+
+  prove every offset: Int {
+    after.is_seen(offset) == before.is_seen_without(listed, offset)
+      and (not after.is_seen(offset) or after.footprint(offset) == before.footprint(offset))
+  } by {
+    prove every other: Branch {
+      if after.offsets(other).has(offset) { after.footprint(offset) == before.footprint(offset) }
+    }
+  }
+
+  used_bytes_agree(after)
+  prove every offset in 0..before.capacity() + 1 {
+    after.bytes_used_at(offset) == before.bytes_kept_at(listed, offset)
+  }
+
+  free_bytes_agree(after)
+  prove every chunk in 0..before.chunk_count() {
+    after.is_chunk_vacant(chunk) == before.is_chunk_vacant_without(listed, chunk)
+  }
+
+  count_same(
+    range_list(0, before.chunk_count()),
+    chunk => after.is_chunk_vacant(chunk),
+    chunk => before.is_chunk_vacant_without(listed, chunk),
+  )
+}
