@@ -4,14 +4,14 @@
 pub module
 
 import ./src/branches {
-  Branches, Stack, after_listing, all_are_counted, none_are_listed, unlisted_are_counted,
-  is_counted, is_earliest_first, others_are_counted, sort_earliest_first,
+  Branches, Stack, after_listing, all_are_counted, is_counted, is_earliest_first,
+  others_are_counted, sort_earliest_first, unlisted_are_counted,
 }
 import ./src/families { find_family }
 import ./src/frames {
-  Frame, FrameSize, Frames, Rehearsal, adds_up_frames_left, counts_blocks_left_clear,
-  adds_up_live_frames, after_writing, clear_blocks_are_free, counts_clear_blocks, ground,
-  keeps_view, view_at_depth, view_ends_with_top,
+  Frame, FrameSize, Frames, Rehearsal, adds_up_frames_left, adds_up_live_frames, after_writing,
+  clear_blocks_are_free, counts_blocks_left_clear, counts_clear_blocks, ground, keeps_view,
+  view_at_depth, view_ends_with_top,
 }
 import ./src/holds { live_frames_are_seen }
 import ./src/tree { along_path, at_depth, on_path, shares_up_to }
@@ -136,7 +136,7 @@ pub fn Region.fork(edit self, branch: Branch) -> Branch {
   fork
 }
 
-// Like `fork`, but the new branch shares just the oldest `depth` frames. `branch` keeps all of its.
+// Like `fork`, but the new branch shares just the oldest `depth` frames. `branch` is unchanged.
 pub fn Region.fork_at(edit self, branch: Branch, depth: Int) -> Branch fails DepthError {
   spec was_valid = (old self).is_valid()
   claim (old self).has(branch)
@@ -199,8 +199,6 @@ pub fn Region.drop_family(edit self, branch: Branch, depth: Int) -> ignorable Li
 
   members = @family(branch, depth)
   for at, member in members {
-    invariant @branch_count() == (old self).branch_count() - at
-    invariant @record_count() == (old self).record_count()
     invariant if was_valid { @is_valid() and @has_same_size(old self) }
     invariant if was_valid { @has_dropped_just(old self, members[..at]) }
 
@@ -362,11 +360,8 @@ pub fn Region.cut_back(edit self, branch: Branch, depth: Int) fails DepthError {
 
   @check_depth(branch, depth)
   for kept in reverse depth..@depth(branch) {
-    invariant @branch_count() == (old self).branch_count()
-    invariant @record_count() == (old self).record_count()
     invariant if was_valid { @is_valid() and @has_same_size(old self) and @has(branch) }
     invariant if was_valid { @sees_oldest(branch, old self, branch, kept) }
-    invariant if was_valid { @keeps_others(old self, branch) }
 
     @pop(branch)
   }
@@ -560,18 +555,8 @@ pub fn Region.forecast(self, listed: [Branch]) -> Forecast {
     invariant every other in listed[..at] { @has(other) }
     invariant if @is_valid() { @has_rehearsed(rehearsal, listed[..at]) }
 
-    proof if @is_valid() and @has(branch) {
-      prove listed[..at + 1] == listed[..at] + [branch]
-      after_listing(@branches, listed[..at], branch, @branches.top(branch))
-      prove every frame in 1..@frames.tree.end() {
-        @branches.count_unlisted_on(listed[..at + 1], frame)
-          == @branches.count_unlisted_on(listed[..at], frame)
-            - Int(not done.has(branch) and @branches.top(branch) == frame)
-      } by {
-        after_listing(@branches, listed[..at], branch, frame)
-      }
-    }
-
+    prove listed[..at + 1] == listed[..at] + [branch]
+    proof if @has(branch) { after_listing(@branches, listed[..at], branch) }
     if done.add(branch) { rehearsal.release(@frames, @branches.stack(branch).top) }
   }
 

@@ -200,7 +200,6 @@ pub fn forecast_then_drop(edit region: Region, listed: [Branch], order: [Branch]
 
   forecast = region.forecast(listed)
   for at, branch in order {
-    invariant region.is_valid() and region.has_same_size(old region)
     invariant region.has_dropped_just(old region, order[..at])
 
     region.drop(branch)

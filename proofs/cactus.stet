@@ -221,8 +221,6 @@ proof fn sharing_agrees(region: Region, first: Branch, second: Branch, depth: In
     == (depth <= tree.depth(right) and tree.top_at(left, depth) == tree.top_at(right, depth))
 
   shares_up_to(tree, left, right, depth)
-  unfold tree.in_common(left, right)
-  unfold region.frames_in_common(first, second)
 }
 
 // The rehearsal has the holds of just the branches that aren't listed.
@@ -237,12 +235,6 @@ proof fn before_rehearsing(region: Region, rehearsal: Rehearsal) {
     rehearsal.follows(region.frames),
     rehearsal.holds == region.frames.holds
   claim region.has_rehearsed(rehearsal, [])
-
-  prove every frame in 1..region.frames.tree.end() {
-    region.branches.count_unlisted_on([], frame) == region.branches.count_on(frame)
-  } by {
-    none_are_listed(region.branches, frame)
-  }
 }
 
 // The frames that a rehearsal leaves are those that an unlisted branch sees.
@@ -301,15 +293,7 @@ proof fn free_bytes_left_agree(region: Region, rehearsal: Rehearsal, listed: [Br
   prove every chunk in 0..region.chunk_count() {
     region.is_chunk_vacant_without(listed, chunk)
       == rehearsal.is_clear(chunk * size, (chunk + 1) * size)
-  } by {
-    unfold region.is_chunk_vacant_without(listed, chunk)
   }
-
-  count_same(
-    range_list(0, region.chunk_count()),
-    chunk => region.is_chunk_vacant_without(listed, chunk),
-    chunk => rehearsal.is_clear(chunk * size, (chunk + 1) * size),
-  )
 }
 
 internal proof fn after_dropping_all(before: Region, after: Region, listed: [Branch]) {

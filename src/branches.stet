@@ -98,12 +98,7 @@ pub fn Branches.list(self) -> List<Branch> {
   claim result.size == @count and have_different_ages(result)
   claim every branch: Branch { result.has(branch) == @has(branch) }
 
-  live = @roster[..@count].map(slot => Branch { slot, serial: @slots[slot].serial })
-  prove every branch: Branch {
-    if @has(branch) { live[@slots[branch.slot].position] == branch }
-  }
-
-  live
+  @roster[..@count].map(slot => Branch { slot, serial: @slots[slot].serial })
 }
 
 pub fn sort_earliest_first(edit branches: [Branch]) {
@@ -207,23 +202,21 @@ pub proof fn all_are_counted(branches: Branches, frame: Int) {
   others_are_counted(branches, Branch { slot: branches.slots.size, serial: 0 }, frame)
 }
 
-pub proof fn none_are_listed(branches: Branches, frame: Int) {
-  claim branches.count_unlisted_on([], frame) == branches.count_on(frame)
-}
-
-pub proof fn after_listing(branches: Branches, listed: [Branch], branch: Branch, frame: Int) {
+pub proof fn after_listing(branches: Branches, listed: [Branch], branch: Branch) {
   require branches.has(branch), every other in listed { branches.has(other) }
-  claim branches.count_unlisted_on(listed + [branch], frame)
-    == branches.count_unlisted_on(listed, frame)
-      - Int(not listed.has(branch) and branches.top(branch) == frame)
-  claim branches.count_unlisted_on(listed + [branch], frame) >= 0
-
-  count_differs_at(
-    range_list(0, branches.slots.size),
-    branch.slot,
-    number => branches.is_unlisted_on(listed + [branch], number, frame),
-    number => branches.is_unlisted_on(listed, number, frame),
-  )
+  claim every frame: Frame {
+    0
+      <= branches.count_unlisted_on(listed + [branch], frame)
+      == branches.count_unlisted_on(listed, frame)
+        - Int(not listed.has(branch) and branches.top(branch) == frame)
+  } by {
+    count_differs_at(
+      range_list(0, branches.slots.size),
+      branch.slot,
+      number => branches.is_unlisted_on(listed + [branch], number, frame),
+      number => branches.is_unlisted_on(listed, number, frame),
+    )
+  }
 }
 
 pub proof fn unlisted_are_counted(branches: Branches, listed: [Branch], frame: Int) {

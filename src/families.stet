@@ -2,7 +2,7 @@
 // down from the top of each branch.
 import ./branches { Branch, Branches, have_different_ages, is_earliest_first, sort_earliest_first }
 import ./frames { Frame, Frames }
-import ./tree { Tree, at_depth, at_own_depth }
+import ./tree { Tree, at_depth }
 
 // The branches that would have `root` as their top if they only had `depth` frames, earliest first.
 pub fn find_family(frames: Frames, branches: Branches, root: Frame, depth: Size) -> List<Branch> {
@@ -54,7 +54,6 @@ fn Walks.descend(edit self, frames: Frames, top: Frame, count: Size) -> Frame {
     result == tree.top_at(top, depth) and @are_right(tree, depth)
   }
 
-  proof if was_valid { at_own_depth(tree, top) }
   this_walk = @ends.size
   var frame = top
   for step in 0..count {

@@ -12,8 +12,7 @@
 import ./holds { Holds, all_beneath_are_shared, below_is_shared, top_is_shared }
 import ./pool { BlockCount, Pool, counts_free_blocks }
 import ./tree {
-  Tree, after_adding, after_removing, along_path, at_depth, at_own_depth, empty_is_valid,
-  sits_on_below,
+  Tree, after_adding, after_removing, along_path, at_depth, empty_is_valid, sits_on_below,
 }
 
 part rehearsal, proofs/frames, proofs/rehearsal
@@ -104,11 +103,6 @@ pub fn Frames.descend(self, top: Frame, count: Size) -> Frame {
 
   claim if is_valid { result == @tree.top_at(top, path.size - count) }
 
-  proof if is_valid {
-    at_own_depth(@tree, top)
-    at_depth(@tree, top, path.size - count)
-  }
-
   var frame = top
   for step in 0..count {
     invariant if is_valid { frame == @tree.top_at(top, path.size - step) }
@@ -176,21 +170,12 @@ pub fn Frames.shared_depth(self, first: Frame, second: Frame, depth: Size) -> Si
     @tree.top_at(first, result + 1) != @tree.top_at(second, result + 1)
   }
 
-  proof if is_valid {
-    at_own_depth(@tree, first)
-    at_own_depth(@tree, second)
-  }
-
   var left = first, right = second, shared = depth
   while left != right {
     invariant if is_valid {
       shared <= depth
         and left == @tree.top_at(first, shared)
         and right == @tree.top_at(second, shared)
-    }
-
-    invariant if is_valid and shared < depth {
-      @tree.top_at(first, shared + 1) != @tree.top_at(second, shared + 1)
     }
 
     proof if is_valid {

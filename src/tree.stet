@@ -130,13 +130,6 @@ pub proof fn at_depth(tree: Tree, top: Int, depth: Int) {
   if depth > 0 { along_path(tree, top, depth - 1) }
 }
 
-pub proof fn at_own_depth(tree: Tree, top: Int) {
-  require tree.is_valid(), tree.is_top(top)
-  claim tree.top_at(top, tree.depth(top)) == top
-
-  if top != 0 { sits_on_below(tree, top) }
-}
-
 // Paths that have parted never meet again, so one frame tells whether they share all up to it.
 pub proof fn shares_up_to(tree: Tree, first: Int, second: Int, depth: Int) {
   require tree.is_valid(), 0 <= depth <= tree.depth(first)
@@ -148,19 +141,14 @@ pub proof fn shares_up_to(tree: Tree, first: Int, second: Int, depth: Int) {
   unfold tree.in_common(first, second)
   if depth > 0 {
     if depth <= tree.depth(second) and tree.top_at(first, depth) == tree.top_at(second, depth) {
+      // The same frame has the same path, so both see everything beneath it.
       at_depth(tree, first, depth)
       at_depth(tree, second, depth)
-      prove every frame in path[..depth] { tree.sees(second, frame) }
-      prove path[..depth].count(frame => tree.sees(second, frame)) == depth
-      count_join(path[..depth], path[depth..], frame => tree.sees(second, frame))
     } else {
       prove every index in depth - 1..path.size { not tree.sees(second, path[index]) } by {
         along_path(tree, first, index)
         if tree.sees(second, path[index]) { on_path(tree, second, path[index]) }
       }
-
-      count_range(path[depth - 1..], frame => tree.sees(second, frame))
-      count_join(path[..depth - 1], path[depth - 1..], frame => tree.sees(second, frame))
     }
   }
 }

@@ -46,12 +46,8 @@ proof fn space_after_freeing(before: Layout, frame: Int, start: Frame) {
   claim after.unused_blocks() == before.unused_blocks() + end - first
   claim total_footprint(after.tree) == total_footprint(before.tree) - (frame - start)
 
-  unfold before.is_in_chunk(frame)
   layout_after_freeing(before, after, frame)
-  prove every block in first..end { before.covers(frame, block) and before.is_in_use(block) }
   count_after_vacating(before, after, first, end, before.chunks.size)
-  unfold before.unused_blocks()
-  unfold after.unused_blocks()
 }
 
 proof fn unused_blocks_are_clear(layout: Layout) {
@@ -62,21 +58,11 @@ proof fn unused_blocks_are_clear(layout: Layout) {
   claim layout.unused_blocks() == range_list(0, layout.chunks.size)
     .count(block => layout.is_clear(block * size, (block + 1) * size))
 
-  prove every block in 0..layout.chunks.size {
-    (not layout.is_in_use(block)) == layout.is_clear(block * size, (block + 1) * size)
-  } by {
-    prove (not layout.is_in_use(block))
-      == layout.is_clear(layout.grid.edge(block), layout.grid.edge(block + 1))
-    unfold layout.grid.edge(block)
-    unfold layout.grid.edge(block + 1)
-  }
-
   count_same(
     range_list(0, layout.chunks.size),
     block => not layout.is_in_use(block),
     block => layout.is_clear(block * size, (block + 1) * size),
   )
-  unfold layout.unused_blocks()
 }
 
 pub proof fn adds_up_frames_left(rehearsal: Rehearsal, frames: Frames) {
