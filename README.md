@@ -46,6 +46,69 @@ That prints noctem, nocte, noite and noche. demo/main.stet is a whole search, fr
 - A `Branch` is a small handle, which you can keep in a queue or a Map. Forgetting one frees nothing, so call `drop`. Using it after that panics. Use it only with its own region, since in another it may name some other branch.
 - A frame that you read borrows the region. Copy what you need from it before you push.
 
+## Families
+
+Two branches *share* a frame only if they see the very same one, through forks. Frames that were pushed separately aren't shared, even if their bytes are equal. A branch's *family* at a depth is every live branch that shares at least that many frames with it, itself included. At depth 0, that's every branch in the region.
+
+This rules out one step, abandons every derivation that took it, and tries another:
+
+```stet
+import scratch/cactus { Region }
+
+fn main() {
+  var region = Region.new(1 << 20, chunk_size: 64)
+  italian = region.new_branch()
+  for word in ["noctem", "nocte"] { region.push(italian, word) }
+  spanish = region.fork(italian)
+  region.push(italian, "notte")
+  region.push(spanish, "noite")
+  french = region.fork(spanish)
+  region.push(spanish, "noche")
+  region.push(french, "nuit")
+  var queue = region.live_branches()
+
+  // Rule out "noite", the first step that `spanish` doesn't share with `italian`.
+  before = region.shared_depth(spanish, italian)
+  gain = region.forecast(region.family(spanish, before + 1))
+  Console.print("{gain.used_bytes_fall} fewer bytes in frames, {gain.free_bytes_rise} more free")
+
+  retry = region.fork_at(spanish, before)  // Fork first, while `spanish` is still live.
+  dropped = Set.of(region.drop_family(spanish, before + 1))
+  queue.retain(branch => not dropped.has(branch))
+  region.push(retry, "nokte")
+  queue.push(retry)
+
+  for branch in queue {
+    Console.print(region.oldest_first(branch).map(frame => frame.utf8_lossy()).join(" > "))
+  }
+}
+```
+
+It prints:
+
+```text
+38 fewer bytes in frames, 128 more free
+noctem > nocte > notte
+noctem > nocte > nokte
+```
+
+| Call | What it does | It takes a step for |
+|-|-|-|
+| `shared_depth(first, second)` | How many frames two branches share. For a branch and itself, that's its depth. | Each frame that just one of them sees |
+| `fork_at(branch, depth)` | Starts a branch that shares just the oldest `depth` of `branch`'s frames. It's a fork like any other, and `branch` keeps all its frames. | Each frame above `depth` |
+| `cut_back(branch, depth)` | Pops a branch until it has `depth` frames. | Each frame above `depth` |
+| `family(branch, depth)` | Lists the family. | Each live branch, and each frame in the region above `depth`, however many branches see it |
+| `live_branches()` | Lists every live branch. | Each live branch |
+| `drop_family(branch, depth)` | Drops the branches that `family` would list, and returns that list. | The same as `family`, and each frame that it frees |
+| `forecast(branches)` | What dropping just those branches would give back: `used_bytes` would fall by its `used_bytes_fall`, and `free_bytes` would rise by its `free_bytes_rise`. A branch that's listed twice counts once. | Each branch listed, and each frame that would be freed |
+
+- A list has each branch once, in the order that they were started or forked. Sorting it is on top of the steps above.
+- A depth is from 0 to the branch's own. Any other fails with `:no_such_depth`, and nothing changes.
+- `shared_depth`, `family`, `live_branches` and `forecast` only read the region.
+- All seven work when the region is full. `family`, `drop_family` and `forecast` use the heap while they run, in proportion to the live branches at most.
+
+With 100,000 forks of a trunk of 100,000 frames, `family`, `forecast` and `drop_family` each took 5 to 9 ms. With 10 million branches and 60 million frames, each took 4 to 6 seconds.
+
 ## Space and time
 
 A frame takes its size plus 8 bytes, with no padding. A branch that can't continue in its chunk takes a whole new one, so choose a `chunk_size` that holds a few typical frames. A frame that's larger than that gets a chunk of several times the size, which needs that much free space in one piece. Frames never move, so drops can leave the free space in pieces that are too short for it. Outside the region, the package keeps 28 bytes for each `chunk_size` of capacity, and a table of small records for the branches. A dropped branch's record is used again, so the table never has more records than the most branches that have been alive at once in that region. That bound is proved.
@@ -70,7 +133,7 @@ These hold after any series of calls, for every capacity, chunk size and frame s
 **What a branch sees**
 - A new branch sees no frames, and a fork sees the same ones as the original. A push adds one frame with the bytes that were given, and a pop takes off just the top one, if there is one.
 - `depth`, `top`, `frame`, `oldest_first` and `newest_first` show exactly those frames, in order.
-- No call changes what another branch sees, and nor does any write to a frame from `allocate`, `edit_frame` or `edit_top`. So a shared frame keeps its bytes until its final branch lets go of it.
+- No call changes what another branch sees, apart from those that `drop_family` drops, and nor does any write to a frame from `allocate`, `edit_frame` or `edit_top`. So a shared frame keeps its bytes until its final branch lets go of it.
 - `allocate` returns the branch's new frame, full of zeros. `edit_frame` and `edit_top` return the frame that was asked for. What you write there is what the branch then sees, and its other frames stay as they were.
 - An edit fails with `:shared` exactly when another branch sees that frame, and with `:no_such_frame` exactly when there's none.
 
@@ -81,11 +144,19 @@ These hold after any series of calls, for every capacity, chunk size and frame s
 - `tail_bytes` is the distance from a branch's top frame to the end of its chunk, or 0 if any frame lies there. A frame that fits there is never refused, goes right after the top frame, and takes no new chunk.
 - Any other frame starts a new chunk, at the front of a stretch of free ones. So a push never cuts the free space in two.
 - A push is refused only if the frame has 4 GiB or more, or fits neither in that tail nor in any run of free chunks. Then nothing changes.
-- `push`, `pop` and `drop` never allocate on the heap.
+- `push`, `pop`, `cut_back` and `drop` never allocate on the heap.
+
+**Families**
+- `shared_depth` is the number of frames that both branches see.
+- A branch from `fork_at` sees just the oldest `depth` frames of the original, and they're the very same ones. So does a branch after `cut_back`.
+- `family` lists exactly the live branches that share at least `depth` frames with the given one, and `live_branches` lists exactly the live ones. Each appears once, earliest first.
+- `drop_family` returns that same family. Every branch in it is then dropped, and every other is still live and sees what it saw.
+- A forecast is exact. Dropping its branches next, in any order or by `drop_family`, changes `used_bytes` and `free_bytes` by just what it said.
+- A call is refused exactly when its depth is below 0 or above the branch's own, and then nothing changes.
 
 **Handles**
 - In its own region, a dropped branch never comes back, and no call but `has` returns if it's given one.
-- `branch_count` starts at 0, goes up by one for a new branch or a fork and down by one for a drop, and otherwise stays the same.
+- `branch_count` starts at 0, goes up by one for a new branch or a fork and down by one for each branch that's dropped, and otherwise stays the same.
 - The branch table has exactly as many records as the highest that `branch_count` has been, however many branches have come and gone, and in whatever order.
 
 The claims are at the top of each method in cactus.stet, with their terms defined at its end. Those about several calls, or about writing to a frame, are in proved.stet. Most are about a valid region, and it's proved too that a region starts valid and stays so. An importer has none of this to prove.
@@ -104,5 +175,7 @@ A dropped handle panics. So does an index or a sum that's out of range, such as 
 ## What's only tested
 
 Random runs compare the whole region, after every step, with a plain model of the spec (model.tests). They write to frames in place, and use chunks from 16 bytes to 128 KiB, regions of up to 512 KiB and frames of up to 200,000 bytes. Besides the rules above, they check that calls return, and that a frame's overhead is 8 bytes.
+
+test/families.stet times the calls on families with 100,000 branches and 100,000 frames, against a limit of a second. That's the only check of their cost.
 
 test/large.stet checks every frame of a million branches, and slow/largest_frame.stet pushes the largest frame. test/long_search.stet checks that memory stays level through 20 million drops and forks, with 1,000 forks alive.
