@@ -633,13 +633,16 @@ test "a region agrees with the model" (steps: List<Step>) {
 // Generated lists are short, so they seldom fill a region or build a deep tree. Most of these
 // frames are small, and one in eight has up to `largest` bytes.
 fn Pair.run(edit self, seed: u64, steps: Size, largest: Size) {
+  // The last four kinds of step free so much that the region is seldom full, so go without them
+  // too.
+  kinds = each(20, 24)
   var rng = random.new(seed)
   for _ in 0..steps {
     pick = u8(rng.below(256))
     level = u8(rng.below(256))
     whole_size = rng.below(if rng.below(8) == 0 { largest + 1 } else { 25 })
     size = u8.wrap(whole_size)
-    step: Step = match rng.below(24) {
+    step: Step = match rng.below(kinds) {
       0 => :new_branch
       1..=3 => if @live.size < 8 { :fork(pick) } else { :drop(pick) }
       4..=5 => :drop(pick)
@@ -647,11 +650,11 @@ fn Pair.run(edit self, seed: u64, steps: Size, largest: Size) {
       11..=13 => :allocate(pick, size)
       14..=16 => :pop(pick)
       17 => :overwrite_top(pick)
-      18 => if @live.size < 8 { :fork_at(pick, level) } else { :drop(pick) }
-      19 => :cut_back(pick, level)
+      20 => if @live.size < 8 { :fork_at(pick, level) } else { :drop(pick) }
+      21 => :cut_back(pick, level)
       // A family is often most of the tree, so dropping many would keep the region empty.
-      20 if rng.below(8) == 0 => :drop_family(pick, level)
-      21 if rng.below(4) == 0 => :drop_as_forecast(List.filled_by(4, _ => u8(rng.below(256))))
+      22 if rng.below(8) == 0 => :drop_family(pick, level)
+      23 if rng.below(4) == 0 => :drop_as_forecast(List.filled_by(4, _ => u8(rng.below(256))))
       else => :overwrite(pick, u8(rng.below(256)))
     }
 
