@@ -83,10 +83,12 @@ pub fn Branches.remove(edit self, branch: Branch) -> Stack {
   stack = @stack(branch)
   @count -= 1
 
-  // The slot changes places in the roster with the last live one.
+  // The slot changes places in the roster with the last live one. `swap` would read it first,
+  // which is a cache miss in a wide search.
   position = @slots[branch.slot].position
   last = @roster[@count]
-  @roster.swap(position, @count)
+  @roster[position] = last
+  @roster[@count] = branch.slot
   @slots[last].position = position
   @slots[branch.slot].position = @count
   @slots[branch.slot].serial = vacant
