@@ -1,7 +1,7 @@
 # Notes
 
 ## Open questions about the spec
-None.
+- Is it right to refuse a trim that would shorten a shared frame? The ticket allows any length up to the frame's own, and doesn't mention sharing. But that trim would break rules 1 and 2, and a private copy would have to move and take free space. So it fails with `:shared`, and the caller can still pop the frame and push a shorter one.
 
 ## Rules that must always hold
 1. A branch sees exactly the frames that it pushed or inherited and hasn't popped, in order, whatever other branches do.
@@ -17,13 +17,15 @@ None.
 11. An importer needs no grant, and gives a region no id.
 12. A forecast is exact: dropping those branches next, in any order, changes the bytes in frames and the free bytes by just what it said.
 13. Dropping a family drops every branch in it, and changes nothing that a branch outside it sees.
+14. After a trim, the branch's newest frame is exactly the first bytes of what it was, and its older frames are as they were.
+15. A trim gives back at once just the space that it cut off, and a refused one changes nothing.
 
 ## Other rules
 - A frame may be empty, and still takes its 8 bytes.
-- A shared frame can be edited again as soon as only one branch can see it.
+- A shared frame can be edited or shortened again as soon as only one branch can see it.
 - A tail is unclaimed again as soon as the frames in it are gone, and then any branch whose top ends there can use it.
 - A branch that has moved to a new chunk stays there, even if its old chunk's tail comes free.
 - A region has fewer than 2^32 chunks, and `Region.new` panics if asked for more. A frame can be the top of, or lie directly beneath, fewer than 2^32 branches and frames, and one more panics.
 - Forks and new branches don't count against the region's capacity, so they work even when it's full.
 - A branch keeps its place in the order of branches for life, whatever is pushed, popped or cut from it.
-- A dropped handle panics even if the depth that comes with it would be refused.
+- A dropped handle panics even if the depth or the length that comes with it would be refused.
