@@ -60,6 +60,18 @@ DepthError is Shown {
   }
 }
 
+pub type TrimError = no_such_frame | no_such_length | shared
+
+TrimError is Shown {
+  fn text(self) -> LogLine {
+    match self {
+      :no_such_frame => "the branch has no frame to trim"
+      :no_such_length => "a length has to be from 0 to the frame's own"
+      :shared => "the frame can't be shortened, as another branch shares it"
+    }
+  }
+}
+
 // How far dropping some branches would move `used_bytes` and `free_bytes`.
 pub data Forecast { used_bytes_fall: Int, free_bytes_rise: Int }
 
@@ -365,6 +377,18 @@ pub fn Region.cut_back(edit self, branch: Branch, depth: Int) fails DepthError {
 
     @pop(branch)
   }
+}
+
+// Cuts the branch's newest frame down to its first `length` bytes, where it lies, and gives back
+// the rest. A frame can only be shortened while no other branch can see it.
+pub fn Region.trim_top(edit self, branch: Branch, length: Int) fails TrimError {
+  edit stack = @branches.stack(branch)
+  if stack.depth == 0 { fail :no_such_frame }
+  own_length = @frames.bytes(stack.top).size
+  if not 0 <= length <= own_length { fail :no_such_length }
+  if length == own_length { return }
+  if @frames.is_junction(stack.top) { fail :shared }
+  stack.top = @frames.trim(stack.top, length)
 }
 
 // Returns the branch's frame at `index`, where the oldest is 0, to be changed in place. That's only

@@ -212,7 +212,7 @@ test "an absurd size is refused" {
 
 test "using a dropped branch panics, even once another has its slot" {
   sim.allow_panics(1)
-  call = each(0..20)
+  call = each(0..21)
   depth = each(0, -1)
   expect tasks.isolated(() => {
     var region = Region.new(256)
@@ -240,6 +240,7 @@ test "using a dropped branch panics, even once another has its slot" {
       16 => _ = region.family(dropped, depth)
       17 => _ = region.drop_family(dropped, depth)
       18 => _ = region.forecast([live, dropped])
+      19 => region.trim_top(dropped, depth)
       else => _ = region.top(dropped)
     }
   }) fails tasks.StopReport { .. }
@@ -430,6 +431,115 @@ test "a depth that the branch doesn't have is refused, and nothing changes" {
   expect region.drop_family(a, depth) fails :no_such_depth
   expect region.live_branches() == [a, b, c, d] and region.used_bytes() == 92
   expect words_of(region.oldest_first(a)) == "noctem nocte notte"
+}
+
+fn one_empty_branch(capacity: Size = 1024) -> (Region, Branch) {
+  var region = Region.new(capacity, chunk_size: 64)
+  branch = region.new_branch()
+  (region, branch)
+}
+
+test "the next push uses the bytes that a trim cut off" {
+  var (region, a) = one_empty_branch()
+  region.push(a, "noctem")
+  region.trim_top(a, 5)
+  expect words_of(region.oldest_first(a)) == "nocte"
+  expect region.used_bytes() == 13 and region.tail_bytes(a) == 51
+
+  region.push(a, "noite")
+  expect region.used_bytes() == 26 and region.tail_bytes(a) == 38 and region.free_bytes() == 960
+}
+
+test "a frame that was filled in place can be trimmed, and leaves nothing in the next one" {
+  var (region, a) = one_empty_branch()
+  region.push(a, "lupum")
+  region.allocate(a, 40)[..4].copy_from("lupu")
+  region.trim_top(a, 4)
+  expect words_of(region.oldest_first(a)) == "lupum lupu"
+  expect region.used_bytes() == 25 and region.tail_bytes(a) == 39
+
+  expect region.allocate(a, 31) == List.filled(31, u8(0))
+  expect region.tail_bytes(a) == 0 and region.free_bytes() == 960
+}
+
+test "a trim frees the chunks that a large frame no longer reaches" {
+  var (region, a) = one_empty_branch()
+  region.push(a, List.filled(200, u8(7)))
+  expect region.free_bytes() == 768
+  region.trim_top(a, 57)
+  expect region.free_bytes() == 896 and region.tail_bytes(a) == 63
+  region.trim_top(a, 56)
+  expect region.free_bytes() == 960 and region.tail_bytes(a) == 0
+
+  region.trim_top(a, 0)
+  expect region.depth(a) == 1 and region.top(a) == "".bytes
+  expect region.tail_bytes(a) == 56 and region.figures_for([a]) == (8, 64)
+}
+
+test "a fork can trim its own frame, above those that it shares" {
+  var (region, a) = one_empty_branch()
+  region.push(a, "noctem")
+  b = region.fork(a)
+  region.push(a, "nocte")
+  region.push(b, "noitem")
+  region.trim_top(b, 5)
+  expect words_of(region.oldest_first(b)) == "noctem noite"
+  expect words_of(region.oldest_first(a)) == "noctem nocte"
+  expect region.shared_depth(a, b) == 1
+  expect region.used_bytes() == 40 and region.free_bytes() == 896
+}
+
+test "a trimmed frame stays in its chunk, even if it would fit in the one before" {
+  var (region, a) = one_empty_branch()
+  region.push(a, "noctem")
+  region.push(a, List.filled(50, u8(7)))
+  region.trim_top(a, 5)
+  expect region.free_bytes() == 896 and region.used_bytes() == 27 and region.tail_bytes(a) == 51
+
+  region.pop(a)
+  expect region.free_bytes() == 960 and region.tail_bytes(a) == 50
+}
+
+test "a trim is refused with no frame or a bad length, and does nothing at the frame's own" {
+  var (region, a) = one_empty_branch()
+  expect region.trim_top(a, 0) fails :no_such_frame
+  region.push(a, "lupu")
+  for length in [5, -1, Int.min_value(), Int.max_value()] {
+    expect region.trim_top(a, length) fails :no_such_length
+    expect words_of(region.oldest_first(a)) == "lupu" and region.used_bytes() == 12
+  }
+
+  region.trim_top(a, 4)
+  expect words_of(region.oldest_first(a)) == "lupu" and region.used_bytes() == 12
+}
+
+test "a trim makes room in a full region" {
+  var (region, a) = one_empty_branch(capacity: 128)
+  region.push(a, List.filled(120, u8(7)))
+  b = region.new_branch()
+  expect region.push(b, "nuit") fails :region_full
+  region.trim_top(a, 6)
+  region.push(b, "nuit")
+  expect region.used_bytes() == 26 and region.free_bytes() == 0
+}
+
+test "a frame can't be shortened for as long as it's shared" {
+  var (region, a) = one_empty_branch()
+  region.push(a, "noctem")
+  b = region.fork(a)
+
+  // The frame is B's top too, or lies beneath one in the same chunk, or in another.
+  if each(none, 5, 100) is some(size) { region.push(b, List.filled(size, u8(7))) }
+  used = region.used_bytes()
+  expect region.trim_top(a, each(0, 5)) fails :shared
+  expect region.trim_top(a, 7) fails :no_such_length
+  region.trim_top(a, 6)
+  expect region.top(a) == "noctem".bytes and region.frame(b, 0) == "noctem".bytes
+  expect region.used_bytes() == used and region.shared_depth(a, b) == 1
+
+  region.drop(b)
+  region.trim_top(a, 5)
+  expect region.top(a) == "nocte".bytes and region.tail_bytes(a) == 51
 }
 
 // A step's first number picks one of the live branches.

@@ -323,6 +323,20 @@ pub fn Frames.pop(edit self, top: Frame) -> Frame {
   below
 }
 
+// Cuts `top`, which only the caller holds, down to its first `size` bytes. Its trailer moves, so
+// this returns the offset that the frame is now known by.
+pub fn Frames.trim(edit self, top: Frame, size: FrameSize) -> Frame {
+  frame = @start(top) + size + trailer_size
+  block = @last_block(frame)
+  old_block = @last_block(top)
+  if block < old_block { @pool.release(block + 1, old_block - block) }
+  @chunks[block] = Chunk { base: @chunks[old_block].base, last: frame }
+  @memory.store_le32(frame - trailer_size, u32(size))
+  @set_holders(frame, 1)
+  @used_bytes -= top - frame
+  frame
+}
+
 // Gives up a hold on `top`, and frees the frames that nothing else was keeping.
 pub fn Frames.release(edit self, top: Frame) {
   spec was_valid = (old self).is_valid() and (old self).is_held(top)

@@ -36,6 +36,24 @@ test "a large frame takes as few blocks as it can, and the next frame uses their
   expect frames.free_bytes() == 160 and frames.used_bytes == 0
 }
 
+test "a trimmed frame keeps its bytes, the frame below and just the blocks that it reaches" {
+  size = each(0..120)
+  var frames = Frames.new(5, 32)
+  first = try frames.push(ground, 3)
+  large = try frames.push(first, 120)
+  bytes = List.filled_by(120, at => u8(at + 1))
+  frames.bytes(large).copy_from(bytes)
+
+  trimmed = frames.trim(large, size)
+  blocks = (size + 8).ceil_div(32)
+  expect frames.start(trimmed) == 32 and frames.bytes(trimmed) == bytes[..size]
+  expect frames.below(trimmed) == first and frames.free_bytes() == (4 - blocks) * 32
+  expect frames.room_after(trimmed) == blocks * 32 - size - 8
+
+  frames.release(trimmed)
+  expect frames.free_bytes() == 160 and frames.used_bytes == 0
+}
+
 test "the largest frame that fits takes the whole region" {
   var frames = Frames.new(4, 32)
   expect frames.push(ground, 121) is none

@@ -75,7 +75,7 @@ pub fn Pool.acquire(edit self, count: Int) -> Size? {
   first
 }
 
-// Gives back the blocks from a call of `acquire`.
+// Gives back some or all of the blocks from a call of `acquire`.
 pub fn Pool.release(edit self, first: Size, count: RunLength) {
   spec was_valid = (old self).is_valid() and (old self).are_taken(first, first + count)
   claim if was_valid {
