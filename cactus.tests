@@ -556,6 +556,7 @@ type Step =
   | cut_back(u8, u8)
   | drop_family(u8, u8)
   | drop_as_forecast(List<u8>)
+  | trim_top(u8, u32)
 
 // A region and the model, which take the same steps. `live` is in the model's order.
 type Pair {
@@ -618,6 +619,7 @@ fn Pair.apply(edit self, step: Step, extra_size: Size = 0) {
       for member in reverse members { @forget(member) }
     }
     :drop_as_forecast(picks) => @drop_as_forecast(picks.map(pick => @live[Int(pick) % @live.size]))
+    :trim_top(pick, choice) => @trim_top(Int(pick) % @live.size, choice)
   }
 
   @expect_agreement()
@@ -700,6 +702,26 @@ fn Pair.overwrite(edit self, at: Int, pick: u8?) {
   if not was_refused { @model.write(at, index, after) }
 }
 
+// Chooses a length from -1 to one more than the frame has.
+fn Pair.trim_top(edit self, at: Int, choice: Int) {
+  depth = @model.view(at).size
+  if depth == 0 {
+    expect @region.trim_top(@live[at], choice % 3 - 1) fails :no_such_frame
+    return
+  }
+
+  own_length = @model.view(at)[depth - 1].size
+  length = choice % (own_length + 3) - 1
+  if length < 0 or length > own_length {
+    expect @region.trim_top(@live[at], length) fails :no_such_length
+  } else if length < own_length and @model.is_shared(at, depth - 1) {
+    expect @region.trim_top(@live[at], length) fails :shared
+  } else {
+    @region.trim_top(@live[at], length)
+    @model.trim_top(at, length)
+  }
+}
+
 fn Pair.expect_agreement(self) {
   for at, branch in @live {
     expected = @model.view(at)
@@ -743,9 +765,8 @@ test "a region agrees with the model" (steps: List<Step>) {
 // Generated lists are short, so they seldom fill a region or build a deep tree. Most of these
 // frames are small, and one in eight has up to `largest` bytes.
 fn Pair.run(edit self, seed: u64, steps: Size, largest: Size) {
-  // The last four kinds of step free so much that the region is seldom full, so go without them
-  // too.
-  kinds = each(20, 24)
+  // The steps from 20 on free so much that the region is seldom full, so go without them too.
+  kinds = each(20, 24, 30)
   var rng = random.new(seed)
   for _ in 0..steps {
     pick = u8(rng.below(256))
@@ -765,6 +786,7 @@ fn Pair.run(edit self, seed: u64, steps: Size, largest: Size) {
       // A family is often most of the tree, so dropping many would keep the region empty.
       22 if rng.below(8) == 0 => :drop_family(pick, level)
       23 if rng.below(4) == 0 => :drop_as_forecast(List.filled_by(4, _ => u8(rng.below(256))))
+      24..=29 => :trim_top(pick, u32(rng.below(1 << 32)))
       else => :overwrite(pick, u8(rng.below(256)))
     }
 

@@ -63,6 +63,14 @@ pub fn Model.push(edit self, branch: Int, bytes: [u8], offset: Int) -> Bool {
   true
 }
 
+// The frame stays where it is, and its chunk ends with the last piece that it still reaches.
+pub fn Model.trim_top(edit self, branch: Int, length: Int) {
+  edit frame = @frames[@branches[branch].last() else panic("there's no frame to trim")]
+  frame.end -= frame.bytes.size - length
+  frame.bytes.truncate(length)
+  @chunks[frame.chunk].size = frame.end.round_up(@chunk_size)
+}
+
 pub fn Model.is_shared(self, branch: Int, index: Int) -> Bool {
   @branches.count(ids => ids.has(@branches[branch][index])) > 1
 }
