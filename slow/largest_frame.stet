@@ -1,5 +1,5 @@
-// Pushes the largest frame, and then others whose offsets don't fit in 32 bits. It needs over 4 GiB
-// of memory, so it isn't in test/.
+// Pushes and trims the largest frame, and others whose offsets don't fit in 32 bits. It needs over
+// 4 GiB of memory, so it isn't in test/.
 import cactus { Region }
 
 const largest = (1 << 32) - 1
@@ -17,6 +17,17 @@ fn main() {
     [huge, word] = region.oldest_first(fork) else panic("the fork should see two frames")
     if huge.size != largest or huge.last() != 7 or word != "noche".bytes {
       panic("a frame is wrong")
+    }
+
+    region.trim_top(fork, 3)
+    if region.top(fork) != "noc".bytes { panic("the word is wrong after a trim") }
+    region.pop(fork)
+    for length in [largest - 1, 1 << 31, 0] {
+      region.trim_top(fork, length)
+      if region.top(fork)?.size != length
+          or region.capacity() - region.free_bytes() != (length + 8).round_up(chunk_size) {
+        panic("the largest frame is wrong at {length} bytes")
+      }
     }
 
     region.drop(fork)
