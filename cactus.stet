@@ -5,7 +5,7 @@ pub module
 
 import ./src/branches {
   Branches, Stack, after_listing, all_are_counted, is_counted, is_earliest_first,
-  others_are_counted, sort_earliest_first, unlisted_are_counted,
+  others_are_counted, sort_earliest_first, still_stand_in, unlisted_are_counted,
 }
 import ./src/families { find_family }
 import ./src/frames {
@@ -13,7 +13,7 @@ import ./src/frames {
   clear_blocks_are_free, counts_blocks_left_clear, counts_clear_blocks, ground, keeps_view,
   view_at_depth, view_ends_with_top,
 }
-import ./src/holds { live_frames_are_seen }
+import ./src/holds { live_frames_are_seen, top_is_shared }
 import ./src/tree { along_path, at_depth, on_path, shares_up_to }
 
 part proofs/cactus
@@ -382,13 +382,54 @@ pub fn Region.cut_back(edit self, branch: Branch, depth: Int) fails DepthError {
 // Cuts the branch's newest frame down to its first `length` bytes, where it lies, and gives back
 // the rest. A frame can only be shortened while no other branch can see it.
 pub fn Region.trim_top(edit self, branch: Branch, length: Int) fails TrimError {
+  spec was_valid = (old self).is_valid()
+  spec depth = (old self).view(branch).size
+  spec cut = ((old self).view(branch).last() else []).size - length
+  claim never allocates
+  claim (old self).has(branch)
+  claim if was_valid { (fails :no_such_frame) == (depth == 0) }
+  claim if was_valid {
+    (fails :no_such_length) == (depth > 0 and (length < 0 or cut < 0))
+  }
+
+  claim if was_valid {
+    (fails :shared) == (length >= 0 and cut > 0 and (old self).is_shared(branch, depth - 1))
+  }
+
+  claim if fails or was_valid and cut == 0 { identical(self, old self) }
+  claim if was_valid and succeeds { @has_trimmed(old self, branch, length) }
+  claim if was_valid { @keeps_others(old self, branch) }
+  claim if was_valid and succeeds { @used_bytes() == (old self).used_bytes() - cut }
+  claim if was_valid and succeeds {
+    @free_bytes() == (old self).free_bytes() + (old self).chunk_end(branch) - @chunk_end(branch)
+  }
+
+  claim if was_valid and succeeds and cut > 0 {
+    @unclaimed_tail(branch) == @chunk_end(branch) - @branches.top(branch)
+  }
+
+  proof if was_valid and @has(branch) { is_counted(@branches, branch) }
   edit stack = @branches.stack(branch)
   if stack.depth == 0 { fail :no_such_frame }
+  proof if was_valid {
+    view_ends_with_top(@frames, stack.top)
+    top_is_shared(@frames.tree, @frames.holds, stack.top)
+    holds_are_branches(old self, branch, stack.top)
+  }
+
   own_length = @frames.bytes(stack.top).size
   if not 0 <= length <= own_length { fail :no_such_length }
   if length == own_length { return }
   if @frames.is_junction(stack.top) { fail :shared }
   stack.top = @frames.trim(stack.top, length)
+  proof if was_valid {
+    still_stand_in(old @branches, @branches, branch, old @frames.tree, @frames.tree)
+    others_are_kept(old self, self, branch)
+    after_trimming(old self, self, branch, length)
+    tails_agree(self, branch)
+    chunk_ends_agree(old self, branch)
+    chunk_ends_agree(self, branch)
+  }
 }
 
 // Returns the branch's frame at `index`, where the oldest is 0, to be changed in place. That's only
@@ -789,6 +830,25 @@ pub spec fn Region.has_pushed(self, before: Region, branch: Branch, bytes: [u8])
     and @view(branch) == before.view(branch) + [bytes]
     and @offsets(branch) == before.offsets(branch) + [offset]
     and not before.is_seen(offset)
+}
+
+// The branch's newest frame is the first `length` bytes of what it was, and begins where it did.
+// Its older frames are the very same ones, with the same bytes.
+pub spec fn Region.has_trimmed(self, before: Region, branch: Branch, length: Int) -> Bool {
+  bytes = before.view(branch).last() else return false
+  older = before.view(branch).size - 1
+  offset = before.branches.top(branch) - bytes.size + length
+  @has(branch)
+    and 0 <= length <= bytes.size
+    and @view(branch) == before.view(branch)[..older] + [bytes[..length]]
+    and @offsets(branch) == before.offsets(branch)[..older] + [offset]
+}
+
+// Where the last chunk that the branch's top frame reaches ends.
+pub spec fn Region.chunk_end(self, branch: Branch) -> Int {
+  opaque
+  top = @branches.top(branch)
+  top + (-top).floor_mod(@chunk_size())
 }
 
 // The branch's top frame lies right after its earlier one, and no chunk was started for it.

@@ -17,6 +17,7 @@ pub type Call =
   | fork_at(Branch, Int)
   | cut_back(Branch, Int)
   | drop_family(Branch, Int)
+  | trim_top(Branch, Int)
 
 // A refused call is passed over, as a caller may carry on after one.
 fn make(edit region: Region, call: Call) {
@@ -42,6 +43,7 @@ fn make(edit region: Region, call: Call) {
     :fork_at(branch, depth) => _ = region.fork_at(branch, depth) catch _ { return }
     :cut_back(branch, depth) => region.cut_back(branch, depth) catch _ { return }
     :drop_family(branch, depth) => _ = region.drop_family(branch, depth) catch _ { return }
+    :trim_top(branch, length) => region.trim_top(branch, length) catch _ { return }
   }
 }
 

@@ -50,6 +50,26 @@ proof fn after_pushing(before: Region, after: Region, branch: Branch) {
   }
 }
 
+proof fn after_trimming(before: Region, after: Region, branch: Branch, length: Int) {
+  require before.is_valid(), after.is_valid()
+
+  spec top = before.branches.top(branch)
+  spec frame = after.branches.top(branch)
+  spec bytes = before.frames.contents(top)
+
+  require after.frames.keeps_frames(before.frames), after.has(branch)
+  require before.frames.tree.has(top), after.frames.tree.has(frame)
+  require after.frames.tree.below(frame) == before.frames.tree.below(top)
+  require 0 <= length <= bytes.size, frame == top - bytes.size + length
+  require after.frames.contents(frame) == bytes[..length]
+
+  claim after.has_trimmed(before, branch, length)
+
+  view_ends_with_top(before.frames, top)
+  view_ends_with_top(after.frames, frame)
+  keeps_view(before.frames, after.frames, before.frames.tree.below(top))
+}
+
 proof fn holds_are_branches(region: Region, branch: Branch, offset: Int) {
   require region.is_valid()
 
@@ -127,6 +147,10 @@ proof fn tails_agree(region: Region, branch: Branch) {
     grid = region.frames.grid()
     vacancy_agrees(region, top, grid.edge(grid.block(top - 1) + 1))
   }
+}
+
+proof fn chunk_ends_agree(region: Region, branch: Branch) {
+  claim region.chunk_end(branch) == region.frames.grid().end(region.branches.top(branch))
 }
 
 proof fn room_agrees(region: Region, bytes: Int) {

@@ -197,6 +197,36 @@ pub proof fn others_are_counted(branches: Branches, branch: Branch, frame: Int) 
   }
 }
 
+// A frame that only `branch` was on has a new offset, and the branch has followed it there.
+pub proof fn still_stand_in(
+  before: Branches,
+  after: Branches,
+  branch: Branch,
+  old_tree: Tree,
+  tree: Tree,
+) {
+  spec top = before.top(branch)
+  spec frame = after.top(branch)
+
+  require before.stand_in(old_tree), before.has(branch), after.has(branch)
+  require before.count_on(top) == 1
+  require after.slots == before.slots.with_item_at(branch.slot, after.slots[branch.slot])
+  require after.slots[branch.slot].stack.depth == before.slots[branch.slot].stack.depth
+  require tree.is_top(frame), tree.depth(frame) == old_tree.depth(top)
+  require every other: Frame {
+    if other != top and old_tree.is_top(other) {
+      tree.is_top(other) and tree.depth(other) == old_tree.depth(other)
+    }
+  }
+
+  claim after.stand_in(tree)
+
+  others =
+    before.slots.with_item_at(branch.slot, Slot { ..before.slots[branch.slot], serial: vacant })
+  prove others.count(slot => is_on(slot, top)) == 0
+  prove every slot in others { not is_on(slot, top) }
+}
+
 pub proof fn all_are_counted(branches: Branches, frame: Int) {
   require frame != ground
   claim (branches.count_on(frame) > 0) == any branch: Branch { branches.top(branch) == frame }

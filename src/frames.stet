@@ -326,6 +326,28 @@ pub fn Frames.pop(edit self, top: Frame) -> Frame {
 // Cuts `top`, which only the caller holds, down to its first `size` bytes. Its trailer moves, so
 // this returns the offset that the frame is now known by.
 pub fn Frames.trim(edit self, top: Frame, size: FrameSize) -> Frame {
+  spec cut = (old @tree).node(top).size - size
+  spec was_valid = (old self).is_valid()
+    and (old @holds).on(top) == 1
+    and (old @tree).children(top) == 0
+    and cut > 0
+  claim if was_valid { @is_valid() and @keeps_frames(old self) }
+  claim if was_valid {
+    0 < result == top - cut
+      and not (old @tree).has(result)
+      and @tree == (old @tree).without(top).with_frame(result, size, (old @tree).below(top))
+      and @holds == (old @holds).moved(top, result)
+  }
+
+  claim if was_valid { @contents(result) == (old self).contents(top)[..size] }
+  claim if was_valid { @used_bytes == old @used_bytes - cut }
+  claim if was_valid {
+    @free_bytes() == (old self).free_bytes() + @grid().end(top) - @grid().end(result)
+  }
+
+  claim if was_valid { @is_clear(result, @grid().end(result)) }
+
+  proof if was_valid { unfold @layout().is_in_chunk(top) }
   frame = @start(top) + size + trailer_size
   block = @last_block(frame)
   old_block = @last_block(top)
@@ -334,6 +356,18 @@ pub fn Frames.trim(edit self, top: Frame, size: FrameSize) -> Frame {
   @memory.store_le32(frame - trailer_size, u32(size))
   @set_holders(frame, 1)
   @used_bytes -= top - frame
+  @tree = proof_only(@tree.without(top).with_frame(frame, size, @tree.below(top)))
+  @holds = proof_only(@holds.moved(top, frame))
+  proof if was_valid {
+    layout_after_trimming((old self).layout(), @layout(), top, size)
+    after_trimming(old self, self, top, size)
+    last_in_chunk(@layout(), frame)
+    shifts_agree(@grid(), old @pool.free_count)
+    shifts_agree(@grid(), @pool.free_count)
+    edges_add_up(@grid(), old @pool.free_count, old_block - block)
+    edges_add_up(@grid(), block + 1, old_block - block)
+  }
+
   frame
 }
 

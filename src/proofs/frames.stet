@@ -19,6 +19,9 @@ pub spec fn Grid.block(self, offset: Int) -> Int {
   offset.floor_div(1 << @shift)
 }
 
+// Where the block that has a frame's last byte ends.
+pub spec fn Grid.end(self, frame: Int) -> Int { @edge(@block(frame - 1) + 1) }
+
 proof fn edges_are_in_order(grid: Grid, low: Int, high: Int) {
   about grid.edge(low), grid.edge(high)
   claim if low < high { grid.edge(low) + 2 * trailer_size <= grid.edge(high) }
@@ -295,6 +298,38 @@ proof fn layout_after_freeing(before: Layout, after: Layout, frame: Int) {
   }
 }
 
+// A trim lays frames out as if it had freed `top`, and pushed a shorter one in the same place.
+proof fn layout_after_trimming(before: Layout, after: Layout, top: Int, size: Int) {
+  spec start = start_of(before.tree, top)
+  spec below = before.tree.below(top)
+  spec frame = start + size + trailer_size
+  spec block = before.last_block(frame)
+  spec old_block = before.last_block(top)
+
+  require before.is_valid(), before.tree.has(top), before.tree.children(top) == 0
+  require size >= 0, frame < top
+  require after.tree == before.tree.without(top).with_frame(frame, size, below)
+  require after.differs_in_one_chunk(before, block)
+  require after.chunk(block).base == before.chunk(old_block).base, after.chunk(block).last == frame
+
+  claim after.is_valid()
+  claim every other in 0..before.chunks.size {
+    after.is_in_use(other) == (before.is_in_use(other) and not block < other <= old_block)
+  }
+
+  unfold before.is_in_chunk(top)
+  sits_on_below(before.tree, top)
+  if before.opens_chunk(top) {
+    freed = Layout { ..before, tree: before.tree.without(top) }
+    layout_after_freeing(before, freed, top)
+    layout_after_opening(freed, after, below, size, before.first_block(top))
+  } else {
+    freed = before.without(top, start)
+    layout_after_freeing(before, freed, top)
+    layout_after_continuing(freed, after, below, size)
+  }
+}
+
 // The shifts in the code are the grid's.
 proof fn shifts_agree(grid: Grid, number: Int) {
   require 0 <= number <= 1 << 57
@@ -382,6 +417,35 @@ proof fn after_freeing(before: Frames, after: Frames, frame: Int) {
 
   sits_on_below(before.tree, frame)
   after_removing(before.tree, frame)
+}
+
+proof fn after_trimming(before: Frames, after: Frames, top: Int, size: Int) {
+  spec below = before.tree.below(top)
+  spec frame = start_of(before.tree, top) + size + trailer_size
+
+  require before.is_valid(), before.holds.on(top) == 1, before.tree.children(top) == 0
+  require size >= 0, frame < top
+  require after.tree == before.tree.without(top).with_frame(frame, size, below)
+  require after.holds == before.holds.moved(top, frame), after.has_same_blocks(before)
+  require differ_only_in(before.memory, after.memory, frame - trailer_size, frame)
+  require after.memory.load_le32(frame - trailer_size) == size
+  require after.memory.load_le32(frame - holders_size) == 1
+
+  claim not before.tree.has(frame) and after.holds.fit(after.tree) and after.trailers_agree()
+  claim after.keeps_frames(before) and after.contents(frame) == before.contents(top)[..size]
+  claim total_footprint(after.tree) == total_footprint(before.tree) - (top - frame)
+
+  sits_on_below(before.tree, top)
+  after_removing(before.tree, top)
+  prove not before.tree.has(frame)
+  after_adding(before.tree.without(top), frame, size, below)
+  prove every other in 0..before.tree.end() {
+    if before.tree.has(other) and other != top {
+      after.contents(other) == before.contents(other) and after.trailer_agrees(other)
+    }
+  } by {
+    frame_survives(before, after, frame - trailer_size, frame, other)
+  }
 }
 
 // The code's test for an unclaimed tail is that `top` is the last frame in its chunk.
