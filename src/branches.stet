@@ -220,11 +220,6 @@ pub proof fn still_stand_in(
   }
 
   claim after.stand_in(tree)
-
-  others =
-    before.slots.with_item_at(branch.slot, Slot { ..before.slots[branch.slot], serial: vacant })
-  prove others.count(slot => is_on(slot, top)) == 0
-  prove every slot in others { not is_on(slot, top) }
 }
 
 pub proof fn all_are_counted(branches: Branches, frame: Int) {

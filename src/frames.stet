@@ -363,8 +363,6 @@ pub fn Frames.trim(edit self, top: Frame, size: FrameSize) -> Frame {
     after_trimming(old self, self, top, size)
     last_in_chunk(@layout(), frame)
     shifts_agree(@grid(), old @pool.free_count)
-    shifts_agree(@grid(), @pool.free_count)
-    edges_add_up(@grid(), old @pool.free_count, old_block - block)
     edges_add_up(@grid(), block + 1, old_block - block)
   }
 

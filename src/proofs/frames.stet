@@ -435,7 +435,6 @@ proof fn after_trimming(before: Frames, after: Frames, top: Int, size: Int) {
   claim after.keeps_frames(before) and after.contents(frame) == before.contents(top)[..size]
   claim total_footprint(after.tree) == total_footprint(before.tree) - (top - frame)
 
-  sits_on_below(before.tree, top)
   after_removing(before.tree, top)
   prove not before.tree.has(frame)
   after_adding(before.tree.without(top), frame, size, below)
