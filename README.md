@@ -37,6 +37,7 @@ That prints noctem, nocte, noite and noche. demo/main.stet is a whole search, fr
 | `push(branch, bytes)` | Pushes a frame. Fails with `:region_full`, or with `:frame_too_large` at 4 GiB. |
 | `allocate(branch, size)` | The same for a frame of zeros, which it returns for you to fill in place. |
 | `pop(branch)` | Takes the top frame off this branch alone, even if it's shared. Returns false if there's none. |
+| `trim_top(branch, length)` | Cuts the top frame down to its first `length` bytes, and gives back the rest. See [Trimming](#trimming). |
 | `top(branch)`, `frame(branch, index)` | Read a frame, or return none. The oldest has index 0. |
 | `oldest_first(branch)`, `newest_first(branch)` | All of a branch's frames, as a list or as an iterator. Neither copies their bytes. |
 | `edit_top(branch)`, `edit_frame(branch, index)` | Return a frame to change in place. Fail with `:shared` while another branch can see it, or with `:no_such_frame`. |
@@ -45,6 +46,25 @@ That prints noctem, nocte, noite and noche. demo/main.stet is a whole search, fr
 
 - A `Branch` is a small handle, which you can keep in a queue or a Map. Forgetting one frees nothing, so call `drop`. Using it after that panics. Use it only with its own region, since in another it may name some other branch.
 - A frame that you read borrows the region. Copy what you need from it before you push.
+
+## Trimming
+
+If you don't know yet how long a word will be, ask for the most room that it could need, and trim the frame afterward:
+
+```stet
+region.allocate(branch, 40)[..4].copy_from("lupu")
+region.trim_top(branch, 4)  // The branch's next push can use the other 36 bytes.
+```
+
+The frame stays where it is, even if it would now fit in an earlier chunk. The branch's tail begins right after it, and any chunks that it no longer reaches are free at once. A trim needs no free space, and costs the same at any depth, however many bytes it keeps.
+
+At length 0 the frame is still there, and empty. At its own length nothing changes, and the call succeeds even if the frame is shared. A trim that fails changes nothing:
+
+| It fails with | When |
+|-|-|
+| `:no_such_frame` | The branch has no frames. |
+| `:no_such_length` | The length is below 0, or above the frame's own. |
+| `:shared` | It would shorten a frame that another branch sees. Trim before you fork, or else pop the frame and push a shorter one. |
 
 ## Families
 
@@ -144,7 +164,12 @@ These hold after any series of calls, for every capacity, chunk size and frame s
 - `tail_bytes` is the distance from a branch's top frame to the end of its chunk, or 0 if any frame lies there. A frame that fits there is never refused, goes right after the top frame, and takes no new chunk.
 - Any other frame starts a new chunk, at the front of a stretch of free ones. So a push never cuts the free space in two.
 - A push is refused only if the frame has 4 GiB or more, or fits neither in that tail nor in any run of free chunks. Then nothing changes.
-- `push`, `pop`, `cut_back` and `drop` never allocate on the heap.
+- `push`, `pop`, `trim_top`, `cut_back` and `drop` never allocate on the heap.
+
+**Trimming**
+- After a trim, the branch's newest frame is exactly the first `length` bytes of what it was, and begins where it did. Its older frames are the very same ones, with the same bytes.
+- `used_bytes` falls by just the bytes that were cut off, and `free_bytes` rises by just the `chunk_size` pieces that the frame no longer reaches. If any bytes were cut off, the branch's tail is all that's left of the last piece that it does reach.
+- A trim fails in exactly the three cases that are listed above, each with its own error. Then nothing changes, and nor does it in a trim to the frame's own length.
 
 **Families**
 - `shared_depth` is the number of frames that both branches see.
@@ -178,4 +203,6 @@ Random runs compare the whole region, after every step, with a plain model of th
 
 test/families.stet times the calls on families with 100,000 branches and 100,000 frames, against a limit of a second. That's the only check of their cost.
 
-test/large.stet checks every frame of a million branches, and slow/largest_frame.stet pushes the largest frame. test/long_search.stet checks that memory stays level through 20 million drops and forks, with 1,000 forks alive.
+The cost of a trim is only tested too. test/trims.stet allows a second for a million trims on a branch of a million frames, and another for a million on a frame of 64 MiB.
+
+test/large.stet checks every frame of a million branches, and slow/largest_frame.stet pushes and trims the largest frame. test/long_search.stet checks that memory stays level through 20 million drops and forks, with 1,000 forks alive.
