@@ -148,28 +148,29 @@ bench/main.stet measured these on one core, as the best of six runs:
 
 ## What's proved
 
-These hold after any series of calls, for every capacity, chunk size and frame size.
+These hold after any series of calls, for every capacity, chunk size and frame size. Here a *chunk* is one `chunk_size` piece of the region, so a large frame reaches several.
 
 **What a branch sees**
 - A new branch sees no frames, and a fork sees the same ones as the original. A push adds one frame with the bytes that were given, and a pop takes off just the top one, if there is one.
 - `depth`, `top`, `frame`, `oldest_first` and `newest_first` show exactly those frames, in order.
-- No call changes what another branch sees, apart from those that `drop_family` drops, and nor does any write to a frame from `allocate`, `edit_frame` or `edit_top`. So a shared frame keeps its bytes until its final branch lets go of it.
+- A call on one branch never changes what another sees, except that `drop_family` drops the whole family. Nor does writing to a frame from `allocate`, `edit_frame` or `edit_top`. So a shared frame keeps its bytes until its final branch lets go of it.
 - `allocate` returns the branch's new frame, full of zeros. `edit_frame` and `edit_top` return the frame that was asked for. What you write there is what the branch then sees, and its other frames stay as they were.
 - An edit fails with `:shared` exactly when another branch sees that frame, and with `:no_such_frame` exactly when there's none.
 
 **Space**
 - Frames lie inside the region, and never overlap.
-- `used_bytes` is the total for the frames that some branch sees, and `free_bytes` is the total of the `chunk_size` pieces that none of them touches. So a pop or a drop gives back at once the space that only its branch was using, and no other.
+- `used_bytes` is the total for the frames that some branch sees, with their overhead. `free_bytes` is the total of the chunks that none of those frames touches.
+- So a pop or a drop at once gives back just the frames that no branch sees any longer. If their chunk still holds an older frame, it isn't free: their space becomes a tail, which only a branch with that frame on top can use.
 - A fork takes no space from the region, and the only bytes there that it changes are one frame's reference count.
 - `tail_bytes` is the distance from a branch's top frame to the end of its chunk, or 0 if any frame lies there. A frame that fits there is never refused, goes right after the top frame, and takes no new chunk.
-- Any other frame starts a new chunk, at the front of a stretch of free ones. So a push never cuts the free space in two.
-- A push is refused only if the frame has 4 GiB or more, or fits neither in that tail nor in any run of free chunks. Then nothing changes.
-- `push`, `pop`, `trim_top`, `cut_back` and `drop` never allocate on the heap.
+- Any other frame starts a new chunk, at the front of a stretch of free ones. So a push never cuts a stretch in two, though drops can leave many short ones.
+- A push is refused only if the frame has 4 GiB or more, or fits neither in the branch's tail nor in any one stretch of free chunks. Then nothing changes.
+- `push`, `pop`, `trim_top`, `cut_back` and `drop` never allocate on the heap. That isn't checked for a JavaScript build.
 
 **Trimming**
 - After a trim, the branch's newest frame is exactly the first `length` bytes of what it was, and begins where it did. Its older frames are the very same ones, with the same bytes.
-- `used_bytes` falls by just the bytes that were cut off, and `free_bytes` rises by just the `chunk_size` pieces that the frame no longer reaches. If any bytes were cut off, the branch's tail is all that's left of the last piece that it does reach.
-- A trim fails in exactly the three cases that are listed above, each with its own error. Then nothing changes, and nor does it in a trim to the frame's own length.
+- `used_bytes` falls by just the bytes that were cut off, and `free_bytes` rises by just the chunks that the frame no longer reaches. If any bytes were cut off, the branch's tail then runs from the shorter frame to the end of its last chunk.
+- A trim fails in exactly the three cases under [Trimming](#trimming), each with its own error. Nothing changes if it fails, or if `length` is the frame's own.
 
 **Families**
 - `shared_depth` is the number of frames that both branches see.
@@ -177,10 +178,10 @@ These hold after any series of calls, for every capacity, chunk size and frame s
 - `family` lists exactly the live branches that share at least `depth` frames with the given one, and `live_branches` lists exactly the live ones. Each appears once, earliest first.
 - `drop_family` returns that same family. Every branch in it is then dropped, and every other is still live and sees what it saw.
 - A forecast is exact. Dropping its branches next, in any order or by `drop_family`, changes `used_bytes` and `free_bytes` by just what it said.
-- A call is refused exactly when its depth is below 0 or above the branch's own, and then nothing changes.
+- A depth is refused exactly when it's below 0 or above the branch's own, and then nothing changes.
 
 **Handles**
-- In its own region, a dropped branch never comes back, and no call but `has` returns if it's given one.
+- In its own region, a dropped branch never comes back. `has` says false for it, and no other call accepts it.
 - `branch_count` starts at 0, goes up by one for a new branch or a fork and down by one for each branch that's dropped, and otherwise stays the same.
 - The branch table has exactly as many records as the highest that `branch_count` has been, however many branches have come and gone, and in whatever order.
 
@@ -195,7 +196,7 @@ The claims are at the top of each method in cactus.stet, with their terms define
 
 ## What's checked at run time
 
-A dropped handle panics. So does an index or a sum that's out of range, such as a reference count that would pass 32 bits.
+A dropped handle panics. So does a capacity or an `allocate` size that's below 0 or above 2^56, a `chunk_size` that isn't allowed, and a region of 2^32 chunks or more. Inside the package, so does an index or a sum that's out of range, such as a reference count that would pass 32 bits.
 
 ## What's only tested
 
