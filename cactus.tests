@@ -395,6 +395,21 @@ test "a branch with no frames is in every family of depth 0, and in no other" {
   expect region.branch_count() == 0 and region.free_bytes() == 16
 }
 
+test "a family follows its branches through pops, and through forks at a depth" {
+  var (region, a) = one_empty_branch()
+  for word in ["noctem", "nocte"] { region.push(a, word) }
+  (b, c, d) = (region.fork(a), region.fork(a), region.fork(a))
+  region.pop(c)
+  region.push(c, "notte")
+  (e, f, g) = (region.fork(c), region.fork_at(b, 1), region.fork(d))
+  expect region.family(a, 2) == [a, b, d, g] and region.family(a, 1) == [a, b, c, d, e, f, g]
+  expect region.family(e, 2) == [c, e]
+
+  expect region.drop_family(g, 2) == [a, b, d, g]
+  expect region.live_branches() == [c, e, f] and region.tail_bytes(f) == 50
+  expect region.used_bytes() == 27 and region.free_bytes() == 896
+}
+
 fn Region.figures_for(self, listed: [Branch]) -> (Int, Int) {
   forecast = @forecast(listed)
   (forecast.used_bytes_fall, forecast.free_bytes_rise)

@@ -1,0 +1,102 @@
+// Rules out many small families in wide searches, through the built package. Each search takes
+// about a tenth of a second, and would take minutes if a family took a step for every live branch.
+import cactus { Branch, Region }
+
+// Runs the rounds, and stops as soon as they've taken a second in all.
+fn within_a_second<E>(title: Str, rounds: Int, run: fn(Int) fails E) fails E {
+  start = Clock.monotonic()
+  for round in 0..rounds {
+    run(round)
+    if Clock.monotonic() - start >= 1s { panic("{title}: a second for {round} of {rounds} rounds") }
+  }
+}
+
+fn check(is_right: Bool, what: Str) {
+  if not is_right { panic("{what} came out wrong") }
+}
+
+fn start_search() -> (Region, Branch) {
+  var region = Region.new(64 << 20, chunk_size: 64)
+  a = region.new_branch()
+  region.push(a, "noctem")
+  (region, a)
+}
+
+fn fork_and_push(edit region: Region, branch: Branch, bytes: [u8]) -> Branch {
+  fork = region.fork(branch)
+  region.push(fork, bytes)
+  fork
+}
+
+fn one_change_at_thousands_of_places() {
+  var (region, _) = start_search()
+  for _ in 0..6 {
+    for branch in region.live_branches() {
+      for change in 0..8 { _ = fork_and_push(edit region, branch, [u8(change)]) }
+      region.drop(branch)
+    }
+  }
+
+  branches = region.live_branches()
+  check(branches.size == 262_144, "the width")
+  var calls = 0
+  within_a_second("one change", branches.size, at => {
+    if not region.has(branches[at]) { return }
+    index = region.oldest_first(branches[at]).find_where(frame => frame == [u8(3)]) else return
+    region.drop_family(branches[at], index + 1)
+    calls += 1
+  })
+
+  check(calls == 19_608 and region.branch_count() == 117_649, "what was dropped")
+  check(region.used_bytes() == 1_235_318 and region.free_bytes() == 59_579_264, "the space")
+}
+
+fn families_of_one() {
+  var (region, a) = start_search()
+  forks = List.filled_by(200_000, _ => fork_and_push(edit region, a, "x"))
+  within_a_second("families of one", forks.size, at => {
+    check(region.family(forks[at], 2) == [forks[at]], "a listed family")
+    check(region.drop_family(forks[at], 2) == [forks[at]], "a dropped family")
+  })
+
+  check(region.live_branches() == [a], "what's left")
+  check(region.used_bytes() == 14 and region.free_bytes() == 67_108_800, "the space")
+}
+
+fn members_forked_long_apart() {
+  var (region, a) = start_search()
+  forks = List.filled_by(100_000, _ => fork_and_push(edit region, a, "x"))
+  var own_forks = copy forks
+  for n in 0..forks.size {
+    number = n * 7919 % forks.size
+    own_forks[number] = region.fork(forks[number])
+  }
+
+  within_a_second("members forked long apart", forks.size, at => {
+    check(region.drop_family(forks[at], 2) == [forks[at], own_forks[at]], "a dropped family")
+  })
+
+  check(region.live_branches() == [a], "what's left")
+}
+
+fn forks_and_pushes_between_the_calls() {
+  var (region, a) = start_search()
+  for _ in 0..100_000 { _ = fork_and_push(edit region, a, "x") }
+  var b = region.fork(a)
+  within_a_second("forks and pushes between the calls", 20_000, _ => {
+    region.push(b, "nocte")
+    fork = fork_and_push(edit region, b, "noite")
+    c = region.fork_at(b, 1)
+    check(region.drop_family(b, 2) == [b, fork], "a dropped family")
+    b = c
+  })
+
+  check(region.branch_count() == 100_002 and region.used_bytes() == 900_014, "what's left")
+}
+
+fn main() {
+  one_change_at_thousands_of_places()
+  families_of_one()
+  members_forked_long_apart()
+  forks_and_pushes_between_the_calls()
+}
