@@ -5,7 +5,8 @@ pub module
 
 import ./src/branches {
   Branches, Stack, after_listing, all_are_counted, is_counted, is_earliest_first,
-  others_are_counted, sort_earliest_first, still_stand_in, unlisted_are_counted,
+  others_are_counted, sort_earliest_first, stand_in_what_is_left, still_stand_in,
+  unlisted_are_counted,
 }
 import ./src/families { find_family }
 import ./src/frames {
@@ -143,7 +144,7 @@ pub fn Region.fork(edit self, branch: Branch) -> Branch {
 
   stack = @branches.stack(branch)
   @frames.hold(stack.top)
-  fork = @branches.add(stack)
+  fork = @branches.add_right_of(branch, stack)
   proof if was_valid { others_are_kept(old self, self, fork) }
   fork
 }
@@ -169,7 +170,7 @@ pub fn Region.fork_at(edit self, branch: Branch, depth: Int) -> Branch fails Dep
   top = @top_at(branch, depth)
   proof if was_valid { view_at_depth(@frames, @branches.top(branch), depth) }
   @frames.hold(top)
-  fork = @branches.add(Stack { top, depth })
+  fork = @branches.add_left_of(branch, Stack { top, depth })
   proof if was_valid {
     keeps_view(old @frames, @frames, top)
     others_are_kept(old self, self, fork)
@@ -194,7 +195,15 @@ pub fn Region.drop(edit self, branch: Branch) {
   claim if was_valid { @keeps_others(old self, branch) }
 
   @frames.release(@branches.remove(branch).top)
-  proof if was_valid { others_are_kept(old self, self, branch) }
+  proof if was_valid {
+    prove @branches.stand_in(old @frames.tree)
+    prove every frame in 1..@frames.tree.end() {
+      @frames.holds.on(frame) == @branches.count_on(frame)
+    }
+
+    stand_in_what_is_left(@branches, old @frames.tree, @frames.tree)
+    others_are_kept(old self, self, branch)
+  }
 }
 
 // Drops the branches that `family` would list, and returns that list.

@@ -4,7 +4,7 @@ import ./tree { Tree }
 
 // A handle to one stack in a Region. A copy of it refers to the same branch, and only `fork` makes
 // another. Nothing ties it to its region, so use it only with the one that it came from.
-pub type Branch { slot: Size, serial: Serial }
+pub type Branch { slot: Int, serial: Serial }
 
 Branch is Equal
 
@@ -16,18 +16,21 @@ type Serial = Int where it >= 0
 // What a vacant slot has in place of a serial number, so that no handle matches it.
 const vacant = -1
 
-// `position` is where the table's roster lists this slot.
-type Slot { serial: Int, stack: Stack, position: Size }
+// What's beyond each end of the row.
+const no_slot = -1
 
+// A live slot is linked to its neighbors in the row. A vacant one's `right` is the next vacant one.
+type Slot { serial: Int, stack: Stack, left: Int, right: Int }
+
+// The live branches stand in a row. Each is added beside another or at the left end, and none ever
+// moves past another. The links are in the slots, so `remove` does without allocating.
 pub type Branches {
   slots: List<Slot> = [],
-
-  // Every slot's number, with the live ones first. So `remove` does without allocating, and the
-  // live branches can be visited without a step for each one that has been dropped.
-  roster: List<Size> = [],
-
+  leftmost: Int = no_slot,
+  first_vacant: Int = 0,  // The list of vacant slots ends with the one that would be pushed next.
   next_serial: Serial = 0,
-  pub readonly count: Size = 0,
+  pub readonly count: Int = 0,
+  roster: ProofOnly<Roster> = proof_only(Roster { numbers: [], positions: [] }),
 }
   claim every slot in @slots { vacant <= slot.serial < @next_serial }
   claim every number, slot in @slots {
@@ -36,13 +39,14 @@ pub type Branches {
     }
   }
   // No slot is ever lost: the roster has each just once, and those after `count` are vacant.
-  claim @count <= @roster.size == @slots.size
-  claim every at, number in @roster { number < @slots.size and @slots[number].position == at }
+  claim @count == @slots.count(slot => slot.serial != vacant)
+  claim @roster.lists_each_once(@slots.size)
   claim every number, slot in @slots {
-    slot.position < @roster.size
-      and @roster[slot.position] == number
-      and (slot.serial == vacant) == (slot.position >= @count)
+    (slot.serial == vacant) == (@roster.position(number) >= @count)
   }
+  // The links follow the roster.
+  claim @leftmost == @roster.in_row(0, @count) and @first_vacant == @roster.number(@count)
+  claim every number, slot in @slots { @roster.has_links(number, slot, @count) }
 
 pub fn Branches.new() -> Branches { Branches {} }
 
@@ -64,34 +68,66 @@ pub fn Branches.stack(self, branch: Branch) -> edit Stack {
 // Whether the table has given out this handle's serial number, and so never will again.
 pub spec fn Branches.has_issued(self, branch: Branch) -> Bool { branch.serial < @next_serial }
 
-pub fn Branches.add(edit self, stack: Stack) -> Branch {
-  slot = Slot { serial: @next_serial, stack, position: @count }
-  if @count < @roster.size {
-    @slots[@roster[@count]] = slot
-  } else {
-    @roster.push(@slots.size)
-    @slots.push(slot)
+// Adds a branch at the left end of the row.
+pub fn Branches.add(edit self, stack: Stack) -> Branch { @add_after(no_slot, stack) }
+
+pub fn Branches.add_left_of(edit self, neighbor: Branch, stack: Stack) -> Branch {
+  require @has(neighbor)
+
+  @add_after(@slots[neighbor.slot].left, stack)
+}
+
+pub fn Branches.add_right_of(edit self, neighbor: Branch, stack: Stack) -> Branch {
+  require @has(neighbor)
+
+  @add_after(neighbor.slot, stack)
+}
+
+inline fn Branches.add_after(edit self, left: Int, stack: Stack) -> Branch {
+  proved require left == no_slot or 0 <= @roster.position(left) < @count
+  claim @keeps_other_slots(old self, result) and @keeps_others(old self, result)
+  claim every frame: Int {
+    @count_on(frame) == (old self).count_on(frame) + Int(frame == stack.top)
   }
 
-  branch = Branch { slot: @roster[@count], serial: @next_serial }
+  branch = Branch { slot: @first_vacant, serial: @next_serial }
+  right = if edit @slots.get(left) is some(slot) {
+    replace(edit slot.right, branch.slot)
+  } else {
+    replace(edit @leftmost, branch.slot)
+  }
+
+  if edit @slots.get(right) is some(slot) { slot.left = branch.slot }
+  added = Slot { serial: @next_serial, stack, left, right }
+  if edit @slots.get(branch.slot) is some(slot) {
+    @first_vacant = replace(edit slot, added).right
+  } else {
+    @slots.push(added)
+    @first_vacant = @slots.size
+    @roster = proof_only(@roster.with_another())
+  }
+
+  @roster = proof_only(@roster.moved(@count, @roster.position(left) + 1))
   @next_serial += 1
   @count += 1
   branch
 }
 
 pub fn Branches.remove(edit self, branch: Branch) -> Stack {
-  stack = @stack(branch)
-  @count -= 1
+  claim @keeps_other_slots(old self, branch) and @keeps_others(old self, branch)
+  claim every frame: Int {
+    @count_on(frame) == (old self).count_on(frame) - Int(frame == result.top)
+  }
 
-  // The slot changes places in the roster with the last live one. `swap` would read it first,
-  // which is a cache miss in a wide search.
-  position = @slots[branch.slot].position
-  last = @roster[@count]
-  @roster[position] = last
-  @roster[@count] = branch.slot
-  @slots[last].position = position
-  @slots[branch.slot].position = @count
+  stack = @stack(branch)
+  Slot { left, right, .. } = @slots[branch.slot]
   @slots[branch.slot].serial = vacant
+  @slots[branch.slot].right = @first_vacant
+  @first_vacant = branch.slot
+  if edit @slots.get(left) is some(slot) { slot.right = right } else { @leftmost = right }
+  if edit @slots.get(right) is some(slot) { slot.left = left }
+  @count -= 1
+  @roster = proof_only(@roster.moved(@roster.position(branch.slot), @count))
   stack
 }
 
@@ -100,7 +136,35 @@ pub fn Branches.list(self) -> List<Branch> {
   claim result.size == @count and have_different_ages(result)
   claim every branch: Branch { result.has(branch) == @has(branch) }
 
-  @roster[..@count].map(slot => Branch { slot, serial: @slots[slot].serial })
+  var found = List<Branch>()
+  found.reserve(@count)
+
+  // In a wide search each link is a cache miss, which costs as much as reading 32 slots in order.
+  if @count >= @slots.size / 32 {
+    for number, slot in @slots {
+      invariant found.size == @slots[..number].count(other => other.serial != vacant)
+      invariant have_different_ages(found)
+      invariant every branch: Branch {
+        found.has(branch) == (@has(branch) and branch.slot < number)
+      }
+
+      if slot.serial != vacant { found.push(Branch { slot: number, serial: slot.serial }) }
+    }
+  } else {
+    var number = @leftmost
+    for at in 0..@count {
+      invariant number == @roster.in_row(at, @count) and found.size == at
+      invariant have_different_ages(found)
+      invariant every branch: Branch {
+        found.has(branch) == (@has(branch) and @roster.position(branch.slot) < at)
+      }
+
+      found.push(Branch { slot: number, serial: @slots[number].serial })
+      number = @slots[number].right
+    }
+  }
+
+  found
 }
 
 pub fn sort_earliest_first(edit branches: [Branch]) {
@@ -111,6 +175,46 @@ pub fn sort_earliest_first(edit branches: [Branch]) {
 }
 
 // The claims are written in terms of these definitions, which are never compiled.
+
+// Every slot's number: the row from left to right, and then the vacant ones in the order that they
+// will be used. `positions` says where each number is in that list.
+spec data Roster { numbers: List<Int>, positions: List<Int> }
+
+spec fn Roster.position(self, number: Int) -> Int { @positions.get(number) else -1 }
+
+spec fn Roster.number(self, position: Int) -> Int { @numbers.get(position) else @numbers.size }
+
+spec fn Roster.in_row(self, position: Int, count: Int) -> Int {
+  if 0 <= position < count { @number(position) } else { no_slot }
+}
+
+spec fn Roster.lists_each_once(self, size: Int) -> Bool {
+  @numbers.size == size == @positions.size
+    and (every at, number in @numbers { 0 <= number < size and @positions[number] == at })
+    and (every number, at in @positions { 0 <= at < size and @numbers[at] == number })
+}
+
+spec fn Roster.has_links(self, number: Int, slot: Slot, count: Int) -> Bool {
+  at = @position(number)
+  if at >= count { return slot.right == @number(at + 1) }
+  slot.left == @in_row(at - 1, count) and slot.right == @in_row(at + 1, count)
+}
+
+spec fn Roster.with_another(self) -> Roster {
+  Roster { numbers: @numbers + [@numbers.size], positions: @positions + [@numbers.size] }
+}
+
+// One number has moved to another position, and those in between have closed up.
+spec fn Roster.moved(self, from: Int, to: Int) -> Roster {
+  Roster {
+    numbers: range_list(0, @numbers.size).map(at => @number(after_move(at, to, from))),
+    positions: @positions.map(at => after_move(at, from, to)),
+  }
+}
+
+spec fn after_move(at: Int, from: Int, to: Int) -> Int {
+  if at == from { to } else { at - Int(from < at <= to) + Int(to <= at < from) }
+}
 
 pub spec fn Branch.is_older_than(self, other: Branch) -> Bool { @serial < other.serial }
 
@@ -139,6 +243,16 @@ pub spec fn Branches.top(self, branch: Branch) -> Int {
 pub spec fn Branches.keeps_others(self, before: Branches, changed: Branch) -> Bool {
   every other: Branch {
     other == changed or @has(other) == before.has(other) and @top(other) == before.top(other)
+  }
+}
+
+// Nothing has changed in any other slot, apart from its links.
+pub spec fn Branches.keeps_other_slots(self, before: Branches, changed: Branch) -> Bool {
+  every number, slot in @slots {
+    number == changed.slot
+      or before.slots.get(number) is some(was)
+        and was.serial == slot.serial
+        and was.stack == slot.stack
   }
 }
 
@@ -220,6 +334,22 @@ pub proof fn still_stand_in(
   }
 
   claim after.stand_in(tree)
+}
+
+// Frames have been freed, but none that a branch is on.
+pub proof fn stand_in_what_is_left(branches: Branches, old_tree: Tree, tree: Tree) {
+  require branches.stand_in(old_tree), tree.depth(ground) == old_tree.depth(ground)
+  require every frame in 1..old_tree.end() {
+    if branches.count_on(frame) >= 1 {
+      tree.has(frame) and tree.node(frame) == old_tree.node(frame)
+    }
+  }
+
+  claim branches.stand_in(tree)
+
+  prove every slot in branches.slots {
+    slot.serial == vacant or branches.count_on(slot.stack.top) >= 1
+  }
 }
 
 pub proof fn all_are_counted(branches: Branches, frame: Int) {

@@ -16,3 +16,38 @@ test "a steady turnover of branches needs no more slots" {
 
   expect branches.slots.size == 3 and branches.count == 0
 }
+
+// A step's number picks one of the live branches.
+type Step = add | add_left_of(u8) | add_right_of(u8) | remove(u8)
+
+// With many vacant slots, `list` follows the row. With few, it reads the whole table.
+test "the row keeps its order, however many slots are vacant" (steps: List<Step>) {
+  stack = Stack { top: 0, depth: 0 }
+  var branches = Branches.new(), row = List<Branch>()
+  spare = each(0, 5, 40 * steps.size + 40)
+  for branch in List.filled_by(spare, _ => branches.add(stack)) { _ = branches.remove(branch) }
+
+  for step in steps {
+    match step {
+      :add_left_of(pick) if not row.is_empty() => {
+        at = Int(pick) % row.size
+        row.insert(at, branches.add_left_of(row[at], stack))
+      }
+      :add_right_of(pick) if not row.is_empty() => {
+        at = Int(pick) % row.size
+        row.insert(at + 1, branches.add_right_of(row[at], stack))
+      }
+      :remove(pick) if not row.is_empty() => _ = branches.remove(row.remove(Int(pick) % row.size))
+      else => row.insert(0, branches.add(stack))
+    }
+
+    for at, branch in row {
+      slot = branches.slots[branch.slot]
+      expect slot.left == (row.get(at - 1)?.slot else no_slot)
+      expect slot.right == (row.get(at + 1)?.slot else no_slot)
+    }
+
+    by_age = row.sorted_by(branch => branch.serial)
+    expect branches.list().sorted_by(branch => branch.serial) == by_age
+  }
+}
