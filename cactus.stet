@@ -559,7 +559,7 @@ pub fn Region.family(self, branch: Branch, depth: Int) -> List<Branch> fails Dep
   claim if @is_valid() and succeeds { @is_family(result, branch, depth) and result.has(branch) }
 
   @check_depth(branch, depth)
-  members = find_family(@frames, @branches, @top_at(branch, depth), depth)
+  members = find_family(@frames, @branches, branch, @top_at(branch, depth), depth)
   proof if @is_valid() {
     prove every other: Branch {
       members.has(other) == (@has(other) and @frames_in_common(branch, other) >= depth)

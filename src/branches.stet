@@ -131,6 +131,24 @@ pub fn Branches.remove(edit self, branch: Branch) -> Stack {
   stack
 }
 
+pub fn Branches.left_of(self, branch: Branch) -> Branch? {
+  require @has(branch)
+  claim @is_at(result, @position(branch) - 1)
+
+  @branch_in(@slots[branch.slot].left)
+}
+
+pub fn Branches.right_of(self, branch: Branch) -> Branch? {
+  require @has(branch)
+  claim @is_at(result, @position(branch) + 1)
+
+  @branch_in(@slots[branch.slot].right)
+}
+
+fn Branches.branch_in(self, number: Int) -> Branch? {
+  Branch { slot: number, serial: (try @slots.get(number)).serial }
+}
+
 // The live branches, in no particular order.
 pub fn Branches.list(self) -> List<Branch> {
   claim result.size == @count and have_different_ages(result)
@@ -214,6 +232,18 @@ spec fn Roster.moved(self, from: Int, to: Int) -> Roster {
 
 spec fn after_move(at: Int, from: Int, to: Int) -> Int {
   if at == from { to } else { at - Int(from < at <= to) + Int(to <= at < from) }
+}
+
+// Where a live branch stands in the row, counting from the left.
+pub spec fn Branches.position(self, branch: Branch) -> Int { @roster.position(branch.slot) }
+
+// That's the branch at this position, or none if the row doesn't reach there.
+pub spec fn Branches.is_at(self, found: Branch?, position: Int) -> Bool {
+  if found is some(branch) {
+    @has(branch) and @position(branch) == position
+  } else {
+    position == -1 or position == @count
+  }
 }
 
 pub spec fn Branch.is_older_than(self, other: Branch) -> Bool { @serial < other.serial }
@@ -357,6 +387,12 @@ pub proof fn all_are_counted(branches: Branches, frame: Int) {
   claim (branches.count_on(frame) > 0) == any branch: Branch { branches.top(branch) == frame }
 
   others_are_counted(branches, Branch { slot: branches.slots.size, serial: 0 }, frame)
+}
+
+pub proof fn before_listing(branches: Branches) {
+  claim every frame: Frame {
+    branches.count_unlisted_on([], frame) == branches.count_on(frame)
+  }
 }
 
 pub proof fn after_listing(branches: Branches, listed: [Branch], branch: Branch) {

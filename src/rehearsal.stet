@@ -40,6 +40,43 @@ pub fn Rehearsal.release(edit self, frames: Frames, top: Frame) {
   if frame != ground { @let_go(frames, frame) }
 }
 
+// Like `release`, but if that would free `watched`, this stops there and returns true. Nothing then
+// sees that frame but through the hold on `top`, and the rehearsal is of no further use.
+pub fn Rehearsal.release_until(edit self, frames: Frames, top: Frame, watched: Frame) -> Bool {
+  spec was_valid = (old self).follows(frames) and (old self).is_held(top)
+  claim if was_valid and not result { @follows(frames) and @has_moved_hold(old self, top, ground) }
+  claim if was_valid and result {
+    watched != ground and not (old @holds).is_seen_apart_from(frames.tree, top, watched)
+  }
+
+  var frame = top
+  while frame != ground and @holders(frames, frame) == 1 {
+    invariant if was_valid {
+      @follows(frames) and @has_moved_hold(old self, top, frame) and @is_held(frame)
+    }
+
+    if frame == watched {
+      proof if was_valid {
+        top_is_shared(@tree(), @holds, frame)
+        prove every other in 0..frames.tree.end() {
+          if (old @holds).on(other) > Int(other == top) { not frames.tree.sees(other, frame) }
+        } by {
+          if (old @holds).on(other) > Int(other == top) {
+            prove @tree().has(other) and not @tree().sees(other, frame)
+          }
+        }
+      }
+
+      return true
+    }
+
+    frame = @free(frames, frame)
+  }
+
+  if frame != ground { @let_go(frames, frame) }
+  false
+}
+
 fn Rehearsal.holders(self, frames: Frames, frame: Frame) -> Int {
   claim if @follows(frames) and @tree().has(frame) { result == @holds.holders(@tree(), frame) }
 

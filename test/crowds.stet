@@ -71,7 +71,8 @@ fn Search.call_on_family(edit self, number: Int) {
   member = family[@rng.below(family.size)]
   is_dropped = @rng.below(4) == 0
   if is_dropped {
-    source = if @rng.below(4) == 0 { member } else { @crowd[@rng.below(@crowd.size)] }
+    // A fork from a deep branch of the crowd has a long way down, so that's the rarer choice.
+    source = if @rng.below(100) == 0 { @crowd[@rng.below(@crowd.size)] } else { member }
     @families[number] = @start_family(source)
   }
 
