@@ -755,6 +755,11 @@ fn Pair.expect_agreement(self) {
     family = @region.family(@live[at], depth)
     expect family == members.map(member => @live[member])
     expect @region.figures_for(family) == @model.forecast(members)
+
+    // No other branch stands among these in the row, where the search would have to step over it.
+    kin = @model.family_past_and_present(at, depth).map(other => @live[other])
+    expect kin.count(one => @region.branches.right_of(one) is some(next) and kin.has(next))
+      == kin.size - 1
   }
 
   expect @region.used_bytes() == @model.used_bytes()

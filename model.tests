@@ -13,6 +13,7 @@ pub type Model {
   capacity: Int,
   chunk_size: Int,
   branches: List<List<Int>> = [],
+  histories: List<List<Int>> = [],  // The frames that each branch, or its sources, have ever seen.
   frames: List<Frame> = [],
   chunks: List<Chunk> = [],
   pub readonly most_alive: Int = 0,  // The most branches that there have been at once.
@@ -20,18 +21,24 @@ pub type Model {
 
 pub fn Model.new(capacity: Int, chunk_size: Int) -> Model { Model { capacity, chunk_size } }
 
-pub fn Model.new_branch(edit self) { @add([]) }
+pub fn Model.new_branch(edit self) { @add([], []) }
 
-pub fn Model.fork(edit self, branch: Int) { @add(@branches[branch]) }
+pub fn Model.fork(edit self, branch: Int) { @add(@branches[branch], @histories[branch]) }
 
-pub fn Model.fork_at(edit self, branch: Int, depth: Int) { @add(@branches[branch][..depth]) }
+pub fn Model.fork_at(edit self, branch: Int, depth: Int) {
+  @add(@branches[branch][..depth], @histories[branch])
+}
 
-fn Model.add(edit self, take ids: List<Int>) {
+fn Model.add(edit self, take ids: List<Int>, take history: List<Int>) {
   @branches.push(ids)
+  @histories.push(history)
   @most_alive = max(@most_alive, @branches.size)
 }
 
-pub fn Model.drop(edit self, branch: Int) { @branches.remove(branch) }
+pub fn Model.drop(edit self, branch: Int) {
+  @branches.remove(branch)
+  @histories.remove(branch)
+}
 
 pub fn Model.pop(edit self, branch: Int) -> Bool { @branches[branch].pop() is not none }
 
@@ -59,6 +66,7 @@ pub fn Model.push(edit self, branch: Int, bytes: [u8], offset: Int) -> Bool {
   }
 
   @branches[branch].push(@frames.size)
+  @histories[branch].push(@frames.size)
   @frames.push(frame)
   true
 }
@@ -81,6 +89,13 @@ pub fn Model.shared_depth(self, first: Int, second: Int) -> Int {
 
 pub fn Model.family(self, branch: Int, depth: Int) -> List<Int> {
   List.filled_by(@branches.size, at => at).filter(other => @shared_depth(branch, other) >= depth)
+}
+
+// The branches that a family may take steps for: its own, those that have left it, and their forks.
+pub fn Model.family_past_and_present(self, branch: Int, depth: Int) -> List<Int> {
+  List
+    .filled_by(@branches.size, at => at)
+    .filter(other => depth == 0 or @histories[other].has(@branches[branch][depth - 1]))
 }
 
 pub fn Model.write(edit self, branch: Int, index: Int, bytes: [u8]) {

@@ -94,9 +94,30 @@ fn forks_and_pushes_between_the_calls() {
   check(region.branch_count() == 100_002 and region.used_bytes() == 900_014, "what's left")
 }
 
+// A stray is a branch that has gone back out of a family, and stands among its members. The search
+// has to look beyond it, and mustn't get lost in the neighbors on either side.
+fn strays_between_a_wide_and_a_deep_neighbor() {
+  var (region, a) = start_search()
+  deep = region.fork(a)
+  for _ in 0..100_000 { region.push(deep, "x") }
+  b = fork_and_push(edit region, a, "nocte")
+  for _ in 0..100_000 { _ = region.fork(a) }
+
+  var members = [b].list()
+  for _ in 0..3 {
+    members.push(region.fork(b))
+    region.pop(region.fork(b))
+  }
+
+  within_a_second("strays", 100_000, round => {
+    check(region.family(members[round % members.size], 2) == members, "a listed family")
+  })
+}
+
 fn main() {
   one_change_at_thousands_of_places()
   families_of_one()
   members_forked_long_apart()
   forks_and_pushes_between_the_calls()
+  strays_between_a_wide_and_a_deep_neighbor()
 }
