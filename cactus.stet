@@ -170,6 +170,8 @@ pub fn Region.fork_at(edit self, branch: Branch, depth: Int) -> Branch fails Dep
   top = @top_at(branch, depth)
   proof if was_valid { view_at_depth(@frames, @branches.top(branch), depth) }
   @frames.hold(top)
+
+  // Whole forks go on the right, so on the left this one is less likely to split their family.
   fork = @branches.add_left_of(branch, Stack { top, depth })
   proof if was_valid {
     keeps_view(old @frames, @frames, top)

@@ -85,7 +85,7 @@ pub fn Branches.add_right_of(edit self, neighbor: Branch, stack: Stack) -> Branc
 
 inline fn Branches.add_after(edit self, left: Int, stack: Stack) -> Branch {
   proved require left == no_slot or 0 <= @roster.position(left) < @count
-  claim @keeps_other_slots(old self, result) and @keeps_others(old self, result)
+  claim @keeps_others(old self, result)
   claim every frame: Int {
     @count_on(frame) == (old self).count_on(frame) + Int(frame == stack.top)
   }
@@ -114,7 +114,7 @@ inline fn Branches.add_after(edit self, left: Int, stack: Stack) -> Branch {
 }
 
 pub fn Branches.remove(edit self, branch: Branch) -> Stack {
-  claim @keeps_other_slots(old self, branch) and @keeps_others(old self, branch)
+  claim @keeps_others(old self, branch)
   claim every frame: Int {
     @count_on(frame) == (old self).count_on(frame) - Int(frame == result.top)
   }
@@ -276,16 +276,6 @@ pub spec fn Branches.keeps_others(self, before: Branches, changed: Branch) -> Bo
   }
 }
 
-// Nothing has changed in any other slot, apart from its links.
-pub spec fn Branches.keeps_other_slots(self, before: Branches, changed: Branch) -> Bool {
-  every number, slot in @slots {
-    number == changed.slot
-      or before.slots.get(number) is some(was)
-        and was.serial == slot.serial
-        and was.stack == slot.stack
-  }
-}
-
 // How many branches have this frame as their top.
 pub spec fn Branches.count_on(self, frame: Int) -> Int { @slots.count(slot => is_on(slot, frame)) }
 
@@ -376,10 +366,6 @@ pub proof fn stand_in_what_is_left(branches: Branches, old_tree: Tree, tree: Tre
   }
 
   claim branches.stand_in(tree)
-
-  prove every slot in branches.slots {
-    slot.serial == vacant or branches.count_on(slot.stack.top) >= 1
-  }
 }
 
 pub proof fn all_are_counted(branches: Branches, frame: Int) {

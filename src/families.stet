@@ -40,9 +40,7 @@ pub fn find_family(
   spec var end = branches.position(member) + 1
   proof before_listing(branches)
   loop {
-    invariant start <= end
     invariant branches.is_at(left.next, start - 1) and branches.is_at(right.next, end)
-    invariant 0 <= start and end <= branches.count
     invariant have_different_ages(family) and every found in family {
       branches.has(found) and start <= branches.position(found) < end
     }
@@ -100,8 +98,8 @@ pub fn find_family(
 type Side { next: Branch?, steps: Int = 0 }
 
 // Nothing says on which side the missing members are, so the next branch to try is the one that's
-// sure to leave its side with fewer steps. Then the wrong side never costs much more than the right
-// one, however many or deep its branches are.
+// sure to leave its side with fewer steps. Then a side with no members never costs much more than
+// the other, however many or deep its branches are.
 fn Side.is_due_before(self, other: Side, branches: Branches, depth: Size) -> Bool {
   own_next = @next else return false
   other_next = other.next else return true

@@ -56,17 +56,7 @@ pub fn Rehearsal.release_until(edit self, frames: Frames, top: Frame, watched: F
     }
 
     if frame == watched {
-      proof if was_valid {
-        top_is_shared(@tree(), @holds, frame)
-        prove every other in 0..frames.tree.end() {
-          if (old @holds).on(other) > Int(other == top) { not frames.tree.sees(other, frame) }
-        } by {
-          if (old @holds).on(other) > Int(other == top) {
-            prove @tree().has(other) and not @tree().sees(other, frame)
-          }
-        }
-      }
-
+      proof if was_valid { top_is_shared(@tree(), @holds, frame) }
       return true
     }
 
