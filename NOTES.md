@@ -19,6 +19,8 @@
 13. Dropping a family drops every branch in it, and changes nothing that a branch outside it sees.
 14. After a trim, the branch's newest frame is exactly the first bytes of what it was, and its older frames are as they were.
 15. A trim gives back at once just the space that it cut off, and a refused one changes nothing.
+16. A family is exactly the live branches that share that many frames, earliest first.
+17. Ruling out a small family stays quick, however many unrelated derivations are alive. The time to list or drop one follows its own branches and their frames, and at most those of the branches that have gone back out of it, and their forks.
 
 ## Other rules
 - A frame may be empty, and still takes its 8 bytes.

@@ -117,17 +117,18 @@ noctem > nocte > nokte
 | `shared_depth(first, second)` | How many frames two branches share. For a branch and itself, that's its depth. | Each frame that just one of them sees |
 | `fork_at(branch, depth)` | Starts a branch that shares just the oldest `depth` of `branch`'s frames. It's a fork like any other, and `branch` keeps all its frames. | Each frame above `depth` |
 | `cut_back(branch, depth)` | Pops a branch until it has `depth` frames. | Each frame above `depth` |
-| `family(branch, depth)` | Lists the family. | Each live branch, and each frame in the region above `depth`, however many branches see it |
+| `family(branch, depth)` | Lists the family. | Each of its branches, and each of their frames above `depth`, however many of them see it |
 | `live_branches()` | Lists every live branch. | Each live branch |
 | `drop_family(branch, depth)` | Drops the branches that `family` would list, and returns that list. | The same as `family`, and each frame that it frees |
 | `forecast(branches)` | What dropping just those branches would give back: `used_bytes` would fall by its `used_bytes_fall`, and `free_bytes` would rise by its `free_bytes_rise`. A branch that's listed twice counts once. | Each branch listed, and each frame that would be freed |
 
+- Other branches don't slow a family down, with one exception: **a live branch that has gone back out of a family may still cost it steps, as if it were a member, and so may all that's forked from that branch.** A branch goes back out when `pop` or `cut_back` takes it beneath the family's depth, or when `fork_at` starts it from a member, beneath that depth. At worst, that's a step for each live branch and each frame above `depth`.
 - A list has each branch once, in the order that they were started or forked. Sorting it is on top of the steps above.
 - A depth is from 0 to the branch's own. Any other fails with `:no_such_depth`, and nothing changes.
 - `shared_depth`, `family`, `live_branches` and `forecast` only read the region.
 - All seven work when the region is full. `family`, `drop_family` and `forecast` use the heap while they run, in proportion to the live branches at most.
 
-With 100,000 forks of a trunk of 100,000 frames, `family`, `forecast` and `drop_family` each took 5 to 9 ms. With 10 million branches and 60 million frames, each took 4 to 6 seconds.
+Dropping 19,608 families among 262,144 branches took 32 ms in all. On one family of 100,000 forks, with a trunk of 100,000 frames, `family`, `forecast` and `drop_family` each took 8 to 10 ms. On one of 10 million branches and 60 million frames, each took 7 to 11 seconds.
 
 ## Space and time
 
@@ -202,7 +203,7 @@ A dropped handle panics. So does a capacity or an `allocate` size that's below 0
 
 Random runs compare the whole region, after every step, with a plain model of the spec (model.tests). They write to frames in place, and use chunks from 16 bytes to 128 KiB, regions of up to 512 KiB and frames of up to 200,000 bytes. Besides the rules above, they check that calls return, and that a frame's overhead is 8 bytes.
 
-test/families.stet times the calls on families with 100,000 branches and 100,000 frames, against a limit of a second. That's the only check of their cost.
+The cost of the calls on families is only tested, against limits of a second. test/families.stet times them on 100,000 branches and 100,000 frames. test/ruling_out.stet drops many small families in wide searches, and test/crowds.stet does so in searches that it draws at random, beside wide and deep crowds. The runs against the model check that only a branch that has gone back out of a family, or a fork of one, ever comes between its members in the order that they're searched.
 
 The cost of a trim is only tested too. test/trims.stet allows a second for a million trims on a branch of a million frames, and another for a million on a frame of 64 MiB.
 
