@@ -49,14 +49,23 @@ That prints noctem, nocte, noite and noche. demo/main.stet is a whole search, fr
 
 ## Trimming
 
-If you don't know yet how long a word will be, ask for the most room that it could need, and trim the frame afterward:
+If you don't know yet how long a word will be, ask for the most room that it could need, and trim the frame afterward. Keep that room well under `chunk_size`, or choose larger chunks.
 
 ```stet
 region.allocate(branch, 40)[..4].copy_from("lupu")
 region.trim_top(branch, 4)  // The branch's next push can use the other 36 bytes.
 ```
 
-The frame stays where it is, even if it would now fit in an earlier chunk. The branch's tail begins right after it, and any chunks that it no longer reaches are free at once. A trim needs no free space, and costs the same at any depth, however many bytes it keeps.
+A request that doesn't fit in the branch's tail starts a new chunk, and the trim doesn't bring it back. So each chunk can lose about as many bytes as you ask for, and when that's near `chunk_size`, every word takes a whole chunk. Larger chunks cure that. This is how many words of 4 bytes fit on one branch in 1 MiB:
+
+| `chunk_size` | Room asked for | Words |
+|-:|-:|-:|
+| 256 | Just 4 | 86,016 |
+| 256 | 40 | 73,728 |
+| 256 | 248 | 4,096 |
+| 4,096 | 248 | 82,176 |
+
+A trimmed frame stays where it is, even if it would now fit in an earlier chunk. The branch's tail begins right after it, and any chunks that it no longer reaches are free at once. A trim needs no free space, and costs the same at any depth, however many bytes it keeps.
 
 At length 0 the frame is still there, and empty. At its own length nothing changes, and the call succeeds even if the frame is shared. A trim that fails changes nothing:
 

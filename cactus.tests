@@ -538,6 +538,20 @@ test "a trim makes room in a full region" {
   expect region.used_bytes() == 26 and region.free_bytes() == 0
 }
 
+// README.md gives these figures, in its advice on how much room to ask for.
+test "room that's near the chunk size wastes most of a region, and larger chunks cure that" {
+  (chunk_size, room, expected) =
+    each((256, 4, 86_016), (256, 40, 73_728), (256, 248, 4096), (4096, 248, 82_176))
+  var region = Region.new(1 << 20, chunk_size: chunk_size)
+  branch = region.new_branch()
+  loop {
+    _ = region.allocate(branch, room) catch :region_full { break }
+    region.trim_top(branch, 4)
+  }
+
+  expect region.depth(branch) == expected
+}
+
 test "a frame can't be shortened for as long as it's shared" {
   var (region, a) = one_empty_branch()
   region.push(a, "noctem")
