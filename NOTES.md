@@ -13,7 +13,7 @@
 7. In the region that made it, a dropped branch's handle never reaches another branch's frames. Any other region may take a handle, dropped or not, for one of its own branches.
 8. The branch table never has more records than the most branches that have been alive at once in that region. So the memory kept for branches never depends on how many have come and gone.
 9. A dropped branch stays dropped, however often its record is used again.
-10. A region never grows. It's the search's budget.
+10. A region never grows. It's the search's budget for frames.
 11. An importer needs no grant, and gives a region no id.
 12. A forecast is exact: dropping those branches next, in any order, changes the bytes in frames and the free bytes by just what it said.
 13. Dropping a family drops every branch in it, and changes nothing that a branch outside it sees.
@@ -28,6 +28,6 @@
 - A tail is unclaimed again as soon as the frames in it are gone, and then any branch whose top ends there can use it.
 - A branch that has moved to a new chunk stays there, even if its old chunk's tail comes free.
 - A region has fewer than 2^32 chunks, and `Region.new` panics if asked for more. A frame can be the top of, or lie directly beneath, fewer than 2^32 branches and frames, and one more panics.
-- Forks and new branches don't count against the region's capacity, so they work even when it's full.
+- New branches, like forks, don't count against the region's capacity, so they work even when it's full.
 - A branch keeps its place in the order of branches for life, whatever is pushed, popped or cut from it.
 - A dropped handle panics even if the depth or the length that comes with it would be refused.

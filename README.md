@@ -30,7 +30,7 @@ That prints noctem, nocte, noite and noche. demo/main.stet is a whole search, fr
 
 | Call | What it does |
 |-|-|
-| `Region.new(capacity, chunk_size: 256)` | Sets aside `capacity` bytes, rounded down to whole chunks. `chunk_size` is a power of two, from 16 bytes to 4 GiB. |
+| `Region.new(capacity, chunk_size: 256)` | Sets aside `capacity` bytes for frames, rounded down to whole chunks. `chunk_size` is a power of two, from 16 bytes to 4 GiB. |
 | `new_branch()` | Starts a branch with no frames. |
 | `fork(branch)` | Starts a branch that shares all of `branch`'s frames. Whichever of the two pushes first continues in the current chunk. |
 | `drop(branch)` | Ends a branch, and gives back the space that only it was using. |
@@ -141,7 +141,11 @@ Dropping 19,608 families among 262,144 branches took 32 ms in all. On one family
 
 ## Space and time
 
-A frame takes its size plus 8 bytes, with no padding. A branch that can't continue in its chunk takes a whole new one, so choose a `chunk_size` that holds a few typical frames. A frame that's larger than that gets a chunk of several times the size, which needs that much free space in one piece. Frames never move, so drops can leave the free space in pieces that are too short for it. Outside the region, the package keeps 28 bytes for each `chunk_size` of capacity, and a table of small records for the branches. A dropped branch's record is used again, so the table never has more records than the most branches that have been alive at once in that region. That bound is proved.
+A frame takes its size plus 8 bytes, with no padding. A branch that can't continue in its chunk takes a whole new one, so choose a `chunk_size` that holds a few typical frames. A frame that's larger than that gets a chunk of several times the size, which needs that much free space in one piece. Frames never move, so drops can leave the free space in pieces that are too short for it. Outside the region, the package keeps 28 bytes for each `chunk_size` of capacity, and a table with a record of 40 bytes for each branch. A dropped branch's record is used again, so the table never has more records than the most branches that have been alive at once in that region. That bound is proved.
+
+Two limits on memory give you no error to handle:
+- **The capacity doesn't limit branches.** Forks succeed even in a full region, and each takes about 40 bytes outside it, so ten million take about 380 MiB. A fork whose push was refused is still alive, and still has to be dropped. To bound a search's whole memory, keep `branch_count()` under a limit of your own.
+- **A region that can't be allocated ends the program,** with "The program ran out of memory". `Region.new` asks for the whole capacity at once, so that happens to 2^56 bytes with chunks of 4 GiB, though those arguments are allowed. In a build that isn't native, such as one for JavaScript, it happens at 2 GiB, while one chunk less works.
 
 `fork`, `push` and `pop` cost the same at any depth, and `drop` takes a step for each frame that it frees. `frame` and `edit_frame` step down from the top. A frame of more than 32 chunks (8 KiB by default) may take a step for each free stretch of about its size, if none is twice as large. That can be slow in a large, crowded region, so choose a `chunk_size` that keeps most frames under that.
 

@@ -68,6 +68,17 @@ test "a fork takes no space, even in a full region" {
   expect forks.all(fork => region.top(fork) == "proto".bytes)
 }
 
+test "a fork whose push was refused is alive until it's dropped" {
+  var region = Region.new(16, chunk_size: 16)
+  trunk = region.new_branch()
+  region.push(trunk, "proto")
+  fork = region.fork(trunk)
+  expect region.push(fork, "noctem") fails :region_full
+  expect region.live_branches() == [trunk, fork]
+  region.drop(fork)
+  expect region.live_branches() == [trunk]
+}
+
 test "whichever branch pushes first continues in the chunk, and the other starts a new one" {
   var region = Region.new(128, chunk_size: 64)
   trunk = region.new_branch()
