@@ -1,7 +1,7 @@
 # Notes
 
 ## Open questions about the spec
-- Is it right to refuse a trim that would shorten a shared frame? The ticket allows any length up to the frame's own, and doesn't mention sharing. But that trim would break rules 1 and 2, and a private copy would have to move and take free space. So it fails with `:shared`, and the caller can still pop the frame and push a shorter one.
+None.
 
 ## Rules that must always hold
 1. A branch sees exactly the frames that it pushed or inherited and hasn't popped, in order, whatever other branches do.
