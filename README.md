@@ -214,7 +214,7 @@ A dropped handle panics. So does a capacity or an `allocate` size that's below 0
 
 ## What's only tested
 
-Random runs compare the whole region, after every step, with a plain model of the spec (model.tests). They write to frames in place, and use chunks from 16 bytes to 128 KiB, regions of up to 512 KiB and frames of up to 200,000 bytes. Besides the rules above, they check that calls return, and that a frame's overhead is 8 bytes.
+Random runs (agreement.tests) compare the whole region, after every step, with a plain model of the spec (model.tests). They write to frames in place, and use chunks from 16 bytes to 128 KiB, regions of up to 512 KiB and frames of up to 200,000 bytes. Besides the rules above, they check that calls return, and that a frame's overhead is 8 bytes.
 
 The cost of the calls on families is only tested, against limits of a second. test/families.stet times them on 100,000 branches and 100,000 frames. test/ruling_out.stet drops many small families in wide searches, and test/crowds.stet does so in searches that it draws at random, beside wide and deep crowds. The runs against the model check that only a branch that has gone back out of a family, or a fork of one, ever comes between its members in the order that they're searched.
 
