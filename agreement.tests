@@ -22,6 +22,36 @@ type Step =
   | drop_as_forecast(List<u8>)
   | trim_top(u8, u32)
 
+// Each long run is made with every mix of steps. Cuts, trims and the calls on families free so much
+// that the region is seldom full, which is why some mixes go without them.
+type Mix = basic | with_families | with_trims
+
+// How often each mix takes each kind of step, next to the others in its column. A family is often
+// most of the tree, so dropping many would keep the region empty.
+table StepKind     | basic: Size | with_families: Size | with_trims: Size {
+  new_branch       | 8           | 8                   | 8
+  fork             | 24          | 24                  | 24
+  drop             | 16          | 16                  | 16
+  push             | 40          | 40                  | 40
+  allocate         | 24          | 24                  | 24
+  pop              | 24          | 24                  | 24
+  overwrite        | 16          | 29                  | 29
+  overwrite_top    | 8           | 8                   | 8
+  fork_at          | 0           | 8                   | 8
+  cut_back         | 0           | 8                   | 8
+  drop_family      | 0           | 1                   | 1
+  drop_as_forecast | 0           | 2                   | 2
+  trim_top         | 0           | 0                   | 48
+}
+
+fn StepKind.weight_in(self, mix: Mix) -> Size {
+  match mix {
+    :basic => @basic
+    :with_families => @with_families
+    :with_trims => @with_trims
+  }
+}
+
 // A region and the model, which take the same steps. `live` is in the model's order.
 type Pair {
   region: Region,
@@ -42,29 +72,29 @@ fn Pair.apply(edit self, step: Step, extra_size: Size = 0) {
   match step {
     :new_branch => @add_branch()
     :fork(pick) => {
-      at = Int(pick) % @live.size
+      at = @pick_branch(pick)
       @live.push(@region.fork(@live[at]))
       @model.fork(at)
     }
-    :drop(pick) => @drop(Int(pick) % @live.size)
+    :drop(pick) => @drop(@pick_branch(pick))
     :push(pick, size) => {
       bytes = @new_bytes(size + extra_size)
-      @push(Int(pick) % @live.size, bytes, (edit region, branch) => region.push(branch, bytes))
+      @push(@pick_branch(pick), bytes, (edit region, branch) => region.push(branch, bytes))
     }
     :allocate(pick, size) => {
       bytes = @new_bytes(size + extra_size)
-      @push(Int(pick) % @live.size, bytes, (edit region, branch) => {
+      @push(@pick_branch(pick), bytes, (edit region, branch) => {
         edit frame = region.allocate(branch, bytes.size)
         expect frame == List.filled(bytes.size, u8(0))
         frame.copy_from(bytes)
       })
     }
     :pop(pick) => {
-      at = Int(pick) % @live.size
+      at = @pick_branch(pick)
       expect @region.pop(@live[at]) == @model.pop(at)
     }
-    :overwrite(pick, index) => @overwrite(Int(pick) % @live.size, index)
-    :overwrite_top(pick) => @overwrite(Int(pick) % @live.size, none)
+    :overwrite(pick, index) => @overwrite(@pick_branch(pick), index)
+    :overwrite_top(pick) => @overwrite(@pick_branch(pick), none)
     :fork_at(pick, level) => {
       (at, depth) = @pick_depth(pick, level)
       @live.push(@region.fork_at(@live[at], depth))
@@ -82,16 +112,19 @@ fn Pair.apply(edit self, step: Step, extra_size: Size = 0) {
       expect @region.drop_family(@live[at], depth) == expected
       for member in reverse members { @forget(member) }
     }
-    :drop_as_forecast(picks) => @drop_as_forecast(picks.map(pick => @live[Int(pick) % @live.size]))
-    :trim_top(pick, choice) => @trim_top(Int(pick) % @live.size, choice)
+    :drop_as_forecast(picks) => @drop_as_forecast(picks.map(pick => @live[@pick_branch(pick)]))
+    :trim_top(pick, choice) => @trim_top(@pick_branch(pick), choice)
   }
 
   @expect_agreement()
 }
 
+// Chooses a live branch, and returns its place in `live`.
+fn Pair.pick_branch(self, pick: Int) -> Int { pick % @live.size }
+
 // Chooses a live branch, and a depth from 0 to its own.
 fn Pair.pick_depth(self, pick: Int, level: Int) -> (Int, Int) {
-  at = pick % @live.size
+  at = @pick_branch(pick)
   (at, level % (@model.view(at).size + 1))
 }
 
@@ -194,7 +227,7 @@ fn Pair.expect_agreement(self) {
     expect @region.frame(branch, expected.size / 2) == expected.get(expected.size / 2)
     expect @region.tail_bytes(branch) == @model.tail_bytes(at)
 
-    other = @step_count % @live.size
+    other = @pick_branch(@step_count)
     expect @region.shared_depth(branch, @live[other]) == @model.shared_depth(at, other)
   }
 
@@ -225,44 +258,44 @@ fn Pair.expect_nothing_lost(edit self) {
   expect @region.allocate(@region.new_branch(), whole).size == whole
 }
 
-test "a region agrees with the model" (steps: List<Step>) {
-  var pair = Pair.new(512, each(16, 64))
-  for step in steps { pair.apply(step) }
-  pair.expect_nothing_lost()
-}
-
-// Generated lists are short, so they seldom fill a region or build a deep tree. Most of these
-// frames are small, and one in eight has up to `largest` bytes.
+// Generated lists are short, so they seldom fill a region or build a deep tree. This draws a long
+// run. Most of its frames are small, and one in eight has up to `largest` bytes.
 fn Pair.run(edit self, seed: u64, steps: Size, largest: Size) {
-  // The steps from 20 on free so much that the region is seldom full, so go without them too.
-  kinds = each(20, 24, 30)
+  mix = each(Mix.all)
+  kinds = StepKind.all.flat_map(kind => List.filled(kind.weight_in(mix), kind))
   var rng = random.new(seed)
   for _ in 0..steps {
     pick = u8(rng.below(256))
     level = u8(rng.below(256))
     whole_size = rng.below(if rng.below(8) == 0 { largest + 1 } else { 25 })
     size = u8.wrap(whole_size)
-    step: Step = match rng.below(kinds) {
-      0 => :new_branch
-      1..=3 => if @live.size < 8 { :fork(pick) } else { :drop(pick) }
-      4..=5 => :drop(pick)
-      6..=10 => :push(pick, size)
-      11..=13 => :allocate(pick, size)
-      14..=16 => :pop(pick)
-      17 => :overwrite_top(pick)
-      20 => if @live.size < 8 { :fork_at(pick, level) } else { :drop(pick) }
-      21 => :cut_back(pick, level)
-      // A family is often most of the tree, so dropping many would keep the region empty.
-      22 if rng.below(8) == 0 => :drop_family(pick, level)
-      23 if rng.below(4) == 0 => :drop_as_forecast(List.filled_by(4, _ => u8(rng.below(256))))
-      24..=29 => :trim_top(pick, u32(rng.below(1 << 32)))
-      else => :overwrite(pick, u8(rng.below(256)))
+    may_fork = @live.size < 8
+    step: Step = match kinds[rng.below(kinds.size)] {
+      :new_branch => :new_branch
+      :fork => if may_fork { :fork(pick) } else { :drop(pick) }
+      :drop => :drop(pick)
+      :push => :push(pick, size)
+      :allocate => :allocate(pick, size)
+      :pop => :pop(pick)
+      :overwrite => :overwrite(pick, level)
+      :overwrite_top => :overwrite_top(pick)
+      :fork_at => if may_fork { :fork_at(pick, level) } else { :drop(pick) }
+      :cut_back => :cut_back(pick, level)
+      :drop_family => :drop_family(pick, level)
+      :drop_as_forecast => :drop_as_forecast(List.filled_by(4, _ => u8(rng.below(256))))
+      :trim_top => :trim_top(pick, u32(rng.below(1 << 32)))
     }
 
     @apply(step, extra_size: whole_size - size)
   }
 
   @expect_nothing_lost()
+}
+
+test "a region agrees with the model" (steps: List<Step>) {
+  var pair = Pair.new(512, each(16, 64))
+  for step in steps { pair.apply(step) }
+  pair.expect_nothing_lost()
 }
 
 test "a region agrees with the model through a long, crowded run" (seed: u64) {
