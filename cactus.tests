@@ -1,6 +1,38 @@
+// Examples of each call, by subject. agreement.tests has the random runs against the model.
 import random
 import sim
 import tasks
+
+fn one_empty_branch(capacity: Size = 1024) -> (Region, Branch) {
+  var region = Region.new(capacity, chunk_size: 64)
+  branch = region.new_branch()
+  (region, branch)
+}
+
+// A sees "noctem nocte notte", B "noctem nocte noite nuit" and C "noctem nocte noite noche". D has
+// a "noctem" of its own.
+fn night_in_four_branches() -> (Region, Branch, Branch, Branch, Branch) {
+  var region = Region.new(1024, chunk_size: 64)
+  a = region.new_branch()
+  for word in ["noctem", "nocte"] { region.push(a, word) }
+  b = region.fork(a)
+  region.push(a, "notte")
+  region.push(b, "noite")
+  c = region.fork(b)
+  region.push(c, "noche")
+  region.push(b, "nuit")
+  d = region.new_branch()
+  region.push(d, "noctem")
+  expect region.used_bytes() == 92 and region.free_bytes() == 768
+  (region, a, b, c, d)
+}
+
+fn words_of(frames: [[u8]]) -> Text { frames.map(frame => frame.utf8_lossy()).join(" ") }
+
+pub fn figures_for(region: Region, listed: [Branch]) -> (Int, Int) {
+  forecast = region.forecast(listed)
+  (forecast.used_bytes_fall, forecast.free_bytes_rise)
+}
 
 // These let agreement.tests see the three private things that it compares with the model.
 pub fn record_count(region: Region) -> Size { region.branches.record_count() }
@@ -10,6 +42,32 @@ pub fn top_offset(region: Region, branch: Branch) -> Int { region.branches.stack
 pub fn right_neighbor(region: Region, branch: Branch) -> Branch? {
   region.branches.right_of(branch)
 }
+
+// Every way to pass a handle to a region, apart from `has`.
+type CallWithHandle =
+  | fork
+  | fork_at
+  | drop
+  | drop_family
+  | push
+  | allocate
+  | pop
+  | cut_back
+  | trim_top
+  | edit_frame
+  | edit_top
+  | depth
+  | top
+  | frame
+  | newest_first
+  | oldest_first
+  | shared_depth_as_first
+  | shared_depth_as_second
+  | family
+  | forecast
+  | tail_bytes
+
+// Pushes and pops
 
 test "frames come off a branch in the opposite order" {
   var region = Region.new(1024, chunk_size: 32)
@@ -24,6 +82,12 @@ test "frames come off a branch in the opposite order" {
 
   expect region.top(branch) is none and not region.pop(branch)
   expect region.free_bytes() == 1024 and region.used_bytes() == 0
+}
+
+test "the capacity is rounded down to whole chunks" {
+  expect Region.new(1000).capacity() == 768
+  var region = Region.new(255)
+  expect region.push(region.new_branch(), "") fails :region_full
 }
 
 test "a full region refuses a push, until a branch is dropped" {
@@ -50,21 +114,49 @@ test "a full region still lets a branch use its tail" {
   expect region.tail_bytes(branch) == 0
 }
 
-test "a region doesn't grow for the branch that pushes second" {
-  var region = Region.new(256)
-  first = region.new_branch()
-  region.push(first, "noctem")
-  fork = region.fork(first)
-  region.push(fork, "nocte")
-  expect region.tail_bytes(fork) == 229
-  expect region.push(first, "notte") fails :region_full
-  expect region.capacity() == 256
+test "an allocated frame shows nothing of the frame that had its space" {
+  var region = Region.new(32, chunk_size: 32)
+  dropped = region.new_branch()
+  region.push(dropped, "a secret")
+  region.drop(dropped)
+
+  branch = region.new_branch()
+  edit frame = region.allocate(branch, 16)
+  frame.store_le16(0, 0x0201)
+  expect (try region.top(branch)).list() == [u8(1), 2] + List.filled(14, u8(0))
 }
 
-test "the capacity is rounded down to whole chunks" {
-  expect Region.new(1000).capacity() == 768
-  var region = Region.new(255)
-  expect region.push(region.new_branch(), "") fails :region_full
+test "an absurd size is refused" {
+  var region = Region.new(1024)
+  branch = region.new_branch()
+  expect region.allocate(branch, 0xffff_ffff) fails :region_full
+  expect region.allocate(branch, each(1 << 32, 1 << 48)) fails :frame_too_large
+  expect region.depth(branch) == 0
+}
+
+// Forks, and what each branch sees
+
+test "a branch sees the frames that it inherited and then its own, and none of another's" {
+  var region = Region.new(1024, chunk_size: each(16, 32, 256))
+  italian = region.new_branch()
+  for word in ["noctem", "nocte"] { region.push(italian, word) }
+  spanish = region.fork(italian)
+  region.push(italian, "notte")
+  for word in ["noite", "noche"] { region.push(spanish, word) }
+
+  expect words_of(region.oldest_first(italian)) == "noctem nocte notte"
+  expect words_of(region.oldest_first(spanish)) == "noctem nocte noite noche"
+  expect words_of(region.newest_first(spanish).list()) == "noche noite nocte noctem"
+  expect region.frame(spanish, 0) == "noctem".bytes and region.frame(spanish, 3) == "noche".bytes
+  expect region.frame(italian, each(Int.min_value(), -1, 3, Int.max_value())) is none
+}
+
+test "a branch with no frames can be forked and dropped" {
+  var region = Region.new(0)
+  trunk = region.new_branch()
+  fork = region.fork(trunk)
+  region.drop(trunk)
+  expect region.depth(fork) == 0 and region.branch_count() == 1
 }
 
 test "a fork takes no space, even in a full region" {
@@ -87,6 +179,45 @@ test "a fork whose push was refused is alive until it's dropped" {
   expect region.live_branches() == [trunk]
 }
 
+test "a branch that pops beneath the fork doesn't overwrite the shared frame" {
+  var region = Region.new(128, chunk_size: 64)
+  trunk = region.new_branch()
+  for word in ["noctem", "nocte"] { region.push(trunk, word) }
+  fork = region.fork(trunk)
+  region.pop(fork)
+  region.push(fork, "notte")
+  expect region.top(trunk) == "nocte".bytes and region.top(fork) == "notte".bytes
+}
+
+test "a fork at a depth shares no more than that, and a cut lets go of it, in a full region" {
+  var region = Region.new(64, chunk_size: 64)
+  a = region.new_branch()
+  for word in ["lupum", "lupu", "lopo"] { region.push(a, word) }
+  b = region.fork_at(a, 1)
+  expect region.edit_frame(a, 0) fails :shared
+  expect region.edit_frame(a, 1) == "lupu".bytes
+  expect figures_for(region, [a]) == (24, 0)
+  expect region.cut_back(a, 4) fails :no_such_depth
+  expect region.depth(a) == 3
+
+  region.cut_back(a, 0)
+  expect region.has(a) and region.used_bytes() == 13
+  expect region.edit_frame(b, 0) == "lupum".bytes
+}
+
+test "a depth that the branch doesn't have is refused, and nothing changes" {
+  var (region, a, b, c, d) = night_in_four_branches()
+  depth = each(Int.min_value(), -1, 4, Int.max_value())
+  expect region.fork_at(a, depth) fails :no_such_depth
+  expect region.cut_back(a, depth) fails :no_such_depth
+  expect region.family(a, depth) fails :no_such_depth
+  expect region.drop_family(a, depth) fails :no_such_depth
+  expect region.live_branches() == [a, b, c, d] and region.used_bytes() == 92
+  expect words_of(region.oldest_first(a)) == "noctem nocte notte"
+}
+
+// Tails
+
 test "whichever branch pushes first continues in the chunk, and the other starts a new one" {
   var region = Region.new(128, chunk_size: 64)
   trunk = region.new_branch()
@@ -101,6 +232,17 @@ test "whichever branch pushes first continues in the chunk, and the other starts
   expect region.top(first) == "notte".bytes and region.top(second) == "noche".bytes
 }
 
+test "a region doesn't grow for the branch that pushes second" {
+  var region = Region.new(256)
+  first = region.new_branch()
+  region.push(first, "noctem")
+  fork = region.fork(first)
+  region.push(fork, "nocte")
+  expect region.tail_bytes(fork) == 229
+  expect region.push(first, "notte") fails :region_full
+  expect region.capacity() == 256
+}
+
 test "a tail is unclaimed again once its frames are popped or dropped" {
   var region = Region.new(64, chunk_size: 64)
   waiting = region.new_branch()
@@ -113,6 +255,20 @@ test "a tail is unclaimed again once its frames are popped or dropped" {
   region.push(waiting, "nuit")
   expect region.used_bytes() == 14 + 12
 }
+
+test "a fork at a depth takes the tail that a cut gives up" {
+  var (region, a, _, c, _) = night_in_four_branches()
+  e = region.fork_at(c, 2)
+  expect words_of(region.oldest_first(e)) == "noctem nocte" and region.depth(c) == 4
+  expect region.tail_bytes(e) == 0 and region.used_bytes() == 92
+
+  region.cut_back(a, 2)
+  expect region.used_bytes() == 79 and region.tail_bytes(e) == 37
+  region.push(e, "notte")
+  expect region.free_bytes() == 768 and region.shared_depth(a, e) == 2
+}
+
+// Drops
 
 test "shared frames last until their final branch is gone" {
   var region = Region.new(128, chunk_size: 64)
@@ -146,40 +302,7 @@ test "an abandoned search leaves as much room for a large frame as if it had nev
   expect region.allocate(trunk, rest).size == rest
 }
 
-test "a branch that pops beneath the fork doesn't overwrite the shared frame" {
-  var region = Region.new(128, chunk_size: 64)
-  trunk = region.new_branch()
-  for word in ["noctem", "nocte"] { region.push(trunk, word) }
-  fork = region.fork(trunk)
-  region.pop(fork)
-  region.push(fork, "notte")
-  expect region.top(trunk) == "nocte".bytes and region.top(fork) == "notte".bytes
-}
-
-test "a branch with no frames can be forked and dropped" {
-  var region = Region.new(0)
-  trunk = region.new_branch()
-  fork = region.fork(trunk)
-  region.drop(trunk)
-  expect region.depth(fork) == 0 and region.branch_count() == 1
-}
-
-fn words_of(frames: [[u8]]) -> Text { frames.map(frame => frame.utf8_lossy()).join(" ") }
-
-test "a branch sees the frames that it inherited and then its own, and none of another's" {
-  var region = Region.new(1024, chunk_size: each(16, 32, 256))
-  italian = region.new_branch()
-  for word in ["noctem", "nocte"] { region.push(italian, word) }
-  spanish = region.fork(italian)
-  region.push(italian, "notte")
-  for word in ["noite", "noche"] { region.push(spanish, word) }
-
-  expect words_of(region.oldest_first(italian)) == "noctem nocte notte"
-  expect words_of(region.oldest_first(spanish)) == "noctem nocte noite noche"
-  expect words_of(region.newest_first(spanish).list()) == "noche noite nocte noctem"
-  expect region.frame(spanish, 0) == "noctem".bytes and region.frame(spanish, 3) == "noche".bytes
-  expect region.frame(italian, each(Int.min_value(), -1, 3, Int.max_value())) is none
-}
+// Edits
 
 test "a frame is read-only for as long as it's shared" {
   var region = Region.new(1024, chunk_size: each(16, 256))
@@ -209,269 +332,7 @@ test "a frame that isn't there can't be edited" {
   expect region.edit_frame(branch, each(Int.min_value(), -1, 1)) fails :no_such_frame
 }
 
-test "an allocated frame shows nothing of the frame that had its space" {
-  var region = Region.new(32, chunk_size: 32)
-  dropped = region.new_branch()
-  region.push(dropped, "a secret")
-  region.drop(dropped)
-
-  branch = region.new_branch()
-  edit frame = region.allocate(branch, 16)
-  frame.store_le16(0, 0x0201)
-  expect (try region.top(branch)).list() == [u8(1), 2] + List.filled(14, u8(0))
-}
-
-test "an absurd size is refused" {
-  var region = Region.new(1024)
-  branch = region.new_branch()
-  expect region.allocate(branch, 0xffff_ffff) fails :region_full
-  expect region.allocate(branch, each(1 << 32, 1 << 48)) fails :frame_too_large
-  expect region.depth(branch) == 0
-}
-
-test "using a dropped branch panics, even once another has its slot" {
-  sim.allow_panics(1)
-  call = each(0..21)
-  depth = each(0, -1)
-  expect tasks.isolated(() => {
-    var region = Region.new(256)
-    dropped = region.new_branch()
-    region.drop(dropped)
-    live = region.new_branch()
-    region.push(live, "lupum")
-    match call {
-      0 => region.drop(dropped)
-      1 => _ = region.fork(dropped)
-      2 => region.push(dropped, "lupu")
-      3 => _ = region.pop(dropped)
-      4 => _ = region.allocate(dropped, 4)
-      5 => _ = region.edit_frame(dropped, 0)
-      6 => _ = region.edit_top(dropped)
-      7 => _ = region.frame(dropped, 0)
-      8 => _ = region.oldest_first(dropped)
-      9 => _ = region.newest_first(dropped)
-      10 => _ = region.depth(dropped)
-      11 => _ = region.tail_bytes(dropped)
-      12 => _ = region.shared_depth(dropped, live)
-      13 => _ = region.shared_depth(live, dropped)
-      14 => _ = region.fork_at(dropped, depth)
-      15 => region.cut_back(dropped, depth)
-      16 => _ = region.family(dropped, depth)
-      17 => _ = region.drop_family(dropped, depth)
-      18 => _ = region.forecast([live, dropped])
-      19 => region.trim_top(dropped, depth)
-      else => _ = region.top(dropped)
-    }
-  }) fails tasks.StopReport { .. }
-}
-
-// This is the limit of rule 7 in NOTES.md. If handles are ever tied to regions, change both.
-test "a handle isn't tied to its region" {
-  var first = Region.new(256), second = Region.new(256)
-  dropped = first.new_branch()
-  second.push(second.new_branch(), "noctem")
-  first.drop(dropped)
-  expect not first.has(dropped)
-  expect second.top(dropped) == "noctem".bytes
-}
-
-test "a long search with 1,000 forks alive needs no more records" {
-  var region = Region.new(1 << 20)
-  trunk = region.new_branch()
-  region.push(trunk, "noctem")
-  var forks = List.filled_by(1000, _ => region.fork(trunk)), rng = random.new(1)
-  for _ in 0..100_000 {
-    at = rng.below(forks.size)
-    region.drop(forks[at])
-    forks[at] = region.fork(trunk)
-  }
-
-  expect region.branch_count() == 1001 and record_count(region) == 1001
-  expect region.used_bytes() == 14
-}
-
-test "new branches use up all the dropped ones' records, and don't bring those branches back" {
-  var region = Region.new(1 << 20)
-  dropped = List.filled_by(5000, _ => region.new_branch())
-  for branch in dropped { region.drop(branch) }
-  live = List.filled_by(5000, _ => region.new_branch())
-  expect record_count(region) == 5000
-  expect not dropped.any(branch => region.has(branch)) and live.all(branch => region.has(branch))
-
-  _ = region.new_branch()
-  expect record_count(region) == 5001
-}
-
-test "forks use the records that lie between live ones" {
-  var region = Region.new(1 << 20)
-  started = List.filled_by(200, _ => region.new_branch())
-  for at in 1..200 by 2 { region.drop(started[at]) }
-  for at in 0..200 by 2 { _ = region.fork(started[at]) }
-  expect region.branch_count() == 200 and record_count(region) == 200
-}
-
-test "records are used again after drops in a random order" {
-  var region = Region.new(0), rng = random.new(1)
-  var live = List.filled_by(150, _ => region.new_branch())
-  for _ in 0..1000 {
-    for _ in 0..50 { region.drop(live.swap_remove(rng.below(live.size))) }
-    for _ in 0..50 { live.push(region.new_branch()) }
-  }
-
-  expect region.branch_count() == 150 and record_count(region) == 150
-}
-
-test "the live branches are listed earliest first, whichever records they have" {
-  var region = Region.new(0)
-  expect region.live_branches().is_empty()
-  started = List.filled_by(4, _ => region.new_branch())
-  for at in [0, 2] { region.drop(started[at]) }
-  later = [region.fork(started[3]), region.new_branch(), region.fork(started[1])]
-  expect region.live_branches() == [started[1], started[3]] + later.list()
-}
-
-// A sees "noctem nocte notte", B "noctem nocte noite nuit" and C "noctem nocte noite noche". D has
-// a "noctem" of its own.
-fn night_in_four_branches() -> (Region, Branch, Branch, Branch, Branch) {
-  var region = Region.new(1024, chunk_size: 64)
-  a = region.new_branch()
-  for word in ["noctem", "nocte"] { region.push(a, word) }
-  b = region.fork(a)
-  region.push(a, "notte")
-  region.push(b, "noite")
-  c = region.fork(b)
-  region.push(c, "noche")
-  region.push(b, "nuit")
-  d = region.new_branch()
-  region.push(d, "noctem")
-  expect region.used_bytes() == 92 and region.free_bytes() == 768
-  (region, a, b, c, d)
-}
-
-test "branches share the frames that they see through forks, and not ones that are only equal" {
-  (region, a, b, c, d) = night_in_four_branches()
-  (first, second, shared) = each((a, b, 2), (b, c, 3), (b, b, 4), (a, d, 0))
-  expect region.shared_depth(first, second) == shared
-  expect region.shared_depth(second, first) == shared
-}
-
-test "a fork at a depth takes the tail that a cut gives up" {
-  var (region, a, _, c, _) = night_in_four_branches()
-  e = region.fork_at(c, 2)
-  expect words_of(region.oldest_first(e)) == "noctem nocte" and region.depth(c) == 4
-  expect region.tail_bytes(e) == 0 and region.used_bytes() == 92
-
-  region.cut_back(a, 2)
-  expect region.used_bytes() == 79 and region.tail_bytes(e) == 37
-  region.push(e, "notte")
-  expect region.free_bytes() == 768 and region.shared_depth(a, e) == 2
-}
-
-test "a fork at a depth shares no more than that, and a cut lets go of it, in a full region" {
-  var region = Region.new(64, chunk_size: 64)
-  a = region.new_branch()
-  for word in ["lupum", "lupu", "lopo"] { region.push(a, word) }
-  b = region.fork_at(a, 1)
-  expect region.edit_frame(a, 0) fails :shared
-  expect region.edit_frame(a, 1) == "lupu".bytes
-  expect figures_for(region, [a]) == (24, 0)
-  expect region.cut_back(a, 4) fails :no_such_depth
-  expect region.depth(a) == 3
-
-  region.cut_back(a, 0)
-  expect region.has(a) and region.used_bytes() == 13
-  expect region.edit_frame(b, 0) == "lupum".bytes
-}
-
-test "a family is the branches that share at least that many frames, earliest first" {
-  var (region, a, b, c, d) = night_in_four_branches()
-  expect region.family(c, 4) == [c]
-  expect region.family(c, 3) == [b, c]
-  expect region.family(c, 2) == [a, b, c]
-  expect region.family(d, 1) == [d]
-  expect region.family(d, 0) == [a, b, c, d]
-
-  region.drop(a)
-  e = region.fork(c)
-  expect region.family(c, 2) == [b, c, e] and region.live_branches() == [b, c, d, e]
-}
-
-test "dropping a family leaves the other branches as they were" {
-  var (region, a, b, c, d) = night_in_four_branches()
-  expect region.drop_family(b, 3) == [b, c]
-  expect region.live_branches() == [a, d]
-  expect region.used_bytes() == 54 and region.free_bytes() == 896
-  expect words_of(region.oldest_first(a)) == "noctem nocte notte"
-}
-
-test "a branch with no frames is in every family of depth 0, and in no other" {
-  var region = Region.new(16, chunk_size: 16)
-  empty = region.new_branch()
-  full = region.new_branch()
-  region.push(full, "lupum")
-  expect region.family(full, 1) == [full]
-  expect region.drop_family(each(empty, full), 0) == [empty, full]
-  expect region.branch_count() == 0 and region.free_bytes() == 16
-}
-
-test "a family follows its branches through pops, and through forks at a depth" {
-  var (region, a) = one_empty_branch()
-  for word in ["noctem", "nocte"] { region.push(a, word) }
-  (b, c, d) = (region.fork(a), region.fork(a), region.fork(a))
-  region.pop(c)
-  region.push(c, "notte")
-  (e, f, g) = (region.fork(c), region.fork_at(b, 1), region.fork(d))
-  expect region.family(a, 2) == [a, b, d, g] and region.family(a, 1) == [a, b, c, d, e, f, g]
-  expect region.family(e, 2) == [c, e]
-
-  expect region.drop_family(g, 2) == [a, b, d, g]
-  expect region.live_branches() == [c, e, f] and region.tail_bytes(f) == 50
-  expect region.used_bytes() == 27 and region.free_bytes() == 896
-}
-
-pub fn figures_for(region: Region, listed: [Branch]) -> (Int, Int) {
-  forecast = region.forecast(listed)
-  (forecast.used_bytes_fall, forecast.free_bytes_rise)
-}
-
-test "a forecast counts, once, the space that its branches only share with each other" {
-  (region, a, b, c, d) = night_in_four_branches()
-  expect figures_for(region, []) == (0, 0)
-  expect figures_for(region, [a]) == (13, 0)
-  expect figures_for(region, [b]) == (12, 64)
-  expect figures_for(region, [c]) == (13, 0)
-  expect figures_for(region, [b, c]) == (38, 128)
-  expect figures_for(region, [b, c, b]) == (38, 128)
-  expect figures_for(region, [a, b, c, d]) == (92, 256)
-}
-
-test "a forecast counts the whole of a large frame's chunk, once no frame would be left in it" {
-  var region = Region.new(1024, chunk_size: 64)
-  a = region.new_branch()
-  region.push(a, List.filled(200, u8(7)))
-  b = region.fork(a)
-  region.push(b, "nocte")
-  expect figures_for(region, [a]) == (0, 0) and figures_for(region, [a, a]) == (0, 0)
-  expect figures_for(region, [b]) == (13, 0)
-  expect figures_for(region, [a, b]) == (221, 256)
-}
-
-test "a depth that the branch doesn't have is refused, and nothing changes" {
-  var (region, a, b, c, d) = night_in_four_branches()
-  depth = each(Int.min_value(), -1, 4, Int.max_value())
-  expect region.fork_at(a, depth) fails :no_such_depth
-  expect region.cut_back(a, depth) fails :no_such_depth
-  expect region.family(a, depth) fails :no_such_depth
-  expect region.drop_family(a, depth) fails :no_such_depth
-  expect region.live_branches() == [a, b, c, d] and region.used_bytes() == 92
-  expect words_of(region.oldest_first(a)) == "noctem nocte notte"
-}
-
-fn one_empty_branch(capacity: Size = 1024) -> (Region, Branch) {
-  var region = Region.new(capacity, chunk_size: 64)
-  branch = region.new_branch()
-  (region, branch)
-}
+// Trims
 
 test "the next push uses the bytes that a trim cut off" {
   var (region, a) = one_empty_branch()
@@ -534,6 +395,16 @@ test "a trimmed frame stays in its chunk, even if it would fit in the one before
   expect region.free_bytes() == 960 and region.tail_bytes(a) == 50
 }
 
+test "a trim makes room in a full region" {
+  var (region, a) = one_empty_branch(capacity: 128)
+  region.push(a, List.filled(120, u8(7)))
+  b = region.new_branch()
+  expect region.push(b, "nuit") fails :region_full
+  region.trim_top(a, 6)
+  region.push(b, "nuit")
+  expect region.used_bytes() == 26 and region.free_bytes() == 0
+}
+
 test "a trim is refused with no frame or a bad length, and does nothing at the frame's own" {
   var (region, a) = one_empty_branch()
   expect region.trim_top(a, 0) fails :no_such_frame
@@ -545,30 +416,6 @@ test "a trim is refused with no frame or a bad length, and does nothing at the f
 
   region.trim_top(a, 4)
   expect words_of(region.oldest_first(a)) == "lupu" and region.used_bytes() == 12
-}
-
-test "a trim makes room in a full region" {
-  var (region, a) = one_empty_branch(capacity: 128)
-  region.push(a, List.filled(120, u8(7)))
-  b = region.new_branch()
-  expect region.push(b, "nuit") fails :region_full
-  region.trim_top(a, 6)
-  region.push(b, "nuit")
-  expect region.used_bytes() == 26 and region.free_bytes() == 0
-}
-
-// README.md gives these figures, in its advice on how much room to ask for.
-test "room that's near the chunk size wastes most of a region, and larger chunks cure that" {
-  (chunk_size, room, expected) =
-    each((256, 4, 86_016), (256, 40, 73_728), (256, 248, 4096), (4096, 248, 82_176))
-  var region = Region.new(1 << 20, chunk_size: chunk_size)
-  branch = region.new_branch()
-  loop {
-    _ = region.allocate(branch, room) catch :region_full { break }
-    region.trim_top(branch, 4)
-  }
-
-  expect region.depth(branch) == expected
 }
 
 test "a frame can't be shortened for as long as it's shared" {
@@ -588,4 +435,200 @@ test "a frame can't be shortened for as long as it's shared" {
   region.drop(b)
   region.trim_top(a, 5)
   expect region.top(a) == "nocte".bytes and region.tail_bytes(a) == 51
+}
+
+// README.md gives these figures, in its advice on how much room to ask for.
+test "room that's near the chunk size wastes most of a region, and larger chunks cure that" {
+  (chunk_size, room, expected) =
+    each((256, 4, 86_016), (256, 40, 73_728), (256, 248, 4096), (4096, 248, 82_176))
+  var region = Region.new(1 << 20, chunk_size: chunk_size)
+  branch = region.new_branch()
+  loop {
+    _ = region.allocate(branch, room) catch :region_full { break }
+    region.trim_top(branch, 4)
+  }
+
+  expect region.depth(branch) == expected
+}
+
+// Families
+
+test "branches share the frames that they see through forks, and not ones that are only equal" {
+  (region, a, b, c, d) = night_in_four_branches()
+  (first, second, shared) = each((a, b, 2), (b, c, 3), (b, b, 4), (a, d, 0))
+  expect region.shared_depth(first, second) == shared
+  expect region.shared_depth(second, first) == shared
+}
+
+test "a family is the branches that share at least that many frames, earliest first" {
+  var (region, a, b, c, d) = night_in_four_branches()
+  expect region.family(c, 4) == [c]
+  expect region.family(c, 3) == [b, c]
+  expect region.family(c, 2) == [a, b, c]
+  expect region.family(d, 1) == [d]
+  expect region.family(d, 0) == [a, b, c, d]
+
+  region.drop(a)
+  e = region.fork(c)
+  expect region.family(c, 2) == [b, c, e] and region.live_branches() == [b, c, d, e]
+}
+
+test "a branch with no frames is in every family of depth 0, and in no other" {
+  var region = Region.new(16, chunk_size: 16)
+  empty = region.new_branch()
+  full = region.new_branch()
+  region.push(full, "lupum")
+  expect region.family(full, 1) == [full]
+  expect region.drop_family(each(empty, full), 0) == [empty, full]
+  expect region.branch_count() == 0 and region.free_bytes() == 16
+}
+
+test "a family follows its branches through pops, and through forks at a depth" {
+  var (region, a) = one_empty_branch()
+  for word in ["noctem", "nocte"] { region.push(a, word) }
+  (b, c, d) = (region.fork(a), region.fork(a), region.fork(a))
+  region.pop(c)
+  region.push(c, "notte")
+  (e, f, g) = (region.fork(c), region.fork_at(b, 1), region.fork(d))
+  expect region.family(a, 2) == [a, b, d, g] and region.family(a, 1) == [a, b, c, d, e, f, g]
+  expect region.family(e, 2) == [c, e]
+
+  expect region.drop_family(g, 2) == [a, b, d, g]
+  expect region.live_branches() == [c, e, f] and region.tail_bytes(f) == 50
+  expect region.used_bytes() == 27 and region.free_bytes() == 896
+}
+
+test "dropping a family leaves the other branches as they were" {
+  var (region, a, b, c, d) = night_in_four_branches()
+  expect region.drop_family(b, 3) == [b, c]
+  expect region.live_branches() == [a, d]
+  expect region.used_bytes() == 54 and region.free_bytes() == 896
+  expect words_of(region.oldest_first(a)) == "noctem nocte notte"
+}
+
+// Forecasts
+
+test "a forecast counts, once, the space that its branches only share with each other" {
+  (region, a, b, c, d) = night_in_four_branches()
+  expect figures_for(region, []) == (0, 0)
+  expect figures_for(region, [a]) == (13, 0)
+  expect figures_for(region, [b]) == (12, 64)
+  expect figures_for(region, [c]) == (13, 0)
+  expect figures_for(region, [b, c]) == (38, 128)
+  expect figures_for(region, [b, c, b]) == (38, 128)
+  expect figures_for(region, [a, b, c, d]) == (92, 256)
+}
+
+test "a forecast counts the whole of a large frame's chunk, once no frame would be left in it" {
+  var region = Region.new(1024, chunk_size: 64)
+  a = region.new_branch()
+  region.push(a, List.filled(200, u8(7)))
+  b = region.fork(a)
+  region.push(b, "nocte")
+  expect figures_for(region, [a]) == (0, 0) and figures_for(region, [a, a]) == (0, 0)
+  expect figures_for(region, [b]) == (13, 0)
+  expect figures_for(region, [a, b]) == (221, 256)
+}
+
+// Handles, and their records
+
+test "using a dropped branch panics, even once another has its slot" {
+  sim.allow_panics(1)
+  call = each(CallWithHandle.all)
+  depth = each(0, -1)
+  expect tasks.isolated(() => {
+    var region = Region.new(256)
+    dropped = region.new_branch()
+    region.drop(dropped)
+    live = region.new_branch()
+    region.push(live, "lupum")
+    match call {
+      :fork => _ = region.fork(dropped)
+      :fork_at => _ = region.fork_at(dropped, depth)
+      :drop => region.drop(dropped)
+      :drop_family => _ = region.drop_family(dropped, depth)
+      :push => region.push(dropped, "lupu")
+      :allocate => _ = region.allocate(dropped, 4)
+      :pop => _ = region.pop(dropped)
+      :cut_back => region.cut_back(dropped, depth)
+      :trim_top => region.trim_top(dropped, depth)
+      :edit_frame => _ = region.edit_frame(dropped, 0)
+      :edit_top => _ = region.edit_top(dropped)
+      :depth => _ = region.depth(dropped)
+      :top => _ = region.top(dropped)
+      :frame => _ = region.frame(dropped, 0)
+      :newest_first => _ = region.newest_first(dropped)
+      :oldest_first => _ = region.oldest_first(dropped)
+      :shared_depth_as_first => _ = region.shared_depth(dropped, live)
+      :shared_depth_as_second => _ = region.shared_depth(live, dropped)
+      :family => _ = region.family(dropped, depth)
+      :forecast => _ = region.forecast([live, dropped])
+      :tail_bytes => _ = region.tail_bytes(dropped)
+    }
+  }) fails tasks.StopReport { .. }
+}
+
+// This is the limit of rule 7 in NOTES.md. If handles are ever tied to regions, change both.
+test "a handle isn't tied to its region" {
+  var first = Region.new(256), second = Region.new(256)
+  dropped = first.new_branch()
+  second.push(second.new_branch(), "noctem")
+  first.drop(dropped)
+  expect not first.has(dropped)
+  expect second.top(dropped) == "noctem".bytes
+}
+
+test "the live branches are listed earliest first, whichever records they have" {
+  var region = Region.new(0)
+  expect region.live_branches().is_empty()
+  started = List.filled_by(4, _ => region.new_branch())
+  for at in [0, 2] { region.drop(started[at]) }
+  later = [region.fork(started[3]), region.new_branch(), region.fork(started[1])]
+  expect region.live_branches() == [started[1], started[3]] + later.list()
+}
+
+test "a long search with 1,000 forks alive needs no more records" {
+  var region = Region.new(1 << 20)
+  trunk = region.new_branch()
+  region.push(trunk, "noctem")
+  var forks = List.filled_by(1000, _ => region.fork(trunk)), rng = random.new(1)
+  for _ in 0..100_000 {
+    at = rng.below(forks.size)
+    region.drop(forks[at])
+    forks[at] = region.fork(trunk)
+  }
+
+  expect region.branch_count() == 1001 and record_count(region) == 1001
+  expect region.used_bytes() == 14
+}
+
+test "new branches use up all the dropped ones' records, and don't bring those branches back" {
+  var region = Region.new(1 << 20)
+  dropped = List.filled_by(5000, _ => region.new_branch())
+  for branch in dropped { region.drop(branch) }
+  live = List.filled_by(5000, _ => region.new_branch())
+  expect record_count(region) == 5000
+  expect not dropped.any(branch => region.has(branch)) and live.all(branch => region.has(branch))
+
+  _ = region.new_branch()
+  expect record_count(region) == 5001
+}
+
+test "forks use the records that lie between live ones" {
+  var region = Region.new(1 << 20)
+  started = List.filled_by(200, _ => region.new_branch())
+  for at in 1..200 by 2 { region.drop(started[at]) }
+  for at in 0..200 by 2 { _ = region.fork(started[at]) }
+  expect region.branch_count() == 200 and record_count(region) == 200
+}
+
+test "records are used again after drops in a random order" {
+  var region = Region.new(0), rng = random.new(1)
+  var live = List.filled_by(150, _ => region.new_branch())
+  for _ in 0..1000 {
+    for _ in 0..50 { region.drop(live.swap_remove(rng.below(live.size))) }
+    for _ in 0..50 { live.push(region.new_branch()) }
+  }
+
+  expect region.branch_count() == 150 and record_count(region) == 150
 }
