@@ -43,6 +43,11 @@ pub fn right_neighbor(region: Region, branch: Branch) -> Branch? {
   region.branches.right_of(branch)
 }
 
+fn refusal_of<E: Shown>(call: fn() fails E) -> Text {
+  call() catch e { return "{e}" }
+  panic("the call wasn't refused")
+}
+
 // Every way to pass a handle to a region, apart from `has`.
 type CallWithHandle =
   | fork
@@ -67,6 +72,24 @@ type CallWithHandle =
   | forecast
   | tail_bytes
 
+// Making a region
+
+test "the capacity is rounded down to whole chunks" {
+  expect Region.new(1000).capacity() == 768
+  expect Region.new(1024, chunk_size: 1 << 32).capacity() == 0
+  var region = Region.new(255)
+  expect region.push(region.new_branch(), "") fails :region_full
+}
+
+test "a capacity or a chunk size that isn't allowed panics" {
+  sim.allow_panics(1)
+  (capacity, chunk_size) = each((1024, 8), (1024, 48), (1024, 1 << 33), (-1, 64), (1 << 36, 16))
+  expect tasks.isolated(() => { _ = Region.new(capacity, chunk_size) }) fails tasks.StopReport {
+    reason: :panic,
+    ..,
+  }
+}
+
 // Pushes and pops
 
 test "frames come off a branch in the opposite order" {
@@ -82,12 +105,6 @@ test "frames come off a branch in the opposite order" {
 
   expect region.top(branch) is none and not region.pop(branch)
   expect region.free_bytes() == 1024 and region.used_bytes() == 0
-}
-
-test "the capacity is rounded down to whole chunks" {
-  expect Region.new(1000).capacity() == 768
-  var region = Region.new(255)
-  expect region.push(region.new_branch(), "") fails :region_full
 }
 
 test "a full region refuses a push, until a branch is dropped" {
@@ -132,6 +149,20 @@ test "an absurd size is refused" {
   expect region.allocate(branch, 0xffff_ffff) fails :region_full
   expect region.allocate(branch, each(1 << 32, 1 << 48)) fails :frame_too_large
   expect region.depth(branch) == 0
+}
+
+test "an empty frame takes its overhead, and is shared like any other" {
+  var region = Region.new(16, chunk_size: 16)
+  a = region.new_branch()
+  for _ in 0..2 { region.push(a, "") }
+  expect region.push(a, "") fails :region_full
+  b = region.fork(a)
+  region.trim_top(b, 0)
+  expect region.edit_top(b) fails :shared
+
+  region.pop(a)
+  expect region.shared_depth(a, b) == 1 and region.family(b, 2) == [b]
+  expect figures_for(region, [b]) == (8, 0)
 }
 
 // Forks, and what each branch sees
@@ -268,6 +299,37 @@ test "a fork at a depth takes the tail that a cut gives up" {
   expect region.free_bytes() == 768 and region.shared_depth(a, e) == 2
 }
 
+test "a branch stays in its new chunk, and has its old tail again once it's cut back" {
+  var (region, a) = one_empty_branch(capacity: 256)
+  region.push(a, "noctem")
+  b = region.fork(a)
+  region.push(a, "nocte")
+  region.push(b, "noite")
+  region.drop(a)
+  expect region.used_bytes() == 27 and region.free_bytes() == 128 and region.tail_bytes(b) == 51
+
+  region.push(b, "noche")
+  expect region.free_bytes() == 128 and region.tail_bytes(b) == 38
+  region.cut_back(b, 1)
+  expect region.used_bytes() == 14 and region.free_bytes() == 192 and region.tail_bytes(b) == 50
+}
+
+test "only a branch whose top ends there can use the tail that a drop leaves" {
+  var (region, a) = one_empty_branch(capacity: 128)
+  region.push(a, "noctem")
+  b = region.fork(a)
+  region.push(a, List.filled(42, u8(7)))
+  region.push(b, List.filled(56, u8(7)))
+  region.drop(a)
+  expect region.used_bytes() == 78 and region.free_bytes() == 0
+  expect region.push(b, "x") fails :region_full
+
+  c = region.fork_at(b, 1)
+  expect region.tail_bytes(c) == 50
+  region.push(c, List.filled(42, u8(7)))
+  expect region.used_bytes() == 128
+}
+
 // Drops
 
 test "shared frames last until their final branch is gone" {
@@ -300,6 +362,21 @@ test "an abandoned search leaves as much room for a large frame as if it had nev
   for _ in 0..100 { region.push(region.fork(trunk), "noite") }
   rest = region.free_bytes() - frame_overhead
   expect region.allocate(trunk, rest).size == rest
+}
+
+test "a large frame needs free chunks that are adjacent, and a drop joins those around it" {
+  var (region, a) = one_empty_branch(capacity: 256)
+  (b, c, d) = (region.new_branch(), region.new_branch(), region.new_branch())
+  for branch in [a, b, c, d] { region.push(branch, "x") }
+  for branch in [a, c] { region.drop(branch) }
+  e = region.new_branch()
+  expect region.free_bytes() == 128
+  expect region.push(e, List.filled(57, u8(7))) fails :region_full
+
+  region.drop(b)
+  expect region.push(e, List.filled(185, u8(7))) fails :region_full
+  region.push(e, List.filled(184, u8(7)))
+  expect region.used_bytes() == 201 and region.free_bytes() == 0
 }
 
 // Edits
@@ -587,6 +664,21 @@ test "the live branches are listed earliest first, whichever records they have" 
   expect region.live_branches() == [started[1], started[3]] + later.list()
 }
 
+test "a handle is a key for its own branch alone, after most of the others are gone" {
+  var region = Region.new(0, chunk_size: 64), numbers = Map<Branch, Int>()
+  started = List.filled_by(1000, _ => region.new_branch())
+  for number, branch in started { numbers[branch] = number }
+  for number, branch in started {
+    if not [7, 500, 999].has(number) { region.drop(branch) }
+  }
+
+  f = region.fork(started[7])
+  g = region.new_branch()
+  live = [started[7], started[500], started[999], f, g]
+  expect region.live_branches() == live and region.family(g, 0) == live
+  expect not numbers.has(f) and not numbers.has(g) and numbers.get(started[500]) == 500
+}
+
 test "a long search with 1,000 forks alive needs no more records" {
   var region = Region.new(1 << 20)
   trunk = region.new_branch()
@@ -631,4 +723,24 @@ test "records are used again after drops in a random order" {
   }
 
   expect region.branch_count() == 150 and record_count(region) == 150
+}
+
+// Messages
+
+test "each refusal says why" {
+  var (region, a) = one_empty_branch(capacity: 64)
+  expect refusal_of(() => { _ = region.allocate(a, 57) }) == "the region has no room for the frame"
+  expect refusal_of(() => { _ = region.allocate(a, 1 << 32) })
+    == "a frame has to be smaller than 4 GiB"
+  expect refusal_of(() => { _ = region.edit_top(a) }) == "the branch has no such frame"
+  expect refusal_of(() => region.trim_top(a, 0)) == "the branch has no frame to trim"
+  expect refusal_of(() => region.cut_back(a, 1)) == "a depth has to be from 0 to the branch's own"
+
+  region.push(a, "lupu")
+  _ = region.fork(a)
+  expect refusal_of(() => { _ = region.edit_top(a) })
+    == "the frame is read-only, as another branch shares it"
+  expect refusal_of(() => region.trim_top(a, 5)) == "a length has to be from 0 to the frame's own"
+  expect refusal_of(() => region.trim_top(a, 3))
+    == "the frame can't be shortened, as another branch shares it"
 }
