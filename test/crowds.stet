@@ -3,6 +3,7 @@
 // would take over a second with a step for each of the crowd's branches or frames.
 import cactus { Branch, Region }
 import random { Rng }
+import ./stopwatch { Stopwatch }
 
 const crowd_steps = 200_000
 const rounds = 20_000
@@ -14,7 +15,7 @@ type Search {
   trunk_depth: Size,
   crowd: List<Branch>,
   families: List<List<Branch>> = [],
-  time_in_calls: Duration = 0s,
+  stopwatch: Stopwatch,
 }
 
 fn Search.new(seed: u64) -> Search {
@@ -23,7 +24,7 @@ fn Search.new(seed: u64) -> Search {
   trunk_depth = [0, 1, 100_000][rng.below(3)]
   first = region.new_branch()
   for _ in 0..trunk_depth { region.push(first, "noctem") }
-  Search { region, rng, trunk_depth, crowd: [first] }
+  Search { region, rng, trunk_depth, crowd: [first], stopwatch: Stopwatch("seed {seed}") }
 }
 
 // A crowd is anything from one deep branch to a wide tree, and may have been much wider once.
@@ -76,14 +77,14 @@ fn Search.call_on_family(edit self, number: Int) {
     @families[number] = @start_family(source)
   }
 
-  start = Clock.monotonic()
-  listed = if is_dropped {
-    @region.drop_family(member, @trunk_depth + 1)
-  } else {
-    @region.family(member, @trunk_depth + 1)
-  }
+  listed = @stopwatch.time(() => {
+    if is_dropped {
+      @region.drop_family(member, @trunk_depth + 1)
+    } else {
+      @region.family(member, @trunk_depth + 1)
+    }
+  })
 
-  @time_in_calls += Clock.monotonic() - start
   if listed != family { panic("a family is wrong") }
 }
 
@@ -95,13 +96,12 @@ fn run(seed: u64) {
     search.families.push(search.start_family(search.crowd[search.rng.below(search.crowd.size)]))
   }
 
-  for round in 0..rounds {
+  for _ in 0..rounds {
     for _ in 0..search.rng.below(12) {
       search.change_family(search.rng.below(search.families.size))
     }
 
     search.call_on_family(search.rng.below(search.families.size))
-    if search.time_in_calls >= 1s { panic("seed {seed}: a second for {round} of {rounds} calls") }
   }
 }
 

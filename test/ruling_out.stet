@@ -1,15 +1,7 @@
 // Rules out many small families in wide searches, through the built package. Each search takes
 // about a tenth of a second, and would take minutes if a family took a step for every live branch.
 import cactus { Branch, Region }
-
-// Runs the rounds, and stops as soon as they've taken a second in all.
-fn within_a_second<E>(title: Str, rounds: Int, run: fn(Int) fails E) fails E {
-  start = Clock.monotonic()
-  for round in 0..rounds {
-    run(round)
-    if Clock.monotonic() - start >= 1s { panic("{title}: a second for {round} of {rounds} rounds") }
-  }
-}
+import ./stopwatch { Stopwatch }
 
 fn check(is_right: Bool, what: Str) {
   if not is_right { panic("{what} came out wrong") }
@@ -28,6 +20,21 @@ fn fork_and_push(edit region: Region, branch: Branch, bytes: [u8]) -> Branch {
   fork
 }
 
+// Drops every derivation that made this change, and returns how many families that took.
+fn rule_out_change(edit region: Region, branches: [Branch], change: u8, title: Str) -> Int {
+  var stopwatch = Stopwatch(title), calls = 0
+  for branch in branches {
+    stopwatch.time(() => {
+      if not region.has(branch) { return }
+      index = region.oldest_first(branch).find_where(frame => frame == [change]) else return
+      region.drop_family(branch, index + 1)
+      calls += 1
+    })
+  }
+
+  calls
+}
+
 fn one_change_at_thousands_of_places() {
   var (region, _) = start_search()
   for _ in 0..6 {
@@ -39,14 +46,7 @@ fn one_change_at_thousands_of_places() {
 
   branches = region.live_branches()
   check(branches.size == 262_144, "the width")
-  var calls = 0
-  within_a_second("one change", branches.size, at => {
-    if not region.has(branches[at]) { return }
-    index = region.oldest_first(branches[at]).find_where(frame => frame == [u8(3)]) else return
-    region.drop_family(branches[at], index + 1)
-    calls += 1
-  })
-
+  calls = rule_out_change(edit region, branches, 3, "one change")
   check(calls == 19_608 and region.branch_count() == 117_649, "what was dropped")
   check(region.used_bytes() == 1_235_318 and region.free_bytes() == 59_579_264, "the space")
 }
@@ -54,10 +54,13 @@ fn one_change_at_thousands_of_places() {
 fn families_of_one() {
   var (region, a) = start_search()
   forks = List.filled_by(200_000, _ => fork_and_push(edit region, a, "x"))
-  within_a_second("families of one", forks.size, at => {
-    check(region.family(forks[at], 2) == [forks[at]], "a listed family")
-    check(region.drop_family(forks[at], 2) == [forks[at]], "a dropped family")
-  })
+  var stopwatch = Stopwatch("families of one")
+  for fork in forks {
+    stopwatch.time(() => {
+      check(region.family(fork, 2) == [fork], "a listed family")
+      check(region.drop_family(fork, 2) == [fork], "a dropped family")
+    })
+  }
 
   check(region.live_branches() == [a], "what's left")
   check(region.used_bytes() == 14 and region.free_bytes() == 67_108_800, "the space")
@@ -72,9 +75,12 @@ fn members_forked_long_apart() {
     own_forks[number] = region.fork(forks[number])
   }
 
-  within_a_second("members forked long apart", forks.size, at => {
-    check(region.drop_family(forks[at], 2) == [forks[at], own_forks[at]], "a dropped family")
-  })
+  var stopwatch = Stopwatch("members forked long apart")
+  for at, fork in forks {
+    stopwatch.time(() => {
+      check(region.drop_family(fork, 2) == [fork, own_forks[at]], "a dropped family")
+    })
+  }
 
   check(region.live_branches() == [a], "what's left")
 }
@@ -82,14 +88,16 @@ fn members_forked_long_apart() {
 fn forks_and_pushes_between_the_calls() {
   var (region, a) = start_search()
   for _ in 0..100_000 { _ = fork_and_push(edit region, a, "x") }
-  var b = region.fork(a)
-  within_a_second("forks and pushes between the calls", 20_000, _ => {
-    region.push(b, "nocte")
-    fork = fork_and_push(edit region, b, "noite")
-    c = region.fork_at(b, 1)
-    check(region.drop_family(b, 2) == [b, fork], "a dropped family")
-    b = c
-  })
+  var b = region.fork(a), stopwatch = Stopwatch("forks and pushes between the calls")
+  for _ in 0..20_000 {
+    stopwatch.time(() => {
+      region.push(b, "nocte")
+      fork = fork_and_push(edit region, b, "noite")
+      c = region.fork_at(b, 1)
+      check(region.drop_family(b, 2) == [b, fork], "a dropped family")
+      b = c
+    })
+  }
 
   check(region.branch_count() == 100_002 and region.used_bytes() == 900_014, "what's left")
 }
@@ -109,9 +117,12 @@ fn strays_between_a_wide_and_a_deep_neighbor() {
     region.pop(region.fork(b))
   }
 
-  within_a_second("strays", 100_000, round => {
-    check(region.family(members[round % members.size], 2) == members, "a listed family")
-  })
+  var stopwatch = Stopwatch("strays")
+  for round in 0..100_000 {
+    stopwatch.time(() => {
+      check(region.family(members[round % members.size], 2) == members, "a listed family")
+    })
+  }
 }
 
 fn main() {

@@ -1,15 +1,21 @@
 // Times trims through the built package. Each run takes a few hundredths of a second at most, and
 // would take minutes if a trim took a step for each frame beneath it or each chunk that it kept.
 import cactus { Branch, Region }
+import ./stopwatch { Stopwatch }
 
 const trims = 1_000_000
 
+// A trim is quicker than reading the clock, so they're timed this many at once.
+const batch_size = 1000
+
 // Takes one byte after another off the branch's newest frame, until it has `length`.
 fn whittle(edit region: Region, branch: Branch, length: Size, title: Str) {
-  start = Clock.monotonic()
-  for left in reverse length..length + trims {
-    region.trim_top(branch, left)
-    if left % 1000 == 0 and Clock.monotonic() - start >= 1s { panic("{title} took over a second") }
+  var stopwatch = Stopwatch(title)
+  for batch in reverse 0..trims / batch_size {
+    shortest = length + batch * batch_size
+    stopwatch.time(() => {
+      for left in reverse shortest..shortest + batch_size { region.trim_top(branch, left) }
+    })
   }
 }
 
