@@ -51,6 +51,32 @@ fn one_change_at_thousands_of_places() {
   check(region.used_bytes() == 1_235_318 and region.free_bytes() == 59_579_264, "the space")
 }
 
+// Tries each change at each level on one branch, and keeps a fork of it at the bottom.
+fn search_depth_first(edit region: Region, branch: Branch, levels: Int, edit forks: List<Branch>) {
+  if levels == 0 {
+    forks.push(region.fork(branch))
+    return
+  }
+
+  for change in 0..8 {
+    region.push(branch, [u8(change)])
+    search_depth_first(edit region, branch, levels - 1, edit forks)
+    region.pop(branch)
+  }
+}
+
+// The searching branch is still alive, and has gone back out of every family that's dropped.
+fn one_change_after_a_depth_first_search() {
+  var (region, a) = start_search()
+  var forks = List<Branch>()
+  search_depth_first(edit region, a, 6, edit forks)
+  check(forks.size == 262_144, "the width")
+
+  calls = rule_out_change(edit region, forks, 3, "one change after a depth-first search")
+  check(calls == 19_608 and region.branch_count() == 117_650, "what was dropped")
+  check(region.used_bytes() == 1_235_318, "the space")
+}
+
 fn families_of_one() {
   var (region, a) = start_search()
   forks = List.filled_by(200_000, _ => fork_and_push(edit region, a, "x"))
@@ -127,6 +153,7 @@ fn strays_between_a_wide_and_a_deep_neighbor() {
 
 fn main() {
   one_change_at_thousands_of_places()
+  one_change_after_a_depth_first_search()
   families_of_one()
   members_forked_long_apart()
   forks_and_pushes_between_the_calls()
