@@ -11,7 +11,7 @@ import ./src/branches {
 import ./src/families { find_family }
 import ./src/frames {
   Frame, FrameSize, Frames, Rehearsal, adds_up_frames_left, adds_up_live_frames, after_writing,
-  clear_blocks_are_free, counts_blocks_left_clear, counts_clear_blocks, ground, keeps_view,
+  clear_chunks_are_free, counts_chunks_left_clear, counts_clear_chunks, ground, keeps_view,
   view_at_depth, view_ends_with_top,
 }
 import ./src/holds { live_frames_are_seen, top_is_shared }
@@ -23,10 +23,10 @@ pub type Branch = branches.Branch
 
 pub type NewestFirst = frames.NewestFirst
 
-// A power of two, from 16 bytes to 4 GiB.
-pub type ChunkSize = frames.BlockSize
+// The size of each of the chunks that a region is cut into: a power of two, from 16 bytes to 4 GiB.
+pub type ChunkSize = frames.ChunkSize
 
-// How many bytes of its chunk each frame takes, besides its own.
+// How many bytes each frame takes, besides its own.
 pub const frame_overhead = frames.trailer_size
 
 pub type PushError = region_full | frame_too_large
@@ -602,7 +602,7 @@ pub fn Region.used_bytes(self) -> Int {
   @frames.used_bytes
 }
 
-// The bytes that are in no chunk. This leaves out the tails of chunks that are in use.
+// The bytes of the chunks that no frame touches. This leaves out the tails of the others.
 pub fn Region.free_bytes(self) -> Int {
   claim if @is_valid() {
     result == @chunk_size() * range_list(0, @chunk_count()).count(chunk => @is_chunk_vacant(chunk))
@@ -758,8 +758,7 @@ pub spec fn Region.is_chunk_vacant(self, chunk: Int) -> Bool {
 
 pub spec fn Region.chunk_size(self) -> Int { 1 << @frames.grid().shift }
 
-// How many chunks of that size the region could be cut into.
-pub spec fn Region.chunk_count(self) -> Int { @frames.block_count() }
+pub spec fn Region.chunk_count(self) -> Int { @frames.chunk_count() }
 
 // The bytes from the branch's top frame to the end of its chunk, if no frame has any of them.
 pub spec fn Region.unclaimed_tail(self, branch: Branch) -> Int {

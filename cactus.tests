@@ -596,7 +596,7 @@ test "a forecast counts, once, the space that its branches only share with each 
   expect figures_for(region, [a, b, c, d]) == (92, 256)
 }
 
-test "a forecast counts the whole of a large frame's chunk, once no frame would be left in it" {
+test "a forecast counts all of a large frame's chunks, once no frame would be left in them" {
   var region = Region.new(1024, chunk_size: 64)
   a = region.new_branch()
   region.push(a, List.filled(200, u8(7)))

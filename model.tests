@@ -3,11 +3,12 @@
 
 const overhead = 8
 
-// `end` counts from the start of the frame's chunk.
-data Frame { bytes: List<u8>, chunk: Int, end: Int }
+// `end` counts from the start of the frame's stretch.
+data Frame { bytes: List<u8>, stretch: Int, end: Int }
 
-// Which stretch of free space a chunk goes in is the package's choice, so the model is told.
-data Chunk { offset: Int, size: Int }
+// The adjacent chunks that were taken for a frame, and that later frames may continue in. Where
+// they lie is the package's choice, so the model is told.
+data Stretch { offset: Int, size: Int }
 
 pub type Model {
   capacity: Int,
@@ -15,7 +16,7 @@ pub type Model {
   branches: List<List<Int>> = [],
   histories: List<List<Int>> = [],  // The frames that each branch, or its sources, have ever seen.
   frames: List<Frame> = [],
-  chunks: List<Chunk> = [],
+  stretches: List<Stretch> = [],
   pub readonly most_alive: Int = 0,  // The most branches that there have been at once.
 }
 
@@ -46,23 +47,23 @@ pub fn Model.cut_back(edit self, branch: Int, depth: Int) { @branches[branch].tr
 
 pub fn Model.can_push(self, branch: Int, size: Int) -> Bool {
   if size + overhead <= @tail_bytes(branch) { return true }
-  taken = @live_chunks()
-  boundaries(taken).any(offset => is_vacant(@chunk_at(offset, size), taken, @capacity))
+  taken = @live_stretches()
+  boundaries(taken).any(offset => is_vacant(@stretch_at(offset, size), taken, @capacity))
 }
 
 // Pushes a frame that the package put at `offset`. Returns false if that place is ruled out.
 pub fn Model.push(edit self, branch: Int, bytes: [u8], offset: Int) -> Bool {
-  var frame = Frame { bytes: copy bytes, chunk: @chunks.size, end: bytes.size + overhead }
+  var frame = Frame { bytes: copy bytes, stretch: @stretches.size, end: bytes.size + overhead }
   if frame.end <= @tail_bytes(branch) {
     top = @frames[@branches[branch].last() else panic("a branch with a tail has a frame")]
-    if offset != @chunks[top.chunk].offset + top.end { return false }
-    frame.chunk = top.chunk
+    if offset != @stretches[top.stretch].offset + top.end { return false }
+    frame.stretch = top.stretch
     frame.end += top.end
   } else {
-    chunk = @chunk_at(offset, bytes.size)
-    taken = @live_chunks()
-    if not (boundaries(taken).has(offset) and is_vacant(chunk, taken, @capacity)) { return false }
-    @chunks.push(chunk)
+    stretch = @stretch_at(offset, bytes.size)
+    taken = @live_stretches()
+    if not (boundaries(taken).has(offset) and is_vacant(stretch, taken, @capacity)) { return false }
+    @stretches.push(stretch)
   }
 
   @branches[branch].push(@frames.size)
@@ -71,12 +72,12 @@ pub fn Model.push(edit self, branch: Int, bytes: [u8], offset: Int) -> Bool {
   true
 }
 
-// The frame stays where it is, and its chunk ends with the last piece that it still reaches.
+// The frame stays where it is, and its stretch ends with the last chunk that it still reaches.
 pub fn Model.trim_top(edit self, branch: Int, length: Int) {
   edit frame = @frames[@branches[branch].last() else panic("there's no frame to trim")]
   frame.end -= frame.bytes.size - length
   frame.bytes.truncate(length)
-  @chunks[frame.chunk].size = frame.end.round_up(@chunk_size)
+  @stretches[frame.stretch].size = frame.end.round_up(@chunk_size)
 }
 
 pub fn Model.is_shared(self, branch: Int, index: Int) -> Bool {
@@ -111,15 +112,15 @@ pub fn Model.view(self, branch: Int) -> List<[u8]> {
 pub fn Model.tail_bytes(self, branch: Int) -> Int {
   top = @frames[@branches[branch].last() else return 0]
   is_claimed = @branches.any(ids => ids.any(id => {
-    @frames[id].chunk == top.chunk and @frames[id].end > top.end
+    @frames[id].stretch == top.stretch and @frames[id].end > top.end
   }))
 
-  if is_claimed { 0 } else { @chunks[top.chunk].size - top.end }
+  if is_claimed { 0 } else { @stretches[top.stretch].size - top.end }
 }
 
 pub fn Model.used_bytes(self) -> Int { @live_frames().sum(id => @frames[id].bytes.size + overhead) }
 
-pub fn Model.free_bytes(self) -> Int { @capacity - @live_chunks().sum(chunk => chunk.size) }
+pub fn Model.free_bytes(self) -> Int { @capacity - @live_stretches().sum(stretch => stretch.size) }
 
 // How far the bytes in frames would fall, and the free bytes rise, without these branches.
 pub fn Model.forecast(self, listed: [Int]) -> (Int, Int) {
@@ -133,19 +134,21 @@ pub fn Model.forecast(self, listed: [Int]) -> (Int, Int) {
 
 fn Model.live_frames(self) -> List<Int> { Set.of(@branches.flatten()).keys() }
 
-fn Model.live_chunks(self) -> List<Chunk> {
-  Set.of(@live_frames().map(id => @frames[id].chunk)).map(id => @chunks[id])
+fn Model.live_stretches(self) -> List<Stretch> {
+  Set.of(@live_frames().map(id => @frames[id].stretch)).map(id => @stretches[id])
 }
 
-fn Model.chunk_at(self, offset: Int, frame_size: Int) -> Chunk {
-  Chunk { offset, size: (frame_size + overhead).round_up(@chunk_size) }
+fn Model.stretch_at(self, offset: Int, frame_size: Int) -> Stretch {
+  Stretch { offset, size: (frame_size + overhead).round_up(@chunk_size) }
 }
 
-// A chunk that started anywhere else would leave a gap before it.
-fn boundaries(taken: [Chunk]) -> List<Int> { [0] + taken.map(chunk => chunk.offset + chunk.size) }
+// A stretch that started anywhere else would leave a gap before it.
+fn boundaries(taken: [Stretch]) -> List<Int> {
+  [0] + taken.map(stretch => stretch.offset + stretch.size)
+}
 
-fn is_vacant(chunk: Chunk, taken: [Chunk], capacity: Int) -> Bool {
-  end = chunk.offset + chunk.size
+fn is_vacant(stretch: Stretch, taken: [Stretch], capacity: Int) -> Bool {
+  end = stretch.offset + stretch.size
   end <= capacity
-    and taken.all(other => end <= other.offset or other.offset + other.size <= chunk.offset)
+    and taken.all(other => end <= other.offset or other.offset + other.size <= stretch.offset)
 }

@@ -145,7 +145,7 @@ proof fn tails_agree(region: Region, branch: Branch) {
   if top != ground {
     view_ends_with_top(region.frames, top)
     grid = region.frames.grid()
-    vacancy_agrees(region, top, grid.edge(grid.block(top - 1) + 1))
+    vacancy_agrees(region, top, grid.edge(grid.chunk_at(top - 1) + 1))
   }
 }
 
@@ -174,11 +174,11 @@ proof fn free_runs_agree(region: Region, offset: Int) {
 
   if region.frames.begins_free_run(offset) {
     size = region.chunk_size()
-    chunk = region.frames.grid().block(offset)
-    clear_blocks_are_free(region.frames, chunk)
+    chunk = region.frames.grid().chunk_at(offset)
+    clear_chunks_are_free(region.frames, chunk)
     vacancy_agrees(region, chunk * size, (chunk + 1) * size)
     if chunk > 0 {
-      clear_blocks_are_free(region.frames, chunk - 1)
+      clear_chunks_are_free(region.frames, chunk - 1)
       vacancy_agrees(region, (chunk - 1) * size, chunk * size)
     }
   }
@@ -207,7 +207,7 @@ proof fn free_bytes_agree(region: Region) {
   claim region.frames.free_bytes()
     == size * range_list(0, region.chunk_count()).count(chunk => region.is_chunk_vacant(chunk))
 
-  counts_clear_blocks(region.frames)
+  counts_clear_chunks(region.frames)
   prove every chunk in 0..region.chunk_count() {
     region.is_chunk_vacant(chunk) == region.frames.is_clear(chunk * size, (chunk + 1) * size)
   } by {
@@ -305,7 +305,7 @@ proof fn free_bytes_left_agree(region: Region, rehearsal: Rehearsal, listed: [Br
 
   size = region.chunk_size()
   tree = rehearsal.tree()
-  counts_blocks_left_clear(rehearsal, region.frames)
+  counts_chunks_left_clear(rehearsal, region.frames)
   prove every offset: Int {
     region.is_seen_without(listed, offset) == tree.has(offset)
       and (not tree.has(offset)

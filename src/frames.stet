@@ -1,7 +1,8 @@
 // Lays frames out in chunks of the region's memory, and frees each when nothing holds it.
 //
-// A chunk is one block, or several adjacent ones if its first frame needs them. Its frames lie end
-// to end, each followed by a trailer, and each one sits on the one before it:
+// The memory is cut into chunks of one size. A frame that can't continue in a chunk opens a new
+// one, or several adjacent ones if it needs them. The frames that end in a chunk lie end to end,
+// each followed by a trailer, and each one sits on the one before it:
 //
 //     | bytes | size, holders | bytes | size, holders | tail |
 //
@@ -10,7 +11,7 @@
 // A frame's holders are the branches whose top it is, and the frames that sit directly on it. So a
 // frame with no holders is the last in its chunk, and freeing it never leaves a hole.
 import ./holds { Holds, all_beneath_are_shared, below_is_shared, top_is_shared }
-import ./pool { BlockCount, Pool, counts_free_blocks }
+import ./pool { ChunkCount, Pool, counts_free_chunks }
 import ./tree {
   Tree, after_adding, after_removing, along_path, at_depth, empty_is_valid, sits_on_below,
 }
@@ -23,9 +24,9 @@ const holders_size = 4
 
 pub type FrameSize = Int where 0 <= it <= 0xffff_ffff
 
-// The smallest block has room for a trailer and as many bytes again.
-pub type BlockSize = Int where 2 * trailer_size <= it <= 1 << 32 and it.is_power_of_two()
-type BlockShift = Int where 4 <= it <= 32
+// The smallest chunk has room for a trailer and as many bytes again.
+pub type ChunkSize = Int where 2 * trailer_size <= it <= 1 << 32 and it.is_power_of_two()
+type ChunkShift = Int where 4 <= it <= 32
 
 // A frame is known by the offset just past its trailer.
 pub type Frame = Size
@@ -33,15 +34,15 @@ pub type Frame = Size
 // What a stack's oldest frame sits on. No real frame can end here.
 pub const ground: Frame = 0
 
-// `base` is the frame that the chunk's first frame sits on, and the tail begins after `last`.
+// Of the frames that end in a chunk, the first sits on `base`, and the tail begins after `last`.
 type Chunk { base: Frame = ground, last: Frame = ground }
 
 pub type Frames {
   memory: List<u8>,
-  block_shift: BlockShift,
+  chunk_shift: ChunkShift,
   pool: Pool,
 
-  // Each chunk is recorded under its last block, since that's where all of its frames end.
+  // One for each chunk of memory. It means nothing unless a frame ends there.
   chunks: List<Chunk>,
 
   pub readonly used_bytes: Int = 0,
@@ -51,31 +52,31 @@ pub type Frames {
   pub readonly holds: ProofOnly<Holds>,
 }
 
-pub fn Frames.new(block_count: BlockCount, block_size: BlockSize) -> Frames {
-  claim result.is_valid() and result.block_count() == block_count
-  claim 1 << result.grid().shift == block_size
+pub fn Frames.new(chunk_count: ChunkCount, chunk_size: ChunkSize) -> Frames {
+  claim result.is_valid() and result.chunk_count() == chunk_count
+  claim 1 << result.grid().shift == chunk_size
   claim every frame in 0..result.tree.end() { result.holds.on(frame) == 0 }
 
-  spec grid = Grid { shift: block_size.trailing_zeros() }
-  prove grid.edge(block_count) == block_count * block_size by { unfold grid.edge(block_count) }
-  proof empty_is_valid(block_count * block_size + 1)
+  spec grid = Grid { shift: chunk_size.trailing_zeros() }
+  prove grid.edge(chunk_count) == chunk_count * chunk_size by { unfold grid.edge(chunk_count) }
+  proof empty_is_valid(chunk_count * chunk_size + 1)
   Frames {
-    memory: List.filled(block_count * block_size, u8(0)),
-    block_shift: block_size.trailing_zeros(),
-    pool: Pool.new(block_count),
-    chunks: List.filled(block_count, Chunk {}),
-    tree: proof_only(Tree.empty(block_count * block_size + 1)),
-    holds: proof_only(Holds.empty(block_count * block_size + 1)),
+    memory: List.filled(chunk_count * chunk_size, u8(0)),
+    chunk_shift: chunk_size.trailing_zeros(),
+    pool: Pool.new(chunk_count),
+    chunks: List.filled(chunk_count, Chunk {}),
+    tree: proof_only(Tree.empty(chunk_count * chunk_size + 1)),
+    holds: proof_only(Holds.empty(chunk_count * chunk_size + 1)),
   }
 }
 
 pub fn Frames.capacity(self) -> Size {
-  claim if @is_valid() { result == @block_count() * (1 << @block_shift) }
+  claim if @is_valid() { result == @chunk_count() * (1 << @chunk_shift) }
 
   @memory.size
 }
 
-pub fn Frames.free_bytes(self) -> Int { @pool.free_count << @block_shift }
+pub fn Frames.free_bytes(self) -> Int { @pool.free_count << @chunk_shift }
 
 pub fn Frames.bytes(self, frame: Frame) -> edit [u8] {
   @memory[@start(frame)..frame - trailer_size]
@@ -87,7 +88,7 @@ pub fn Frames.below(self, frame: Frame) -> Frame {
 
   proof if is_valid { unfold @layout().is_in_chunk(frame) }
   start = @start(frame)
-  if @is_block_edge(start) { @chunks[@last_block(frame)].base } else { start }
+  if @is_edge(start) { @chunks[@last_chunk(frame)].base } else { start }
 }
 
 // Whether there's more than one way down to this frame.
@@ -231,8 +232,8 @@ pub fn Frames.room_after(self, top: Frame) -> Int {
 
   if top == ground { return 0 }
   proof if is_valid { last_in_chunk(@layout(), top) }
-  block = @last_block(top)
-  if @chunks[block].last == top { @block_start(block + 1) - top } else { 0 }
+  chunk = @last_chunk(top)
+  if @chunks[chunk].last == top { @edge(chunk + 1) - top } else { 0 }
 }
 
 // Puts a frame on `top`, or returns none if there's no place for it. The caller's hold on `top`
@@ -268,10 +269,10 @@ pub fn Frames.push(edit self, top: Frame, size: FrameSize) -> Frame? {
   frame = if footprint <= @room_after(top) {
     top + footprint
   } else {
-    try @start_chunk(top, footprint)
+    try @open_chunks(top, footprint)
   }
 
-  @chunks[@last_block(frame)].last = frame
+  @chunks[@last_chunk(frame)].last = frame
   @memory.store_le32(frame - trailer_size, u32(size))
   @set_holders(frame, 1)
   @used_bytes += footprint
@@ -286,7 +287,7 @@ pub fn Frames.push(edit self, top: Frame, size: FrameSize) -> Frame? {
         @layout(),
         top,
         size,
-        @grid().block(frame - footprint),
+        @grid().chunk_at(frame - footprint),
       )
     }
 
@@ -349,10 +350,10 @@ pub fn Frames.trim(edit self, top: Frame, size: FrameSize) -> Frame {
 
   proof if was_valid { unfold @layout().is_in_chunk(top) }
   frame = @start(top) + size + trailer_size
-  block = @last_block(frame)
-  old_block = @last_block(top)
-  if block < old_block { @pool.release(block + 1, old_block - block) }
-  @chunks[block] = Chunk { base: @chunks[old_block].base, last: frame }
+  chunk = @last_chunk(frame)
+  old_chunk = @last_chunk(top)
+  if chunk < old_chunk { @pool.release(chunk + 1, old_chunk - chunk) }
+  @chunks[chunk] = Chunk { base: @chunks[old_chunk].base, last: frame }
   @memory.store_le32(frame - trailer_size, u32(size))
   @set_holders(frame, 1)
   @used_bytes -= top - frame
@@ -363,7 +364,7 @@ pub fn Frames.trim(edit self, top: Frame, size: FrameSize) -> Frame {
     after_trimming(old self, self, top, size)
     last_in_chunk(@layout(), frame)
     shifts_agree(@grid(), old @pool.free_count)
-    edges_add_up(@grid(), block + 1, old_block - block)
+    edges_add_up(@grid(), chunk + 1, old_chunk - chunk)
   }
 
   frame
@@ -398,21 +399,21 @@ inline fn Frames.let_go(edit self, frame: Frame) {
   proof if was_valid { after_counting(old self, self, frame) }
 }
 
-// Returns where the new chunk's first frame will end.
-fn Frames.start_chunk(edit self, base: Frame, footprint: Int) -> Frame? {
+// Takes the fewest chunks that will hold a frame, and returns where that frame will end.
+fn Frames.open_chunks(edit self, base: Frame, footprint: Int) -> Frame? {
   spec was_valid = (old self).is_valid() and footprint >= trailer_size
 
-  count = @last_block(footprint) + 1
-  first_block = @pool.acquire(count) else {
+  count = @last_chunk(footprint) + 1
+  first_chunk = @pool.acquire(count) else {
     proof if was_valid { no_room_outside_the_pool(self, footprint, count) }
     return none
   }
 
-  proof if was_valid { shifts_agree(@grid(), first_block) }
-  frame = @block_start(first_block) + footprint
-  proof if was_valid { edges_add_up(@grid(), first_block, count - 1) }
+  proof if was_valid { shifts_agree(@grid(), first_chunk) }
+  frame = @edge(first_chunk) + footprint
+  proof if was_valid { edges_add_up(@grid(), first_chunk, count - 1) }
 
-  @chunks[@last_block(frame)].base = base
+  @chunks[@last_chunk(frame)].base = base
   frame
 }
 
@@ -429,14 +430,14 @@ fn Frames.free(edit self, frame: Frame) -> Frame {
 
   proof if was_valid { unfold @layout().is_in_chunk(frame) }
   start = @start(frame)
-  block = @last_block(frame)
+  chunk = @last_chunk(frame)
   @used_bytes -= frame - start
-  below = if @is_block_edge(start) {
-    first_block = @block_at(start)
-    @pool.release(first_block, block - first_block + 1)
-    @chunks[block].base
+  below = if @is_edge(start) {
+    first_chunk = @chunk_at(start)
+    @pool.release(first_chunk, chunk - first_chunk + 1)
+    @chunks[chunk].base
   } else {
-    @chunks[block].last = start
+    @chunks[chunk].last = start
     start
   }
 
@@ -460,26 +461,26 @@ fn Frames.set_holders(edit self, frame: Frame, count: u32) {
   @memory.store_le32(frame - holders_size, count)
 }
 
-inline fn Frames.block_start(self, block: Int) -> Int {
-  claim if 0 <= block <= 1 << 57 { result == @grid().edge(block) }
+inline fn Frames.edge(self, chunk: Int) -> Int {
+  claim if 0 <= chunk <= 1 << 57 { result == @grid().edge(chunk) }
 
-  block << @block_shift
+  chunk << @chunk_shift
 }
 
-inline fn Frames.block_at(self, offset: Int) -> Int {
-  claim if 0 <= offset <= 1 << 57 { result == @grid().block(offset) }
+inline fn Frames.chunk_at(self, offset: Int) -> Int {
+  claim if 0 <= offset <= 1 << 57 { result == @grid().chunk_at(offset) }
 
-  offset >> @block_shift
+  offset >> @chunk_shift
 }
 
-// The block that has the byte before `end`.
-fn Frames.last_block(self, end: Int) -> Int { @block_at(end - 1) }
+// The chunk that has the byte before `end`.
+fn Frames.last_chunk(self, end: Int) -> Int { @chunk_at(end - 1) }
 
-// Only a chunk's first frame starts on an edge, as the others start inside its last block.
-fn Frames.is_block_edge(self, offset: Size) -> Bool {
-  claim result == (offset == @grid().edge(@grid().block(offset)))
+// Only a frame that opens a chunk starts on an edge, as the others start after one that ends there.
+fn Frames.is_edge(self, offset: Size) -> Bool {
+  claim result == (offset == @grid().edge(@grid().chunk_at(offset)))
 
-  (offset & ((1 << @block_shift) - 1)) == 0
+  (offset & ((1 << @chunk_shift) - 1)) == 0
 }
 
 // The claims are written in terms of these definitions, which are never compiled.
@@ -498,16 +499,16 @@ pub spec fn Frames.contents(self, frame: Int) -> [u8] {
   slice_of(@memory, start_of(@tree, frame), frame - trailer_size)
 }
 
-pub spec fn Frames.block_count(self) -> Int { @chunks.size }
+pub spec fn Frames.chunk_count(self) -> Int { @chunks.size }
 
-spec fn Frames.has_same_blocks(self, before: Frames) -> Bool {
-  @grid() == before.grid() and @block_count() == before.block_count()
+spec fn Frames.has_same_chunks(self, before: Frames) -> Bool {
+  @grid() == before.grid() and @chunk_count() == before.chunk_count()
 }
 
 pub spec fn Frames.is_clear(self, start: Int, end: Int) -> Bool { @layout().is_clear(start, end) }
 
 pub spec fn Frames.tail_after(self, top: Int) -> Int {
-  end = @grid().edge(@grid().block(top - 1) + 1)
+  end = @grid().edge(@grid().chunk_at(top - 1) + 1)
   if top != ground and @is_clear(top, end) { end - top } else { 0 }
 }
 
@@ -517,15 +518,15 @@ pub spec fn Frames.can_hold(self, first: Int, end: Int, footprint: Int) -> Bool 
 }
 
 pub spec fn Frames.has_room(self, footprint: Int) -> Bool {
-  any first in 0..@block_count() {
-    any end in first + 1..=@block_count() { @can_hold(first, end, footprint) }
+  any first in 0..@chunk_count() {
+    any end in first + 1..=@chunk_count() { @can_hold(first, end, footprint) }
   }
 }
 
-// The offset is at the front of a run of free blocks.
+// The offset is at the front of a run of free chunks.
 pub spec fn Frames.begins_free_run(self, offset: Int) -> Bool {
-  block = @grid().block(offset)
-  offset == @grid().edge(block) and @pool.is_free(block) and not @pool.is_free(block - 1)
+  chunk = @grid().chunk_at(offset)
+  offset == @grid().edge(chunk) and @pool.is_free(chunk) and not @pool.is_free(chunk - 1)
 }
 
 // The bytes of the frames that a branch with this top sees, oldest first.
@@ -584,7 +585,7 @@ pub proof fn view_ends_with_top(frames: Frames, top: Int) {
 
 // Each frame that's live in both has the same bytes, and sits on the same frames.
 pub spec fn Frames.keeps_frames(self, before: Frames) -> Bool {
-  @has_same_blocks(before) and @tree.end() == before.tree.end() and every frame in 0..@tree.end() {
+  @has_same_chunks(before) and @tree.end() == before.tree.end() and every frame in 0..@tree.end() {
     if @tree.has(frame) and before.tree.has(frame) {
       @tree.node(frame) == before.tree.node(frame) and @contents(frame) == before.contents(frame)
     }

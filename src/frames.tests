@@ -21,22 +21,22 @@ test "a frame that misses the tail by a byte starts a chunk, which a pop gives b
   expect frames.room_after(first) == 21
 }
 
-test "a large frame takes as few blocks as it can, and the next frame uses their tail" {
+test "a large frame takes as few chunks as it can, and the next frame uses their tail" {
   size = each(0..=120)
   var frames = Frames.new(5, 32)
   large = try frames.push(ground, size)
-  blocks = (size + 8).ceil_div(32)
-  expect frames.free_bytes() == (5 - blocks) * 32
+  chunks = (size + 8).ceil_div(32)
+  expect frames.free_bytes() == (5 - chunks) * 32
 
   small = try frames.push(large, 0)
-  expect (small == large + 8) == (size + 16 <= blocks * 32 or size + 8 == blocks * 32)
+  expect (small == large + 8) == (size + 16 <= chunks * 32 or size + 8 == chunks * 32)
   expect frames.below(small) == large and frames.below(large) == ground
 
   frames.release(small)
   expect frames.free_bytes() == 160 and frames.used_bytes == 0
 }
 
-test "a trimmed frame keeps its bytes, the frame below and just the blocks that it reaches" {
+test "a trimmed frame keeps its bytes, the frame below and just the chunks that it reaches" {
   size = each(0..120)
   var frames = Frames.new(5, 32)
   first = try frames.push(ground, 3)
@@ -45,10 +45,10 @@ test "a trimmed frame keeps its bytes, the frame below and just the blocks that 
   frames.bytes(large).copy_from(bytes)
 
   trimmed = frames.trim(large, size)
-  blocks = (size + 8).ceil_div(32)
+  chunks = (size + 8).ceil_div(32)
   expect frames.start(trimmed) == 32 and frames.bytes(trimmed) == bytes[..size]
-  expect frames.below(trimmed) == first and frames.free_bytes() == (4 - blocks) * 32
-  expect frames.room_after(trimmed) == blocks * 32 - size - 8
+  expect frames.below(trimmed) == first and frames.free_bytes() == (4 - chunks) * 32
+  expect frames.room_after(trimmed) == chunks * 32 - size - 8
 
   frames.release(trimmed)
   expect frames.free_bytes() == 160 and frames.used_bytes == 0

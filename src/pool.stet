@@ -1,49 +1,49 @@
-// Keeps track of which of a region's blocks are free, and hands out runs of adjacent ones.
+// Keeps track of which of a region's chunks are free, and hands out runs of adjacent ones.
 //
 // Each free run is in a list with others of about its length, and a released run is merged with its
-// free neighbors. So only a request for over 32 blocks may have to search, and then just one list.
+// free neighbors. So only a request for over 32 chunks may have to search, and then just one list.
 //
-// A request takes the front of a run. Handing a released block straight out again would be faster,
+// A request takes the front of a run. Handing a released chunk straight out again would be faster,
 // but would scatter small requests until no long run was left.
 
 part proofs/pool
 
-// Ends a list. A pool has too few blocks for one to have this number.
-const no_block: u32 = 0xffff_ffff
+// Ends a list. A pool has too few chunks for one to have this number.
+const no_chunk: u32 = 0xffff_ffff
 
-pub type BlockCount = Int where 0 <= it <= no_block
-type RunLength = Int where 1 <= it <= no_block
+pub type ChunkCount = Int where 0 <= it <= no_chunk
+type RunLength = Int where 1 <= it <= no_chunk
 
 // Each length below this has a list to itself. From here on, there's one for each power of two.
 const exact_lengths = 32
 
-// `length` is set on the first and last blocks of a free run, and is 0 on all other blocks. The
+// `length` is set on the first and last chunks of a free run, and is 0 on all other chunks. The
 // links are only used on the first.
 type Tag { length: u32 = 0, previous: u32 = 0, next: u32 = 0 }
 
 pub type Pool {
   tags: List<Tag>,
-  heads: [u32; 64] = [no_block; 64],
+  heads: [u32; 64] = [no_chunk; 64],
   nonempty_lists: u64 = 0,  // A bit for each of `heads`.
   pub readonly free_count: Int,
   ledger: ProofOnly<Ledger>,
 }
 
-pub fn Pool.new(block_count: BlockCount) -> Pool {
-  claim result.is_valid() and result.block_count() == block_count
-  claim every block in 0..block_count { result.is_free(block) }
+pub fn Pool.new(chunk_count: ChunkCount) -> Pool {
+  claim result.is_valid() and result.chunk_count() == chunk_count
+  claim every chunk in 0..chunk_count { result.is_free(chunk) }
 
   var pool = Pool {
-    tags: List.filled(block_count, Tag {}),
-    free_count: block_count,
-    ledger: proof_only(Ledger.all_taken(block_count)),
+    tags: List.filled(chunk_count, Tag {}),
+    free_count: chunk_count,
+    ledger: proof_only(Ledger.all_taken(chunk_count)),
   }
 
-  if block_count > 0 { pool.link(0, block_count) }
+  if chunk_count > 0 { pool.link(0, chunk_count) }
   pool
 }
 
-// Takes `count` adjacent blocks, and returns the first. Returns none only if there's no such run.
+// Takes `count` adjacent chunks, and returns the first. Returns none only if there's no such run.
 pub fn Pool.acquire(edit self, count: Int) -> Size? {
   require count >= 1
   spec was_valid = (old self).is_valid()
@@ -56,7 +56,7 @@ pub fn Pool.acquire(edit self, count: Int) -> Size? {
   claim if was_valid and result is none { not @has_room(count) }
 
   if count > @free_count {
-    proof if was_valid { no_room_without_enough_blocks(self, count) }
+    proof if was_valid { no_room_without_enough_chunks(self, count) }
     return none
   }
 
@@ -69,13 +69,13 @@ pub fn Pool.acquire(edit self, count: Int) -> Size? {
   if length > count { @link(first + count, length - count) }
   @free_count -= count
   proof if was_valid {
-    count_after_taking((old @ledger).blocks, @ledger.blocks, first, first + count)
+    count_after_taking((old @ledger).chunks, @ledger.chunks, first, first + count)
   }
 
   first
 }
 
-// Gives back some or all of the blocks from a call of `acquire`.
+// Gives back some or all of the chunks from a call of `acquire`.
 pub fn Pool.release(edit self, first: Size, count: RunLength) {
   spec was_valid = (old self).is_valid() and (old self).are_taken(first, first + count)
   claim if was_valid {
@@ -85,7 +85,7 @@ pub fn Pool.release(edit self, first: Size, count: RunLength) {
   @merge(first, count)
   @free_count += count
   proof if was_valid {
-    count_after_taking(@ledger.blocks, (old @ledger).blocks, first, first + count)
+    count_after_taking(@ledger.chunks, (old @ledger).chunks, first, first + count)
   }
 }
 
@@ -114,31 +114,31 @@ fn Pool.find_run(self, count: RunLength) -> Size? {
 
   // The lists are in order of length.
   proof if @is_sound() {
-    prove every block in 0..@tags.size {
-      if @starts_run(block) {
-        if @length_at(block) >= count {
-          list_of(@length_at(block)) >= list
+    prove every chunk in 0..@tags.size {
+      if @starts_run(chunk) {
+        if @length_at(chunk) >= count {
+          list_of(@length_at(chunk)) >= list
         } else {
-          list_of(@length_at(block)) <= list
+          list_of(@length_at(chunk)) <= list
         }
       }
     }
   }
 
   var run = @heads[list]
-  if run != no_block and @tags[run].length >= count { return run }
+  if run != no_chunk and @tags[run].length >= count { return run }
 
   // Any run in a later list is long enough.
   later_lists = @nonempty_lists >> (list + 1)
   if later_lists != 0 { return @heads[list + 1 + later_lists.trailing_zeros()] }
 
   // This loop only runs for a long request, when no free run is twice as long.
-  while run != no_block {
-    invariant if @is_sound() { run == no_block or @is_in_list(run, list) }
+  while run != no_chunk {
+    invariant if @is_sound() { run == no_chunk or @is_in_list(run, list) }
     invariant if @is_sound() {
-      every block in 0..@tags.size {
-        if @is_in_list(block, list) and @length_at(block) >= count {
-          run != no_block and @run_at(block).serial <= @run_at(run).serial
+      every chunk in 0..@tags.size {
+        if @is_in_list(chunk, list) and @length_at(chunk) >= count {
+          run != no_chunk and @run_at(chunk).serial <= @run_at(run).serial
         }
       }
     }
@@ -175,9 +175,9 @@ fn Pool.link(edit self, first: Size, length: RunLength) {
 
   list = list_for(length)
   next = @heads[list]
-  @tags[first] = Tag { length: u32(length), previous: no_block, next }
+  @tags[first] = Tag { length: u32(length), previous: no_chunk, next }
   @tags[first + length - 1].length = u32(length)
-  if next != no_block { @tags[next].previous = u32(first) }
+  if next != no_chunk { @tags[next].previous = u32(first) }
   @heads[list] = u32(first)
   @nonempty_lists |= u64(1) << list
   @ledger = proof_only(@ledger.with_run(first, first + length))
@@ -193,18 +193,18 @@ fn Pool.unlink(edit self, first: Size) -> RunLength {
 
   Tag { length, previous, next } = @tags[first]
   list = list_for(length)
-  if previous == no_block { @heads[list] = next } else { @tags[previous].next = next }
-  if next != no_block { @tags[next].previous = previous }
-  if @heads[list] == no_block { @nonempty_lists &= ~(u64(1) << list) }
+  if previous == no_chunk { @heads[list] = next } else { @tags[previous].next = next }
+  if next != no_chunk { @tags[next].previous = previous }
+  if @heads[list] == no_chunk { @nonempty_lists &= ~(u64(1) << list) }
   @tags[first].length = 0
   @tags[first + length - 1].length = 0
   @ledger = proof_only(@ledger.without_run(first, first + length))
   proof if was_valid {
     prove @runs_are_whole()
     prove @runs_are_tagged()
-    prove every block in 0..@tags.size {
-      @starts_run(block) == (block != first and (old self).starts_run(block))
-        and (not @starts_run(block) or @run_at(block) == (old self).run_at(block))
+    prove every chunk in 0..@tags.size {
+      @starts_run(chunk) == (chunk != first and (old self).starts_run(chunk))
+        and (not @starts_run(chunk) or @run_at(chunk) == (old self).run_at(chunk))
     }
 
     prove @runs_are_linked()
@@ -218,32 +218,32 @@ fn Pool.unlink(edit self, first: Size) -> RunLength {
 // The claims are written in terms of these definitions, which are never compiled.
 
 pub spec fn Pool.is_valid(self) -> Bool {
-  @is_sound() and @free_count == count_free(@ledger.blocks)
+  @is_sound() and @free_count == count_free(@ledger.chunks)
 }
 
-pub spec fn Pool.block_count(self) -> Int { @ledger.blocks.size }
+pub spec fn Pool.chunk_count(self) -> Int { @ledger.chunks.size }
 
-pub spec fn Pool.is_free(self, block: Int) -> Bool { @use_of(block) != :taken }
+pub spec fn Pool.is_free(self, chunk: Int) -> Bool { @use_of(chunk) != :taken }
 
 pub spec fn Pool.are_taken(self, first: Int, end: Int) -> Bool {
-  0 <= first <= end <= @block_count() and every block in first..end { not @is_free(block) }
+  0 <= first <= end <= @chunk_count() and every chunk in first..end { not @is_free(chunk) }
 }
 
 pub spec fn Pool.are_free(self, first: Int, end: Int) -> Bool {
-  every block in first..end { @is_free(block) }
+  every chunk in first..end { @is_free(chunk) }
 }
 
 pub spec fn Pool.has_room(self, count: Int) -> Bool {
-  any first in 0..@block_count() { @are_free(first, first + count) }
+  any first in 0..@chunk_count() { @are_free(first, first + count) }
 }
 
-// The blocks in `first..end` were free and are now taken, and no others have changed.
+// The chunks in `first..end` were free and are now taken, and no others have changed.
 pub spec fn Pool.has_taken(self, before: Pool, first: Int, end: Int) -> Bool {
-  0 <= first <= end <= @block_count() == before.block_count() and every block in 0..@block_count() {
-    if first <= block < end {
-      before.is_free(block) and not @is_free(block)
+  0 <= first <= end <= @chunk_count() == before.chunk_count() and every chunk in 0..@chunk_count() {
+    if first <= chunk < end {
+      before.is_free(chunk) and not @is_free(chunk)
     } else {
-      @is_free(block) == before.is_free(block)
+      @is_free(chunk) == before.is_free(chunk)
     }
   }
 }

@@ -5,12 +5,12 @@ test "an empty pool has nothing to give" {
   expect pool.acquire(1) is none
 }
 
-test "blocks that are released in any order make one run again" {
+test "chunks that are released in any order make one run again" {
   var pool = Pool.new(3)
-  for block in 0..3 { expect pool.acquire(1) == block }
-  for block in each([0, 1, 2], [0, 2, 1], [1, 0, 2], [1, 2, 0], [2, 0, 1], [2, 1, 0]) {
+  for chunk in 0..3 { expect pool.acquire(1) == chunk }
+  for chunk in each([0, 1, 2], [0, 2, 1], [1, 0, 2], [1, 2, 0], [2, 0, 1], [2, 1, 0]) {
     expect pool.acquire(3) is none
-    pool.release(block, 1)
+    pool.release(chunk, 1)
   }
 
   expect pool.acquire(3) == 0
@@ -37,7 +37,7 @@ fn has_free_run(is_taken: [Bool], count: Int) -> Bool {
   false
 }
 
-test "no block is given out twice, and no request that would fit is refused" (seed: u64) {
+test "no chunk is given out twice, and no request that would fit is refused" (seed: u64) {
   var rng = random.new(seed), pool = Pool.new(300)
   var is_taken = List.filled(300, false), held = List<(Int, Int)>()
   for _ in 0..300 {

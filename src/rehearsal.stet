@@ -3,7 +3,7 @@ part of frames
 
 pub type Rehearsal {
   pub readonly freed_bytes: Int = 0,
-  freed_blocks: Int = 0,
+  freed_chunks: Int = 0,
 
   // How many holders each junction would have left, once it has lost one.
   holders_left: Map<Frame, Int> = Map(),
@@ -20,7 +20,7 @@ pub fn Rehearsal.new(frames: Frames) -> Rehearsal {
 }
 
 pub fn Rehearsal.freed_chunk_bytes(self, frames: Frames) -> Int {
-  @freed_blocks << frames.block_shift
+  @freed_chunks << frames.chunk_shift
 }
 
 // Takes the same steps as `Frames.release`, and counts what it would free.
@@ -86,7 +86,7 @@ fn Rehearsal.let_go(edit self, frames: Frames, frame: Frame) {
   @holds = proof_only(@holds.moved(frame, ground))
 }
 
-// Counts a frame as freed, and its chunk too if it's the first there. Returns the frame below.
+// Counts a frame as freed, and its chunks too if it opened them. Returns the frame below.
 fn Rehearsal.free(edit self, frames: Frames, frame: Frame) -> Frame {
   spec was_valid = (old self).follows(frames)
     and (old @holds).on(frame) == 1
@@ -97,8 +97,8 @@ fn Rehearsal.free(edit self, frames: Frames, frame: Frame) -> Frame {
 
   start = frames.start(frame)
   @freed_bytes += frame - start
-  if frames.is_block_edge(start) {
-    @freed_blocks += frames.last_block(frame) - frames.block_at(start) + 1
+  if frames.is_edge(start) {
+    @freed_chunks += frames.last_chunk(frame) - frames.chunk_at(start) + 1
   }
 
   below = frames.below(frame)
@@ -129,12 +129,12 @@ pub spec fn Rehearsal.follows(self, frames: Frames) -> Bool {
     and @is_part_of(frames)
     and @knows_holders(frames)
     and @freed_bytes == total_footprint(frames.tree) - total_footprint(@tree())
-    and @freed_blocks == @layout.unused_blocks() - frames.layout().unused_blocks()
+    and @freed_chunks == @layout.unused_chunks() - frames.layout().unused_chunks()
 }
 
 spec fn Rehearsal.is_part_of(self, frames: Frames) -> Bool {
   @layout.grid == frames.grid()
-    and @layout.chunks.size == frames.block_count()
+    and @layout.chunks.size == frames.chunk_count()
     and every frame in 0..@tree().end() {
       if @tree().has(frame) {
         frames.tree.has(frame) and @tree().node(frame) == frames.tree.node(frame)

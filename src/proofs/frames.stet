@@ -1,17 +1,17 @@
 // Why the frames' memory agrees with their tree, and stays that way. None of this is compiled.
 part of frames
 
-// Proofs only need the order of blocks and offsets, so these hide the shifts.
-pub spec data Grid { shift: BlockShift }
+// Proofs only need the order of chunks and offsets, so these hide the shifts.
+pub spec data Grid { shift: ChunkShift }
 
-// The offset at which a block begins.
-pub spec fn Grid.edge(self, block: Int) -> Int {
+// The offset at which a chunk begins.
+pub spec fn Grid.edge(self, chunk: Int) -> Int {
   opaque
-  block * (1 << @shift)
+  chunk * (1 << @shift)
 }
 
-// The block that has the byte at `offset`.
-pub spec fn Grid.block(self, offset: Int) -> Int {
+// The chunk that has the byte at `offset`.
+pub spec fn Grid.chunk_at(self, offset: Int) -> Int {
   opaque
 
   claim @edge(result) <= offset < @edge(result + 1)
@@ -19,8 +19,8 @@ pub spec fn Grid.block(self, offset: Int) -> Int {
   offset.floor_div(1 << @shift)
 }
 
-// Where the block that has a frame's last byte ends.
-pub spec fn Grid.end(self, frame: Int) -> Int { @edge(@block(frame - 1) + 1) }
+// Where the chunk that has a frame's last byte ends.
+pub spec fn Grid.end(self, frame: Int) -> Int { @edge(@chunk_at(frame - 1) + 1) }
 
 proof fn edges_are_in_order(grid: Grid, low: Int, high: Int) {
   about grid.edge(low), grid.edge(high)
@@ -36,22 +36,26 @@ proof fn edges_add_up(grid: Grid, a: Int, b: Int) {
 // Where the live frames lie.
 spec data Layout { tree: Tree, grid: Grid, chunks: List<Chunk> }
 
-pub spec fn Frames.grid(self) -> Grid { Grid { shift: @block_shift } }
+pub spec fn Frames.grid(self) -> Grid { Grid { shift: @chunk_shift } }
 
 spec fn Frames.layout(self) -> Layout { Layout { tree: @tree, grid: @grid(), chunks: @chunks } }
 
 spec fn start_of(tree: Tree, frame: Int) -> Int { frame - trailer_size - tree.node(frame).size }
 
-spec fn Layout.first_block(self, frame: Int) -> Int { @grid.block(start_of(@tree, frame)) }
+spec fn Layout.first_chunk(self, frame: Int) -> Int { @grid.chunk_at(start_of(@tree, frame)) }
 
-spec fn Layout.last_block(self, frame: Int) -> Int { @grid.block(frame - 1) }
+spec fn Layout.last_chunk(self, frame: Int) -> Int { @grid.chunk_at(frame - 1) }
 
 spec fn Layout.opens_chunk(self, frame: Int) -> Bool {
-  start_of(@tree, frame) == @grid.edge(@first_block(frame))
+  start_of(@tree, frame) == @grid.edge(@first_chunk(frame))
 }
 
-spec fn Layout.chunk(self, block: Int) -> Chunk {
-  if 0 <= block < @chunks.size { @chunks[block] } else { Chunk {} }
+spec fn Layout.base_of(self, chunk: Int) -> Int {
+  if 0 <= chunk < @chunks.size { @chunks[chunk].base } else { ground }
+}
+
+spec fn Layout.last_in(self, chunk: Int) -> Int {
+  if 0 <= chunk < @chunks.size { @chunks[chunk].last } else { ground }
 }
 
 spec fn Layout.is_valid(self) -> Bool {
@@ -74,35 +78,34 @@ spec fn frames_are_apart(tree: Tree) -> Bool {
     }
 }
 
-// A frame either opens its chunk, or lies right after the frame that it sits on, in the same block.
+// A frame either opens a chunk, or lies right after the frame that it sits on, in the same chunk.
 spec fn Layout.is_in_chunk(self, frame: Int) -> Bool {
   opaque
-  block = @last_block(frame)
-  chunk = @chunk(block)
-  0 <= @first_block(frame) <= block < @chunks.size
-    and @tree.has(chunk.last)
-    and frame <= chunk.last <= @grid.edge(block + 1)
+  chunk = @last_chunk(frame)
+  0 <= @first_chunk(frame) <= chunk < @chunks.size
+    and @tree.has(@last_in(chunk))
+    and frame <= @last_in(chunk) <= @grid.edge(chunk + 1)
     and if @opens_chunk(frame) {
-      @tree.below(frame) == chunk.base
+      @tree.below(frame) == @base_of(chunk)
     } else {
-      @tree.below(frame) == start_of(@tree, frame) and @first_block(frame) == block
+      @tree.below(frame) == start_of(@tree, frame) and @first_chunk(frame) == chunk
     }
 }
 
-spec fn Layout.covers(self, frame: Int, block: Int) -> Bool {
-  @tree.has(frame) and @first_block(frame) <= block <= @last_block(frame)
+spec fn Layout.covers(self, frame: Int, chunk: Int) -> Bool {
+  @tree.has(frame) and @first_chunk(frame) <= chunk <= @last_chunk(frame)
 }
 
-spec fn Layout.is_in_use(self, block: Int) -> Bool {
+spec fn Layout.is_in_use(self, chunk: Int) -> Bool {
   opaque
-  any frame in 0..@tree.end() { @covers(frame, block) }
+  any frame in 0..@tree.end() { @covers(frame, chunk) }
 }
 
-// The pool has exactly the blocks that no frame touches.
+// The pool has exactly the chunks that no frame touches.
 spec fn Frames.pool_agrees(self) -> Bool {
   @pool.is_valid()
-    and @pool.block_count() == @chunks.size
-    and every block in 0..@chunks.size { @pool.is_free(block) == not @layout().is_in_use(block) }
+    and @pool.chunk_count() == @chunks.size
+    and every chunk in 0..@chunks.size { @pool.is_free(chunk) == not @layout().is_in_use(chunk) }
 }
 
 spec fn Frames.trailers_agree(self) -> Bool {
@@ -134,37 +137,35 @@ spec fn slice_of(memory: [u8], start: Int, end: Int) -> [u8] {
 
 // The frame lies right after the last one in its chunk.
 spec fn Layout.fits_after(self, top: Int, frame: Int) -> Bool {
-  @tree.has(top)
-    and @chunk(@last_block(top)).last == top
-    and frame <= @grid.edge(@last_block(top) + 1)
+  @tree.has(top) and @last_in(@last_chunk(top)) == top and frame <= @grid.edge(@last_chunk(top) + 1)
 }
 
 spec fn Layout.is_vacant(self, first: Int, end: Int) -> Bool {
-  0 <= first < end <= @chunks.size and every block in first..end { not @is_in_use(block) }
+  0 <= first < end <= @chunks.size and every chunk in first..end { not @is_in_use(chunk) }
 }
 
-spec fn Layout.differs_in_one_chunk(self, before: Layout, block: Int) -> Bool {
+spec fn Layout.differs_in_one_chunk(self, before: Layout, chunk: Int) -> Bool {
   @grid == before.grid
     and @chunks.size == before.chunks.size
-    and every other in 0..@chunks.size { other == block or @chunks[other] == before.chunks[other] }
+    and every other in 0..@chunks.size { other == chunk or @chunks[other] == before.chunks[other] }
 }
 
-proof fn vacant_blocks_are_clear(layout: Layout, first: Int, end: Int, other: Int) {
+proof fn vacant_chunks_are_clear(layout: Layout, first: Int, end: Int, other: Int) {
   require layout.is_valid(), layout.is_vacant(first, end), layout.tree.has(other)
-  claim layout.last_block(other) < first or layout.first_block(other) >= end
+  claim layout.last_chunk(other) < first or layout.first_chunk(other) >= end
 
-  unfold layout.is_in_use(max(first, layout.first_block(other)))
+  unfold layout.is_in_use(max(first, layout.first_chunk(other)))
 }
 
-// A push into the tail takes no block.
+// A push into the tail takes no chunk.
 proof fn layout_after_continuing(before: Layout, after: Layout, top: Int, size: Int) {
   spec frame = top + size + trailer_size
-  spec block = before.last_block(top)
+  spec chunk = before.last_chunk(top)
 
   require before.is_valid(), size >= 0, before.fits_after(top, frame), frame < before.tree.end()
   require after.tree == before.tree.with_frame(frame, size, top)
-  require after.differs_in_one_chunk(before, block)
-  require after.chunk(block).base == before.chunk(block).base, after.chunk(block).last == frame
+  require after.differs_in_one_chunk(before, chunk)
+  require after.base_of(chunk) == before.base_of(chunk), after.last_in(chunk) == frame
 
   claim after.is_valid() and before.is_clear(top, frame)
   claim every other in 0..before.chunks.size { after.is_in_use(other) == before.is_in_use(other) }
@@ -177,7 +178,7 @@ proof fn layout_after_continuing(before: Layout, after: Layout, top: Int, size: 
   }
 
   after_adding(before.tree, frame, size, top)
-  prove after.first_block(frame) == block and after.last_block(frame) == block
+  prove after.first_chunk(frame) == chunk and after.last_chunk(frame) == chunk
   prove every other in 0..after.tree.end() {
     if after.tree.has(other) { after.is_in_chunk(other) }
   }
@@ -198,40 +199,40 @@ spec fn Layout.is_clear(self, start: Int, end: Int) -> Bool {
   }
 }
 
-// A push that starts a chunk at block `first` takes just the blocks that its frame touches.
+// A push that opens the chunk `first` takes just the chunks that its frame touches.
 proof fn layout_after_opening(before: Layout, after: Layout, top: Int, size: Int, first: Int) {
   spec frame = before.grid.edge(first) + size + trailer_size
-  spec block = before.last_block(frame)
+  spec chunk = before.last_chunk(frame)
 
-  require before.is_valid(), size >= 0, before.tree.is_top(top), before.is_vacant(first, block + 1)
+  require before.is_valid(), size >= 0, before.tree.is_top(top), before.is_vacant(first, chunk + 1)
   require 0 < frame < before.tree.end(), after.tree == before.tree.with_frame(frame, size, top)
-  require after.differs_in_one_chunk(before, block)
-  require after.chunk(block).base == top, after.chunk(block).last == frame
+  require after.differs_in_one_chunk(before, chunk)
+  require after.base_of(chunk) == top, after.last_in(chunk) == frame
 
   claim after.is_valid() and before.is_clear(before.grid.edge(first), frame)
   claim every other in 0..before.chunks.size {
-    after.is_in_use(other) == (before.is_in_use(other) or first <= other <= block)
+    after.is_in_use(other) == (before.is_in_use(other) or first <= other <= chunk)
   }
 
   prove every other in 0..before.tree.end() {
     if before.tree.has(other) {
-      before.last_block(other) < first or before.first_block(other) > block
+      before.last_chunk(other) < first or before.first_chunk(other) > chunk
     }
   } by {
-    vacant_blocks_are_clear(before, first, block + 1, other)
+    vacant_chunks_are_clear(before, first, chunk + 1, other)
   }
 
   prove before.is_clear(before.grid.edge(first), frame)
   after_adding(before.tree, frame, size, top)
   first_edge(before.grid)
   prove frames_are_apart(after.tree)
-  prove after.first_block(frame) == first
+  prove after.first_chunk(frame) == first
   prove every other in 0..after.tree.end() {
     if after.tree.has(other) { after.is_in_chunk(other) }
   }
 
   prove every other in 0..before.chunks.size {
-    after.is_in_use(other) == (before.is_in_use(other) or first <= other <= block)
+    after.is_in_use(other) == (before.is_in_use(other) or first <= other <= chunk)
   } by {
     unfold before.is_in_use(other)
     prove every old_frame in 0..before.tree.end() {
@@ -243,7 +244,7 @@ proof fn layout_after_opening(before: Layout, after: Layout, top: Int, size: Int
 // Something sits on each frame that has a later one in its chunk.
 proof fn later_frames_sit_on(layout: Layout, frame: Int, later: Int) {
   require layout.is_valid(), layout.tree.has(frame), layout.tree.has(later)
-  require frame < later <= layout.grid.edge(layout.last_block(frame) + 1)
+  require frame < later <= layout.grid.edge(layout.last_chunk(frame) + 1)
   claim layout.tree.children(frame) > 0
   decreases later
 
@@ -251,16 +252,16 @@ proof fn later_frames_sit_on(layout: Layout, frame: Int, later: Int) {
   if below != frame { later_frames_sit_on(layout, frame, below) }
 }
 
-// A frame that nothing sits on is the last in its chunk, and frees the chunk if it's also the
-// first.
+// A frame that nothing sits on is the last in its chunk, and frees all the chunks that it
+// touches if it's also the first.
 proof fn layout_after_freeing(before: Layout, after: Layout, frame: Int) {
   spec start = start_of(before.tree, frame)
-  spec block = before.last_block(frame)
+  spec chunk = before.last_chunk(frame)
 
   require before.is_valid(), before.tree.has(frame), before.tree.children(frame) == 0
-  require after.tree == before.tree.without(frame), after.differs_in_one_chunk(before, block)
+  require after.tree == before.tree.without(frame), after.differs_in_one_chunk(before, chunk)
   require before.opens_chunk(frame)
-    or after.chunk(block).base == before.chunk(block).base and after.chunk(block).last == start
+    or after.base_of(chunk) == before.base_of(chunk) and after.last_in(chunk) == start
 
   claim after.is_valid()
   claim every other in 0..before.chunks.size {
@@ -271,18 +272,16 @@ proof fn layout_after_freeing(before: Layout, after: Layout, frame: Int) {
 
   sits_on_below(before.tree, frame)
   first_edge(before.grid)
-  if before.chunk(block).last != frame {
-    later_frames_sit_on(before, frame, before.chunk(block).last)
-  }
+  if before.last_in(chunk) != frame { later_frames_sit_on(before, frame, before.last_in(chunk)) }
 
   prove every other in 0..after.tree.end() {
-    if after.tree.has(other) { other <= start or before.first_block(other) > block }
+    if after.tree.has(other) { other <= start or before.first_chunk(other) > chunk }
   }
 
   after_removing(before.tree, frame)
   prove frames_are_apart(after.tree)
   prove before.opens_chunk(frame)
-    or after.covers(start, block) and before.last_block(start) == block
+    or after.covers(start, chunk) and before.last_chunk(start) == chunk
   prove every other in 0..after.tree.end() {
     if after.tree.has(other) { after.is_in_chunk(other) }
   }
@@ -303,18 +302,18 @@ proof fn layout_after_trimming(before: Layout, after: Layout, top: Int, size: In
   spec start = start_of(before.tree, top)
   spec below = before.tree.below(top)
   spec frame = start + size + trailer_size
-  spec block = before.last_block(frame)
-  spec old_block = before.last_block(top)
+  spec chunk = before.last_chunk(frame)
+  spec old_chunk = before.last_chunk(top)
 
   require before.is_valid(), before.tree.has(top), before.tree.children(top) == 0
   require size >= 0, frame < top
   require after.tree == before.tree.without(top).with_frame(frame, size, below)
-  require after.differs_in_one_chunk(before, block)
-  require after.chunk(block).base == before.chunk(old_block).base, after.chunk(block).last == frame
+  require after.differs_in_one_chunk(before, chunk)
+  require after.base_of(chunk) == before.base_of(old_chunk), after.last_in(chunk) == frame
 
   claim after.is_valid()
   claim every other in 0..before.chunks.size {
-    after.is_in_use(other) == (before.is_in_use(other) and not block < other <= old_block)
+    after.is_in_use(other) == (before.is_in_use(other) and not chunk < other <= old_chunk)
   }
 
   unfold before.is_in_chunk(top)
@@ -322,7 +321,7 @@ proof fn layout_after_trimming(before: Layout, after: Layout, top: Int, size: In
   if before.opens_chunk(top) {
     freed = Layout { ..before, tree: before.tree.without(top) }
     layout_after_freeing(before, freed, top)
-    layout_after_opening(freed, after, below, size, before.first_block(top))
+    layout_after_opening(freed, after, below, size, before.first_chunk(top))
   } else {
     freed = before.without(top, start)
     layout_after_freeing(before, freed, top)
@@ -333,8 +332,8 @@ proof fn layout_after_trimming(before: Layout, after: Layout, top: Int, size: In
 // The shifts in the code are the grid's.
 proof fn shifts_agree(grid: Grid, number: Int) {
   require 0 <= number <= 1 << 57
-  claim number << grid.shift == grid.edge(number) and number >> grid.shift == grid.block(number)
-  claim (number & ((1 << grid.shift) - 1) == 0) == (number == grid.edge(grid.block(number)))
+  claim number << grid.shift == grid.edge(number) and number >> grid.shift == grid.chunk_at(number)
+  claim (number & ((1 << grid.shift) - 1) == 0) == (number == grid.edge(grid.chunk_at(number)))
 }
 
 // A write to `start..end` leaves a frame alone, as far as the frame lies outside it.
@@ -387,7 +386,7 @@ proof fn after_pushing(before: Frames, after: Frames, top: Int, frame: Int, size
     trailer_size <= frame < before.tree.end()
   require before.layout().is_clear(frame - trailer_size - size, frame)
   require after.tree == before.tree.with_frame(frame, size, top)
-  require after.holds == before.holds.moved(top, frame), after.has_same_blocks(before)
+  require after.holds == before.holds.moved(top, frame), after.has_same_chunks(before)
   require differ_only_in(before.memory, after.memory, frame - trailer_size, frame)
   require after.memory.load_le32(frame - trailer_size) == size
   require after.memory.load_le32(frame - holders_size) == 1
@@ -408,7 +407,7 @@ proof fn after_pushing(before: Frames, after: Frames, top: Int, frame: Int, size
 proof fn after_freeing(before: Frames, after: Frames, frame: Int) {
   require before.is_valid(), before.holds.on(frame) == 1, before.tree.children(frame) == 0
   require after.tree == before.tree.without(frame), after.memory == before.memory
-  require after.has_same_blocks(before)
+  require after.has_same_chunks(before)
   require after.holds == before.holds.moved(frame, before.tree.below(frame))
   claim after.holds.fit(after.tree) and after.trailers_agree() and after.keeps_frames(before)
   claim after.is_held(before.tree.below(frame))
@@ -426,7 +425,7 @@ proof fn after_trimming(before: Frames, after: Frames, top: Int, size: Int) {
   require before.is_valid(), before.holds.on(top) == 1, before.tree.children(top) == 0
   require size >= 0, frame < top
   require after.tree == before.tree.without(top).with_frame(frame, size, below)
-  require after.holds == before.holds.moved(top, frame), after.has_same_blocks(before)
+  require after.holds == before.holds.moved(top, frame), after.has_same_chunks(before)
   require differ_only_in(before.memory, after.memory, frame - trailer_size, frame)
   require after.memory.load_le32(frame - trailer_size) == size
   require after.memory.load_le32(frame - holders_size) == 1
@@ -451,55 +450,55 @@ proof fn after_trimming(before: Frames, after: Frames, top: Int, size: Int) {
 proof fn last_in_chunk(layout: Layout, top: Int) {
   require layout.is_valid(), layout.tree.has(top)
 
-  spec block = layout.last_block(top)
-  claim 0 <= block < layout.chunks.size
-  claim (layout.chunk(block).last == top) == layout.is_clear(top, layout.grid.edge(block + 1))
+  spec chunk = layout.last_chunk(top)
+  claim 0 <= chunk < layout.chunks.size
+  claim (layout.last_in(chunk) == top) == layout.is_clear(top, layout.grid.edge(chunk + 1))
 }
 
-pub proof fn clear_blocks_are_free(frames: Frames, block: Int) {
-  require frames.is_valid(), 0 <= block < frames.block_count()
-  claim frames.pool.is_free(block)
-    == frames.is_clear(frames.grid().edge(block), frames.grid().edge(block + 1))
+pub proof fn clear_chunks_are_free(frames: Frames, chunk: Int) {
+  require frames.is_valid(), 0 <= chunk < frames.chunk_count()
+  claim frames.pool.is_free(chunk)
+    == frames.is_clear(frames.grid().edge(chunk), frames.grid().edge(chunk + 1))
 }
 
-// `count` is the fewest blocks that would hold `footprint` bytes.
+// `count` is the fewest chunks that would hold `footprint` bytes.
 proof fn no_room_outside_the_pool(frames: Frames, footprint: Int, count: Int) {
   spec grid = frames.grid()
 
   require frames.is_valid(), count >= 1, grid.edge(count - 1) < footprint
-  require every first in 0..frames.block_count() { not frames.pool.are_free(first, first + count) }
+  require every first in 0..frames.chunk_count() { not frames.pool.are_free(first, first + count) }
 
   claim not frames.has_room(footprint)
 
-  prove every first in 0..frames.block_count() {
-    every end in first + 1..=frames.block_count() { not frames.can_hold(first, end, footprint) }
+  prove every first in 0..frames.chunk_count() {
+    every end in first + 1..=frames.chunk_count() { not frames.can_hold(first, end, footprint) }
   } by {
     if frames.can_hold(first, end, footprint) {
-      prove every block in first..first + count { frames.pool.is_free(block) }
+      prove every chunk in first..first + count { frames.pool.is_free(chunk) }
     }
   }
 }
 
-pub proof fn counts_clear_blocks(frames: Frames) {
+pub proof fn counts_clear_chunks(frames: Frames) {
   spec size = 1 << frames.grid().shift
 
   require frames.is_valid()
 
   claim frames.free_bytes()
-    == size * range_list(0, frames.block_count())
-      .count(block => frames.is_clear(block * size, (block + 1) * size))
+    == size * range_list(0, frames.chunk_count())
+      .count(chunk => frames.is_clear(chunk * size, (chunk + 1) * size))
 
-  counts_free_blocks(frames.pool)
-  prove every block in 0..frames.block_count() {
-    frames.pool.is_free(block) == frames.is_clear(block * size, (block + 1) * size)
+  counts_free_chunks(frames.pool)
+  prove every chunk in 0..frames.chunk_count() {
+    frames.pool.is_free(chunk) == frames.is_clear(chunk * size, (chunk + 1) * size)
   } by {
-    clear_blocks_are_free(frames, block)
+    clear_chunks_are_free(frames, chunk)
   }
 
   count_same(
-    range_list(0, frames.block_count()),
-    block => frames.pool.is_free(block),
-    block => frames.is_clear(block * size, (block + 1) * size),
+    range_list(0, frames.chunk_count()),
+    chunk => frames.pool.is_free(chunk),
+    chunk => frames.is_clear(chunk * size, (chunk + 1) * size),
   )
 }
 

@@ -1,32 +1,32 @@
 // Why a rehearsal's totals are the space of the frames that it freed. None of this is compiled.
 part of frames
 
-spec fn Layout.unused_blocks(self) -> Int {
+spec fn Layout.unused_chunks(self) -> Int {
   opaque
-  range_list(0, @chunks.size).count(block => not @is_in_use(block))
+  range_list(0, @chunks.size).count(chunk => not @is_in_use(chunk))
 }
 
 // The layout after `frame`, which begins at `start`, has been freed.
 spec fn Layout.without(self, frame: Int, start: Frame) -> Layout {
-  block = @last_block(frame)
-  if not 0 <= block < @chunks.size { return self }
-  chunks = @chunks.with_item_at(block, Chunk { ..@chunks[block], last: start })
+  chunk = @last_chunk(frame)
+  if not 0 <= chunk < @chunks.size { return self }
+  chunks = @chunks.with_item_at(chunk, Chunk { ..@chunks[chunk], last: start })
   Layout { tree: @tree.without(frame), grid: @grid, chunks }
 }
 
-// Of the first `count` blocks, those in `first..end` have fallen out of use.
+// Of the first `count` chunks, those in `first..end` have fallen out of use.
 proof fn count_after_vacating(before: Layout, after: Layout, first: Int, end: Int, count: Int) {
   require 0 <= first <= end, count >= 0
-  require every block in 0..count {
-    if first <= block < end {
-      before.is_in_use(block) and not after.is_in_use(block)
+  require every chunk in 0..count {
+    if first <= chunk < end {
+      before.is_in_use(chunk) and not after.is_in_use(chunk)
     } else {
-      after.is_in_use(block) == before.is_in_use(block)
+      after.is_in_use(chunk) == before.is_in_use(chunk)
     }
   }
 
-  claim range_list(0, count).count(block => not after.is_in_use(block))
-    == range_list(0, count).count(block => not before.is_in_use(block))
+  claim range_list(0, count).count(chunk => not after.is_in_use(chunk))
+    == range_list(0, count).count(chunk => not before.is_in_use(chunk))
       + min(end, count)
       - min(first, count)
   decreases count
@@ -39,29 +39,29 @@ proof fn space_after_freeing(before: Layout, frame: Int, start: Frame) {
   require start == start_of(before.tree, frame)
 
   spec after = before.without(frame, start)
-  spec first = before.first_block(frame)
-  spec end = if before.opens_chunk(frame) { before.last_block(frame) + 1 } else { first }
+  spec first = before.first_chunk(frame)
+  spec end = if before.opens_chunk(frame) { before.last_chunk(frame) + 1 } else { first }
   claim after.is_valid() and after.tree == before.tree.without(frame)
   claim after.grid == before.grid and after.chunks.size == before.chunks.size
-  claim after.unused_blocks() == before.unused_blocks() + end - first
+  claim after.unused_chunks() == before.unused_chunks() + end - first
   claim total_footprint(after.tree) == total_footprint(before.tree) - (frame - start)
 
   layout_after_freeing(before, after, frame)
   count_after_vacating(before, after, first, end, before.chunks.size)
 }
 
-proof fn unused_blocks_are_clear(layout: Layout) {
+proof fn unused_chunks_are_clear(layout: Layout) {
   spec size = 1 << layout.grid.shift
 
   require layout.is_valid()
 
-  claim layout.unused_blocks() == range_list(0, layout.chunks.size)
-    .count(block => layout.is_clear(block * size, (block + 1) * size))
+  claim layout.unused_chunks() == range_list(0, layout.chunks.size)
+    .count(chunk => layout.is_clear(chunk * size, (chunk + 1) * size))
 
   count_same(
     range_list(0, layout.chunks.size),
-    block => not layout.is_in_use(block),
-    block => layout.is_clear(block * size, (block + 1) * size),
+    chunk => not layout.is_in_use(chunk),
+    chunk => layout.is_clear(chunk * size, (chunk + 1) * size),
   )
 }
 
@@ -76,16 +76,16 @@ pub proof fn adds_up_frames_left(rehearsal: Rehearsal, frames: Frames) {
       .sum(frame => if tree.has(frame) { tree.node(frame).size + trailer_size } else { 0 })
 }
 
-pub proof fn counts_blocks_left_clear(rehearsal: Rehearsal, frames: Frames) {
+pub proof fn counts_chunks_left_clear(rehearsal: Rehearsal, frames: Frames) {
   spec size = 1 << frames.grid().shift
 
   require rehearsal.follows(frames)
 
   claim frames.free_bytes() + rehearsal.freed_chunk_bytes(frames)
-    == size * range_list(0, frames.block_count())
-      .count(block => rehearsal.is_clear(block * size, (block + 1) * size))
+    == size * range_list(0, frames.chunk_count())
+      .count(chunk => rehearsal.is_clear(chunk * size, (chunk + 1) * size))
 
-  counts_clear_blocks(frames)
-  unused_blocks_are_clear(frames.layout())
-  unused_blocks_are_clear(rehearsal.layout)
+  counts_clear_chunks(frames)
+  unused_chunks_are_clear(frames.layout())
+  unused_chunks_are_clear(rehearsal.layout)
 }
