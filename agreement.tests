@@ -303,7 +303,7 @@ test "a region agrees with the model through a long, crowded run" (seed: u64) {
   pair.run(seed, 300, largest: 255)
 }
 
-// The larger frames take over 32 chunks, where the pool's lists hold runs of different lengths.
+// The larger frames take over 32 chunks, where each of the pool's lists holds several lengths.
 test "a region with the default chunks agrees with the model" (seed: u64) {
   var pair = Pair { region: Region.new(1 << 16), model: Model.new(1 << 16, 256) }
   pair.run(seed, 300, largest: [600, 20_000][seed % 2])

@@ -330,7 +330,7 @@ inline fn Region.push_unfilled(edit self, branch: Branch, size: Size) -> Frame f
   proof if was_valid {
     others_are_kept(old self, self, branch)
     after_pushing(old self, self, branch)
-    free_runs_agree(old self, frame - size - frame_overhead)
+    free_space_agrees(old self, frame - size - frame_overhead)
   }
 
   frame

@@ -609,7 +609,7 @@ test "a forecast counts all of a large frame's chunks, once no frame would be le
 
 // Handles, and their records
 
-test "using a dropped branch panics, even once another has its slot" {
+test "using a dropped branch panics, even once another has its record" {
   sim.allow_panics(1)
   call = each(CallWithHandle.all)
   depth = each(0, -1)

@@ -168,11 +168,11 @@ proof fn room_agrees(region: Region, bytes: Int) {
   }
 }
 
-proof fn free_runs_agree(region: Region, offset: Int) {
+proof fn free_space_agrees(region: Region, offset: Int) {
   require region.is_valid()
-  claim if region.frames.begins_free_run(offset) { region.begins_free_space(offset) }
+  claim if region.frames.begins_free_space(offset) { region.begins_free_space(offset) }
 
-  if region.frames.begins_free_run(offset) {
+  if region.frames.begins_free_space(offset) {
     size = region.chunk_size()
     chunk = region.frames.grid().chunk_at(offset)
     clear_chunks_are_free(region.frames, chunk)

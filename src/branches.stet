@@ -4,62 +4,62 @@ import ./tree { Tree }
 
 // A handle to one stack in a Region. A copy of it refers to the same branch, and only `fork` makes
 // another. Nothing ties it to its region, so use it only with the one that it came from.
-pub type Branch { slot: Int, serial: Serial }
+pub type Branch { record: Int, serial: Serial }
 
 Branch is Equal
 
 pub data Stack { top: Frame, depth: Size }
 
-// A serial number is never given out twice, so an old handle can't match a slot that's been reused.
+// A serial number is never given out twice, so an old handle can't match a reused record.
 type Serial = Int where it >= 0
 
-// What a vacant slot has in place of a serial number, so that no handle matches it.
-const vacant = -1
+// What a spare record has in place of a serial number, so that no handle matches it.
+const spare = -1
 
 // What's beyond each end of the row.
-const no_slot = -1
+const no_record = -1
 
-// A live slot is linked to its neighbors in the row. A vacant one's `right` is the next vacant one.
-type Slot { serial: Int, stack: Stack, left: Int, right: Int }
+// A live record is linked to its neighbors in the row. A spare one's `right` is the next spare one.
+type Record { serial: Int, stack: Stack, left: Int, right: Int }
 
 // The live branches stand in a row. Each is added beside another or at the left end, and none ever
-// moves past another. The links are in the slots, so `remove` does without allocating.
+// moves past another. The links are in the records, so `remove` does without allocating.
 pub type Branches {
-  slots: List<Slot> = [],
-  leftmost: Int = no_slot,
-  first_vacant: Int = 0,  // The list of vacant slots ends with the one that would be pushed next.
+  records: List<Record> = [],
+  leftmost: Int = no_record,
+  first_spare: Int = 0,  // The list of spare records ends with the one that would be pushed next.
   next_serial: Serial = 0,
   pub readonly count: Int = 0,
   roster: ProofOnly<Roster> = proof_only(Roster { numbers: [], positions: [] }),
 }
-  claim every slot in @slots { vacant <= slot.serial < @next_serial }
-  claim every number, slot in @slots {
+  claim every record in @records { spare <= record.serial < @next_serial }
+  claim every number, record in @records {
     every earlier in 0..number {
-      slot.serial == vacant or @slots[earlier].serial != slot.serial
+      record.serial == spare or @records[earlier].serial != record.serial
     }
   }
-  // No slot is ever lost: the roster has each just once, and those after `count` are vacant.
-  claim @count == @slots.count(slot => slot.serial != vacant)
-  claim @roster.lists_each_once(@slots.size)
-  claim every number, slot in @slots {
-    (slot.serial == vacant) == (@roster.position(number) >= @count)
+  // No record is ever lost: the roster has each just once, and those after `count` are spare.
+  claim @count == @records.count(record => record.serial != spare)
+  claim @roster.lists_each_once(@records.size)
+  claim every number, record in @records {
+    (record.serial == spare) == (@roster.position(number) >= @count)
   }
   // The links follow the roster.
-  claim @leftmost == @roster.in_row(0, @count) and @first_vacant == @roster.number(@count)
-  claim every number, slot in @slots { @roster.has_links(number, slot, @count) }
+  claim @leftmost == @roster.in_row(0, @count) and @first_spare == @roster.number(@count)
+  claim every number, record in @records { @roster.has_links(number, record, @count) }
 
 pub fn Branches.new() -> Branches { Branches {} }
 
-// How many slots the table has, whether they're live or vacant.
-pub fn Branches.record_count(self) -> Size { @slots.size }
+// How many records the table has, whether they're live or spare.
+pub fn Branches.record_count(self) -> Size { @records.size }
 
 pub fn Branches.has(self, branch: Branch) -> Bool {
-  @slots.get(branch.slot) is some(slot) and slot.serial == branch.serial
+  @records.get(branch.record) is some(record) and record.serial == branch.serial
 }
 
 pub fn Branches.stack(self, branch: Branch) -> edit Stack {
-  if edit @slots.get(branch.slot) is some(slot) and slot.serial == branch.serial {
-    return slot.stack
+  if edit @records.get(branch.record) is some(record) and record.serial == branch.serial {
+    return record.stack
   }
 
   panic("the region has no such branch")
@@ -69,41 +69,41 @@ pub fn Branches.stack(self, branch: Branch) -> edit Stack {
 pub spec fn Branches.has_issued(self, branch: Branch) -> Bool { branch.serial < @next_serial }
 
 // Adds a branch at the left end of the row.
-pub fn Branches.add(edit self, stack: Stack) -> Branch { @add_after(no_slot, stack) }
+pub fn Branches.add(edit self, stack: Stack) -> Branch { @add_after(no_record, stack) }
 
 pub fn Branches.add_left_of(edit self, neighbor: Branch, stack: Stack) -> Branch {
   require @has(neighbor)
 
-  @add_after(@slots[neighbor.slot].left, stack)
+  @add_after(@records[neighbor.record].left, stack)
 }
 
 pub fn Branches.add_right_of(edit self, neighbor: Branch, stack: Stack) -> Branch {
   require @has(neighbor)
 
-  @add_after(neighbor.slot, stack)
+  @add_after(neighbor.record, stack)
 }
 
 inline fn Branches.add_after(edit self, left: Int, stack: Stack) -> Branch {
-  proved require left == no_slot or 0 <= @roster.position(left) < @count
+  proved require left == no_record or 0 <= @roster.position(left) < @count
   claim @keeps_others(old self, result)
   claim every frame: Int {
     @count_on(frame) == (old self).count_on(frame) + Int(frame == stack.top)
   }
 
-  branch = Branch { slot: @first_vacant, serial: @next_serial }
-  right = if edit @slots.get(left) is some(slot) {
-    replace(edit slot.right, branch.slot)
+  branch = Branch { record: @first_spare, serial: @next_serial }
+  right = if edit @records.get(left) is some(record) {
+    replace(edit record.right, branch.record)
   } else {
-    replace(edit @leftmost, branch.slot)
+    replace(edit @leftmost, branch.record)
   }
 
-  if edit @slots.get(right) is some(slot) { slot.left = branch.slot }
-  added = Slot { serial: @next_serial, stack, left, right }
-  if edit @slots.get(branch.slot) is some(slot) {
-    @first_vacant = replace(edit slot, added).right
+  if edit @records.get(right) is some(record) { record.left = branch.record }
+  added = Record { serial: @next_serial, stack, left, right }
+  if edit @records.get(branch.record) is some(record) {
+    @first_spare = replace(edit record, added).right
   } else {
-    @slots.push(added)
-    @first_vacant = @slots.size
+    @records.push(added)
+    @first_spare = @records.size
     @roster = proof_only(@roster.with_another())
   }
 
@@ -120,14 +120,14 @@ pub fn Branches.remove(edit self, branch: Branch) -> Stack {
   }
 
   stack = @stack(branch)
-  Slot { left, right, .. } = @slots[branch.slot]
-  @slots[branch.slot].serial = vacant
-  @slots[branch.slot].right = @first_vacant
-  @first_vacant = branch.slot
-  if edit @slots.get(left) is some(slot) { slot.right = right } else { @leftmost = right }
-  if edit @slots.get(right) is some(slot) { slot.left = left }
+  Record { left, right, .. } = @records[branch.record]
+  @records[branch.record].serial = spare
+  @records[branch.record].right = @first_spare
+  @first_spare = branch.record
+  if edit @records.get(left) is some(record) { record.right = right } else { @leftmost = right }
+  if edit @records.get(right) is some(record) { record.left = left }
   @count -= 1
-  @roster = proof_only(@roster.moved(@roster.position(branch.slot), @count))
+  @roster = proof_only(@roster.moved(@roster.position(branch.record), @count))
   stack
 }
 
@@ -135,18 +135,18 @@ pub fn Branches.left_of(self, branch: Branch) -> Branch? {
   require @has(branch)
   claim @is_at(result, @position(branch) - 1)
 
-  @branch_in(@slots[branch.slot].left)
+  @branch_in(@records[branch.record].left)
 }
 
 pub fn Branches.right_of(self, branch: Branch) -> Branch? {
   require @has(branch)
   claim @is_at(result, @position(branch) + 1)
 
-  @branch_in(@slots[branch.slot].right)
+  @branch_in(@records[branch.record].right)
 }
 
 fn Branches.branch_in(self, number: Int) -> Branch? {
-  Branch { slot: number, serial: (try @slots.get(number)).serial }
+  Branch { record: number, serial: (try @records.get(number)).serial }
 }
 
 // The live branches, in no particular order.
@@ -157,16 +157,16 @@ pub fn Branches.list(self) -> List<Branch> {
   var found = List<Branch>()
   found.reserve(@count)
 
-  // In a wide search each link is a cache miss, which costs as much as reading 32 slots in order.
-  if @count >= @slots.size / 32 {
-    for number, slot in @slots {
-      invariant found.size == @slots[..number].count(other => other.serial != vacant)
+  // In a wide search each link is a cache miss, which costs as much as reading 32 records in order.
+  if @count >= @records.size / 32 {
+    for number, record in @records {
+      invariant found.size == @records[..number].count(other => other.serial != spare)
       invariant have_different_ages(found)
       invariant every branch: Branch {
-        found.has(branch) == (@has(branch) and branch.slot < number)
+        found.has(branch) == (@has(branch) and branch.record < number)
       }
 
-      if slot.serial != vacant { found.push(Branch { slot: number, serial: slot.serial }) }
+      if record.serial != spare { found.push(Branch { record: number, serial: record.serial }) }
     }
   } else {
     var number = @leftmost
@@ -174,11 +174,11 @@ pub fn Branches.list(self) -> List<Branch> {
       invariant number == @roster.in_row(at, @count) and found.size == at
       invariant have_different_ages(found)
       invariant every branch: Branch {
-        found.has(branch) == (@has(branch) and @roster.position(branch.slot) < at)
+        found.has(branch) == (@has(branch) and @roster.position(branch.record) < at)
       }
 
-      found.push(Branch { slot: number, serial: @slots[number].serial })
-      number = @slots[number].right
+      found.push(Branch { record: number, serial: @records[number].serial })
+      number = @records[number].right
     }
   }
 
@@ -194,7 +194,7 @@ pub fn sort_earliest_first(edit branches: [Branch]) {
 
 // The claims are written in terms of these definitions, which are never compiled.
 
-// Every slot's number: the row from left to right, and then the vacant ones in the order that they
+// Every record's number: the row from left to right, and then the spare ones in the order that they
 // will be used. `positions` says where each number is in that list.
 spec data Roster { numbers: List<Int>, positions: List<Int> }
 
@@ -203,7 +203,7 @@ spec fn Roster.position(self, number: Int) -> Int { @positions.get(number) else 
 spec fn Roster.number(self, position: Int) -> Int { @numbers.get(position) else @numbers.size }
 
 spec fn Roster.in_row(self, position: Int, count: Int) -> Int {
-  if 0 <= position < count { @number(position) } else { no_slot }
+  if 0 <= position < count { @number(position) } else { no_record }
 }
 
 spec fn Roster.lists_each_once(self, size: Int) -> Bool {
@@ -212,10 +212,10 @@ spec fn Roster.lists_each_once(self, size: Int) -> Bool {
     and (every number, at in @positions { 0 <= at < size and @numbers[at] == number })
 }
 
-spec fn Roster.has_links(self, number: Int, slot: Slot, count: Int) -> Bool {
+spec fn Roster.has_links(self, number: Int, record: Record, count: Int) -> Bool {
   at = @position(number)
-  if at >= count { return slot.right == @number(at + 1) }
-  slot.left == @in_row(at - 1, count) and slot.right == @in_row(at + 1, count)
+  if at >= count { return record.right == @number(at + 1) }
+  record.left == @in_row(at - 1, count) and record.right == @in_row(at + 1, count)
 }
 
 spec fn Roster.with_another(self) -> Roster {
@@ -235,7 +235,7 @@ spec fn after_move(at: Int, from: Int, to: Int) -> Int {
 }
 
 // Where a live branch stands in the row, counting from the left.
-pub spec fn Branches.position(self, branch: Branch) -> Int { @roster.position(branch.slot) }
+pub spec fn Branches.position(self, branch: Branch) -> Int { @roster.position(branch.record) }
 
 // That's the branch at this position, or none if the row doesn't reach there.
 pub spec fn Branches.is_at(self, found: Branch?, position: Int) -> Bool {
@@ -263,8 +263,8 @@ pub spec fn is_earliest_first(branches: [Branch]) -> Bool {
 
 // The branch's top frame, or the ground if the table doesn't have it.
 pub spec fn Branches.top(self, branch: Branch) -> Int {
-  if @slots.get(branch.slot) is some(slot) and slot.serial == branch.serial {
-    slot.stack.top
+  if @records.get(branch.record) is some(record) and record.serial == branch.serial {
+    record.stack.top
   } else {
     ground
   }
@@ -277,27 +277,31 @@ pub spec fn Branches.keeps_others(self, before: Branches, changed: Branch) -> Bo
 }
 
 // How many branches have this frame as their top.
-pub spec fn Branches.count_on(self, frame: Int) -> Int { @slots.count(slot => is_on(slot, frame)) }
+pub spec fn Branches.count_on(self, frame: Int) -> Int {
+  @records.count(record => is_on(record, frame))
+}
 
 // The same, leaving out the live branches that are listed.
 pub spec fn Branches.count_unlisted_on(self, listed: [Branch], frame: Int) -> Int {
   opaque
-  range_list(0, @slots.size).count(number => @is_unlisted_on(listed, number, frame))
+  range_list(0, @records.size).count(number => @is_unlisted_on(listed, number, frame))
 }
 
 spec fn Branches.is_unlisted_on(self, listed: [Branch], number: Int, frame: Int) -> Bool {
-  0 <= number < @slots.size
-    and is_on(@slots[number], frame)
-    and every branch in listed { branch.slot != number }
+  0 <= number < @records.size
+    and is_on(@records[number], frame)
+    and every branch in listed { branch.record != number }
 }
 
-spec fn is_on(slot: Slot, frame: Int) -> Bool { slot.serial != vacant and slot.stack.top == frame }
+spec fn is_on(record: Record, frame: Int) -> Bool {
+  record.serial != spare and record.stack.top == frame
+}
 
 // Each branch is on a live frame or the ground, and knows its depth.
 pub spec fn Branches.stand_in(self, tree: Tree) -> Bool {
-  every slot in @slots {
-    if slot.serial != vacant {
-      tree.is_top(slot.stack.top) and slot.stack.depth == tree.depth(slot.stack.top)
+  every record in @records {
+    if record.serial != spare {
+      tree.is_top(record.stack.top) and record.stack.depth == tree.depth(record.stack.top)
     }
   }
 }
@@ -313,20 +317,23 @@ pub proof fn others_are_counted(branches: Branches, branch: Branch, frame: Int) 
     == any other: Branch { other != branch and branches.top(other) == frame }
 
   others = if branches.has(branch) {
-    branches.slots.with_item_at(branch.slot, Slot { ..branches.slots[branch.slot], serial: vacant })
+    branches.records.with_item_at(branch.record, Record {
+      ..branches.records[branch.record],
+      serial: spare,
+    })
   } else {
-    branches.slots
+    branches.records
   }
 
-  prove others.count(slot => is_on(slot, frame))
+  prove others.count(record => is_on(record, frame))
     == branches.count_on(frame) - Int(branches.top(branch) == frame)
-  count_range(others, slot => is_on(slot, frame))
-  if others.find_where(slot => is_on(slot, frame)) is some(slot) {
-    found = Branch { slot, serial: others[slot].serial }
+  count_range(others, record => is_on(record, frame))
+  if others.find_where(record => is_on(record, frame)) is some(record) {
+    found = Branch { record, serial: others[record].serial }
     prove found != branch and branches.top(found) == frame
   } else {
     prove every other: Branch { other == branch or branches.top(other) != frame } by {
-      if branches.has(other) { prove others[other.slot] == branches.slots[other.slot] }
+      if branches.has(other) { prove others[other.record] == branches.records[other.record] }
     }
   }
 }
@@ -344,8 +351,8 @@ pub proof fn still_stand_in(
 
   require before.stand_in(old_tree), before.has(branch), after.has(branch)
   require before.count_on(top) == 1
-  require after.slots == before.slots.with_item_at(branch.slot, after.slots[branch.slot])
-  require after.slots[branch.slot].stack.depth == before.slots[branch.slot].stack.depth
+  require after.records == before.records.with_item_at(branch.record, after.records[branch.record])
+  require after.records[branch.record].stack.depth == before.records[branch.record].stack.depth
   require tree.is_top(frame), tree.depth(frame) == old_tree.depth(top)
   require every other: Frame {
     if other != top and old_tree.is_top(other) {
@@ -372,7 +379,7 @@ pub proof fn all_are_counted(branches: Branches, frame: Int) {
   require frame != ground
   claim (branches.count_on(frame) > 0) == any branch: Branch { branches.top(branch) == frame }
 
-  others_are_counted(branches, Branch { slot: branches.slots.size, serial: 0 }, frame)
+  others_are_counted(branches, Branch { record: branches.records.size, serial: 0 }, frame)
 }
 
 pub proof fn before_listing(branches: Branches) {
@@ -390,8 +397,8 @@ pub proof fn after_listing(branches: Branches, listed: [Branch], branch: Branch)
         - Int(not listed.has(branch) and branches.top(branch) == frame)
   } by {
     count_differs_at(
-      range_list(0, branches.slots.size),
-      branch.slot,
+      range_list(0, branches.records.size),
+      branch.record,
       number => branches.is_unlisted_on(listed + [branch], number, frame),
       number => branches.is_unlisted_on(listed, number, frame),
     )
@@ -403,16 +410,16 @@ pub proof fn unlisted_are_counted(branches: Branches, listed: [Branch], frame: I
   claim (branches.count_unlisted_on(listed, frame) > 0)
     == any other: Branch { not listed.has(other) and branches.top(other) == frame }
 
-  numbers = range_list(0, branches.slots.size)
+  numbers = range_list(0, branches.records.size)
   unfold branches.count_unlisted_on(listed, frame)
   count_range(numbers, number => branches.is_unlisted_on(listed, number, frame))
-  if numbers.find_where(number => branches.is_unlisted_on(listed, number, frame)) is some(slot) {
-    found = Branch { slot, serial: branches.slots[slot].serial }
+  if numbers.find_where(number => branches.is_unlisted_on(listed, number, frame)) is some(record) {
+    found = Branch { record, serial: branches.records[record].serial }
     prove not listed.has(found) and branches.top(found) == frame
   } else {
     prove every other: Branch { listed.has(other) or branches.top(other) != frame } by {
       if branches.has(other) {
-        prove not branches.is_unlisted_on(listed, numbers[other.slot], frame)
+        prove not branches.is_unlisted_on(listed, numbers[other.record], frame)
       }
     }
   }

@@ -1,31 +1,33 @@
-test "a removed branch isn't mistaken for the one that takes its slot" {
+test "a removed branch isn't mistaken for the one that takes its record" {
   var branches = Branches.new()
   first = branches.add(Stack { top: 8, depth: 1 })
   expect branches.remove(first).top == 8
   second = branches.add(Stack { top: 16, depth: 2 })
-  expect second.slot == first.slot
+  expect second.record == first.record
   expect branches.has(second) and not branches.has(first)
 }
 
-test "a steady turnover of branches needs no more slots" {
+test "a steady turnover of branches needs no more records" {
   var branches = Branches.new()
   for _ in 0..100 {
     added = List.filled_by(3, _ => branches.add(Stack { top: 0, depth: 0 }))
     for branch in added { _ = branches.remove(branch) }
   }
 
-  expect branches.slots.size == 3 and branches.count == 0
+  expect branches.records.size == 3 and branches.count == 0
 }
 
 // A step's number picks one of the live branches.
 type Step = add | add_left_of(u8) | add_right_of(u8) | remove(u8)
 
-// With many vacant slots, `list` follows the row. With few, it reads the whole table.
-test "the row keeps its order, however many slots are vacant" (steps: List<Step>) {
+// With many spare records, `list` follows the row. With few, it reads the whole table.
+test "the row keeps its order, however many records are spare" (steps: List<Step>) {
   stack = Stack { top: 0, depth: 0 }
   var branches = Branches.new(), row = List<Branch>()
-  spare = each(0, 5, 40 * steps.size + 40)
-  for branch in List.filled_by(spare, _ => branches.add(stack)) { _ = branches.remove(branch) }
+  spare_count = each(0, 5, 40 * steps.size + 40)
+  for branch in List.filled_by(spare_count, _ => branches.add(stack)) {
+    _ = branches.remove(branch)
+  }
 
   for step in steps {
     match step {
@@ -42,9 +44,9 @@ test "the row keeps its order, however many slots are vacant" (steps: List<Step>
     }
 
     for at, branch in row {
-      slot = branches.slots[branch.slot]
-      expect slot.left == (row.get(at - 1)?.slot else no_slot)
-      expect slot.right == (row.get(at + 1)?.slot else no_slot)
+      record = branches.records[branch.record]
+      expect record.left == (row.get(at - 1)?.record else no_record)
+      expect record.right == (row.get(at + 1)?.record else no_record)
     }
 
     by_age = row.sorted_by(branch => branch.serial)

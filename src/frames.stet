@@ -260,7 +260,7 @@ pub fn Frames.push(edit self, top: Frame, size: FrameSize) -> Frame? {
   claim if was_valid
       and size + trailer_size > (old self).tail_after(top)
       and result is some(frame) {
-    (old self).begins_free_run(frame - size - trailer_size)
+    (old self).begins_free_space(frame - size - trailer_size)
   }
 
   footprint = size + trailer_size
@@ -523,8 +523,8 @@ pub spec fn Frames.has_room(self, footprint: Int) -> Bool {
   }
 }
 
-// The offset is at the front of a run of free chunks.
-pub spec fn Frames.begins_free_run(self, offset: Int) -> Bool {
+// The offset is at the front of a stretch of free chunks.
+pub spec fn Frames.begins_free_space(self, offset: Int) -> Bool {
   chunk = @grid().chunk_at(offset)
   offset == @grid().edge(chunk) and @pool.is_free(chunk) and not @pool.is_free(chunk - 1)
 }

@@ -1,10 +1,11 @@
-// Keeps track of which of a region's chunks are free, and hands out runs of adjacent ones.
+// Keeps track of which of a region's chunks are free, and hands out stretches of adjacent ones.
 //
-// Each free run is in a list with others of about its length, and a released run is merged with its
-// free neighbors. So only a request for over 32 chunks may have to search, and then just one list.
+// Each free stretch is in a list with others of about its length, and a released stretch is merged
+// with its free neighbors. So only a request for over 32 chunks may have to search, and then just
+// one list.
 //
-// A request takes the front of a run. Handing a released chunk straight out again would be faster,
-// but would scatter small requests until no long run was left.
+// A request takes the front of a stretch. Handing a released chunk straight out again would be
+// faster, but would scatter small requests until no long stretch was left.
 
 part proofs/pool
 
@@ -12,12 +13,12 @@ part proofs/pool
 const no_chunk: u32 = 0xffff_ffff
 
 pub type ChunkCount = Int where 0 <= it <= no_chunk
-type RunLength = Int where 1 <= it <= no_chunk
+type StretchLength = Int where 1 <= it <= no_chunk
 
 // Each length below this has a list to itself. From here on, there's one for each power of two.
 const exact_lengths = 32
 
-// `length` is set on the first and last chunks of a free run, and is 0 on all other chunks. The
+// `length` is set on the first and last chunks of a free stretch, and is 0 on all other chunks. The
 // links are only used on the first.
 type Tag { length: u32 = 0, previous: u32 = 0, next: u32 = 0 }
 
@@ -43,7 +44,7 @@ pub fn Pool.new(chunk_count: ChunkCount) -> Pool {
   pool
 }
 
-// Takes `count` adjacent chunks, and returns the first. Returns none only if there's no such run.
+// Takes `count` adjacent chunks, and returns the first. Returns none only if there aren't any.
 pub fn Pool.acquire(edit self, count: Int) -> Size? {
   require count >= 1
   spec was_valid = (old self).is_valid()
@@ -60,8 +61,8 @@ pub fn Pool.acquire(edit self, count: Int) -> Size? {
     return none
   }
 
-  first = @find_run(count) else {
-    proof if was_valid { no_room_without_a_run(self, count) }
+  first = @find_stretch(count) else {
+    proof if was_valid { no_room_without_a_stretch(self, count) }
     return none
   }
 
@@ -76,7 +77,7 @@ pub fn Pool.acquire(edit self, count: Int) -> Size? {
 }
 
 // Gives back some or all of the chunks from a call of `acquire`.
-pub fn Pool.release(edit self, first: Size, count: RunLength) {
+pub fn Pool.release(edit self, first: Size, count: StretchLength) {
   spec was_valid = (old self).is_valid() and (old self).are_taken(first, first + count)
   claim if was_valid {
     @is_valid() and (old self).has_taken(self, first, first + count)
@@ -89,7 +90,7 @@ pub fn Pool.release(edit self, first: Size, count: RunLength) {
   }
 }
 
-fn list_for(length: RunLength) -> Int {
+fn list_for(length: StretchLength) -> Int {
   if length < exact_lengths { return length }
   exact_lengths + u64(length / exact_lengths).bit_width() - 1
 }
@@ -103,19 +104,19 @@ test list_for {
   0xffff_ffff => 58
 }
 
-fn Pool.find_run(self, count: RunLength) -> Size? {
+fn Pool.find_stretch(self, count: StretchLength) -> Size? {
   claim if @is_sound() and result is some(first) {
-    @starts_run(first) and @length_at(first) >= count
+    @starts_stretch(first) and @length_at(first) >= count
   }
 
-  claim if @is_sound() and result is none { @has_only_shorter_runs(count) }
+  claim if @is_sound() and result is none { @has_only_shorter_stretches(count) }
 
   list = list_for(count)
 
   // The lists are in order of length.
   proof if @is_sound() {
     prove every chunk in 0..@tags.size {
-      if @starts_run(chunk) {
+      if @starts_stretch(chunk) {
         if @length_at(chunk) >= count {
           list_of(@length_at(chunk)) >= list
         } else {
@@ -125,33 +126,33 @@ fn Pool.find_run(self, count: RunLength) -> Size? {
     }
   }
 
-  var run = @heads[list]
-  if run != no_chunk and @tags[run].length >= count { return run }
+  var stretch = @heads[list]
+  if stretch != no_chunk and @tags[stretch].length >= count { return stretch }
 
-  // Any run in a later list is long enough.
+  // Any stretch in a later list is long enough.
   later_lists = @nonempty_lists >> (list + 1)
   if later_lists != 0 { return @heads[list + 1 + later_lists.trailing_zeros()] }
 
-  // This loop only runs for a long request, when no free run is twice as long.
-  while run != no_chunk {
-    invariant if @is_sound() { run == no_chunk or @is_in_list(run, list) }
+  // This loop is only for a long request, when no free stretch is twice as long.
+  while stretch != no_chunk {
+    invariant if @is_sound() { stretch == no_chunk or @is_in_list(stretch, list) }
     invariant if @is_sound() {
       every chunk in 0..@tags.size {
         if @is_in_list(chunk, list) and @length_at(chunk) >= count {
-          run != no_chunk and @run_at(chunk).serial <= @run_at(run).serial
+          stretch != no_chunk and @stretch_at(chunk).serial <= @stretch_at(stretch).serial
         }
       }
     }
 
-    if @tags[run].length >= count { return run }
-    run = @tags[run].next
+    if @tags[stretch].length >= count { return stretch }
+    stretch = @tags[stretch].next
   }
 
   none
 }
 
-// Lists a run as free, together with the free runs on either side of it.
-fn Pool.merge(edit self, first: Size, count: RunLength) {
+// Lists a stretch as free, together with the free stretches on either side of it.
+fn Pool.merge(edit self, first: Size, count: StretchLength) {
   spec was_valid = (old self).is_sound() and (old self).are_taken(first, first + count)
   claim if was_valid {
     @is_sound() and (old self).has_taken(self, first, first + count)
@@ -164,13 +165,13 @@ fn Pool.merge(edit self, first: Size, count: RunLength) {
   @link(start, end - start)
 }
 
-fn Pool.link(edit self, first: Size, length: RunLength) {
+fn Pool.link(edit self, first: Size, length: StretchLength) {
   spec was_valid = (old self).is_sound()
     and (old self).are_taken(first, first + length)
     and not (old self).is_listed(first - 1)
     and not (old self).is_listed(first + length)
   claim if was_valid {
-    @is_sound() and @ledger == (old @ledger).with_run(first, first + length)
+    @is_sound() and @ledger == (old @ledger).with_stretch(first, first + length)
   }
 
   list = list_for(length)
@@ -180,15 +181,15 @@ fn Pool.link(edit self, first: Size, length: RunLength) {
   if next != no_chunk { @tags[next].previous = u32(first) }
   @heads[list] = u32(first)
   @nonempty_lists |= u64(1) << list
-  @ledger = proof_only(@ledger.with_run(first, first + length))
+  @ledger = proof_only(@ledger.with_stretch(first, first + length))
 }
 
-// Takes the free run that starts at `first` out of its list, and returns its length.
-fn Pool.unlink(edit self, first: Size) -> RunLength {
-  spec was_valid = (old self).is_sound() and (old self).starts_run(first)
+// Takes the free stretch that starts at `first` out of its list, and returns its length.
+fn Pool.unlink(edit self, first: Size) -> StretchLength {
+  spec was_valid = (old self).is_sound() and (old self).starts_stretch(first)
   claim if was_valid { result == (old self).length_at(first) }
   claim if was_valid {
-    @is_sound() and @ledger == (old @ledger).without_run(first, first + result)
+    @is_sound() and @ledger == (old @ledger).without_stretch(first, first + result)
   }
 
   Tag { length, previous, next } = @tags[first]
@@ -198,18 +199,18 @@ fn Pool.unlink(edit self, first: Size) -> RunLength {
   if @heads[list] == no_chunk { @nonempty_lists &= ~(u64(1) << list) }
   @tags[first].length = 0
   @tags[first + length - 1].length = 0
-  @ledger = proof_only(@ledger.without_run(first, first + length))
+  @ledger = proof_only(@ledger.without_stretch(first, first + length))
   proof if was_valid {
-    prove @runs_are_whole()
-    prove @runs_are_tagged()
+    prove @stretches_are_whole()
+    prove @stretches_are_tagged()
     prove every chunk in 0..@tags.size {
-      @starts_run(chunk) == (chunk != first and (old self).starts_run(chunk))
-        and (not @starts_run(chunk) or @run_at(chunk) == (old self).run_at(chunk))
+      @starts_stretch(chunk) == (chunk != first and (old self).starts_stretch(chunk))
+        and (not @starts_stretch(chunk) or @stretch_at(chunk) == (old self).stretch_at(chunk))
     }
 
-    prove @runs_are_linked()
+    prove @stretches_are_linked()
     prove @heads_start_lists()
-    prove @lists_skip_no_run()
+    prove @lists_skip_no_stretch()
   }
 
   length

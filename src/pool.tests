@@ -5,7 +5,7 @@ test "an empty pool has nothing to give" {
   expect pool.acquire(1) is none
 }
 
-test "chunks that are released in any order make one run again" {
+test "chunks that are released in any order make one stretch again" {
   var pool = Pool.new(3)
   for chunk in 0..3 { expect pool.acquire(1) == chunk }
   for chunk in each([0, 1, 2], [0, 2, 1], [1, 0, 2], [1, 2, 0], [2, 0, 1], [2, 1, 0]) {
@@ -16,7 +16,7 @@ test "chunks that are released in any order make one run again" {
   expect pool.acquire(3) == 0
 }
 
-test "the only run that's long enough is found behind a shorter one in its list" {
+test "the only stretch that's long enough is found behind a shorter one in its list" {
   var pool = Pool.new(100)
   long = try pool.acquire(60)
   _ = pool.acquire(1)
@@ -27,7 +27,7 @@ test "the only run that's long enough is found behind a shorter one in its list"
   expect pool.acquire(60) == long
 }
 
-fn has_free_run(is_taken: [Bool], count: Int) -> Bool {
+fn has_free_stretch(is_taken: [Bool], count: Int) -> Bool {
   var length = 0
   for taken in is_taken {
     length = if taken { 0 } else { length + 1 }
@@ -44,7 +44,7 @@ test "no chunk is given out twice, and no request that would fit is refused" (se
     if held.is_empty() or rng.below(5) < 3 {
       count = 1 + rng.below([1, 4, 40, 140][rng.below(4)])
       found = pool.acquire(count)
-      expect (found is not none) == has_free_run(is_taken, count)
+      expect (found is not none) == has_free_stretch(is_taken, count)
       if found is some(first) {
         expect not is_taken[first..first + count].has(true)
         is_taken[first..first + count].fill(true)

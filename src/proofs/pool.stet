@@ -2,10 +2,11 @@
 // tags and the lists agree with the ledger. None of this is compiled.
 part of pool
 
-// A free run is the chunks in `first..end`. `serial` counts the runs that were listed before it.
-spec data Run { first: Int, end: Int, serial: Int }
+// A free stretch is the chunks in `first..end`. `serial` counts the stretches that were listed
+// before it.
+spec data Stretch { first: Int, end: Int, serial: Int }
 
-spec type Use = taken | listed(Run)
+spec type Use = taken | listed(Stretch)
 
 spec data Ledger { chunks: List<Use>, next_serial: Int = 0 }
 
@@ -24,12 +25,12 @@ spec fn marked(chunks: [Use], first: Int, end: Int, use: Use) -> [Use] {
   range_list(0, chunks.size).map(at => if first <= at < end { use } else { chunks[at] })
 }
 
-spec fn Ledger.with_run(self, first: Int, end: Int) -> Ledger {
-  chunks = marked(@chunks, first, end, :listed(Run { first, end, serial: @next_serial }))
+spec fn Ledger.with_stretch(self, first: Int, end: Int) -> Ledger {
+  chunks = marked(@chunks, first, end, :listed(Stretch { first, end, serial: @next_serial }))
   Ledger { ..self, chunks, next_serial: @next_serial + 1 }
 }
 
-spec fn Ledger.without_run(self, first: Int, end: Int) -> Ledger {
+spec fn Ledger.without_stretch(self, first: Int, end: Int) -> Ledger {
   Ledger { ..self, chunks: marked(@chunks, first, end, :taken) }
 }
 
@@ -39,18 +40,24 @@ spec fn Pool.use_of(self, chunk: Int) -> Use {
 
 spec fn Pool.is_listed(self, chunk: Int) -> Bool { @use_of(chunk) is :listed(_) }
 
-spec fn Pool.run_at(self, chunk: Int) -> Run {
-  if @use_of(chunk) is :listed(run) { run } else { Run { first: -1, end: -1, serial: -1 } }
+spec fn Pool.stretch_at(self, chunk: Int) -> Stretch {
+  if @use_of(chunk) is :listed(stretch) {
+    stretch
+  } else {
+    Stretch { first: -1, end: -1, serial: -1 }
+  }
 }
 
-spec fn Pool.starts_run(self, chunk: Int) -> Bool {
-  @is_listed(chunk) and @run_at(chunk).first == chunk
+spec fn Pool.starts_stretch(self, chunk: Int) -> Bool {
+  @is_listed(chunk) and @stretch_at(chunk).first == chunk
 }
 
-spec fn Pool.length_at(self, chunk: Int) -> Int { @run_at(chunk).end - @run_at(chunk).first }
+spec fn Pool.length_at(self, chunk: Int) -> Int {
+  @stretch_at(chunk).end - @stretch_at(chunk).first
+}
 
 spec fn Pool.is_in_list(self, chunk: Int, list: Int) -> Bool {
-  @starts_run(chunk) and list_of(@length_at(chunk)) == list
+  @starts_stretch(chunk) and list_of(@length_at(chunk)) == list
 }
 
 spec fn list_of(length: Int) -> Int {
@@ -63,34 +70,34 @@ spec fn list_of(length: Int) -> Int {
 
 spec fn Pool.is_sound(self) -> Bool {
   @ledger.chunks.size == @tags.size <= no_chunk
-    and @runs_are_whole()
-    and @runs_are_tagged()
-    and @runs_are_linked()
+    and @stretches_are_whole()
+    and @stretches_are_tagged()
+    and @stretches_are_linked()
     and @heads_start_lists()
-    and @lists_skip_no_run()
-    and @runs_are_merged()
+    and @lists_skip_no_stretch()
+    and @stretches_are_merged()
 }
 
-spec fn Pool.runs_are_whole(self) -> Bool {
+spec fn Pool.stretches_are_whole(self) -> Bool {
   every chunk in 0..@ledger.chunks.size {
-    if @ledger.chunks[chunk] is :listed(run) {
-      0 <= run.first <= chunk < run.end <= @ledger.chunks.size
-        and every other in run.first..run.end { @ledger.chunks[other] == :listed(run) }
+    if @ledger.chunks[chunk] is :listed(stretch) {
+      0 <= stretch.first <= chunk < stretch.end <= @ledger.chunks.size
+        and every other in stretch.first..stretch.end { @ledger.chunks[other] == :listed(stretch) }
     }
   }
 }
 
-spec fn Pool.runs_are_tagged(self) -> Bool {
+spec fn Pool.stretches_are_tagged(self) -> Bool {
   every chunk in 0..@tags.size {
-    run = @run_at(chunk)
-    is_end = @is_listed(chunk) and (chunk == run.first or chunk == run.end - 1)
-    @tags[chunk].length == if is_end { run.end - run.first } else { 0 }
+    stretch = @stretch_at(chunk)
+    is_end = @is_listed(chunk) and (chunk == stretch.first or chunk == stretch.end - 1)
+    @tags[chunk].length == if is_end { stretch.end - stretch.first } else { 0 }
   }
 }
 
-spec fn Pool.runs_are_linked(self) -> Bool {
+spec fn Pool.stretches_are_linked(self) -> Bool {
   every chunk in 0..@tags.size {
-    if @starts_run(chunk) {
+    if @starts_stretch(chunk) {
       list = list_of(@length_at(chunk))
       Tag { previous, next, .. } = @tags[chunk]
       (if previous == no_chunk {
@@ -113,41 +120,41 @@ spec fn Pool.heads_start_lists(self) -> Bool {
   }
 }
 
-// A list goes from its newest run to its oldest, by way of all the others.
-spec fn Pool.lists_skip_no_run(self) -> Bool {
+// A list goes from its newest stretch to its oldest, by way of all the others.
+spec fn Pool.lists_skip_no_stretch(self) -> Bool {
   (every chunk in 0..@tags.size {
-    if @starts_run(chunk) {
+    if @starts_stretch(chunk) {
       head = @heads[list_of(@length_at(chunk))]
       next = @tags[chunk].next
       head != no_chunk
-        and @run_at(chunk).serial <= @run_at(head).serial < @ledger.next_serial
-        and (next == no_chunk or @run_at(next).serial < @run_at(chunk).serial)
+        and @stretch_at(chunk).serial <= @stretch_at(head).serial < @ledger.next_serial
+        and (next == no_chunk or @stretch_at(next).serial < @stretch_at(chunk).serial)
     }
   })
     and every chunk in 0..@tags.size {
       every other in 0..@tags.size {
-        if @starts_run(chunk)
+        if @starts_stretch(chunk)
             and @is_in_list(other, list_of(@length_at(chunk)))
             and other != chunk
-            and @run_at(other).serial <= @run_at(chunk).serial {
+            and @stretch_at(other).serial <= @stretch_at(chunk).serial {
           next = @tags[chunk].next
-          next != no_chunk and @run_at(other).serial <= @run_at(next).serial
+          next != no_chunk and @stretch_at(other).serial <= @stretch_at(next).serial
         }
       }
     }
 }
 
-spec fn Pool.runs_are_merged(self) -> Bool {
+spec fn Pool.stretches_are_merged(self) -> Bool {
   every chunk in 0..@tags.size {
     if @is_listed(chunk) {
-      not @is_listed(@run_at(chunk).end) and not @is_listed(@run_at(chunk).first - 1)
+      not @is_listed(@stretch_at(chunk).end) and not @is_listed(@stretch_at(chunk).first - 1)
     }
   }
 }
 
-spec fn Pool.has_only_shorter_runs(self, count: Int) -> Bool {
+spec fn Pool.has_only_shorter_stretches(self, count: Int) -> Bool {
   every chunk in 0..@tags.size {
-    if @starts_run(chunk) { @length_at(chunk) < count }
+    if @starts_stretch(chunk) { @length_at(chunk) < count }
   }
 }
 
@@ -172,18 +179,20 @@ proof fn count_after_taking(before: [Use], after: [Use], first: Int, end: Int) {
 
 spec fn count_free(chunks: [Use]) -> Int { chunks.count(use => use != :taken) }
 
-// Adjacent free chunks are all in one run.
-proof fn no_room_without_a_run(pool: Pool, count: Int) {
-  require pool.is_sound(), pool.has_only_shorter_runs(count), count >= 1
+// Adjacent free chunks are all in one stretch.
+proof fn no_room_without_a_stretch(pool: Pool, count: Int) {
+  require pool.is_sound(), pool.has_only_shorter_stretches(count), count >= 1
   claim not pool.has_room(count)
 
   prove every first in 0..pool.chunk_count() { not pool.are_free(first, first + count) } by {
     if pool.is_free(first) {
-      run = pool.run_at(first)
-      prove pool.is_listed(first) and pool.starts_run(run.first) and run.end < first + count
+      stretch = pool.stretch_at(first)
+      prove pool.is_listed(first)
+        and pool.starts_stretch(stretch.first)
+        and stretch.end < first + count
 
-      // A free chunk there would have been merged into the run.
-      prove not pool.is_free(run.end)
+      // A free chunk there would have been merged into the stretch.
+      prove not pool.is_free(stretch.end)
     }
   }
 }
