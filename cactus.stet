@@ -11,7 +11,7 @@ import ./src/branches {
 import ./src/families { find_family }
 import ./src/frames {
   Frame, FrameSize, Frames, Rehearsal, adds_up_frames_left, adds_up_live_frames, after_writing,
-  clear_chunks_are_free, counts_chunks_left_clear, counts_clear_chunks, ground, keeps_view,
+  vacant_chunks_are_free, counts_chunks_left_vacant, counts_vacant_chunks, ground, keeps_view,
   view_at_depth, view_ends_with_top,
 }
 import ./src/holds { live_frames_are_seen, top_is_shared }
@@ -653,7 +653,7 @@ pub fn Region.tail_bytes(self, branch: Branch) -> Int {
   claim @has(branch)
   claim if @is_valid() { result == @unclaimed_tail(branch) } by { tails_agree(self, branch) }
 
-  @frames.room_after(@branches.stack(branch).top)
+  @frames.tail_bytes(@branches.stack(branch).top)
 }
 
 // The claims are written in terms of these definitions, which are never compiled.

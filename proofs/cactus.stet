@@ -125,7 +125,7 @@ internal proof fn seen_frames_are_live(region: Region, offset: Int) {
 
 proof fn vacancy_agrees(region: Region, start: Int, end: Int) {
   require region.is_valid()
-  claim region.is_vacant(start, end) == region.frames.is_clear(start, end)
+  claim region.is_vacant(start, end) == region.frames.is_vacant(start, end)
 
   prove every offset: Int {
     region.is_seen(offset) == region.frames.tree.has(offset)
@@ -140,7 +140,7 @@ proof fn tails_agree(region: Region, branch: Branch) {
   require region.is_valid()
 
   spec top = region.branches.top(branch)
-  claim region.unclaimed_tail(branch) == region.frames.tail_after(top)
+  claim region.unclaimed_tail(branch) == region.frames.unclaimed_tail(top)
 
   if top != ground {
     view_ends_with_top(region.frames, top)
@@ -150,7 +150,7 @@ proof fn tails_agree(region: Region, branch: Branch) {
 }
 
 proof fn chunk_ends_agree(region: Region, branch: Branch) {
-  claim region.chunk_end(branch) == region.frames.grid().end(region.branches.top(branch))
+  claim region.chunk_end(branch) == region.frames.grid().chunk_end(region.branches.top(branch))
 }
 
 proof fn room_agrees(region: Region, bytes: Int) {
@@ -175,10 +175,10 @@ proof fn free_space_agrees(region: Region, offset: Int) {
   if region.frames.begins_free_space(offset) {
     size = region.chunk_size()
     chunk = region.frames.grid().chunk_at(offset)
-    clear_chunks_are_free(region.frames, chunk)
+    vacant_chunks_are_free(region.frames, chunk)
     vacancy_agrees(region, chunk * size, (chunk + 1) * size)
     if chunk > 0 {
-      clear_chunks_are_free(region.frames, chunk - 1)
+      vacant_chunks_are_free(region.frames, chunk - 1)
       vacancy_agrees(region, (chunk - 1) * size, chunk * size)
     }
   }
@@ -207,9 +207,9 @@ proof fn free_bytes_agree(region: Region) {
   claim region.frames.free_bytes()
     == size * range_list(0, region.chunk_count()).count(chunk => region.is_chunk_vacant(chunk))
 
-  counts_clear_chunks(region.frames)
+  counts_vacant_chunks(region.frames)
   prove every chunk in 0..region.chunk_count() {
-    region.is_chunk_vacant(chunk) == region.frames.is_clear(chunk * size, (chunk + 1) * size)
+    region.is_chunk_vacant(chunk) == region.frames.is_vacant(chunk * size, (chunk + 1) * size)
   } by {
     vacancy_agrees(region, chunk * size, (chunk + 1) * size)
   }
@@ -217,7 +217,7 @@ proof fn free_bytes_agree(region: Region) {
   count_same(
     range_list(0, region.chunk_count()),
     chunk => region.is_chunk_vacant(chunk),
-    chunk => region.frames.is_clear(chunk * size, (chunk + 1) * size),
+    chunk => region.frames.is_vacant(chunk * size, (chunk + 1) * size),
   )
 }
 
@@ -305,7 +305,7 @@ proof fn free_bytes_left_agree(region: Region, rehearsal: Rehearsal, listed: [Br
 
   size = region.chunk_size()
   tree = rehearsal.tree()
-  counts_chunks_left_clear(rehearsal, region.frames)
+  counts_chunks_left_vacant(rehearsal, region.frames)
   prove every offset: Int {
     region.is_seen_without(listed, offset) == tree.has(offset)
       and (not tree.has(offset)
@@ -316,7 +316,7 @@ proof fn free_bytes_left_agree(region: Region, rehearsal: Rehearsal, listed: [Br
 
   prove every chunk in 0..region.chunk_count() {
     region.is_chunk_vacant_without(listed, chunk)
-      == rehearsal.is_clear(chunk * size, (chunk + 1) * size)
+      == rehearsal.is_vacant(chunk * size, (chunk + 1) * size)
   }
 }
 

@@ -226,9 +226,9 @@ pub NewestFirst is Iterator {
 }
 
 // How many bytes of its chunk a push onto `top` could use.
-pub fn Frames.room_after(self, top: Frame) -> Int {
+pub fn Frames.tail_bytes(self, top: Frame) -> Int {
   spec is_valid = @is_valid() and @tree.is_top(top)
-  claim if is_valid { result == @tail_after(top) }
+  claim if is_valid { result == @unclaimed_tail(top) }
 
   if top == ground { return 0 }
   proof if is_valid { last_in_chunk(@layout(), top) }
@@ -251,22 +251,22 @@ pub fn Frames.push(edit self, top: Frame, size: FrameSize) -> Frame? {
       and @holds == (old @holds).moved(top, frame)
   }
 
-  claim if was_valid and size + trailer_size <= (old self).tail_after(top) {
+  claim if was_valid and size + trailer_size <= (old self).unclaimed_tail(top) {
     result is some(frame)
       and frame == top + size + trailer_size
       and @pool.free_count == old @pool.free_count
   }
 
   claim if was_valid
-      and size + trailer_size > (old self).tail_after(top)
+      and size + trailer_size > (old self).unclaimed_tail(top)
       and result is some(frame) {
     (old self).begins_free_space(frame - size - trailer_size)
   }
 
   footprint = size + trailer_size
-  spec continues = footprint <= @tail_after(top)
+  spec continues = footprint <= @unclaimed_tail(top)
   proof if was_valid and top != ground { last_in_chunk(@layout(), top) }
-  frame = if footprint <= @room_after(top) {
+  frame = if footprint <= @tail_bytes(top) {
     top + footprint
   } else {
     try @open_chunks(top, footprint)
@@ -343,10 +343,10 @@ pub fn Frames.trim(edit self, top: Frame, size: FrameSize) -> Frame {
   claim if was_valid { @contents(result) == (old self).contents(top)[..size] }
   claim if was_valid { @used_bytes == old @used_bytes - cut }
   claim if was_valid {
-    @free_bytes() == (old self).free_bytes() + @grid().end(top) - @grid().end(result)
+    @free_bytes() == (old self).free_bytes() + @grid().chunk_end(top) - @grid().chunk_end(result)
   }
 
-  claim if was_valid { @is_clear(result, @grid().end(result)) }
+  claim if was_valid { @is_vacant(result, @grid().chunk_end(result)) }
 
   proof if was_valid { unfold @layout().is_in_chunk(top) }
   frame = @start(top) + size + trailer_size
@@ -505,16 +505,16 @@ spec fn Frames.has_same_chunks(self, before: Frames) -> Bool {
   @grid() == before.grid() and @chunk_count() == before.chunk_count()
 }
 
-pub spec fn Frames.is_clear(self, start: Int, end: Int) -> Bool { @layout().is_clear(start, end) }
+pub spec fn Frames.is_vacant(self, start: Int, end: Int) -> Bool { @layout().is_vacant(start, end) }
 
-pub spec fn Frames.tail_after(self, top: Int) -> Int {
+pub spec fn Frames.unclaimed_tail(self, top: Int) -> Int {
   end = @grid().edge(@grid().chunk_at(top - 1) + 1)
-  if top != ground and @is_clear(top, end) { end - top } else { 0 }
+  if top != ground and @is_vacant(top, end) { end - top } else { 0 }
 }
 
 pub spec fn Frames.can_hold(self, first: Int, end: Int, footprint: Int) -> Bool {
   @grid().edge(end) - @grid().edge(first) >= footprint
-    and @is_clear(@grid().edge(first), @grid().edge(end))
+    and @is_vacant(@grid().edge(first), @grid().edge(end))
 }
 
 pub spec fn Frames.has_room(self, footprint: Int) -> Bool {

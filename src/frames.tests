@@ -18,7 +18,7 @@ test "a frame that misses the tail by a byte starts a chunk, which a pop gives b
   expect frames.free_bytes() == 0 and frames.used_bytes == 33
   expect frames.pop(second) == first
   expect frames.free_bytes() == 32 and frames.used_bytes == 11
-  expect frames.room_after(first) == 21
+  expect frames.tail_bytes(first) == 21
 }
 
 test "a large frame takes as few chunks as it can, and the next frame uses their tail" {
@@ -48,7 +48,7 @@ test "a trimmed frame keeps its bytes, the frame below and just the chunks that 
   chunks = (size + 8).ceil_div(32)
   expect frames.start(trimmed) == 32 and frames.bytes(trimmed) == bytes[..size]
   expect frames.below(trimmed) == first and frames.free_bytes() == (4 - chunks) * 32
-  expect frames.room_after(trimmed) == chunks * 32 - size - 8
+  expect frames.tail_bytes(trimmed) == chunks * 32 - size - 8
 
   frames.release(trimmed)
   expect frames.free_bytes() == 160 and frames.used_bytes == 0

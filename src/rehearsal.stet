@@ -161,4 +161,6 @@ pub spec fn Rehearsal.has_moved_hold(self, before: Rehearsal, from: Int, to: Int
 }
 
 // No frame that would be left has a byte in `start..end`.
-pub spec fn Rehearsal.is_clear(self, start: Int, end: Int) -> Bool { @layout.is_clear(start, end) }
+pub spec fn Rehearsal.is_vacant(self, start: Int, end: Int) -> Bool {
+  @layout.is_vacant(start, end)
+}

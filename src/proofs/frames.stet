@@ -20,7 +20,7 @@ pub spec fn Grid.chunk_at(self, offset: Int) -> Int {
 }
 
 // Where the chunk that has a frame's last byte ends.
-pub spec fn Grid.end(self, frame: Int) -> Int { @edge(@chunk_at(frame - 1) + 1) }
+pub spec fn Grid.chunk_end(self, frame: Int) -> Int { @edge(@chunk_at(frame - 1) + 1) }
 
 proof fn edges_are_in_order(grid: Grid, low: Int, high: Int) {
   about grid.edge(low), grid.edge(high)
@@ -140,7 +140,8 @@ spec fn Layout.fits_after(self, top: Int, frame: Int) -> Bool {
   @tree.has(top) and @last_in(@last_chunk(top)) == top and frame <= @grid.edge(@last_chunk(top) + 1)
 }
 
-spec fn Layout.is_vacant(self, first: Int, end: Int) -> Bool {
+// No frame touches any of the chunks in `first..end`.
+spec fn Layout.are_unused(self, first: Int, end: Int) -> Bool {
   0 <= first < end <= @chunks.size and every chunk in first..end { not @is_in_use(chunk) }
 }
 
@@ -150,8 +151,8 @@ spec fn Layout.differs_in_one_chunk(self, before: Layout, chunk: Int) -> Bool {
     and every other in 0..@chunks.size { other == chunk or @chunks[other] == before.chunks[other] }
 }
 
-proof fn vacant_chunks_are_clear(layout: Layout, first: Int, end: Int, other: Int) {
-  require layout.is_valid(), layout.is_vacant(first, end), layout.tree.has(other)
+proof fn frames_miss_unused_chunks(layout: Layout, first: Int, end: Int, other: Int) {
+  require layout.is_valid(), layout.are_unused(first, end), layout.tree.has(other)
   claim layout.last_chunk(other) < first or layout.first_chunk(other) >= end
 
   unfold layout.is_in_use(max(first, layout.first_chunk(other)))
@@ -167,11 +168,11 @@ proof fn layout_after_continuing(before: Layout, after: Layout, top: Int, size: 
   require after.differs_in_one_chunk(before, chunk)
   require after.base_of(chunk) == before.base_of(chunk), after.last_in(chunk) == frame
 
-  claim after.is_valid() and before.is_clear(top, frame)
+  claim after.is_valid() and before.is_vacant(top, frame)
   claim every other in 0..before.chunks.size { after.is_in_use(other) == before.is_in_use(other) }
 
   // A frame that began in the tail would be in the same chunk, and `top` wouldn't be the last.
-  prove before.is_clear(top, frame) by {
+  prove before.is_vacant(top, frame) by {
     prove every other in 0..before.tree.end() {
       if before.tree.has(other) { other <= top or start_of(before.tree, other) >= frame }
     }
@@ -193,7 +194,7 @@ proof fn layout_after_continuing(before: Layout, after: Layout, top: Int, size: 
 }
 
 // No frame has a byte in `start..end`.
-spec fn Layout.is_clear(self, start: Int, end: Int) -> Bool {
+spec fn Layout.is_vacant(self, start: Int, end: Int) -> Bool {
   every other in 0..@tree.end() {
     if @tree.has(other) { other <= start or start_of(@tree, other) >= end }
   }
@@ -204,12 +205,12 @@ proof fn layout_after_opening(before: Layout, after: Layout, top: Int, size: Int
   spec frame = before.grid.edge(first) + size + trailer_size
   spec chunk = before.last_chunk(frame)
 
-  require before.is_valid(), size >= 0, before.tree.is_top(top), before.is_vacant(first, chunk + 1)
+  require before.is_valid(), size >= 0, before.tree.is_top(top), before.are_unused(first, chunk + 1)
   require 0 < frame < before.tree.end(), after.tree == before.tree.with_frame(frame, size, top)
   require after.differs_in_one_chunk(before, chunk)
   require after.base_of(chunk) == top, after.last_in(chunk) == frame
 
-  claim after.is_valid() and before.is_clear(before.grid.edge(first), frame)
+  claim after.is_valid() and before.is_vacant(before.grid.edge(first), frame)
   claim every other in 0..before.chunks.size {
     after.is_in_use(other) == (before.is_in_use(other) or first <= other <= chunk)
   }
@@ -219,10 +220,10 @@ proof fn layout_after_opening(before: Layout, after: Layout, top: Int, size: Int
       before.last_chunk(other) < first or before.first_chunk(other) > chunk
     }
   } by {
-    vacant_chunks_are_clear(before, first, chunk + 1, other)
+    frames_miss_unused_chunks(before, first, chunk + 1, other)
   }
 
-  prove before.is_clear(before.grid.edge(first), frame)
+  prove before.is_vacant(before.grid.edge(first), frame)
   after_adding(before.tree, frame, size, top)
   first_edge(before.grid)
   prove frames_are_apart(after.tree)
@@ -384,7 +385,7 @@ proof fn after_pushing(before: Frames, after: Frames, top: Int, frame: Int, size
     before.is_held(top),
     size >= 0,
     trailer_size <= frame < before.tree.end()
-  require before.layout().is_clear(frame - trailer_size - size, frame)
+  require before.layout().is_vacant(frame - trailer_size - size, frame)
   require after.tree == before.tree.with_frame(frame, size, top)
   require after.holds == before.holds.moved(top, frame), after.has_same_chunks(before)
   require differ_only_in(before.memory, after.memory, frame - trailer_size, frame)
@@ -452,13 +453,13 @@ proof fn last_in_chunk(layout: Layout, top: Int) {
 
   spec chunk = layout.last_chunk(top)
   claim 0 <= chunk < layout.chunks.size
-  claim (layout.last_in(chunk) == top) == layout.is_clear(top, layout.grid.edge(chunk + 1))
+  claim (layout.last_in(chunk) == top) == layout.is_vacant(top, layout.grid.edge(chunk + 1))
 }
 
-pub proof fn clear_chunks_are_free(frames: Frames, chunk: Int) {
+pub proof fn vacant_chunks_are_free(frames: Frames, chunk: Int) {
   require frames.is_valid(), 0 <= chunk < frames.chunk_count()
   claim frames.pool.is_free(chunk)
-    == frames.is_clear(frames.grid().edge(chunk), frames.grid().edge(chunk + 1))
+    == frames.is_vacant(frames.grid().edge(chunk), frames.grid().edge(chunk + 1))
 }
 
 // `count` is the fewest chunks that would hold `footprint` bytes.
@@ -479,26 +480,26 @@ proof fn no_room_outside_the_pool(frames: Frames, footprint: Int, count: Int) {
   }
 }
 
-pub proof fn counts_clear_chunks(frames: Frames) {
+pub proof fn counts_vacant_chunks(frames: Frames) {
   spec size = 1 << frames.grid().shift
 
   require frames.is_valid()
 
   claim frames.free_bytes()
     == size * range_list(0, frames.chunk_count())
-      .count(chunk => frames.is_clear(chunk * size, (chunk + 1) * size))
+      .count(chunk => frames.is_vacant(chunk * size, (chunk + 1) * size))
 
   counts_free_chunks(frames.pool)
   prove every chunk in 0..frames.chunk_count() {
-    frames.pool.is_free(chunk) == frames.is_clear(chunk * size, (chunk + 1) * size)
+    frames.pool.is_free(chunk) == frames.is_vacant(chunk * size, (chunk + 1) * size)
   } by {
-    clear_chunks_are_free(frames, chunk)
+    vacant_chunks_are_free(frames, chunk)
   }
 
   count_same(
     range_list(0, frames.chunk_count()),
     chunk => frames.pool.is_free(chunk),
-    chunk => frames.is_clear(chunk * size, (chunk + 1) * size),
+    chunk => frames.is_vacant(chunk * size, (chunk + 1) * size),
   )
 }
 

@@ -15,7 +15,7 @@ spec fn Layout.without(self, frame: Int, start: Frame) -> Layout {
 }
 
 // Of the first `count` chunks, those in `first..end` have fallen out of use.
-proof fn count_after_vacating(before: Layout, after: Layout, first: Int, end: Int, count: Int) {
+proof fn count_after_emptying(before: Layout, after: Layout, first: Int, end: Int, count: Int) {
   require 0 <= first <= end, count >= 0
   require every chunk in 0..count {
     if first <= chunk < end {
@@ -31,7 +31,7 @@ proof fn count_after_vacating(before: Layout, after: Layout, first: Int, end: In
       - min(first, count)
   decreases count
 
-  if count > 0 { count_after_vacating(before, after, first, end, count - 1) }
+  if count > 0 { count_after_emptying(before, after, first, end, count - 1) }
 }
 
 proof fn space_after_freeing(before: Layout, frame: Int, start: Frame) {
@@ -47,21 +47,21 @@ proof fn space_after_freeing(before: Layout, frame: Int, start: Frame) {
   claim total_footprint(after.tree) == total_footprint(before.tree) - (frame - start)
 
   layout_after_freeing(before, after, frame)
-  count_after_vacating(before, after, first, end, before.chunks.size)
+  count_after_emptying(before, after, first, end, before.chunks.size)
 }
 
-proof fn unused_chunks_are_clear(layout: Layout) {
+proof fn unused_chunks_are_vacant(layout: Layout) {
   spec size = 1 << layout.grid.shift
 
   require layout.is_valid()
 
   claim layout.unused_chunks() == range_list(0, layout.chunks.size)
-    .count(chunk => layout.is_clear(chunk * size, (chunk + 1) * size))
+    .count(chunk => layout.is_vacant(chunk * size, (chunk + 1) * size))
 
   count_same(
     range_list(0, layout.chunks.size),
     chunk => not layout.is_in_use(chunk),
-    chunk => layout.is_clear(chunk * size, (chunk + 1) * size),
+    chunk => layout.is_vacant(chunk * size, (chunk + 1) * size),
   )
 }
 
@@ -76,16 +76,16 @@ pub proof fn adds_up_frames_left(rehearsal: Rehearsal, frames: Frames) {
       .sum(frame => if tree.has(frame) { tree.node(frame).size + trailer_size } else { 0 })
 }
 
-pub proof fn counts_chunks_left_clear(rehearsal: Rehearsal, frames: Frames) {
+pub proof fn counts_chunks_left_vacant(rehearsal: Rehearsal, frames: Frames) {
   spec size = 1 << frames.grid().shift
 
   require rehearsal.follows(frames)
 
   claim frames.free_bytes() + rehearsal.freed_chunk_bytes(frames)
     == size * range_list(0, frames.chunk_count())
-      .count(chunk => rehearsal.is_clear(chunk * size, (chunk + 1) * size))
+      .count(chunk => rehearsal.is_vacant(chunk * size, (chunk + 1) * size))
 
-  counts_clear_chunks(frames)
-  unused_chunks_are_clear(frames.layout())
-  unused_chunks_are_clear(rehearsal.layout)
+  counts_vacant_chunks(frames)
+  unused_chunks_are_vacant(frames.layout())
+  unused_chunks_are_vacant(rehearsal.layout)
 }
