@@ -52,7 +52,9 @@ fn one_change_at_thousands_of_places() {
 }
 
 // Tries each change at each level on one branch, and keeps a fork of it at the bottom.
-fn search_depth_first(edit region: Region, branch: Branch, levels: Int, edit forks: List<Branch>) {
+fn search_depth_first(edit region: Region, branch: Branch, levels: Size, edit forks: List<Branch>) {
+  decreases levels
+
   if levels == 0 {
     forks.push(region.fork(branch))
     return
