@@ -243,15 +243,8 @@ pub fn Region.push(edit self, branch: Branch, bytes: [u8]) fails PushError {
   claim if was_valid and succeeds { @has_pushed(old self, branch, bytes) }
   claim if was_valid { @keeps_others(old self, branch) }
   claim if fails { identical(self, old self) }
-  claim if was_valid and fails problem {
-    (old self).must_refuse(branch, bytes.size, problem) and @keeps_branch(old self, branch)
-  }
-
-  claim if was_valid and bytes.size + frame_overhead <= (old self).unclaimed_tail(branch) {
-    succeeds and @used_tail(old self, branch, bytes.size)
-  }
-
-  claim if was_valid and succeeds { @left_no_gap(old self, branch, bytes.size) }
+  claim if was_valid and succeeds { @has_placed(old self, branch, bytes.size) }
+  claim if was_valid and fails problem { @has_refused(old self, branch, bytes.size, problem) }
 
   frame = @push_unfilled(branch, bytes.size)
   spec unfilled = self
@@ -277,16 +270,8 @@ fn Region.push_zeros(edit self, branch: Branch, size: Size) -> Frame fails PushE
   claim if was_valid and succeeds { @has_pushed(old self, branch, repeated_byte(0, size)) }
   claim if was_valid { @keeps_others(old self, branch) }
   claim if fails { identical(self, old self) }
-
-  claim if was_valid and fails problem {
-    (old self).must_refuse(branch, size, problem) and @keeps_branch(old self, branch)
-  }
-
-  claim if was_valid and size + frame_overhead <= (old self).unclaimed_tail(branch) {
-    succeeds and @used_tail(old self, branch, size)
-  }
-
-  claim if was_valid and succeeds { @left_no_gap(old self, branch, size) }
+  claim if was_valid and succeeds { @has_placed(old self, branch, size) }
+  claim if was_valid and fails problem { @has_refused(old self, branch, size, problem) }
 
   frame = @push_unfilled(branch, size)
   spec unfilled = self
@@ -307,15 +292,8 @@ inline fn Region.push_unfilled(edit self, branch: Branch, size: Size) -> Frame f
       and @has_pushed(old self, branch, @frames.contents(result))
   }
 
-  claim if was_valid and fails problem {
-    (old self).must_refuse(branch, size, problem) and @keeps_branch(old self, branch)
-  }
-
-  claim if was_valid and size + frame_overhead <= (old self).unclaimed_tail(branch) {
-    succeeds and @used_tail(old self, branch, size)
-  }
-
-  claim if was_valid and succeeds { @left_no_gap(old self, branch, size) }
+  claim if was_valid and succeeds { @has_placed(old self, branch, size) }
+  claim if was_valid and fails problem { @has_refused(old self, branch, size, problem) }
 
   proof if was_valid {
     tails_agree(self, branch)
@@ -779,12 +757,38 @@ pub spec fn Region.has_room(self, bytes: Int) -> Bool {
   }
 }
 
+// Every kind of push claims this if it succeeds. A frame that fit in the branch's tail went there,
+// and any other went at the front of a stretch of free chunks.
+internal spec fn Region.has_placed(self, before: Region, branch: Branch, size: Int) -> Bool {
+  @left_no_gap(before, branch, size)
+    and if before.fits_in_tail(branch, size) { @used_tail(before, branch, size) }
+}
+
+// Every kind of push claims this if it fails. There was no place for the frame, or it was too
+// large, and the branch is as it was.
+internal spec fn Region.has_refused(
+  self,
+  before: Region,
+  branch: Branch,
+  size: Int,
+  problem: PushError,
+) -> Bool {
+  not before.fits_in_tail(branch, size)
+    and before.must_refuse(branch, size, problem)
+    and @keeps_branch(before, branch)
+}
+
+spec fn Region.fits_in_tail(self, branch: Branch, size: Int) -> Bool {
+  size + frame_overhead <= @unclaimed_tail(branch)
+}
+
 // The only reasons to refuse a frame of this size.
 pub spec fn Region.must_refuse(self, branch: Branch, size: Int, problem: PushError) -> Bool {
-  needed = size + frame_overhead
   match problem {
     :frame_too_large => size >= 1 << 32
-    :region_full => size < 1 << 32 and needed > @unclaimed_tail(branch) and not @has_room(needed)
+    :region_full => {
+      size < 1 << 32 and not @fits_in_tail(branch, size) and not @has_room(size + frame_overhead)
+    }
   }
 }
 
@@ -871,7 +875,7 @@ pub spec fn Region.used_tail(self, before: Region, branch: Branch, size: Int) ->
 // free ones. So it didn't cut that stretch in two, which could leave no room for a large frame.
 pub spec fn Region.left_no_gap(self, before: Region, branch: Branch, size: Int) -> Bool {
   start = @branches.top(branch) - size - frame_overhead
-  size + frame_overhead <= before.unclaimed_tail(branch) or before.begins_free_space(start)
+  before.fits_in_tail(branch, size) or before.begins_free_space(start)
 }
 
 pub spec fn Region.begins_free_space(self, offset: Int) -> Bool {

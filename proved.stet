@@ -93,16 +93,8 @@ pub fn allocate_then_write(edit region: Region, branch: Branch, bytes: [u8]) -> 
     result == repeated_byte(0, bytes.size) and region.has_pushed(old region, branch, bytes)
   }
 
-  claim if fails problem {
-    (old region).must_refuse(branch, bytes.size, problem)
-      and region.keeps_branch(old region, branch)
-  }
-
-  claim if bytes.size + frame_overhead <= (old region).unclaimed_tail(branch) {
-    succeeds and region.used_tail(old region, branch, bytes.size)
-  }
-
-  claim if succeeds { region.left_no_gap(old region, branch, bytes.size) }
+  claim if succeeds { region.has_placed(old region, branch, bytes.size) }
+  claim if fails problem { region.has_refused(old region, branch, bytes.size, problem) }
   claim region.keeps_others(old region, branch)
 
   edit place = region.allocate(branch, bytes.size)
