@@ -62,6 +62,8 @@ fn search_depth_first(edit region: Region, branch: Branch, levels: Size, edit fo
 
   for change in 0..8 {
     region.push(branch, [u8(change)])
+
+    // allow(deep-input): The only search has six levels.
     search_depth_first(edit region, branch, levels - 1, edit forks)
     region.pop(branch)
   }
