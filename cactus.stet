@@ -481,6 +481,7 @@ pub fn Region.frame(self, branch: Branch, index: Int) -> [u8]? {
 
   stack = @branches.stack(branch)
   if not 0 <= index < stack.depth { return none }
+  proof if @is_valid() { at_depth(@frames.tree, stack.top, index + 1) }
   @frames.bytes(@frames.descend(stack.top, stack.depth - 1 - index))
 }
 

@@ -144,8 +144,7 @@ proof fn tails_agree(region: Region, branch: Branch) {
 
   if top != ground {
     view_ends_with_top(region.frames, top)
-    grid = region.frames.grid()
-    vacancy_agrees(region, top, grid.edge(grid.chunk_at(top - 1) + 1))
+    vacancy_agrees(region, top, region.frames.grid().chunk_end(top))
   }
 }
 

@@ -98,10 +98,6 @@ pub fn Frames.is_junction(self, frame: Frame) -> Bool { @holders(frame) > 1 }
 pub fn Frames.descend(self, top: Frame, count: Size) -> Frame {
   spec path = @tree.path(top)
   spec is_valid = @is_valid() and @tree.is_top(top) and count <= path.size
-  claim if @is_valid() and count < path.size {
-    result == path[path.size - 1 - count] and @tree.has(result)
-  }
-
   claim if is_valid { result == @tree.top_at(top, path.size - count) }
 
   var frame = top
@@ -116,7 +112,7 @@ pub fn Frames.descend(self, top: Frame, count: Size) -> Frame {
 }
 
 // Like `descend`, but returns none if another branch can see that frame. One can if it, or any
-// frame on the way to it, has a second holder.
+// frame on the way to it, is a junction.
 pub fn Frames.descend_unshared(self, top: Frame, count: Size) -> Frame? {
   spec path = @tree.path(top)
   spec wanted = path[path.size - 1 - count]
@@ -138,7 +134,7 @@ pub fn Frames.descend_unshared(self, top: Frame, count: Size) -> Frame? {
       @holds.is_seen_apart_from(@tree, top, frame) == (@holds.holders(@tree, frame) > 1)
     }
 
-    if @holders(frame) > 1 {
+    if @is_junction(frame) {
       proof if is_valid {
         all_beneath_are_shared(@tree, @holds, top, index, path.size - 1 - count)
       }
@@ -154,7 +150,7 @@ pub fn Frames.descend_unshared(self, top: Frame, count: Size) -> Frame? {
     frame = @below(frame)
   }
 
-  if @holders(frame) > 1 { none } else { frame }
+  if @is_junction(frame) { none } else { frame }
 }
 
 // How many frames lie at or beneath both of two that have the same depth.
@@ -273,8 +269,7 @@ pub fn Frames.push(edit self, top: Frame, size: FrameSize) -> Frame? {
   }
 
   @chunks[@last_chunk(frame)].last = frame
-  @memory.store_le32(frame - trailer_size, u32(size))
-  @set_holders(frame, 1)
+  @write_trailer(frame, size)
   @used_bytes += footprint
   @tree = proof_only(@tree.with_frame(frame, size, top))
   @holds = proof_only(@holds.moved(top, frame))
@@ -354,8 +349,7 @@ pub fn Frames.trim(edit self, top: Frame, size: FrameSize) -> Frame {
   old_chunk = @last_chunk(top)
   if chunk < old_chunk { @pool.release(chunk + 1, old_chunk - chunk) }
   @chunks[chunk] = Chunk { base: @chunks[old_chunk].base, last: frame }
-  @memory.store_le32(frame - trailer_size, u32(size))
-  @set_holders(frame, 1)
+  @write_trailer(frame, size)
   @used_bytes -= top - frame
   @tree = proof_only(@tree.without(top).with_frame(frame, size, @tree.below(top)))
   @holds = proof_only(@holds.moved(top, frame))
@@ -455,6 +449,12 @@ fn Frames.start(self, frame: Frame) -> Size {
   frame - trailer_size - @memory.load_le32(frame - trailer_size)
 }
 
+// Writes the trailer of a frame that has just one holder.
+inline fn Frames.write_trailer(edit self, frame: Frame, size: FrameSize) {
+  @memory.store_le32(frame - trailer_size, u32(size))
+  @set_holders(frame, 1)
+}
+
 fn Frames.holders(self, frame: Frame) -> u32 { @memory.load_le32(frame - holders_size) }
 
 fn Frames.set_holders(edit self, frame: Frame, count: u32) {
@@ -508,7 +508,7 @@ spec fn Frames.has_same_chunks(self, before: Frames) -> Bool {
 pub spec fn Frames.is_vacant(self, start: Int, end: Int) -> Bool { @layout().is_vacant(start, end) }
 
 pub spec fn Frames.unclaimed_tail(self, top: Int) -> Int {
-  end = @grid().edge(@grid().chunk_at(top - 1) + 1)
+  end = @grid().chunk_end(top)
   if top != ground and @is_vacant(top, end) { end - top } else { 0 }
 }
 
