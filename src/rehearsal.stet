@@ -28,21 +28,17 @@ pub fn Rehearsal.release(edit self, frames: Frames, top: Frame) {
   spec was_valid = (old self).follows(frames) and (old self).is_held(top)
   claim if was_valid { @follows(frames) and @has_moved_hold(old self, top, ground) }
 
-  var frame = top
-  while frame != ground and @holders(frames, frame) == 1 {
-    invariant if was_valid {
-      @follows(frames) and @has_moved_hold(old self, top, frame) and @is_held(frame)
-    }
-
-    frame = @free(frames, frame)
-  }
-
-  if frame != ground { @let_go(frames, frame) }
+  _ = @release_until(frames, top, ground)
 }
 
 // Like `release`, but if that would free `watched`, this stops there and returns true. Nothing then
 // sees that frame but through the hold on `top`, and the rehearsal is of no further use.
-pub fn Rehearsal.release_until(edit self, frames: Frames, top: Frame, watched: Frame) -> Bool {
+pub inline fn Rehearsal.release_until(
+  edit self,
+  frames: Frames,
+  top: Frame,
+  watched: Frame,
+) -> Bool {
   spec was_valid = (old self).follows(frames) and (old self).is_held(top)
   claim if was_valid and not result { @follows(frames) and @has_moved_hold(old self, top, ground) }
   claim if was_valid and result {
