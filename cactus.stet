@@ -4,11 +4,11 @@
 pub module
 
 import ./src/branches {
-  Branches, Stack, after_listing, all_are_counted, is_counted, is_earliest_first,
-  others_are_counted, sort_earliest_first, stand_in_what_is_left, still_stand_in,
+  Branches, Stack, after_listing, all_are_counted, have_different_ages, is_counted,
+  is_earliest_first, others_are_counted, sort_earliest_first, stand_in_what_is_left, still_stand_in,
   unlisted_are_counted,
 }
-import ./src/families { find_family }
+import ./src/families { Search, belongs }
 import ./src/frames {
   Frame, FrameSize, Frames, Rehearsal, adds_up_frames_left, adds_up_live_frames, after_writing,
   vacant_chunks_are_free, counts_chunks_left_vacant, counts_vacant_chunks, ground, keeps_view,
@@ -540,7 +540,7 @@ pub fn Region.family(self, branch: Branch, depth: Int) -> List<Branch> fails Dep
   claim if @is_valid() and succeeds { @is_family(result, branch, depth) and result.has(branch) }
 
   @check_depth(branch, depth)
-  members = find_family(@frames, @branches, branch, @top_at(branch, depth), depth)
+  members = @find_family(branch, @top_at(branch, depth), depth)
   proof if @is_valid() {
     prove every other: Branch {
       members.has(other) == (@has(other) and @frames_in_common(branch, other) >= depth)
@@ -549,6 +549,57 @@ pub fn Region.family(self, branch: Branch, depth: Int) -> List<Branch> fails Dep
     }
   }
 
+  members
+}
+
+// The branches that would have `shared` as their top if they only had `depth` frames, earliest
+// first. The search starts from `member`. It ends as soon as dropping the members so far would free
+// `shared`, which shows that there are no more.
+fn Region.find_family(self, member: Branch, shared: Frame, depth: Size) -> List<Branch> {
+  spec tree = @frames.tree
+  claim is_earliest_first(result)
+  claim every branch in result { @has(branch) }
+  claim if @is_valid() {
+    every branch: Branch {
+      result.has(branch) == belongs(tree, @branches, branch, shared, depth)
+    }
+  }
+
+  var members = List<Branch>(), rehearsal = Rehearsal.new(@frames)
+  var search = Search.new(@branches, member, shared, depth)
+  proof if @is_valid() { before_rehearsing(self, rehearsal) }
+  while search.next_member(@frames, @branches) is some(found) {
+    invariant search.is_in_order(@branches) and have_different_ages(members)
+    invariant every other in members { search.has_tried(@branches, other) }
+    invariant if @is_valid() {
+      search.follows(@frames, @branches) and @has_rehearsed(rehearsal, members)
+    }
+
+    invariant if @is_valid() {
+      every other: Branch {
+        members.has(other) == search.has_found(tree, @branches, other)
+      }
+    }
+
+    proof after_listing(@branches, members, found)
+    members.push(found)
+    if rehearsal.release_until(@frames, @branches.stack(found).top, shared) {
+      proof if @is_valid() {
+        prove every other: Branch {
+          if belongs(tree, @branches, other, shared, depth) { members.has(other) }
+        } by {
+          if belongs(tree, @branches, other, shared, depth) {
+            unlisted_are_counted(@branches, members, @branches.top(other))
+            prove tree.sees(@branches.top(other), shared)
+          }
+        }
+      }
+
+      break
+    }
+  }
+
+  sort_earliest_first(edit members)
   members
 }
 

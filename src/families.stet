@@ -1,101 +1,106 @@
-// Finds all the branches that see one frame. A frame doesn't know what sits on it, so this starts
+// Looks for the branches that see one frame. A frame doesn't know what sits on it, so this starts
 // from one of those branches, and tries its neighbors in the row, further and further out.
 //
 // A fork stands beside its source, so nothing comes between a family's members except a branch that
-// has gone back beneath the frame, and its forks. That only affects the time. The search ends when
-// dropping the members so far would free the frame, which shows that there are no more.
-import ./branches {
-  Branch, Branches, after_listing, before_listing, have_different_ages, is_earliest_first,
-  sort_earliest_first, unlisted_are_counted,
-}
-import ./frames { Frame, Frames, Rehearsal }
+// has gone back beneath the frame, and its forks. That only affects the time.
+import ./branches { Branch, Branches }
+import ./frames { Frame, Frames }
 import ./tree { Tree, at_depth }
 
-// The branches that would have `root` as their top if they only had `depth` frames, earliest first.
-// The search starts from `member`.
-pub fn find_family(
-  frames: Frames,
-  branches: Branches,
-  member: Branch,
-  root: Frame,
-  depth: Size,
-) -> List<Branch> {
-  spec tree = frames.tree
-  spec is_valid = frames.is_valid()
-    and branches.stand_in(tree)
-    and (every frame in 1..tree.end() { frames.holds.on(frame) == branches.count_on(frame) })
-  claim is_earliest_first(result)
-  claim every branch in result { branches.has(branch) }
-  claim if is_valid {
-    every branch: Branch {
-      result.has(branch) == belongs(tree, branches, branch, root, depth)
-    }
-  }
+// A search for the branches that would have `shared` as their top if they only had `depth` frames.
+// The sweep chooses which branch to try, and a walk down its frames tells whether it's one of them.
+pub type Search { shared: Frame, depth: Size, sweep: Sweep, walks: Walks }
 
-  var family = List<Branch>(), walks = Walks {}, rehearsal = Rehearsal.new(frames)
-  var left = Side { next: member }, right = Side { next: branches.right_of(member) }
-
-  // The branches at the positions in `start..end` have been tried.
-  spec var start = branches.position(member) + 1
-  spec var end = branches.position(member) + 1
-  proof before_listing(branches)
-  loop {
-    invariant branches.is_at(left.next, start - 1) and branches.is_at(right.next, end)
-    invariant have_different_ages(family) and every found in family {
-      branches.has(found) and start <= branches.position(found) < end
-    }
-
-    invariant if is_valid {
-      every other: Branch {
-        family.has(other)
-          == (start <= branches.position(other) < end
-            and belongs(tree, branches, other, root, depth))
-      }
-    }
-
-    invariant if is_valid { walks.are_right(tree, depth) and rehearsal.follows(frames) }
-    invariant if is_valid {
-      every frame in 1..tree.end() {
-        rehearsal.holds.on(frame) == branches.count_unlisted_on(family, frame)
-      }
-    }
-
-    goes_left = left.is_due_before(right, branches, depth)
-    edit side = if goes_left { left } else { right }
-    branch = side.next else break
-    side.next = if goes_left { branches.left_of(branch) } else { branches.right_of(branch) }
-    side.steps += 1
-    spec start -= Int(goes_left)
-    spec end += Int(not goes_left)
-
-    stack = branches.stack(branch)
-    if stack.depth < depth { continue }
-    if walks.descend(frames, stack.top, stack.depth - depth, edit side.steps) != root { continue }
-
-    proof after_listing(branches, family, branch)
-    family.push(branch)
-    if rehearsal.release_until(frames, stack.top, root) {
-      proof if is_valid {
-        prove every other: Branch {
-          if belongs(tree, branches, other, root, depth) { family.has(other) }
-        } by {
-          if belongs(tree, branches, other, root, depth) {
-            unlisted_are_counted(branches, family, branches.top(other))
-            prove tree.sees(branches.top(other), root)
-          }
-        }
-      }
-
-      break
-    }
-  }
-
-  sort_earliest_first(edit family)
-  family
+pub fn Search.new(branches: Branches, member: Branch, shared: Frame, depth: Size) -> Search {
+  Search { shared, depth, sweep: Sweep.new(branches, member), walks: Walks {} }
 }
 
-// The search to the left or to the right, and the steps that it has taken.
+// Finds one more member. This only returns none once it has tried every live branch, so a caller
+// that can tell when it has them all should stop sooner.
+pub inline fn Search.next_member(edit self, frames: Frames, branches: Branches) -> Branch? {
+  spec tree = frames.tree
+  spec was_valid = (old self).follows(frames, branches)
+  proved require @is_in_order(branches)
+  claim @is_in_order(branches) and @shared == old @shared and @depth == old @depth
+  claim if was_valid { @follows(frames, branches) }
+  claim if result is some(found) {
+    branches.has(found)
+      and not (old self).has_tried(branches, found)
+      and @has_tried(branches, found)
+  }
+
+  claim every other: Branch {
+    @has_tried(branches, other) or not (old self).has_tried(branches, other)
+  }
+
+  claim if result is none {
+    every other: Branch { @has_tried(branches, other) == branches.has(other) }
+  }
+
+  claim if was_valid {
+    every other: Branch {
+      @has_found(tree, branches, other)
+        == ((old self).has_found(tree, branches, other) or result == other)
+    }
+  }
+
+  while @sweep.next(branches, @depth) is some(branch) {
+    invariant @is_in_order(branches)
+    invariant if was_valid { @follows(frames, branches) }
+    invariant every other: Branch {
+      @has_tried(branches, other) or not (old self).has_tried(branches, other)
+    }
+
+    invariant if was_valid {
+      every other: Branch {
+        @has_found(tree, branches, other) == (old self).has_found(tree, branches, other)
+      }
+    }
+
+    stack = branches.stack(branch)
+    if stack.depth < @depth { continue }
+    walk = @walks.descend(frames, stack.top, stack.depth - @depth)
+    @sweep.charge(walk.steps)
+    if walk.end == @shared { return branch }
+  }
+
+  none
+}
+
+// Goes outward along the row from one branch, both ways at once, and gives each branch once.
+type Sweep { left: Side, right: Side, went_left: Bool = true }
+
+// The next branch on one side, and the steps that the search has spent on that side.
 type Side { next: Branch?, steps: Int = 0 }
+
+fn Sweep.new(branches: Branches, first: Branch) -> Sweep {
+  Sweep { left: Side { next: first }, right: Side { next: branches.right_of(first) } }
+}
+
+inline fn Sweep.next(edit self, branches: Branches, depth: Size) -> Branch? {
+  proved require @is_in_order(branches)
+  claim @is_in_order(branches)
+  claim every other: Branch {
+    @has_given(branches, other) == ((old self).has_given(branches, other) or result == other)
+  }
+
+  claim if result is some(branch) { not (old self).has_given(branches, branch) }
+  claim if result is none {
+    every other: Branch { @has_given(branches, other) == branches.has(other) }
+  }
+
+  @went_left = @left.is_due_before(@right, branches, depth)
+  edit side = if @went_left { @left } else { @right }
+  branch = try side.next
+  side.next = if @went_left { branches.left_of(branch) } else { branches.right_of(branch) }
+  side.steps += 1
+  branch
+}
+
+// Counts the work of trying the latest branch against the side that it came from.
+fn Sweep.charge(edit self, steps: Int) {
+  if @went_left { @left.steps += steps } else { @right.steps += steps }
+}
 
 // Nothing says on which side the missing members are, so the next branch to try is the one that's
 // sure to leave its side with fewer steps. Then a side with no members never costs much more than
@@ -114,20 +119,23 @@ type Walks {
   first_through: Map<Frame, Size> = Map(),  // For each junction, an index into `ends`.
 }
 
-// The frame that's `count` below `top`. This adds the steps that it takes to `steps`.
-fn Walks.descend(edit self, frames: Frames, top: Frame, count: Size, edit steps: Int) -> Frame {
+// The frame that a walk came to, and how many it had to pass.
+type Walk { end: Frame, steps: Int }
+
+// Walks to the frame that's `count` below `top`.
+fn Walks.descend(edit self, frames: Frames, top: Frame, count: Size) -> Walk {
   spec tree = frames.tree
   spec depth = tree.depth(top) - count
   spec was_valid =
     frames.is_valid() and tree.is_top(top) and depth >= 0 and (old self).are_right(tree, depth)
   claim if was_valid {
-    result == tree.top_at(top, depth) and @are_right(tree, depth)
+    result.end == tree.top_at(top, depth) and @are_right(tree, depth)
   }
 
   this_walk = @ends.size
-  var frame = top
-  for step in 0..count {
-    invariant if was_valid { frame == tree.top_at(top, tree.depth(top) - step) }
+  var frame = top, steps = 0
+  while steps < count {
+    invariant if was_valid { frame == tree.top_at(top, tree.depth(top) - steps) }
     invariant if was_valid {
       every junction, walk in @first_through {
         if walk == this_walk {
@@ -138,7 +146,7 @@ fn Walks.descend(edit self, frames: Frames, top: Frame, count: Size, edit steps:
       }
     }
 
-    proof if was_valid { at_depth(tree, top, tree.depth(top) - step) }
+    proof if was_valid { at_depth(tree, top, tree.depth(top) - steps) }
     if frames.is_junction(frame) {
       first = @first_through.get_or_insert(frame, this_walk)
       if first != this_walk {
@@ -152,14 +160,53 @@ fn Walks.descend(edit self, frames: Frames, top: Frame, count: Size, edit steps:
   }
 
   @ends.push(frame)
-  frame
+  Walk { end: frame, steps }
 }
 
 // The claims are written in terms of these definitions, which are never compiled.
 
-pub spec fn belongs(tree: Tree, branches: Branches, branch: Branch, root: Int, depth: Int) -> Bool {
+pub spec fn belongs(
+  tree: Tree,
+  branches: Branches,
+  branch: Branch,
+  shared: Int,
+  depth: Int,
+) -> Bool {
   top = branches.top(branch)
-  branches.has(branch) and depth <= tree.depth(top) and tree.top_at(top, depth) == root
+  branches.has(branch) and depth <= tree.depth(top) and tree.top_at(top, depth) == shared
+}
+
+// The walks so far were down these frames, which are the ones that the branches are on.
+pub spec fn Search.follows(self, frames: Frames, branches: Branches) -> Bool {
+  frames.is_valid() and branches.stand_in(frames.tree) and @walks.are_right(frames.tree, @depth)
+}
+
+pub spec fn Search.has_tried(self, branches: Branches, branch: Branch) -> Bool {
+  @sweep.has_given(branches, branch)
+}
+
+pub spec fn Search.has_found(self, tree: Tree, branches: Branches, branch: Branch) -> Bool {
+  @has_tried(branches, branch) and belongs(tree, branches, branch, @shared, @depth)
+}
+
+// The branch is live, and stands between the two that are next.
+spec fn Sweep.has_given(self, branches: Branches, branch: Branch) -> Bool {
+  branches.has(branch)
+    and @left_position(branches) < branches.position(branch) < @right_position(branches)
+}
+
+spec fn Sweep.left_position(self, branches: Branches) -> Int {
+  if @left.next is some(branch) { branches.position(branch) } else { -1 }
+}
+
+spec fn Sweep.right_position(self, branches: Branches) -> Int {
+  if @right.next is some(branch) { branches.position(branch) } else { branches.count }
+}
+
+pub spec fn Search.is_in_order(self, branches: Branches) -> Bool { @sweep.is_in_order(branches) }
+
+spec fn Sweep.is_in_order(self, branches: Branches) -> Bool {
+  @left_position(branches) < @right_position(branches)
 }
 
 spec fn Walks.are_right(self, tree: Tree, depth: Int) -> Bool {
