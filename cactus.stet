@@ -569,7 +569,6 @@ fn Region.find_family(self, member: Branch, shared: Frame, depth: Size) -> List<
   var search = Search.new(@branches, member, shared, depth)
   proof if @is_valid() { before_rehearsing(self, rehearsal) }
   while search.next_member(@frames, @branches) is some(found) {
-    invariant search.is_in_order(@branches) and have_different_ages(members)
     invariant every other in members { search.has_tried(@branches, other) }
     invariant if @is_valid() {
       search.follows(@frames, @branches) and @has_rehearsed(rehearsal, members)

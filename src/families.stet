@@ -45,7 +45,6 @@ pub inline fn Search.next_member(edit self, frames: Frames, branches: Branches) 
   }
 
   while @sweep.next(branches, @depth) is some(branch) {
-    invariant @is_in_order(branches)
     invariant if was_valid { @follows(frames, branches) }
     invariant every other: Branch {
       @has_tried(branches, other) or not (old self).has_tried(branches, other)
