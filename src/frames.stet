@@ -16,7 +16,7 @@ import ./tree {
   Tree, after_adding, after_removing, along_path, at_depth, empty_is_valid, sits_on_below,
 }
 
-part rehearsal, proofs/frames, proofs/rehearsal
+part rehearsal, definitions/frames, proofs/frames, proofs/rehearsal
 
 // Two u32s: the frame's size, and then its count of holders.
 pub const trailer_size = 8
@@ -194,12 +194,6 @@ pub type NewestFirst { frames: read Frames, frame: Frame }
 pub fn Frames.newest_first(self, top: Frame) -> NewestFirst {
   NewestFirst { frames: self, frame: top }
 }
-
-pub spec fn NewestFirst.is_valid(self) -> Bool {
-  @frames.is_valid() and @frames.tree.is_top(@frame)
-}
-
-pub spec fn NewestFirst.remaining(self) -> [[u8]] { @frames.view(@frame).reversed() }
 
 pub NewestFirst is Iterator {
   fn next(edit self) -> [u8]? {
@@ -481,128 +475,4 @@ fn Frames.is_edge(self, offset: Size) -> Bool {
   claim result == (offset == @grid().edge(@grid().chunk_at(offset)))
 
   (offset & ((1 << @chunk_shift) - 1)) == 0
-}
-
-// The claims are written in terms of these definitions, which are never compiled.
-
-pub spec fn Frames.is_valid(self) -> Bool {
-  @layout().is_valid()
-    and @holds.fit(@tree)
-    and @pool_agrees()
-    and @trailers_agree()
-    and @used_bytes == total_footprint(@tree)
-}
-
-pub spec fn Frames.is_held(self, top: Int) -> Bool { top == ground or @holds.on(top) >= 1 }
-
-pub spec fn Frames.contents(self, frame: Int) -> [u8] {
-  slice_of(@memory, start_of(@tree, frame), frame - trailer_size)
-}
-
-pub spec fn Frames.chunk_count(self) -> Int { @chunks.size }
-
-spec fn Frames.has_same_chunks(self, before: Frames) -> Bool {
-  @grid() == before.grid() and @chunk_count() == before.chunk_count()
-}
-
-pub spec fn Frames.is_vacant(self, start: Int, end: Int) -> Bool { @layout().is_vacant(start, end) }
-
-pub spec fn Frames.unclaimed_tail(self, top: Int) -> Int {
-  end = @grid().chunk_end(top)
-  if top != ground and @is_vacant(top, end) { end - top } else { 0 }
-}
-
-pub spec fn Frames.can_hold(self, first: Int, end: Int, footprint: Int) -> Bool {
-  @grid().edge(end) - @grid().edge(first) >= footprint
-    and @is_vacant(@grid().edge(first), @grid().edge(end))
-}
-
-pub spec fn Frames.has_room(self, footprint: Int) -> Bool {
-  any first in 0..@chunk_count() {
-    any end in first + 1..=@chunk_count() { @can_hold(first, end, footprint) }
-  }
-}
-
-// The offset is at the front of a stretch of free chunks.
-pub spec fn Frames.begins_free_space(self, offset: Int) -> Bool {
-  chunk = @grid().chunk_at(offset)
-  offset == @grid().edge(chunk) and @pool.is_free(chunk) and not @pool.is_free(chunk - 1)
-}
-
-// The bytes of the frames that a branch with this top sees, oldest first.
-pub spec fn Frames.view(self, top: Int) -> [[u8]] {
-  opaque
-
-  claim result.size == @tree.depth(top)
-  claim every index in 0..result.size { result[index] == @contents(@tree.path(top)[index]) }
-
-  @tree.path(top).map(frame => @contents(frame))
-}
-
-// Nothing differs but this frame's bytes.
-pub spec fn Frames.differs_only_in_frame(self, before: Frames, frame: Int) -> Bool {
-  identical(self, Frames { ..before, memory: @memory })
-    and differ_only_in(before.memory, @memory, start_of(@tree, frame), frame - trailer_size)
-}
-
-pub proof fn after_writing(before: Frames, after: Frames, frame: Int, top: Int) {
-  require before.is_valid(), before.tree.has(frame), after.differs_only_in_frame(before, frame)
-  claim every index, seen in before.tree.path(top) {
-    seen == frame or after.view(top)[index] == before.view(top)[index]
-  }
-}
-
-pub proof fn keeps_view(before: Frames, after: Frames, top: Int) {
-  require before.is_valid(), after.is_valid(), after.keeps_frames(before)
-  require before.tree.is_top(top), after.tree.is_top(top)
-  claim after.tree.path(top) == before.tree.path(top) and after.view(top) == before.view(top)
-
-  prove every index in 0..after.tree.depth(top) {
-    after.view(top)[index] == before.view(top)[index]
-  } by {
-    along_path(before.tree, top, index)
-    along_path(after.tree, top, index)
-  }
-}
-
-pub proof fn view_at_depth(frames: Frames, top: Int, depth: Int) {
-  require frames.is_valid(), 0 <= depth <= frames.tree.depth(top)
-
-  spec frame = frames.tree.top_at(top, depth)
-  claim frames.tree.is_top(frame) and frames.tree.path(frame) == frames.tree.path(top)[..depth]
-  claim frames.view(frame) == frames.view(top)[..depth]
-
-  at_depth(frames.tree, top, depth)
-}
-
-pub proof fn view_ends_with_top(frames: Frames, top: Int) {
-  require frames.is_valid(), frames.tree.has(top)
-
-  spec below = frames.tree.below(top)
-  claim frames.tree.is_top(below) and frames.tree.path(top) == frames.tree.path(below) + [top]
-  claim frames.view(top) == frames.view(below) + [frames.contents(top)]
-}
-
-// Each frame that's live in both has the same bytes, and sits on the same frames.
-pub spec fn Frames.keeps_frames(self, before: Frames) -> Bool {
-  @has_same_chunks(before) and @tree.end() == before.tree.end() and every frame in 0..@tree.end() {
-    if @tree.has(frame) and before.tree.has(frame) {
-      @tree.node(frame) == before.tree.node(frame) and @contents(frame) == before.contents(frame)
-    }
-  }
-}
-
-// One hold has moved. That may have freed some frames, but hasn't added or changed any.
-pub spec fn Frames.has_moved_hold(self, before: Frames, from: Int, to: Int) -> Bool {
-  @is_valid() and @keeps_frames(before) and every frame in 1..@tree.end() {
-    @holds.on(frame) == before.holds.on(frame) - Int(frame == from) + Int(frame == to)
-      and (before.tree.has(frame) or not @tree.has(frame))
-  }
-}
-
-// No byte of memory differs, outside this frame's count of holders.
-pub spec fn Frames.differs_only_in_holders(self, before: Frames, frame: Frame) -> Bool {
-  @memory.size == before.memory.size and every at, byte in @memory {
-    frame - holders_size <= at < frame or byte == before.memory[at]
-  }
 }

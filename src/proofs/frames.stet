@@ -1,27 +1,6 @@
 // Why the frames' memory agrees with their tree, and stays that way. None of this is compiled.
 part of frames
 
-// Proofs only need the order of chunks and offsets, so these hide the shifts.
-pub spec data Grid { shift: ChunkShift }
-
-// The offset at which a chunk begins.
-pub spec fn Grid.edge(self, chunk: Int) -> Int {
-  opaque
-  chunk * (1 << @shift)
-}
-
-// The chunk that has the byte at `offset`.
-pub spec fn Grid.chunk_at(self, offset: Int) -> Int {
-  opaque
-
-  claim @edge(result) <= offset < @edge(result + 1)
-
-  offset.floor_div(1 << @shift)
-}
-
-// Where the chunk that has a frame's last byte ends.
-pub spec fn Grid.chunk_end(self, frame: Int) -> Int { @edge(@chunk_at(frame - 1) + 1) }
-
 proof fn edges_are_in_order(grid: Grid, low: Int, high: Int) {
   about grid.edge(low), grid.edge(high)
   claim if low < high { grid.edge(low) + 2 * trailer_size <= grid.edge(high) }
@@ -31,124 +10,6 @@ proof fn first_edge(grid: Grid) { claim grid.edge(0) == 0 }
 
 proof fn edges_add_up(grid: Grid, a: Int, b: Int) {
   claim grid.edge(a + b) == grid.edge(a) + grid.edge(b)
-}
-
-// Where the live frames lie.
-spec data Layout { tree: Tree, grid: Grid, chunks: List<Chunk> }
-
-pub spec fn Frames.grid(self) -> Grid { Grid { shift: @chunk_shift } }
-
-spec fn Frames.layout(self) -> Layout { Layout { tree: @tree, grid: @grid(), chunks: @chunks } }
-
-spec fn start_of(tree: Tree, frame: Int) -> Int { frame - trailer_size - tree.node(frame).size }
-
-spec fn Layout.first_chunk(self, frame: Int) -> Int { @grid.chunk_at(start_of(@tree, frame)) }
-
-spec fn Layout.last_chunk(self, frame: Int) -> Int { @grid.chunk_at(frame - 1) }
-
-spec fn Layout.opens_chunk(self, frame: Int) -> Bool {
-  start_of(@tree, frame) == @grid.edge(@first_chunk(frame))
-}
-
-spec fn Layout.base_of(self, chunk: Int) -> Int {
-  if 0 <= chunk < @chunks.size { @chunks[chunk].base } else { ground }
-}
-
-spec fn Layout.last_in(self, chunk: Int) -> Int {
-  if 0 <= chunk < @chunks.size { @chunks[chunk].last } else { ground }
-}
-
-spec fn Layout.is_valid(self) -> Bool {
-  @tree.is_valid()
-    and @tree.end() == @grid.edge(@chunks.size) + 1
-    and frames_are_apart(@tree)
-    and every frame in 0..@tree.end() {
-      if @tree.has(frame) { @is_in_chunk(frame) }
-    }
-}
-
-spec fn frames_are_apart(tree: Tree) -> Bool {
-  (every frame in 0..tree.end() {
-    if tree.has(frame) { tree.node(frame).size >= 0 and start_of(tree, frame) >= 0 }
-  })
-    and every high in 0..tree.end() {
-      every low in 0..high {
-        if tree.has(low) and tree.has(high) { low <= start_of(tree, high) }
-      }
-    }
-}
-
-// A frame either opens a chunk, or lies right after the frame that it sits on, in the same chunk.
-spec fn Layout.is_in_chunk(self, frame: Int) -> Bool {
-  opaque
-  chunk = @last_chunk(frame)
-  0 <= @first_chunk(frame) <= chunk < @chunks.size
-    and @tree.has(@last_in(chunk))
-    and frame <= @last_in(chunk) <= @grid.edge(chunk + 1)
-    and if @opens_chunk(frame) {
-      @tree.below(frame) == @base_of(chunk)
-    } else {
-      @tree.below(frame) == start_of(@tree, frame) and @first_chunk(frame) == chunk
-    }
-}
-
-spec fn Layout.covers(self, frame: Int, chunk: Int) -> Bool {
-  @tree.has(frame) and @first_chunk(frame) <= chunk <= @last_chunk(frame)
-}
-
-spec fn Layout.is_in_use(self, chunk: Int) -> Bool {
-  opaque
-  any frame in 0..@tree.end() { @covers(frame, chunk) }
-}
-
-// The pool has exactly the chunks that no frame touches.
-spec fn Frames.pool_agrees(self) -> Bool {
-  @pool.is_valid()
-    and @pool.chunk_count() == @chunks.size
-    and every chunk in 0..@chunks.size { @pool.is_free(chunk) == not @layout().is_in_use(chunk) }
-}
-
-spec fn Frames.trailers_agree(self) -> Bool {
-  @memory.size == @tree.end() - 1 and every frame in 0..@tree.end() {
-    if @tree.has(frame) { @trailer_agrees(frame) }
-  }
-}
-
-spec fn Frames.trailer_agrees(self, frame: Int) -> Bool {
-  trailer_size <= frame <= @memory.size
-    and @memory.load_le32(frame - trailer_size) == @tree.node(frame).size
-    and @memory.load_le32(frame - holders_size) == @holds.holders(@tree, frame)
-}
-
-spec fn total_footprint(tree: Tree) -> Int { tree.nodes.sum(node => footprint_of(node)) }
-
-spec fn footprint_of(node: tree.Node?) -> Int {
-  if node is some(found) { found.size + trailer_size } else { 0 }
-}
-
-spec fn differ_only_in(before: [u8], after: [u8], start: Int, end: Int) -> Bool {
-  before.size == after.size
-    and every at in 0..before.size { start <= at < end or after[at] == before[at] }
-}
-
-spec fn slice_of(memory: [u8], start: Int, end: Int) -> [u8] {
-  if 0 <= start <= end <= memory.size { memory[start..end] } else { [] }
-}
-
-// The frame lies right after the last one in its chunk.
-spec fn Layout.fits_after(self, top: Int, frame: Int) -> Bool {
-  @tree.has(top) and @last_in(@last_chunk(top)) == top and frame <= @grid.edge(@last_chunk(top) + 1)
-}
-
-// No frame touches any of the chunks in `first..end`.
-spec fn Layout.are_unused(self, first: Int, end: Int) -> Bool {
-  0 <= first < end <= @chunks.size and every chunk in first..end { not @is_in_use(chunk) }
-}
-
-spec fn Layout.differs_in_one_chunk(self, before: Layout, chunk: Int) -> Bool {
-  @grid == before.grid
-    and @chunks.size == before.chunks.size
-    and every other in 0..@chunks.size { other == chunk or @chunks[other] == before.chunks[other] }
 }
 
 proof fn frames_miss_unused_chunks(layout: Layout, first: Int, end: Int, other: Int) {
@@ -190,13 +51,6 @@ proof fn layout_after_continuing(before: Layout, after: Layout, top: Int, size: 
     prove every old_frame in 0..before.tree.end() {
       old_frame == frame or after.covers(old_frame, other) == before.covers(old_frame, other)
     }
-  }
-}
-
-// No frame has a byte in `start..end`.
-spec fn Layout.is_vacant(self, start: Int, end: Int) -> Bool {
-  every other in 0..@tree.end() {
-    if @tree.has(other) { other <= start or start_of(@tree, other) >= end }
   }
 }
 
@@ -511,4 +365,42 @@ pub proof fn adds_up_live_frames(frames: Frames) {
   claim tree.end() == frames.capacity() + 1
   claim frames.used_bytes == range_list(0, tree.end())
     .sum(frame => if tree.has(frame) { tree.node(frame).size + trailer_size } else { 0 })
+}
+
+pub proof fn after_writing(before: Frames, after: Frames, frame: Int, top: Int) {
+  require before.is_valid(), before.tree.has(frame), after.differs_only_in_frame(before, frame)
+  claim every index, seen in before.tree.path(top) {
+    seen == frame or after.view(top)[index] == before.view(top)[index]
+  }
+}
+
+pub proof fn keeps_view(before: Frames, after: Frames, top: Int) {
+  require before.is_valid(), after.is_valid(), after.keeps_frames(before)
+  require before.tree.is_top(top), after.tree.is_top(top)
+  claim after.tree.path(top) == before.tree.path(top) and after.view(top) == before.view(top)
+
+  prove every index in 0..after.tree.depth(top) {
+    after.view(top)[index] == before.view(top)[index]
+  } by {
+    along_path(before.tree, top, index)
+    along_path(after.tree, top, index)
+  }
+}
+
+pub proof fn view_at_depth(frames: Frames, top: Int, depth: Int) {
+  require frames.is_valid(), 0 <= depth <= frames.tree.depth(top)
+
+  spec frame = frames.tree.top_at(top, depth)
+  claim frames.tree.is_top(frame) and frames.tree.path(frame) == frames.tree.path(top)[..depth]
+  claim frames.view(frame) == frames.view(top)[..depth]
+
+  at_depth(frames.tree, top, depth)
+}
+
+pub proof fn view_ends_with_top(frames: Frames, top: Int) {
+  require frames.is_valid(), frames.tree.has(top)
+
+  spec below = frames.tree.below(top)
+  claim frames.tree.is_top(below) and frames.tree.path(top) == frames.tree.path(below) + [top]
+  claim frames.view(top) == frames.view(below) + [frames.contents(top)]
 }
