@@ -7,7 +7,7 @@
 // A request takes the front of a stretch. Handing a released chunk straight out again would be
 // faster, but would scatter small requests until no long stretch was left.
 
-part proofs/pool
+part definitions/pool, proofs/pool
 
 // Ends a list. A pool has too few chunks for one to have this number.
 const no_chunk: u32 = 0xffff_ffff
@@ -214,37 +214,4 @@ fn Pool.unlink(edit self, first: Size) -> StretchLength {
   }
 
   length
-}
-
-// The claims are written in terms of these definitions, which are never compiled.
-
-pub spec fn Pool.is_valid(self) -> Bool {
-  @is_sound() and @free_count == count_free(@ledger.chunks)
-}
-
-pub spec fn Pool.chunk_count(self) -> Int { @ledger.chunks.size }
-
-pub spec fn Pool.is_free(self, chunk: Int) -> Bool { @use_of(chunk) != :taken }
-
-pub spec fn Pool.are_taken(self, first: Int, end: Int) -> Bool {
-  0 <= first <= end <= @chunk_count() and every chunk in first..end { not @is_free(chunk) }
-}
-
-pub spec fn Pool.are_free(self, first: Int, end: Int) -> Bool {
-  every chunk in first..end { @is_free(chunk) }
-}
-
-pub spec fn Pool.has_room(self, count: Int) -> Bool {
-  any first in 0..@chunk_count() { @are_free(first, first + count) }
-}
-
-// The chunks in `first..end` were free and are now taken, and no others have changed.
-pub spec fn Pool.has_taken(self, before: Pool, first: Int, end: Int) -> Bool {
-  0 <= first <= end <= @chunk_count() == before.chunk_count() and every chunk in 0..@chunk_count() {
-    if first <= chunk < end {
-      before.is_free(chunk) and not @is_free(chunk)
-    } else {
-      @is_free(chunk) == before.is_free(chunk)
-    }
-  }
 }
