@@ -16,7 +16,7 @@ import ./tree {
   Tree, after_adding, after_removing, along_path, at_depth, empty_is_valid, sits_on_below,
 }
 
-part rehearsal, definitions/frames, proofs/frames, proofs/rehearsal
+part rehearsal, definitions/frames, definitions/rehearsal, proofs/frames, proofs/rehearsal
 
 // Two u32s: the frame's size, and then its count of holders.
 pub const trailer_size = 8

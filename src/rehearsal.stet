@@ -112,51 +112,3 @@ fn Rehearsal.free(edit self, frames: Frames, frame: Frame) -> Frame {
 
   below
 }
-
-// The claims are written in terms of these definitions, which are never compiled.
-
-pub spec fn Rehearsal.tree(self) -> Tree { @layout.tree }
-
-// What would be left is laid out properly, and the totals are what it lacks of the real frames.
-pub spec fn Rehearsal.follows(self, frames: Frames) -> Bool {
-  frames.is_valid()
-    and @layout.is_valid()
-    and @holds.fit(@tree())
-    and @is_part_of(frames)
-    and @knows_holders(frames)
-    and @freed_bytes == total_footprint(frames.tree) - total_footprint(@tree())
-    and @freed_chunks == @layout.unused_chunks() - frames.layout().unused_chunks()
-}
-
-spec fn Rehearsal.is_part_of(self, frames: Frames) -> Bool {
-  @layout.grid == frames.grid()
-    and @layout.chunks.size == frames.chunk_count()
-    and every frame in 0..@tree().end() {
-      if @tree().has(frame) {
-        frames.tree.has(frame) and @tree().node(frame) == frames.tree.node(frame)
-      }
-    }
-}
-
-spec fn Rehearsal.knows_holders(self, frames: Frames) -> Bool {
-  every frame in 0..@tree().end() {
-    if @tree().has(frame) {
-      real = frames.holds.holders(frames.tree, frame)
-      @holds.holders(@tree(), frame)
-        == if real > 1 { @holders_left.get(frame) else real } else { 1 }
-    }
-  }
-}
-
-spec fn Rehearsal.is_held(self, top: Int) -> Bool { top == ground or @holds.on(top) >= 1 }
-
-pub spec fn Rehearsal.has_moved_hold(self, before: Rehearsal, from: Int, to: Int) -> Bool {
-  every frame in 1..@tree().end() {
-    @holds.on(frame) == before.holds.on(frame) - Int(frame == from) + Int(frame == to)
-  }
-}
-
-// No frame that would be left has a byte in `start..end`.
-pub spec fn Rehearsal.is_vacant(self, start: Int, end: Int) -> Bool {
-  @layout.is_vacant(start, end)
-}

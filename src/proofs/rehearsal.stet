@@ -1,19 +1,6 @@
 // Why a rehearsal's totals are the space of the frames that it freed. None of this is compiled.
 part of frames
 
-spec fn Layout.unused_chunks(self) -> Int {
-  opaque
-  range_list(0, @chunks.size).count(chunk => not @is_in_use(chunk))
-}
-
-// The layout after `frame`, which begins at `start`, has been freed.
-spec fn Layout.without(self, frame: Int, start: Frame) -> Layout {
-  chunk = @last_chunk(frame)
-  if not 0 <= chunk < @chunks.size { return self }
-  chunks = @chunks.with_item_at(chunk, Chunk { ..@chunks[chunk], last: start })
-  Layout { tree: @tree.without(frame), grid: @grid, chunks }
-}
-
 // Of the first `count` chunks, those in `first..end` have fallen out of use.
 proof fn count_after_emptying(before: Layout, after: Layout, first: Int, end: Int, count: Int) {
   require 0 <= first <= end, count >= 0
