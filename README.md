@@ -199,7 +199,7 @@ These hold after any series of calls, for every capacity, chunk size and frame s
 - `branch_count` starts at 0, goes up by one for a new branch or a fork and down by one for each branch that's dropped, and otherwise stays the same.
 - The branch table has exactly as many records as the highest that `branch_count` has been, however many branches have come and gone, and in whatever order.
 
-The claims are at the top of each method in cactus.stet, with their terms defined at its end. Those about several calls, or about writing to a frame, are in proved.stet. Most are about a valid region, and it's proved too that a region starts valid and stays so. An importer has none of this to prove.
+The claims are at the top of each method in cactus.stet, with their terms in definitions.stet. Those about several calls, or about writing to a frame, are in proved.stet. Most are about a valid region, and it's proved too that a region starts valid and stays so. An importer has none of this to prove.
 
 ### Where the proofs stop
 

@@ -246,13 +246,6 @@ proof fn sharing_agrees(region: Region, first: Branch, second: Branch, depth: In
   shares_up_to(tree, left, right, depth)
 }
 
-// The rehearsal has the holds of just the branches that aren't listed.
-spec fn Region.has_rehearsed(self, rehearsal: Rehearsal, listed: [Branch]) -> Bool {
-  rehearsal.follows(@frames) and every frame in 1..@frames.tree.end() {
-    rehearsal.holds.on(frame) == @branches.count_unlisted_on(listed, frame)
-  }
-}
-
 proof fn before_rehearsing(region: Region, rehearsal: Rehearsal) {
   require region.is_valid(),
     rehearsal.follows(region.frames),
