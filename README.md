@@ -1,6 +1,8 @@
 # cactus
 
-A stack allocator that forks. Each branch is a stack of variable-sized frames, and shares the ones beneath a fork with its relatives. So a search can keep many partial results alive, such as chains of sound changes that begin alike, and abandon them in any order.
+This package is a stack allocator that forks. It's for a search that keeps many partial results alive, such as chains of sound changes that begin alike, and abandons them in any order. Each result is a *branch*, which is a stack of variable-sized *frames*. A fork shares its source's frames without copying them, and dropping a branch at once gives back the space that only it was using.
+
+## Using it
 
 Add the package with `stet add DIR scratch/cactus`, where DIR is this folder.
 
@@ -24,62 +26,20 @@ fn main() {
 }
 ```
 
-That prints noctem, nocte, noite and noche. demo/main.stet is a whole search, from Latin words to Spanish ones. Build and run it with `stet build demo/main.stet -o tmp/demo && tmp/demo`.
+That prints noctem, nocte, noite and noche. demo/main.stet is a whole search, from Latin words to Spanish ones, which you can run with `stet run demo/main.stet`.
 
-## Calls
+A `Region` has a fixed amount of memory, which is cut into *chunks* of one size. A frame takes its own size plus 8 bytes, even if it's empty, and never moves. It goes right after the branch's top frame if the rest of that chunk, called the *tail*, is unclaimed and large enough. Otherwise it takes a new chunk, or a *stretch* of adjacent ones if it needs several. A tail is unclaimed again as soon as the frames in it are gone.
 
-| Call | What it does |
-|-|-|
-| `Region.new(capacity, chunk_size: 256)` | Sets aside `capacity` bytes for frames, rounded down to whole chunks. `chunk_size` is a power of two, from 16 bytes to 4 GiB. |
-| `new_branch()` | Starts a branch with no frames. |
-| `fork(branch)` | Starts a branch that shares all of `branch`'s frames. Whichever of the two pushes first continues in the current chunk. |
-| `drop(branch)` | Ends a branch, and gives back the space that only it was using. |
-| `push(branch, bytes)` | Pushes a frame. Fails with `:region_full`, or with `:frame_too_large` at 4 GiB. |
-| `allocate(branch, size)` | The same for a frame of zeros, which it returns for you to fill in place. |
-| `pop(branch)` | Takes the top frame off this branch alone, even if it's shared. Returns false if there's none. |
-| `trim_top(branch, length)` | Cuts the top frame down to its first `length` bytes, and gives back the rest. See [Trimming](#trimming). |
-| `top(branch)`, `frame(branch, index)` | Read a frame, or return none. The oldest has index 0. |
-| `oldest_first(branch)`, `newest_first(branch)` | All of a branch's frames, as a list or as an iterator. Neither copies their bytes. |
-| `edit_top(branch)`, `edit_frame(branch, index)` | Return a frame to change in place. Fail with `:shared` while another branch can see it, or with `:no_such_frame`. |
-| `depth(branch)`, `has(branch)`, `branch_count()` | How many frames a branch sees, whether it's still there, and how many branches there are. |
-| `capacity()`, `used_bytes()`, `free_bytes()`, `tail_bytes(branch)` | The region's size, the bytes in frames, the bytes in no chunk, and the bytes of its chunk that a branch can still use. |
+- A `Branch` is a small handle, which you can keep in a queue or use as a Map's key. Forgetting one frees nothing, so call `drop`. Using it after that panics.
+- Use a handle only with its own region, since in another it may name some other branch.
+- A frame is read-only for just as long as two branches can see it.
+- A frame that you read borrows the region, so copy what you need from it before you push.
 
-- A `Branch` is a small handle, which you can keep in a queue or a Map. Forgetting one frees nothing, so call `drop`. Using it after that panics. Use it only with its own region, since in another it may name some other branch.
-- A frame that you read borrows the region. Copy what you need from it before you push.
+### Ruling out a step
 
-## Trimming
+Two branches *share* a frame only if they see the very same one, through forks, and not if their bytes are merely equal. A branch's *family* at a depth is every live branch that shares at least that many frames with it, itself included. At depth 0, that's every branch in the region.
 
-If you don't know yet how long a word will be, ask for the most room that it could need, and trim the frame afterward. Keep that room well under `chunk_size`, or choose larger chunks.
-
-```stet
-region.allocate(branch, 40)[..4].copy_from("lupu")
-region.trim_top(branch, 4)  // The branch's next push can use the other 36 bytes.
-```
-
-A request that doesn't fit in the branch's tail starts a new chunk, and the trim doesn't bring it back. So each chunk can lose about as many bytes as you ask for, and when that's near `chunk_size`, every word takes a whole chunk. Larger chunks cure that. This is how many words of 4 bytes fit on one branch in 1 MiB:
-
-| `chunk_size` | Room asked for | Words |
-|-:|-:|-:|
-| 256 | Just 4 | 86,016 |
-| 256 | 40 | 73,728 |
-| 256 | 248 | 4,096 |
-| 4,096 | 248 | 82,176 |
-
-A trimmed frame stays where it is, even if it would now fit in an earlier chunk. The branch's tail begins right after it, and any chunks that it no longer reaches are free at once. A trim needs no free space, and costs the same at any depth, however many bytes it keeps.
-
-At length 0 the frame is still there, and empty. At its own length nothing changes, and the call succeeds even if the frame is shared. A trim that fails changes nothing:
-
-| It fails with | When |
-|-|-|
-| `:no_such_frame` | The branch has no frames. |
-| `:no_such_length` | The length is below 0, or above the frame's own. |
-| `:shared` | It would shorten a frame that another branch sees. Trim before you fork, or else pop the frame and push a shorter one. |
-
-## Families
-
-Two branches *share* a frame only if they see the very same one, through forks. Frames that were pushed separately aren't shared, even if their bytes are equal. A branch's *family* at a depth is every live branch that shares at least that many frames with it, itself included. At depth 0, that's every branch in the region.
-
-This rules out one step, abandons every derivation that took it, and tries another:
+This example abandons every derivation that took one step, and tries another:
 
 ```stet
 import scratch/cactus { Region }
@@ -121,33 +81,97 @@ noctem > nocte > notte
 noctem > nocte > nokte
 ```
 
-| Call | What it does | It takes a step for |
-|-|-|-|
-| `shared_depth(first, second)` | How many frames two branches share. For a branch and itself, that's its depth. | Each frame that just one of them sees |
-| `fork_at(branch, depth)` | Starts a branch that shares just the oldest `depth` of `branch`'s frames. It's a fork like any other, and `branch` keeps all its frames. | Each frame above `depth` |
-| `cut_back(branch, depth)` | Pops a branch until it has `depth` frames. | Each frame above `depth` |
-| `family(branch, depth)` | Lists the family. | Each of its branches, and each of their frames above `depth`, however many of them see it |
-| `live_branches()` | Lists every live branch. | Each live branch |
-| `drop_family(branch, depth)` | Drops the branches that `family` would list, and returns that list. | The same as `family`, and each frame that it frees |
-| `forecast(branches)` | What dropping just those branches would give back: `used_bytes` would fall by its `used_bytes_fall`, and `free_bytes` would rise by its `free_bytes_rise`. A branch that's listed twice counts once. | Each branch listed, and each frame that would be freed |
+### Trimming
 
-- Other branches don't slow a family down, with one exception: **a live branch that has gone back out of a family may still cost it steps, as if it were a member, and so may all that's forked from that branch.** A branch goes back out when `pop` or `cut_back` takes it beneath the family's depth, or when `fork_at` starts it from a member, beneath that depth. At worst, that's a step for each live branch and each frame above `depth`.
-- A list has each branch once, in the order that they were started or forked. Sorting it is on top of the steps above.
-- A depth is from 0 to the branch's own. Any other fails with `:no_such_depth`, and nothing changes.
-- `shared_depth`, `family`, `live_branches` and `forecast` only read the region.
-- All seven work when the region is full. `family`, `drop_family` and `forecast` use the heap while they run, in proportion to the live branches at most.
+If you don't know yet how long a word will be, ask for the most room that it could need, and trim the frame afterward. Keep that room [well under the chunk size](#choosing-a-chunk-size). Trim before you fork, since a shared frame can't be shortened. After a fork, you can pop the frame and push a shorter one instead.
 
-Dropping 19,608 families among 262,144 branches took 32 ms in all. On one family of 100,000 forks, with a trunk of 100,000 frames, `family`, `forecast` and `drop_family` each took 8 to 10 ms. On one of 10 million branches and 60 million frames, each took 7 to 11 seconds.
+```stet
+import scratch/cactus { Region }
 
-## Space and time
+fn main() {
+  var region = Region.new(1 << 20)
+  branch = region.new_branch()
+  region.allocate(branch, 40)[..4].copy_from("lupu")
+  region.trim_top(branch, 4)  // The branch's next push can use the other 36 bytes.
+  Console.print("{region.used_bytes()} bytes in frames")
+}
+```
 
-A frame takes its size plus 8 bytes, with no padding. A branch that can't continue in its chunk takes a whole new one, so choose a `chunk_size` that holds a few typical frames. A frame that's larger than that gets a chunk of several times the size, which needs that much free space in one piece. Frames never move, so drops can leave the free space in pieces that are too short for it. Outside the region, the package keeps 28 bytes for each `chunk_size` of capacity, and a table with a record of 40 bytes for each branch. A dropped branch's record is used again, so the table never has more records than the most branches that have been alive at once in that region. That bound is proved.
+That prints "12 bytes in frames".
+
+## Calls
+
+| Call | What it does |
+|-|-|
+| `Region.new(capacity, chunk_size: 256)` | Sets aside `capacity` bytes for frames, rounded down to whole chunks. |
+| `new_branch()` | Starts a branch with no frames. |
+| `fork(branch)`, `fork_at(branch, depth)` | Start a branch that shares all of `branch`'s frames, or just the oldest `depth`. Whichever branch pushes first continues in the chunk. |
+| `drop(branch)` | Ends a branch, and gives back the space that only it was using. |
+| `push(branch, bytes)` | Pushes a frame that holds a copy of `bytes`. |
+| `allocate(branch, size)` | Pushes a frame of zeros, and returns it for you to fill in place. |
+| `pop(branch)` | Takes the top frame off this branch alone, even if it's shared, or returns false if there's none. |
+| `cut_back(branch, depth)` | Pops a branch until it has `depth` frames. |
+| `trim_top(branch, length)` | Cuts the top frame down to its first `length` bytes, and gives back the rest. At 0 the frame is still there, and empty. At its own length nothing changes, even if it's shared. |
+| `top(branch)`, `frame(branch, index)` | Read a frame, or return none. The oldest has index 0. |
+| `oldest_first(branch)`, `newest_first(branch)` | Give all of a branch's frames, as a list or as an iterator, without copying their bytes. |
+| `edit_top(branch)`, `edit_frame(branch, index)` | Return a frame to change in place. |
+| `depth(branch)`, `shared_depth(first, second)` | Count the frames that a branch sees, or that two branches share. |
+| `has(branch)`, `branch_count()` | Say whether a branch is live, and how many are. |
+| `live_branches()`, `family(branch, depth)` | List every live branch, or one family. Each branch appears once, in the order that they were started or forked. |
+| `drop_family(branch, depth)` | Drops the branches that `family` would list, and returns that list. |
+| `forecast(branches)` | Says what dropping just those branches would give back, as `used_bytes_fall` and `free_bytes_rise`. A branch that's listed twice counts once. |
+| `capacity()`, `used_bytes()`, `free_bytes()`, `tail_bytes(branch)` | Give the region's size, the bytes in frames, the bytes of the chunks that no frame touches, and the size of the tail that a branch can use. |
+
+Only `push` and `allocate` need free space, so the other calls work in a full region. Those that count, list or forecast only read it. A call that fails changes nothing, and gives one of these reasons:
+- `:region_full` means that a frame fits neither in the branch's tail nor in any one stretch of free chunks.
+- `:frame_too_large` means that a frame has 4 GiB or more.
+- `:no_such_frame` means that the frame to edit or trim isn't there.
+- `:no_such_depth` means that a depth is below 0, or above the branch's own.
+- `:no_such_length` means that a trim's length is below 0, or above the frame's own.
+- `:shared` means that another branch sees the frame that would be edited or shortened.
+
+## Choosing a chunk size
+
+A chunk should hold a few typical frames. Much larger chunks waste space, because each branch that can't continue in its chunk takes a whole new one. Much smaller ones make each frame need a long stretch, and drops can leave the free space in stretches that are too short.
+
+Keep most frames under 32 chunks, which is 8 KiB by default. Pushing a larger one may take a step for each free stretch of about its size, if none is twice as large. That can be slow in a large, crowded region.
+
+If you trim, keep the room that you ask for well under the chunk size, or choose larger chunks. A request that doesn't fit in the tail starts a new chunk, and the trimmed frame stays there, even if it would now fit in the old one. So each chunk can lose about as many bytes as you ask for. This is how many words of 4 bytes fit on one branch in 1 MiB:
+
+| `chunk_size` | Room asked for | Words |
+|-:|-:|-:|
+| 256 | Just 4 | 86,016 |
+| 256 | 40 | 73,728 |
+| 256 | 248 | 4,096 |
+| 4,096 | 248 | 82,176 |
+
+## Limits
+
+The chunk size is a power of two, from 16 bytes to 4 GiB, and a region has fewer than 2^32 chunks. A capacity, or a size for `allocate`, is from 0 to 2^56. A call that breaks one of those limits panics.
+
+Outside the region, the package keeps 28 bytes for each chunk and a record of 40 bytes for each branch. A dropped branch's record is used again. `family`, `drop_family` and `forecast` also use the heap while they run, at most in proportion to the live branches.
 
 Two limits on memory give you no error to handle:
-- **The capacity doesn't limit branches.** Forks succeed even in a full region, and each takes about 40 bytes outside it, so ten million take about 380 MiB. A fork whose push was refused is still alive, and still has to be dropped. To bound a search's whole memory, keep `branch_count()` under a limit of your own.
+- **The capacity doesn't limit branches.** Ten million forks succeed even in a full region, and take about 380 MiB outside it. A fork whose push was refused is still alive, and still has to be dropped. To bound a search's whole memory, keep `branch_count()` under a limit of your own.
 - **A region that can't be allocated ends the program,** with "The program ran out of memory". `Region.new` asks for the whole capacity at once, so that happens to 2^56 bytes with chunks of 4 GiB, though those arguments are allowed. In a build that isn't native, such as one for JavaScript, it happens at 2 GiB, while one chunk less works.
 
-`fork`, `push` and `pop` cost the same at any depth, and `drop` takes a step for each frame that it frees. `frame` and `edit_frame` step down from the top. A frame of more than 32 chunks (8 KiB by default) may take a step for each free stretch of about its size, if none is twice as large. That can be slow in a large, crowded region, so choose a `chunk_size` that keeps most frames under that.
+## Costs
+
+`fork`, `push`, `pop` and `trim_top` cost the same at any depth, and a trim costs the same however many bytes it keeps. The calls below take a step for each of several things:
+
+| Call | It takes a step for |
+|-|-|
+| `drop` | Each frame that it frees |
+| `frame`, `edit_frame`, `fork_at`, `cut_back` | Each frame above the index or the depth |
+| `shared_depth` | Each frame that just one of the two sees |
+| `live_branches` | Each live branch, before it sorts them |
+| `family` | Each member, and each of their frames above `depth`, however many of them see it, before it sorts them |
+| `drop_family` | The same as `family`, and each frame that it frees |
+| `forecast` | Each branch listed, and each frame that would be freed |
+
+Other branches don't slow a family down, with one exception: **a live branch that has gone back out of a family may still cost it steps, as if it were a member, and so may all that's forked from that branch.** A branch goes back out when `pop` or `cut_back` takes it beneath the family's depth, or when `fork_at` starts it from a member, beneath that depth. At worst, that's a step for each live branch and each frame above `depth`.
+
+Dropping 19,608 families among 262,144 branches took 32 ms in all. On one family of 100,000 forks, with a trunk of 100,000 frames, `family`, `forecast` and `drop_family` each took 8 to 10 ms. On one of 10 million branches and 60 million frames, each took 7 to 11 seconds.
 
 bench/main.stet measured these on one core, as the best of six runs:
 
@@ -162,62 +186,26 @@ bench/main.stet measured these on one core, as the best of six runs:
 
 ## What's proved
 
-These hold after any series of calls, for every capacity, chunk size and frame size. Here a *chunk* is one `chunk_size` piece of the region, so a large frame reaches several.
+These rules hold after any series of calls, for every capacity, chunk size and frame size. An importer has none of them to prove.
 
-**What a branch sees**
-- A new branch sees no frames, and a fork sees the same ones as the original. A push adds one frame with the bytes that were given, and a pop takes off just the top one, if there is one.
-- `depth`, `top`, `frame`, `oldest_first` and `newest_first` show exactly those frames, in order.
-- A call on one branch never changes what another sees, except that `drop_family` drops the whole family. Nor does writing to a frame from `allocate`, `edit_frame` or `edit_top`. So a shared frame keeps its bytes until its final branch lets go of it.
-- `allocate` returns the branch's new frame, full of zeros. `edit_frame` and `edit_top` return the frame that was asked for. What you write there is what the branch then sees, and its other frames stay as they were.
-- An edit fails with `:shared` exactly when another branch sees that frame, and with `:no_such_frame` exactly when there's none.
+- **A branch sees exactly its own frames and those that it inherited, in order,** by every way of reading it. Starting, forking, pushing, allocating, popping, cutting back and trimming change that just as the table of calls says. What you write to a frame in place is what the branch then sees there, and its other frames stay as they were.
+- **No call changes what another branch sees,** except that `drop_family` drops the whole family. Nor does writing to a frame in place. So a shared frame keeps its bytes until its final branch lets go of it.
+- **A call fails only for the reasons listed above,** and then changes nothing. An edit, a trim or a call with a depth always fails if one of them applies.
+- **Frames lie inside the region, and never overlap.** A fork takes no space there, and changes no bytes but one frame's reference count.
+- **Space is given back at once, and exactly.** `used_bytes` is the total for the frames that some branch sees, and `free_bytes` for the chunks that none of those touches. Space in a chunk that still holds an older frame isn't free. It becomes a tail, which only a branch with that frame on top can use.
+- **A push uses the tail whenever it can.** `tail_bytes` is the distance from the top frame to the end of its last chunk, or 0 if any frame lies there. A frame that doesn't fit there goes at the front of a stretch of free chunks, so a push never cuts one in two.
+- **A trimmed frame begins where it did.** The trim gives back just the bytes that it cut off and the chunks that the frame no longer reaches. If it cut any off, the branch's tail then begins right after the frame.
+- **Families and forecasts are exact.** `shared_depth`, `family`, `live_branches` and `drop_family` give just what the table says. Dropping a forecast's branches next, in any order or by `drop_family`, changes `used_bytes` and `free_bytes` by just what it said.
+- **In its own region, a dropped branch never comes back.** `has` says false for it, and no other call accepts it. `branch_count` is the branches that were started or forked, less those that were dropped, and the region keeps exactly as many records as the highest that it has been.
+- **`push`, `pop`, `trim_top`, `cut_back` and `drop` never allocate on the heap.** That isn't checked for a JavaScript build.
 
-**Space**
-- Frames lie inside the region, and never overlap.
-- `used_bytes` is the total for the frames that some branch sees, with their overhead. `free_bytes` is the total of the chunks that none of those frames touches.
-- So a pop or a drop at once gives back just the frames that no branch sees any longer. If their chunk still holds an older frame, it isn't free: their space becomes a tail, which only a branch with that frame on top can use.
-- A fork takes no space from the region, and the only bytes there that it changes are one frame's reference count.
-- `tail_bytes` is the distance from a branch's top frame to the end of its chunk, or 0 if any frame lies there. A frame that fits there is never refused, goes right after the top frame, and takes no new chunk.
-- Any other frame starts a new chunk, at the front of a stretch of free ones. So a push never cuts a stretch in two, though drops can leave many short ones.
-- A push is refused only if the frame has 4 GiB or more, or fits neither in the branch's tail nor in any one stretch of free chunks. Then nothing changes.
-- `push`, `pop`, `trim_top`, `cut_back` and `drop` never allocate on the heap. That isn't checked for a JavaScript build.
+The claims are at the top of each method in cactus.stet, and their terms are in definitions.stet. Those about several calls, or about writing to a frame, are in proved.stet. Most are about a valid region, and it's proved too that a region starts valid and stays so.
 
-**Trimming**
-- After a trim, the branch's newest frame is exactly the first `length` bytes of what it was, and begins where it did. Its older frames are the very same ones, with the same bytes.
-- `used_bytes` falls by just the bytes that were cut off, and `free_bytes` rises by just the chunks that the frame no longer reaches. If any bytes were cut off, the branch's tail then runs from the shorter frame to the end of its last chunk.
-- A trim fails in exactly the three cases under [Trimming](#trimming), each with its own error. Nothing changes if it fails, or if `length` is the frame's own.
-
-**Families**
-- `shared_depth` is the number of frames that both branches see.
-- A branch from `fork_at` sees just the oldest `depth` frames of the original, and they're the very same ones. So does a branch after `cut_back`.
-- `family` lists exactly the live branches that share at least `depth` frames with the given one, and `live_branches` lists exactly the live ones. Each appears once, earliest first.
-- `drop_family` returns that same family. Every branch in it is then dropped, and every other is still live and sees what it saw.
-- A forecast is exact. Dropping its branches next, in any order or by `drop_family`, changes `used_bytes` and `free_bytes` by just what it said.
-- A depth is refused exactly when it's below 0 or above the branch's own, and then nothing changes.
-
-**Handles**
-- In its own region, a dropped branch never comes back. `has` says false for it, and no other call accepts it.
-- `branch_count` starts at 0, goes up by one for a new branch or a fork and down by one for each branch that's dropped, and otherwise stays the same.
-- The branch table has exactly as many records as the highest that `branch_count` has been, however many branches have come and gone, and in whatever order.
-
-The claims are at the top of each method in cactus.stet, with their terms in definitions.stet. Those about several calls, or about writing to a frame, are in proved.stet. Most are about a valid region, and it's proved too that a region starts valid and stays so. An importer has none of this to prove.
-
-### Where the proofs stop
-
-- They're about calls that return. That a call on a live branch never panics or loops forever is only tested.
-- They're about one region. Nothing stops a handle from naming a branch of another.
-- They count the branch table's records, and not its bytes. The table is a list, which keeps spare room as it grows and never shrinks.
-- They say nothing about time, or about which stretch of free chunks a push takes.
-
-## What's checked at run time
-
-A dropped handle panics. So does a capacity or an `allocate` size that's below 0 or above 2^56, a `chunk_size` that isn't allowed, and a region of 2^32 chunks or more. Inside the package, so does an index or a sum that's out of range, such as a reference count that would pass 32 bits.
+The proofs are about one region, and about calls that return. They say nothing about time, or about which stretch of free chunks a push takes. They count records and not their bytes, which are in a list that keeps spare room as it grows and never shrinks. Inside the package, an index or a sum that isn't proved to be in range is checked at run time, and panics if it's out of range.
 
 ## What's only tested
 
-Random runs (agreement.tests) compare the whole region, after every step, with a plain model of the spec (model.tests). They write to frames in place, and use chunks from 16 bytes to 128 KiB, regions of up to 512 KiB and frames of up to 200,000 bytes. Besides the rules above, they check that calls return, and that a frame's overhead is 8 bytes.
-
-The cost of the calls on families is only tested, against limits of a second. test/families.stet times them on 100,000 branches and 100,000 frames. test/ruling_out.stet drops many small families in wide searches, and test/crowds.stet does so in searches that it draws at random, beside wide and deep crowds. The runs against the model check that only a branch that has gone back out of a family, or a fork of one, ever comes between its members in the order that they're searched.
-
-The cost of a trim is only tested too. test/trims.stet allows a second for a million trims on a branch of a million frames, and another for a million on a frame of 64 MiB.
-
-test/large.stet checks every frame of a million branches, and slow/largest_frame.stet pushes and trims the largest frame. test/long_search.stet checks that memory stays level through 20 million drops and forks, with 1,000 forks alive.
+- **Calls on live branches return,** without a panic or an endless loop, and a frame's overhead is 8 bytes. agreement.tests compares a region with a plain model of the spec after each of many random steps. It uses chunks of 16 bytes to 128 KiB, regions of up to 512 KiB and frames of up to 200,000 bytes.
+- **The calls on families, and trims, are quick.** Four scripts in test/ (families, ruling_out, crowds and trims) allow a second for each piece of work, on up to a million frames or a quarter of a million branches. The random runs also check the rule on which branches can slow a family down.
+- **Large searches work.** test/large.stet checks every frame of a million branches, and slow/largest_frame.stet pushes and trims the largest frame. test/long_search.stet checks that memory stays level through 20 million drops and forks.
+- **The panics at the limits on a region, and the words of each error,** are tested in cactus.tests.
