@@ -4,14 +4,14 @@
 pub module
 
 import ./src/branches {
-  Branches, Stack, after_listing, all_are_counted, have_different_ages, is_counted,
-  is_earliest_first, others_are_counted, sort_earliest_first, stand_in_what_is_left, still_stand_in,
+  Branches, Stack, after_listing, all_are_counted, is_counted, is_earliest_first,
+  others_are_counted, sort_earliest_first, stand_in_what_is_left, still_stand_in,
   unlisted_are_counted,
 }
 import ./src/families { Search, belongs }
 import ./src/frames {
   Frame, FrameSize, Frames, Rehearsal, adds_up_frames_left, adds_up_live_frames, after_writing,
-  vacant_chunks_are_free, counts_chunks_left_vacant, counts_vacant_chunks, ground, keeps_view,
+  counts_chunks_left_vacant, counts_vacant_chunks, ground, keeps_view, vacant_chunks_are_free,
   view_at_depth, view_ends_with_top,
 }
 import ./src/holds { live_frames_are_seen, top_is_shared }

@@ -188,5 +188,6 @@ pub fn sort_earliest_first(edit branches: [Branch]) {
   claim every branch: Branch { branches.has(branch) == (old branches).has(branch) }
   claim if have_different_ages(old branches) { is_earliest_first(branches) }
 
-  branches.sort_by_int(branch => branch.serial)
+  // A family is often just one branch, and setting up a sort would be a tenth of its cost.
+  if branches.size > 1 { branches.sort_by_int(branch => branch.serial) }
 }

@@ -19,7 +19,7 @@ pub fn Search.new(branches: Branches, member: Branch, shared: Frame, depth: Size
 
 // Finds one more member. This only returns none once it has tried every live branch, so a caller
 // that can tell when it has them all should stop sooner.
-pub inline fn Search.next_member(edit self, frames: Frames, branches: Branches) -> Branch? {
+pub fn Search.next_member(edit self, frames: Frames, branches: Branches) -> Branch? {
   spec tree = frames.tree
   spec was_valid = (old self).follows(frames, branches)
   proved require @is_in_order(branches)
@@ -78,7 +78,7 @@ fn Sweep.new(branches: Branches, first: Branch) -> Sweep {
   Sweep { left: Side { next: first }, right: Side { next: branches.right_of(first) } }
 }
 
-inline fn Sweep.next(edit self, branches: Branches, depth: Size) -> Branch? {
+fn Sweep.next(edit self, branches: Branches, depth: Size) -> Branch? {
   proved require @is_in_order(branches)
   claim @is_in_order(branches)
   claim every other: Branch {
@@ -124,7 +124,7 @@ type Walks {
 type Walk { end: Frame, steps: Int }
 
 // Walks to the frame that's `count` below `top`.
-fn Walks.descend(edit self, frames: Frames, top: Frame, count: Size) -> Walk {
+inline fn Walks.descend(edit self, frames: Frames, top: Frame, count: Size) -> Walk {
   spec tree = frames.tree
   spec depth = tree.depth(top) - count
   spec was_valid =
