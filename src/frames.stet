@@ -351,7 +351,6 @@ pub fn Frames.trim(edit self, top: Frame, size: FrameSize) -> Frame {
     layout_after_trimming((old self).layout(), @layout(), top, size)
     after_trimming(old self, self, top, size)
     last_in_chunk(@layout(), frame)
-    shifts_agree(@grid(), old @pool.free_count)
     edges_add_up(@grid(), chunk + 1, old_chunk - chunk)
   }
 

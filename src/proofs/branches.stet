@@ -20,16 +20,9 @@ pub proof fn others_are_counted(branches: Branches, branch: Branch, frame: Int) 
     branches.records
   }
 
-  prove others.count(record => is_on(record, frame))
-    == branches.count_on(frame) - Int(branches.top(branch) == frame)
-  count_range(others, record => is_on(record, frame))
   if others.find_where(record => is_on(record, frame)) is some(record) {
     found = Branch { record, serial: others[record].serial }
     prove found != branch and branches.top(found) == frame
-  } else {
-    prove every other: Branch { other == branch or branches.top(other) != frame } by {
-      if branches.has(other) { prove others[other.record] == branches.records[other.record] }
-    }
   }
 }
 

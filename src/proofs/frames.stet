@@ -6,8 +6,6 @@ proof fn edges_are_in_order(grid: Grid, low: Int, high: Int) {
   claim if low < high { grid.edge(low) + 2 * trailer_size <= grid.edge(high) }
 }
 
-proof fn first_edge(grid: Grid) { claim grid.edge(0) == 0 }
-
 proof fn edges_add_up(grid: Grid, a: Int, b: Int) {
   claim grid.edge(a + b) == grid.edge(a) + grid.edge(b)
 }
@@ -79,7 +77,6 @@ proof fn layout_after_opening(before: Layout, after: Layout, top: Int, size: Int
 
   prove before.is_vacant(before.grid.edge(first), frame)
   after_adding(before.tree, frame, size, top)
-  first_edge(before.grid)
   prove frames_are_apart(after.tree)
   prove after.first_chunk(frame) == first
   prove every other in 0..after.tree.end() {
@@ -126,7 +123,6 @@ proof fn layout_after_freeing(before: Layout, after: Layout, frame: Int) {
   }
 
   sits_on_below(before.tree, frame)
-  first_edge(before.grid)
   if before.last_in(chunk) != frame { later_frames_sit_on(before, frame, before.last_in(chunk)) }
 
   prove every other in 0..after.tree.end() {
